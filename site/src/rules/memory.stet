@@ -4,8 +4,10 @@
 // it can go in. Recalling a cell needs no search, and a new place only ever displaces a distant
 // one.
 import ./grid { Cell }
+import ./tally { Belief, Tally }
 
 pub const place_side = 5
+const cells_per_place = place_side * place_side
 const patchwork_side = 12
 
 // How many places a fish can remember.
@@ -16,10 +18,11 @@ pub const forgetting_distance = 55
 
 const places_across = grid.columns / place_side
 
-pub type Belief = unknown | water | rock
-
 type PlaceId = Int where 0 <= it < places_across * grid.rows / place_side
 type Slot = Int where 0 <= it < capacity
+
+// Which of its place's cells a cell is.
+type Spot = Int where 0 <= it < cells_per_place
 
 // Each of the place's cells has a bit in `known`, and another in `rock`.
 type Place { id: PlaceId = 0, known: u32 = 0, rock: u32 = 0 }
@@ -38,8 +41,15 @@ fn slot_of(cell: Cell) -> Slot {
   cell.y / place_side % patchwork_side * patchwork_side + cell.x / place_side % patchwork_side
 }
 
-fn bit_of(cell: Cell) -> u32 {
-  u32(1) << (cell.y % place_side * place_side + cell.x % place_side)
+fn spot_of(cell: Cell) -> Spot { cell.y % place_side * place_side + cell.x % place_side }
+
+fn bit_of(cell: Cell) -> u32 { u32(1) << spot_of(cell) }
+
+fn cell_at(id: PlaceId, spot: Spot) -> Cell {
+  Cell {
+    x: id % places_across * place_side + spot % place_side,
+    y: id / places_across * place_side + spot / place_side,
+  }
 }
 
 pub fn Memory.recall(self, cell: Cell) -> Belief {
@@ -58,17 +68,75 @@ pub spec fn are_further_than(distance: Int, a: Cell, b: Cell) -> Bool {
   (a.x - b.x).abs() > distance or (a.y - b.y).abs() > distance
 }
 
+// A cell's votes for rock and for water, leaving out this memory's own. If those stay the same
+// while the memory changes, then the tally has followed it exactly.
+pub spec fn votes_of_others(memory: Memory, tally: Tally, cell: Cell) -> (Int, Int) {
+  belief = memory.recall(cell)
+  (
+    tally.rock_votes(cell) - (if belief == :rock { 1 } else { 0 }),
+    tally.water_votes(cell) - (if belief == :water { 1 } else { 0 }),
+  )
+}
+
 // Remembers what's in one cell. If that takes a new place, whatever was in its slot is forgotten.
-pub fn Memory.learn(edit self, cell: Cell, is_rock: Bool) {
-  claim @recall(cell) == (if is_rock { Belief.rock } else { Belief.water })
+pub fn Memory.learn(edit self, cell: Cell, belief: Belief, edit tally: Tally) {
+  claim @recall(cell) == belief
   claim every other: Cell {
     other == cell
       or @recall(other) == (old self).recall(other)
       or (@recall(other) == :unknown and are_further_than(forgetting_distance, cell, other))
   }
 
+  claim every other: Cell {
+    votes_of_others(self, tally, other) == votes_of_others(old self, old tally, other)
+  }
+
+  slot = slot_of(cell)
+  if @places[slot].id != place_of(cell) {
+    @forget(slot, edit tally)
+    @places[slot] = Place { id: place_of(cell) }
+  }
+
+  @revise(cell, belief, edit tally)
+}
+
+fn Memory.forget(edit self, slot: Slot, edit tally: Tally) {
+  claim every cell: Cell {
+    @recall(cell) == (if slot_of(cell) == slot { Belief.unknown } else { (old self).recall(cell) })
+  }
+
+  claim every cell: Cell {
+    votes_of_others(self, tally, cell) == votes_of_others(old self, old tally, cell)
+  }
+
+  for spot in 0..cells_per_place {
+    invariant every cell: Cell {
+      is_forgotten = slot_of(cell) == slot and spot_of(cell) < spot
+      @recall(cell) == (if is_forgotten { Belief.unknown } else { (old self).recall(cell) })
+    }
+
+    cell = cell_at(@places[slot].id, spot)
+
+    // A slot that has never been used has the id of a place that belongs in another.
+    if slot_of(cell) == slot { @revise(cell, :unknown, edit tally) }
+  }
+}
+
+// Changes one cell of a place that's already in the patchwork.
+fn Memory.revise(edit self, cell: Cell, belief: Belief, edit tally: Tally) {
+  proved require @places[slot_of(cell)].id == place_of(cell)
+  claim every slot, place in @places { place.id == (old @places)[slot].id }
+  claim every other: Cell {
+    @recall(other) == (if other == cell { belief } else { (old self).recall(other) })
+  }
+
+  claim every other: Cell {
+    votes_of_others(self, tally, other) == votes_of_others(old self, old tally, other)
+  }
+
+  tally.move_vote(cell, @recall(cell), belief)
+  bit = bit_of(cell)
   edit place = @places[slot_of(cell)]
-  if place.id != place_of(cell) { place = Place { id: place_of(cell) } }
-  place.known |= bit_of(cell)
-  place.rock = if is_rock { place.rock | bit_of(cell) } else { place.rock & ~bit_of(cell) }
+  place.known = if belief == :unknown { place.known & ~bit } else { place.known | bit }
+  place.rock = if belief == :rock { place.rock | bit } else { place.rock & ~bit }
 }
