@@ -14,7 +14,7 @@ const patchwork_side = 12
 pub const capacity = patchwork_side * patchwork_side
 
 // To make room, a fish only forgets cells that are further than this from the one that it learns.
-pub const forgetting_distance = 55
+const forgetting_distance = 55
 
 const places_across = grid.columns / place_side
 

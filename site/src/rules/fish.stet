@@ -1,0 +1,115 @@
+// What a fish can do: sense the cells around it, and swim. Where it wants to go is decided
+// elsewhere, but these two methods are the only way to change it.
+import ./cave { Cave }
+import ./grid { Cell, Point, Stride }
+import ./memory { Memory, are_further_than, votes_of_others }
+import ./tally { Belief, Tally }
+
+// How far a fish can feel the water that it pushes, in cells. That's about its own length.
+pub const sensing_range = 3
+
+pub type Fish { pub readonly at: Point, pub readonly memory: Memory }
+
+pub fn Fish.new(at: Point) -> Fish { Fish { at, memory: Memory() } }
+
+// What a fish noticed: a cell that wasn't as it remembered, and some water that was new to it.
+pub data News { changed: Cell? = none, discovered: Cell? = none }
+
+pub spec fn is_in_range(a: Cell, b: Cell) -> Bool {
+  claim if result { not are_further_than(sensing_range, a, b) }
+
+  (a.x - b.x) * (a.x - b.x) + (a.y - b.y) * (a.y - b.y) <= sensing_range * sensing_range
+}
+
+pub spec fn knows(memory: Memory, cave: Cave, cell: Cell) -> Bool {
+  memory.recall(cell) == (if cave.is_rock(cell) { Belief.rock } else { Belief.water })
+}
+
+// Beyond its range a fish believes what it did, unless it has forgotten a distant cell to make
+// room.
+pub spec fn keeps_other_beliefs(before: Fish, after: Memory) -> Bool {
+  here = before.at.cell()
+  every cell: Cell {
+    is_in_range(here, cell)
+      or after.recall(cell) == before.memory.recall(cell)
+      or (after.recall(cell) == :unknown and are_further_than(50, here, cell))
+  }
+}
+
+// The rule for sensing. The fish learns the truth about each cell in its range, and about no other.
+pub spec fn has_sensed(before: Fish, after: Fish, cave: Cave) -> Bool {
+  after.at == before.at and keeps_other_beliefs(before, after.memory) and every cell: Cell {
+    if is_in_range(before.at.cell(), cell) { knows(after.memory, cave, cell) }
+  }
+}
+
+pub fn Fish.sense(edit self, cave: Cave, edit tally: Tally) -> News {
+  claim has_sensed(old self, self, cave)
+  claim every cell: Cell {
+    votes_of_others(@memory, tally, cell) == votes_of_others(old @memory, old tally, cell)
+  }
+
+  here = @at.cell()
+  var news = News {}
+  for dy in -sensing_range..=sensing_range {
+    invariant keeps_other_beliefs(old self, @memory)
+    invariant every cell: Cell {
+      if is_in_range(here, cell) and cell.y < here.y + dy { knows(@memory, cave, cell) }
+    }
+
+    for dx in -sensing_range..=sensing_range {
+      invariant keeps_other_beliefs(old self, @memory)
+      invariant every cell: Cell {
+        is_done = cell.y < here.y + dy or (cell.y == here.y + dy and cell.x < here.x + dx)
+        if is_in_range(here, cell) and is_done { knows(@memory, cave, cell) }
+      }
+
+      if dx * dx + dy * dy > sensing_range * sensing_range { continue }
+      cell = here.offset(dx, dy) else continue
+      truth = if cave.is_rock(cell) { Belief.rock } else { Belief.water }
+      belief = @memory.recall(cell)
+      if belief == truth { continue }
+
+      @memory.learn(cell, truth, edit tally)
+      if belief != :unknown {
+        news.changed = cell
+      } else if truth == :water {
+        news.discovered = cell
+      }
+    }
+  }
+
+  news
+}
+
+// The rule for swimming. Every cell of the rectangle that the move spans is free of rock, both real
+// and remembered, apart from the one that the fish was in. So it can't even cut a corner.
+pub spec fn has_swum_clear(before: Fish, after: Fish, cave: Cave) -> Bool {
+  (from, to) = (before.at.cell(), after.at.cell())
+  identical(after.memory, before.memory) and every cell: Cell {
+    is_crossed = min(from.x, to.x) <= cell.x <= max(from.x, to.x)
+      and min(from.y, to.y) <= cell.y <= max(from.y, to.y)
+    if is_crossed and cell != from {
+      not cave.is_rock(cell) and before.memory.recall(cell) != :rock
+    }
+  }
+}
+
+// Returns false, and stays where it is, if the way is blocked.
+pub fn Fish.swim(edit self, cave: Cave, dx: Stride, dy: Stride) -> Bool {
+  claim has_swum_clear(old self, self, cave)
+  claim if result { @at.x == old @at.x + dx and @at.y == old @at.y + dy } else { @at == old @at }
+
+  goal = @at.moved(dx, dy) else return false
+  (from, to) = (@at.cell(), goal.cell())
+  is_clear = to == from
+    or (@can_enter(cave, to)
+      and @can_enter(cave, Cell { x: from.x, y: to.y })
+      and @can_enter(cave, Cell { x: to.x, y: from.y }))
+  if is_clear { @at = goal }
+  is_clear
+}
+
+fn Fish.can_enter(self, cave: Cave, cell: Cell) -> Bool {
+  not cave.is_rock(cell) and @memory.recall(cell) != :rock
+}
