@@ -1,0 +1,72 @@
+// The cave, its fish and their combined memory. Other modules can only change a Habitat through
+// these methods, so its rules hold however the fish are steered, and whatever the viewer does.
+import ./cave { Cave }
+import ./fish { Fish, News, has_sensed, has_swum_clear }
+import ./grid { Cell, Point, Stride }
+import ./tally { Tally }
+
+pub type Habitat {
+  pub readonly cave: Cave,
+  pub readonly fish: List<Fish>,
+  pub readonly tally: Tally,
+}
+  // No fish is ever inside real rock.
+  claim every one in @fish { not @cave.is_rock(one.at.cell()) }
+  // The tally is exactly what the fish remember.
+  claim every cell: Cell {
+    @tally.rock_votes(cell) == @fish.count(one => one.memory.recall(cell) == :rock)
+      and @tally.water_votes(cell) == @fish.count(one => one.memory.recall(cell) == :water)
+  }
+
+pub fn Habitat.new(take cave: Cave) -> Habitat { Habitat { cave, fish: [], tally: Tally() } }
+
+// Adds a fish that knows nothing, unless there's rock at that point.
+pub fn Habitat.release(edit self, at: Point) -> Bool {
+  claim result == not @cave.is_rock(at.cell())
+  claim @fish.size == old @fish.size + (if result { 1 } else { 0 })
+
+  if @cave.is_rock(at.cell()) { return false }
+  @fish.push(Fish(at))
+  true
+}
+
+// Turns a cell to water. No fish is told.
+pub fn Habitat.carve(edit self, cell: Cell) {
+  claim not @cave.is_rock(cell)
+  claim identical(@fish, old @fish)
+
+  @cave.set_rock(cell, false)
+}
+
+// Turns a cell to rock, unless there's a fish in it. No fish is told.
+pub fn Habitat.fill(edit self, cell: Cell) -> Bool {
+  claim result == every one in @fish { one.at.cell() != cell }
+  claim @cave.is_rock(cell) == result
+  claim identical(@fish, old @fish)
+
+  if @fish.any(one => one.at.cell() == cell) { return false }
+  @cave.set_rock(cell, true)
+  true
+}
+
+spec fn changes_only(index: Int, before: Habitat, after: Habitat) -> Bool {
+  identical(after.cave, before.cave)
+    and after.fish.size == before.fish.size
+    and every other, one in before.fish { other == index or identical(after.fish[other], one) }
+}
+
+pub fn Habitat.sense(edit self, index: Size) -> News {
+  require index < @fish.size
+  claim changes_only(index, old self, self)
+  claim has_sensed(old @fish[index], @fish[index], @cave)
+
+  @fish[index].sense(@cave, edit @tally)
+}
+
+pub fn Habitat.swim(edit self, index: Size, dx: Stride, dy: Stride) -> Bool {
+  require index < @fish.size
+  claim changes_only(index, old self, self)
+  claim has_swum_clear(old @fish[index], @fish[index], @cave)
+
+  @fish[index].swim(@cave, dx, dy)
+}
