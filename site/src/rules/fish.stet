@@ -12,7 +12,7 @@ pub type Fish { pub readonly at: Point, pub readonly memory: Memory }
 
 pub fn Fish.new(at: Point) -> Fish { Fish { at, memory: Memory() } }
 
-// What a fish noticed: a cell that wasn't as it remembered, and some water that was new to it.
+// What a fish noticed: a cell that wasn't as it remembered, and a wall that was new to it.
 pub data News { changed: Cell? = none, discovered: Cell? = none }
 
 pub spec fn is_in_range(a: Cell, b: Cell) -> Bool {
@@ -73,7 +73,7 @@ pub fn Fish.sense(edit self, cave: Cave, edit tally: Tally) -> News {
       @memory.learn(cell, truth, edit tally)
       if belief != :unknown {
         news.changed = cell
-      } else if truth == :water {
+      } else if truth == :rock {
         news.discovered = cell
       }
     }

@@ -17,7 +17,7 @@ test "a fish senses three cells away, and no further" {
   news = fish.sense(pool([near, far]), edit tally)
   expect fish.memory.recall(near) == :rock
   expect fish.memory.recall(far) == :unknown
-  expect news.discovered is not none and news.changed is none
+  expect news == News { discovered: near }
   expect fish.sense(pool([near, far]), edit tally) == News {}
 }
 

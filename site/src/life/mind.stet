@@ -1,0 +1,89 @@
+// What a fish wants. It cruises around a home that it knows, slows down in strange water, and stops
+// to inspect anything that has changed.
+import math { tau }
+import random { Rng }
+import shading { Vec2, clamp, direction, mix, modulo, smoothstep }
+import ../rules/fish { Fish, News }
+import ./route { Manner }
+import ./space
+
+// Speeds are in cells a second.
+const cruising_speed: F32 = 10
+const inspecting_speed: F32 = 2.2
+
+const curiosity_seconds: F32 = 2.5
+
+// `character` is a fixed number from 0 to 1. `doubt` is how many more seconds the fish will spend
+// feeling its way along walls. `curiosity` fades from 1 after the fish has found a change at
+// `interest`. `stroke` is the angle that its tail has reached in its cycle.
+pub data Mind {
+  character: F32,
+  home: Vec2,
+  heading: Vec2,
+  wanted_heading: Vec2,
+  speed: F32 = 0,
+  wanted_speed: F32 = 0,
+  stroke: F32,
+  doubt: F32 = 0,
+  curiosity: F32 = 0,
+  interest: Vec2 = Vec2.zero(),
+}
+
+pub fn Mind.new(edit rng: Rng, home: Vec2) -> Mind {
+  heading = direction(space.between(edit rng, 0, tau))
+  Mind {
+    character: F32(rng.float()),
+    home,
+    heading,
+    wanted_heading: heading,
+    stroke: space.between(edit rng, 0, tau),
+  }
+}
+
+// One fish in ten is a scout, which seeks out strange water and never settles.
+fn Mind.is_scout(self) -> Bool { @character < 0.1 }
+
+pub fn Mind.velocity(self) -> Vec2 { @heading * @speed }
+
+fn Mind.manner(self) -> Manner {
+  if @doubt > 0 { :checking } else if @is_scout() { :scouting } else { :cruising }
+}
+
+// A cruising fish stays too far from remembered walls to sense them, so now and then it has to go
+// and check. Otherwise a ghost would last forever.
+pub fn Mind.check_walls(edit self, seconds: F32) { @doubt = max(@doubt, seconds) }
+
+pub fn Mind.notice(edit self, news: News) {
+  if news.changed is not none { @check_walls(4) }
+  if news.discovered is not none and @doubt > 0 { @doubt += 0.06 }
+  if news.changed is some(cell) { (@curiosity, @interest) = (1, space.center(cell)) }
+}
+
+// Chooses a heading and a speed. `urge` is the sum of whatever else is pulling at the fish.
+pub fn Mind.decide(edit self, fish: Fish, urge: Vec2) {
+  at = space.position(fish.at)
+  if @curiosity > 0.7 {
+    @wanted_heading = (@interest - at).normalize() else @heading
+    @wanted_speed = inspecting_speed
+    return
+  }
+
+  homesickness = smoothstep(14, 32, (@home - at).length())
+  desire = @heading + urge + (@home - at).normalize_or_zero() * homesickness
+  way = route.choose(fish, @manner(), @heading, desire)
+  @wanted_heading = way.heading
+  @wanted_speed = cruising_speed * mix(1.15, 0.85, @character) * way.confidence
+    * (if @doubt > 0 { 0.6 } else { 1 })
+}
+
+// Turns and speeds up toward what was last decided.
+pub fn Mind.advance(edit self, at: Vec2, seconds: F32) {
+  off_course = @heading.cross(@wanted_heading).atan2(@heading.dot(@wanted_heading))
+  turn = clamp(off_course * 5, -5, 5) * seconds
+  @heading = (@heading + @heading.perpendicular() * turn).normalize_or_zero()
+  @speed = mix(@speed, @wanted_speed, seconds * 4)
+  @stroke = modulo(@stroke + (5 + @speed * 1.1) * seconds, tau)
+  @doubt = max(@doubt - seconds, 0)
+  @curiosity = max(@curiosity - seconds / curiosity_seconds, 0)
+  @home = @home.mix(at, seconds / (if @is_scout() { 2 } else { 60 }))
+}

@@ -1,0 +1,48 @@
+// All of the fish. Each mind proposes a move, and the habitat decides whether it can be made.
+import random { Rng }
+import shading { Vec2 }
+import ../rules/habitat { Habitat }
+import ./mind { Mind }
+import ./space
+
+pub const step_seconds: F32 = 1.0 / 60.0
+
+// A fish senses and decides at one step in six, and the fish take turns.
+const steps_per_thought = 6
+
+// `minds` is in the same order as the habitat's fish.
+pub type School { pub readonly minds: List<Mind> = [], rng: Rng, turn: Int = 0 }
+
+pub fn School.new(seed: u16) -> School { School { rng: random.new(seed) } }
+
+// Scatters fish over a circle, leaving out any that would land in rock.
+pub fn School.release(edit self, edit habitat: Habitat, count: Int, center: Vec2, radius: F32) {
+  for _ in 0..count {
+    at = space.somewhere_within(edit @rng, radius, center)
+    if habitat.release(space.nearest_cell(at).middle()) { @minds.push(Mind(edit @rng, at)) }
+  }
+}
+
+pub fn School.step(edit self, edit habitat: Habitat) {
+  @turn = (@turn + 1) % steps_per_thought
+  for index in @turn..@minds.size by steps_per_thought { @think(edit habitat, index) }
+
+  for index, edit mind in @minds {
+    mind.advance(space.position(habitat.fish[index].at), step_seconds)
+    glide(edit habitat, index, mind.velocity() * step_seconds)
+  }
+}
+
+fn School.think(edit self, edit habitat: Habitat, index: Size) {
+  edit mind = @minds[index]
+  mind.notice(habitat.sense(index))
+  if @rng.chance(0.003) { mind.check_walls(6) }
+  whim = mind.heading.perpendicular() * space.between(edit @rng, -0.3, 0.3)
+  mind.decide(habitat.fish[index], whim)
+}
+
+// Moves a fish, or slides it along whatever is in its way.
+pub fn glide(edit habitat: Habitat, index: Size, by: Vec2) {
+  (dx, dy) = (space.stride(by.x), space.stride(by.y))
+  _ = habitat.swim(index, dx, dy) or habitat.swim(index, dx, 0) or habitat.swim(index, 0, dy)
+}

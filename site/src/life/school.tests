@@ -1,0 +1,51 @@
+import ./pool { middle }
+
+const pillar_radius: F32 = 7
+
+fn run(edit school: School, edit habitat: Habitat, seconds: Int) {
+  for _ in 0..seconds * 60 { school.step(edit habitat) }
+}
+
+// 150 fish that have had a minute to learn their pool.
+fn settled(has_pillar: Bool) -> (School, Habitat) {
+  var habitat = pool.dig(), school = School(1)
+  if has_pillar {
+    for cell in space.cells_within(pillar_radius, middle) { _ = habitat.fill(cell) }
+  }
+
+  school.release(edit habitat, 150, middle, pool.radius)
+  run(edit school, edit habitat, 60)
+  (school, habitat)
+}
+
+test "the memory of a pillar lingers after it has gone, and slowly dissolves" {
+  var (school, habitat) = settled(true)
+  pillar = space.cells_within(pillar_radius, middle)
+  believed = pillar.sum(cell => Int(habitat.tally.rock_votes(cell)))
+  for cell in pillar { habitat.carve(cell) }
+
+  run(edit school, edit habitat, 8)
+  expect pillar.sum(cell => Int(habitat.tally.rock_votes(cell))) > believed * 2 / 3
+
+  run(edit school, edit habitat, 180)
+  expect pillar.sum(cell => Int(habitat.tally.rock_votes(cell))) < believed / 5
+}
+
+test "fish cruise faster once they know the water" {
+  var habitat = pool.dig(), newcomers = School(1)
+  newcomers.release(edit habitat, 150, middle, pool.radius)
+  run(edit newcomers, edit habitat, 2)
+  (residents, _) = settled(false)
+  expect residents.minds.sum(mind => mind.speed) > newcomers.minds.sum(mind => mind.speed) * 1.3
+}
+
+test "a fish stops to inspect a change that it senses, and nothing else makes it curious" {
+  var (school, habitat) = settled(false)
+  expect school.minds.all(mind => mind.curiosity == 0)
+
+  for cell in space.cells_within(3, middle + 9) { _ = habitat.fill(cell) }
+  run(edit school, edit habitat, 1)
+  inspectors = school.minds.filter(mind => mind.curiosity > 0.8)
+  expect not inspectors.is_empty()
+  expect inspectors.all(mind => mind.wanted_speed < 3 and (mind.interest - middle - 9).length() < 3)
+}
