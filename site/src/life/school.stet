@@ -7,8 +7,8 @@ import ./space
 
 pub const step_seconds: F32 = 1.0 / 60.0
 
-// A fish senses and decides at one step in six, and the fish take turns.
-const steps_per_thought = 6
+// A fish senses and decides at one step in eight, and the fish take turns.
+const steps_per_thought = 8
 
 // `minds` is in the same order as the habitat's fish.
 pub type School { pub readonly minds: List<Mind> = [], rng: Rng, turn: Int = 0 }
@@ -36,7 +36,7 @@ pub fn School.step(edit self, edit habitat: Habitat) {
 fn School.think(edit self, edit habitat: Habitat, index: Size) {
   edit mind = @minds[index]
   mind.notice(habitat.sense(index))
-  if @rng.chance(0.003) { mind.check_walls(6) }
+  if @rng.chance(0.004) { mind.check_walls(6) }
   whim = mind.heading.perpendicular() * space.between(edit @rng, -0.3, 0.3)
   mind.decide(habitat.fish[index], whim)
 }

@@ -18,24 +18,26 @@ const forgetting_distance = 55
 
 const places_across = grid.columns / place_side
 
-type PlaceId = Int where 0 <= it < places_across * grid.rows / place_side
+type PlaceId = u16 where it < places_across * grid.rows / place_side
 type Slot = Int where 0 <= it < capacity
 
 // Which of its place's cells a cell is.
 type Spot = Int where 0 <= it < cells_per_place
 
-// Each of the place's cells has a bit in `known`, and another in `rock`.
-type Place { id: PlaceId = 0, known: u32 = 0, rock: u32 = 0 }
-
-pub type Memory { places: [Place; capacity] }
+// For each slot, `places` says which place is in it. Each of that place's cells has a bit in
+// `known`, and another in `rock`. In a browser, arrays of numbers are quicker than an array of
+// records.
+pub type Memory { places: [PlaceId; capacity], known: [u32; capacity], rock: [u32; capacity] }
 
 pub fn Memory.new() -> Memory {
   claim every cell: Cell { result.recall(cell) == :unknown }
 
-  Memory { places: [Place {}; capacity] }
+  Memory { places: [0; capacity], known: [0; capacity], rock: [0; capacity] }
 }
 
-fn place_of(cell: Cell) -> PlaceId { cell.y / place_side * places_across + cell.x / place_side }
+fn place_of(cell: Cell) -> PlaceId {
+  u16(cell.y / place_side * places_across + cell.x / place_side)
+}
 
 fn slot_of(cell: Cell) -> Slot {
   cell.y / place_side % patchwork_side * patchwork_side + cell.x / place_side % patchwork_side
@@ -43,7 +45,7 @@ fn slot_of(cell: Cell) -> Slot {
 
 fn spot_of(cell: Cell) -> Spot { cell.y % place_side * place_side + cell.x % place_side }
 
-fn bit_of(cell: Cell) -> u32 { u32(1) << spot_of(cell) }
+fn bit_of(cell: Cell) -> u32 { u32(1) <<% spot_of(cell) }
 
 fn cell_at(id: PlaceId, spot: Spot) -> Cell {
   Cell {
@@ -53,15 +55,15 @@ fn cell_at(id: PlaceId, spot: Spot) -> Cell {
 }
 
 pub fn Memory.recall(self, cell: Cell) -> Belief {
-  place = @places[slot_of(cell)]
-  if place.id != place_of(cell) or place.known & bit_of(cell) == 0 { return :unknown }
-  if place.rock & bit_of(cell) == 0 { :water } else { :rock }
+  slot = slot_of(cell)
+  if @places[slot] != place_of(cell) or @known[slot] & bit_of(cell) == 0 { return :unknown }
+  if @rock[slot] & bit_of(cell) == 0 { :water } else { :rock }
 }
 
 pub fn Memory.place_count(self) -> Int {
   claim result <= capacity
 
-  @places.count(place => place.known != 0)
+  @known.count(bits => bits != 0)
 }
 
 pub spec fn are_further_than(distance: Int, a: Cell, b: Cell) -> Bool {
@@ -92,9 +94,9 @@ pub fn Memory.learn(edit self, cell: Cell, belief: Belief, edit tally: Tally) {
   }
 
   slot = slot_of(cell)
-  if @places[slot].id != place_of(cell) {
+  if @places[slot] != place_of(cell) {
     @forget(slot, edit tally)
-    @places[slot] = Place { id: place_of(cell) }
+    (@places[slot], @known[slot]) = (place_of(cell), 0)
   }
 
   @revise(cell, belief, edit tally)
@@ -115,7 +117,7 @@ fn Memory.forget(edit self, slot: Slot, edit tally: Tally) {
       @recall(cell) == (if is_forgotten { Belief.unknown } else { (old self).recall(cell) })
     }
 
-    cell = cell_at(@places[slot].id, spot)
+    cell = cell_at(@places[slot], spot)
 
     // A slot that has never been used has the id of a place that belongs in another.
     if slot_of(cell) == slot { @revise(cell, :unknown, edit tally) }
@@ -124,8 +126,8 @@ fn Memory.forget(edit self, slot: Slot, edit tally: Tally) {
 
 // Changes one cell of a place that's already in the patchwork.
 fn Memory.revise(edit self, cell: Cell, belief: Belief, edit tally: Tally) {
-  proved require @places[slot_of(cell)].id == place_of(cell)
-  claim every slot, place in @places { place.id == (old @places)[slot].id }
+  proved require @places[slot_of(cell)] == place_of(cell)
+  claim @places == old @places
   claim every other: Cell {
     @recall(other) == (if other == cell { belief } else { (old self).recall(other) })
   }
@@ -136,7 +138,7 @@ fn Memory.revise(edit self, cell: Cell, belief: Belief, edit tally: Tally) {
 
   tally.move_vote(cell, @recall(cell), belief)
   bit = bit_of(cell)
-  edit place = @places[slot_of(cell)]
-  place.known = if belief == :unknown { place.known & ~bit } else { place.known | bit }
-  place.rock = if belief == :rock { place.rock | bit } else { place.rock & ~bit }
+  slot = slot_of(cell)
+  @known[slot] = if belief == :unknown { @known[slot] & ~bit } else { @known[slot] | bit }
+  @rock[slot] = if belief == :rock { @rock[slot] | bit } else { @rock[slot] & ~bit }
 }

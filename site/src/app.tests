@@ -1,0 +1,81 @@
+// These open the page in a browser that has a GPU, and look at the picture. Positions are in cells.
+import shading { Vec2 }
+import test_tabs { BrowserTab, css, open_blank_tab, wait }
+
+with test_tabs
+
+// The middle of the largest chamber, and a place that's deep in the rock.
+const hall = vec2(136, 102)
+const bedrock = vec2(222, 12)
+
+data Color { r: Int, g: Int, b: Int }
+
+fn is_dark(color: Color) -> Bool { color.r < 12 and color.g < 12 and color.b < 22 }
+
+fn is_water(color: Color) -> Bool {
+  color.g > 20 and color.g > color.r + 8 and color.b > color.r + 15
+}
+
+fn is_wall(color: Color) -> Bool {
+  color.r > 50 and color.r > color.g and color.r * 2 > color.b * 3
+}
+
+fn is_fish(color: Color) -> Bool { color.r > 120 and color.g > 120 and color.b > 120 }
+
+fn open() -> BrowserTab {
+  tab = open_blank_tab()
+  tab.add_gpu()
+  tab.resize(960, 600)
+  tab.visit("/")
+  tab.set_gpu_drawing(false)
+  tab
+}
+
+fn on_screen(at: Vec2) -> (F64, F64) { (F64(at.x * 3), F64(at.y * 3)) }
+
+// Lets time pass, and only draws the end of it, as drawing is slow.
+fn watch(tab: BrowserTab, time: Duration) {
+  wait(time)
+  tab.set_gpu_drawing(true)
+  wait(35ms)
+  tab.set_gpu_drawing(false)
+}
+
+fn color_at(tab: BrowserTab, at: Vec2) -> Color {
+  (x, y) = on_screen(at)
+  seen = tab.color_at(css("canvas"), x, y)
+  Color { r: seen.r, g: seen.g, b: seen.b }
+}
+
+fn colors_along(tab: BrowserTab, from: Vec2, to: Vec2) -> List<Color> {
+  List.filled_by(40, k => color_at(tab, from.mix(to, F32(k) / 39)))
+}
+
+// Forty samples, spread evenly over a circle.
+fn colors_within(tab: BrowserTab, radius: F32, at: Vec2) -> List<Color> {
+  List.filled_by(
+    40,
+    k => color_at(tab, at + shading.direction(F32(k) * 2.4) * ((F32(k) / 40).sqrt() * radius)),
+  )
+}
+
+test "the fish paint the water and its walls out of the dark" {
+  set_time_limit(3m)
+  tab = open()
+  (chamber, beyond_wall) = (vec2(256, 148), vec2(300, 180))
+  watch(tab, 50ms)
+  expect colors_within(tab, 20, hall).any(is_fish)
+  expect is_dark(color_at(tab, chamber + vec2(0, 31)))
+
+  watch(tab, 8s)
+  colors = colors_along(tab, chamber, beyond_wall)
+  expect colors[..15].count(is_water) >= 8
+  expect colors[15..].count(is_wall) >= 2
+  expect is_dark(color_at(tab, bedrock))
+}
+
+test "a browser that has no GPU is told why there's nothing to see" {
+  tab = test_tabs.open_tab("/")
+  wait(100ms)
+  expect tab.is_visible("This page needs WebGPU.")
+}

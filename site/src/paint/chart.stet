@@ -1,0 +1,76 @@
+// Turns a tally of memories into two small textures, which the cave is painted from.
+import gpu
+import graphics { Frame, Texture }
+import shading { Vec2, exp, rgba, smoothstep, transparent, vec2 }
+import ../life/space { cave_size }
+import ../rules/cave { Cave }
+import ../rules/grid { columns, rows }
+import ../rules/tally { Tally }
+
+// `sharp` is blurred just enough to hide the grid, and `wide` is blurred over several cells.
+pub type Chart { sharp: Texture, wide: Texture }
+
+// What's believed about one point, and what's true of it. All but `votes` run from 0 to 1.
+pub data Reading {
+  solid: F32,  // The share of fish that remember rock. What none knows counts as rock.
+  votes: F32,  // How many fish remember anything.
+  ghost: F32,  // The share that remember rock where there's water.
+  real: F32,   // Whether there's really rock.
+}
+
+pub fn Chart.new(edit frame: Frame, tally: Tally, cave: Cave) -> Chart {
+  (rock_votes, water_votes) = (gpu.Buffer.of(tally.rock), gpu.Buffer.of(tally.water))
+  solid = gpu.Buffer.of(cave.solid)
+  cells = frame.render_to_texture(columns, rows, transparent, (edit pass) => {
+    pass.fill_with_alpha(:replace, pixel => {
+      index = space.nearest_cell(pixel.position_2d()).index()
+      (rock, water) = (F32(rock_votes.items()[index]), F32(water_votes.items()[index]))
+      real = F32(solid.items()[index])
+      votes = rock + water
+      rgba(1 - water / (votes + 0.01), votes, rock / (votes + 0.01) * (1 - real), real)
+    })
+  })
+
+  Chart {
+    sharp: blur(edit frame, cells, 0.42),
+    wide: blur(edit frame, blur(edit frame, cells, 1), 2),
+  }
+}
+
+// `spacing` is the distance between samples, in cells.
+fn blur(edit frame: Frame, texture: Texture, spacing: F32) -> Texture {
+  across = smear(edit frame, texture, vec2(spacing, 0))
+  smear(edit frame, across, vec2(0, spacing))
+}
+
+fn smear(edit frame: Frame, texture: Texture, step: Vec2) -> Texture {
+  frame.render_to_texture(columns, rows, transparent, (edit pass) => {
+    pass.fill_with_alpha(:replace, pixel => {
+      var sum = transparent, total: F32 = 0
+      for k in -4..=4 {
+        weight = exp(F32(k * k) / -9)
+        sum += texture.sample(pixel.uv + step * F32(k) / cave_size) * weight
+        total += weight
+      }
+
+      sum / total
+    })
+  })
+}
+
+pub fn Chart.at(self, at: Vec2) -> Reading { read_at(@sharp, at) }
+
+pub fn Chart.around(self, at: Vec2) -> Reading { read_at(@wide, at) }
+
+fn read_at(texture: Texture, at: Vec2) -> Reading {
+  texel = texture.sample(at / cave_size)
+
+  // A texture's edge is stretched outward, so the votes have to be faded out beyond it.
+  beyond = ((at - cave_size / 2).abs() - cave_size / 2).max(Vec2.zero()).length()
+  Reading {
+    solid: texel.r,
+    votes: texel.g * smoothstep(3, 0, beyond).powi(3),
+    ghost: texel.b,
+    real: texel.a,
+  }
+}
