@@ -35,6 +35,7 @@ task play {
     // Steps are all the same length. A hidden tab gets no frames, so the gap is limited.
     unspent = min(unspent + F32(now - last_frame) / 1000, 4.25 * step_seconds)
     last_frame = now
+    started = world.seconds
     while unspent >= step_seconds {
       world.step()
       unspent -= step_seconds
@@ -43,7 +44,12 @@ task play {
     graphics.resize_to_display(canvas)
     shape = vec2(F32(canvas.width), F32(canvas.height))
     size = shape * (cave_size / shape).max_abs_component()
-    picture.draw(canvas, world, Camera2d { top_left: (cave_size - size) / 2, size })
+    picture.draw(
+      canvas,
+      world,
+      Camera2d { top_left: (cave_size - size) / 2, size },
+      F32(world.seconds - started),
+    )
   }
 }
 

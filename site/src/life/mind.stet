@@ -13,9 +13,10 @@ const inspecting_speed: F32 = 2.2
 
 const curiosity_seconds: F32 = 2.5
 
-// `character` is a fixed number from 0 to 1. `doubt` is how many more seconds the fish will spend
-// feeling its way along walls. `curiosity` fades from 1 after the fish has found a change at
-// `interest`. `stroke` is the angle that its tail has reached in its cycle.
+// `character` is a fixed number from 0 to 1, and `stroke` is the angle that the tail has reached in
+// its cycle. `doubt` is how many more seconds the fish will spend feeling its way along walls,
+// starting with the one at `errand`. `curiosity` fades from 1 after it has found a change at
+// `interest`.
 pub data Mind {
   character: F32,
   home: Vec2,
@@ -25,6 +26,7 @@ pub data Mind {
   wanted_speed: F32 = 0,
   stroke: F32,
   doubt: F32 = 0,
+  errand: Vec2? = none,
   curiosity: F32 = 0,
   interest: Vec2 = Vec2.zero(),
 }
@@ -45,21 +47,33 @@ fn Mind.is_scout(self) -> Bool { @character < 0.1 }
 
 pub fn Mind.velocity(self) -> Vec2 { @heading * @speed }
 
+// Homesickness turns a fish back, but also drags its home slowly after it.
+fn Mind.homesickness(self, at: Vec2) -> F32 { smoothstep(16, 36, (@home - at).length()) }
+
 fn Mind.manner(self) -> Manner {
   if @doubt > 0 { :checking } else if @is_scout() { :scouting } else { :cruising }
 }
 
 // A cruising fish stays too far from remembered walls to sense them, so now and then it has to go
 // and check. Otherwise a ghost would last forever.
-pub fn Mind.check_walls(edit self, seconds: F32) { @doubt = max(@doubt, seconds) }
-
-pub fn Mind.notice(edit self, news: News) {
-  if news.changed is not none { @check_walls(4) }
-  if news.discovered is not none and @doubt > 0 { @doubt += 0.06 }
-  if news.changed is some(cell) { (@curiosity, @interest) = (1, space.center(cell)) }
+pub fn Mind.wonder_about(edit self, fish: Fish, spot: Vec2) {
+  if @doubt == 0 and fish.memory.recall(space.nearest_cell(spot)) == :rock {
+    (@doubt, @errand) = (6, spot)
+  }
 }
 
-// Chooses a heading and a speed. `urge` is the sum of whatever else is pulling at the fish.
+pub fn Mind.notice(edit self, news: News) {
+  // A fish that's checking a wall follows it for longer if it's new.
+  if news.has_new_wall and @doubt > 0 { @doubt += 0.07 }
+  if news.changed.is_empty() { return }
+
+  var sum = Vec2.zero()
+  for cell in news.changed { sum += space.center(cell) }
+  (@curiosity, @interest) = (1, sum / F32(news.changed.size))
+  (@doubt, @errand) = (5, none)
+}
+
+// Chooses a heading and a speed. `urge` is the pull of the water that others have stirred.
 pub fn Mind.decide(edit self, fish: Fish, urge: Vec2) {
   at = space.position(fish.at)
   if @curiosity > 0.7 {
@@ -68,8 +82,10 @@ pub fn Mind.decide(edit self, fish: Fish, urge: Vec2) {
     return
   }
 
-  homesickness = smoothstep(14, 32, (@home - at).length())
-  desire = @heading + urge + (@home - at).normalize_or_zero() * homesickness
+  if @errand is some(spot) and (@doubt == 0 or (spot - at).length() < 4) { @errand = none }
+  to_errand = ((@errand else at) - at).normalize_or_zero() * 2
+  to_home = (@home - at).normalize_or_zero() * @homesickness(at)
+  desire = @heading + urge * @manner().conformity + to_errand + to_home
   way = route.choose(fish, @manner(), @heading, desire)
   @wanted_heading = way.heading
   @wanted_speed = cruising_speed * mix(1.15, 0.85, @character) * way.confidence
@@ -85,5 +101,5 @@ pub fn Mind.advance(edit self, at: Vec2, seconds: F32) {
   @stroke = modulo(@stroke + (5 + @speed * 1.1) * seconds, tau)
   @doubt = max(@doubt - seconds, 0)
   @curiosity = max(@curiosity - seconds / curiosity_seconds, 0)
-  @home = @home.mix(at, seconds / (if @is_scout() { 2 } else { 60 }))
+  @home = @home.mix(at, @homesickness(at) * seconds / (if @is_scout() { 0.5 } else { 25 }))
 }

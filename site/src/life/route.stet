@@ -15,10 +15,11 @@ const turns: [Vec2; _] = [
 
 // A remembered wall repels a fish that's within `berth` cells, and attracts one that's further off
 // by `wall_appeal`. `daring` is positive for a fish that's drawn to water that it doesn't know.
-pub table Manner | berth: F32 | wall_appeal: F32 | daring: F32 {
-  cruising       | 10         | 0                | -0.3
-  scouting       | 7          | 0                | 0.6
-  checking       | 2.5        | 0.4              | 0.2
+// `conformity` is how much it goes along with other fish.
+pub table Manner | berth: F32 | wall_appeal: F32 | daring: F32 | conformity: F32 {
+  cruising       | 10         | 0                | -0.3        | 1
+  scouting       | 7          | 0                | 0.6         | 0.5
+  checking       | 2.5        | 0.4              | 0.2         | 0.15
 }
 
 // `wall` is how many cells lie before a remembered wall, and `strange` is the share of the way that

@@ -4,6 +4,7 @@ import shading { Vec2 }
 import ../rules/habitat { Habitat }
 import ./mind { Mind }
 import ./space
+import ./wake { Wake }
 
 pub const step_seconds: F32 = 1.0 / 60.0
 
@@ -11,7 +12,12 @@ pub const step_seconds: F32 = 1.0 / 60.0
 const steps_per_thought = 8
 
 // `minds` is in the same order as the habitat's fish.
-pub type School { pub readonly minds: List<Mind> = [], rng: Rng, turn: Int = 0 }
+pub type School {
+  pub readonly minds: List<Mind> = [],
+  wake: Wake = Wake(),
+  rng: Rng,
+  turn: Int = 0,
+}
 
 pub fn School.new(seed: u16) -> School { School { rng: random.new(seed) } }
 
@@ -25,6 +31,7 @@ pub fn School.release(edit self, edit habitat: Habitat, count: Int, center: Vec2
 
 pub fn School.step(edit self, edit habitat: Habitat) {
   @turn = (@turn + 1) % steps_per_thought
+  if @turn == 0 { @wake.fade() }
   for index in @turn..@minds.size by steps_per_thought { @think(edit habitat, index) }
 
   for index, edit mind in @minds {
@@ -36,9 +43,14 @@ pub fn School.step(edit self, edit habitat: Habitat) {
 fn School.think(edit self, edit habitat: Habitat, index: Size) {
   edit mind = @minds[index]
   mind.notice(habitat.sense(index))
-  if @rng.chance(0.004) { mind.check_walls(6) }
+  at = space.position(habitat.fish[index].at)
+  if @rng.chance(0.15) {
+    mind.wonder_about(habitat.fish[index], space.somewhere_within(edit @rng, 16, at))
+  }
+
   whim = mind.heading.perpendicular() * space.between(edit @rng, -0.3, 0.3)
-  mind.decide(habitat.fish[index], whim)
+  mind.decide(habitat.fish[index], whim + @wake.urge(at, mind.heading))
+  @wake.stir(at, mind.heading)
 }
 
 // Moves a fish, or slides it along whatever is in its way.

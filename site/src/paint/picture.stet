@@ -3,21 +3,29 @@ import browser
 import gpu
 import graphics { Frame }
 import shading { Camera2d, black, exp }
+import ../life/space { cave_size }
 import ../life/world { World }
 import ./cavern { Scene }
 import ./chart { Chart }
 import ./fishes { Figure }
+import ./trails
 
-pub fn draw(canvas: HTMLCanvasElement, world: World, view: Camera2d) {
+// `seconds` is how far the world has moved on since the last frame.
+pub fn draw(canvas: HTMLCanvasElement, world: World, view: Camera2d, seconds: F32) {
   var frame = Frame(canvas)
   scene = Scene { time: F32(world.seconds), pixel: view.size.y / F32(frame.height) }
   map = Chart(edit frame, world.habitat.tally, world.habitat.cave)
   minds = world.school.minds
   figures = gpu.Buffer.of(List.filled_by(minds.size, k => Figure(world.habitat.fish[k], minds[k])))
+  streaks = trails.extend(edit frame, figures, seconds)
 
   frame.render_to_screen(black, (edit pass) => {
     pass.camera = view
-    pass.fill(pixel => cavern.color_at(pixel.position_2d(), map, scene).map(soften))
+    pass.fill(pixel => {
+      at = pixel.position_2d()
+      (cavern.color_at(at, map, scene) + streaks.sample(at / cave_size).rgb()).map(soften)
+    })
+
     pass.draw_quads(
       figures,
       :alpha,

@@ -12,8 +12,8 @@ pub type Fish { pub readonly at: Point, pub readonly memory: Memory }
 
 pub fn Fish.new(at: Point) -> Fish { Fish { at, memory: Memory() } }
 
-// What a fish noticed: a cell that wasn't as it remembered, and a wall that was new to it.
-pub data News { changed: Cell? = none, discovered: Cell? = none }
+// What a fish noticed: the cells that weren't as it remembered, and whether any wall was new to it.
+pub data News { changed: List<Cell> = [], has_new_wall: Bool = false }
 
 pub spec fn is_in_range(a: Cell, b: Cell) -> Bool {
   claim if result { not are_further_than(sensing_range, a, b) }
@@ -72,9 +72,9 @@ pub fn Fish.sense(edit self, cave: Cave, edit tally: Tally) -> News {
 
       @memory.learn(cell, truth, edit tally)
       if belief != :unknown {
-        news.changed = cell
+        news.changed.push(cell)
       } else if truth == :rock {
-        news.discovered = cell
+        news.has_new_wall = true
       }
     }
   }

@@ -17,7 +17,7 @@ test "a fish senses three cells away, and no further" {
   news = fish.sense(pool([near, far]), edit tally)
   expect fish.memory.recall(near) == :rock
   expect fish.memory.recall(far) == :unknown
-  expect news == News { discovered: near }
+  expect news == News { has_new_wall: true }
   expect fish.sense(pool([near, far]), edit tally) == News {}
 }
 
@@ -26,7 +26,7 @@ test "a rock that's gone blocks a fish until the fish senses again" {
   _ = fish.sense(pool([next_door]), edit tally)
   expect not fish.swim(pool([]), 200, 0)
 
-  expect fish.sense(pool([]), edit tally) == News { changed: next_door }
+  expect fish.sense(pool([]), edit tally) == News { changed: [next_door] }
   expect fish.swim(pool([]), 200, 0)
   expect fish.at.cell() == next_door
 }
