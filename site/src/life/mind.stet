@@ -9,6 +9,7 @@ import ./space
 
 // Speeds are in cells a second.
 const cruising_speed: F32 = 10
+const fleeing_speed: F32 = 18
 const inspecting_speed: F32 = 2.2
 
 const curiosity_seconds: F32 = 2.5
@@ -71,6 +72,10 @@ pub fn Mind.notice(edit self, news: News) {
   for cell in news.changed { sum += space.center(cell) }
   (@curiosity, @interest) = (1, sum / F32(news.changed.size))
   (@doubt, @errand) = (5, none)
+}
+
+pub fn Mind.flee(edit self, away: Vec2) {
+  (@wanted_heading, @heading, @speed) = (away, away, fleeing_speed)
 }
 
 // Chooses a heading and a speed. `urge` is the pull of the water that others have stirred.

@@ -53,6 +53,14 @@ fn School.think(edit self, edit habitat: Habitat, index: Size) {
   @wake.stir(at, mind.heading)
 }
 
+// Sweeps a fish away from a falling stone. It darts from side to side, which frees it from a
+// corner.
+pub fn School.startle(edit self, edit habitat: Habitat, index: Size, away: Vec2) {
+  dart = away + away.perpendicular() * space.between(edit @rng, -0.6, 0.6)
+  glide(edit habitat, index, dart * (16 * step_seconds))
+  @minds[index].flee(away)
+}
+
 // Moves a fish, or slides it along whatever is in its way.
 pub fn glide(edit habitat: Habitat, index: Size, by: Vec2) {
   (dx, dy) = (space.stride(by.x), space.stride(by.y))

@@ -1,20 +1,36 @@
-// The whole simulation. It has no pictures and no page, so a test can run it quickly.
+// The whole simulation, and all that the viewer can do to it. It has no pictures and no page, so a
+// test can run it quickly.
+import math { tau }
+import random { Rng }
+import shading { Vec2, direction }
 import ../rules/habitat { Habitat }
-import ./layout
-import ./school { School }
+import ./boulder { Boulder, Outline }
+import ./layout { Chamber }
+import ./school { School, step_seconds }
+import ./space
 
 // How many fish a chamber starts with, for each square of its radius.
-const crowding: F32 = 0.33
+const crowding: F32 = 0.4
+
+pub const chisel_radius: F32 = 5
 
 pub type World {
   pub readonly habitat: Habitat,
   pub readonly school: School,
+  pub readonly boulders: List<Boulder> = [],
   pub readonly seconds: F64 = 0.0,
+  rng: Rng,
 }
 
 // The fish start huddled in the middle of each chamber, knowing nothing.
 pub fn World.new(seed: u16) -> World {
-  var world = World { habitat: Habitat(layout.dig(seed)), school: School(seed) }
+  var world = World {
+    habitat: Habitat(layout.dig(seed)),
+    school: School(seed),
+    rng: random.stream(seed, 1),
+  }
+
+  for room in layout.chambers { world.furnish(room) }
   for room in layout.chambers {
     count = (room.radius * room.radius * crowding).to_int_clamped()
     world.school.release(edit world.habitat, count, room.center, room.radius * 0.7)
@@ -23,7 +39,54 @@ pub fn World.new(seed: u16) -> World {
   world
 }
 
-pub fn World.step(edit self) {
-  @seconds += school.step_seconds
-  @school.step(edit @habitat)
+// A large chamber has a big boulder near its middle, and a smaller one off to the other side.
+fn World.furnish(edit self, room: Chamber) {
+  if room.radius < 25 { return }
+  side = direction(space.between(edit @rng, 0, tau)) * room.radius
+  for (offset, size) in [(F32(0.13), F32(0.23)), (-0.55, 0.13)] {
+    var stone =
+      Boulder(Outline { ..@pick_stone(room.center + side * offset), radius: room.radius * size })
+    stone.spread_to(1, edit @habitat)
+    @boulders.push(stone)
+  }
 }
+
+pub fn World.step(edit self) {
+  @seconds += step_seconds
+  @school.step(edit @habitat)
+  for edit stone in @boulders {
+    if stone.is_sinking() { stone.sink(edit @habitat, edit @school) }
+  }
+
+  @boulders.retain(stone => not stone.is_gone())
+}
+
+// Cuts a passage along a line, through walls and boulders alike.
+pub fn World.carve(edit self, from: Vec2, to: Vec2) {
+  strokes = ((to - from).length() / 2).to_int_clamped(1, 1000)
+  for k in 0..=strokes {
+    for cell in space.cells_within(chisel_radius, from.mix(to, F32(k) / F32(strokes))) {
+      if layout.can_dig(cell) { @habitat.carve(cell) }
+    }
+  }
+
+  for edit stone in @boulders { stone.shed_carved(@habitat) }
+}
+
+// A new stone, which isn't in the water yet.
+pub fn World.pick_stone(edit self, center: Vec2) -> Outline {
+  Outline {
+    center,
+    radius: space.between(edit @rng, 4.5, 8),
+    lumps: space.between(edit @rng, 0, tau),
+  }
+}
+
+// Takes the boulder that's here out of the water, if there is one.
+pub fn World.lift_stone(edit self, at: Vec2) -> Outline? {
+  stone = @boulders.remove(try @boulders.find_where(one => one.is_under(at)))
+  stone.lift(edit @habitat)
+  stone.outline
+}
+
+pub fn World.drop_stone(edit self, outline: Outline) { @boulders.push(Boulder(outline)) }

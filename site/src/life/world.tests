@@ -1,0 +1,58 @@
+import shading { vec2 }
+import ./pool { fish_within }
+
+const hall = vec2(136, 102)
+
+fn run(edit world: World, seconds: Int) {
+  for _ in 0..seconds * 60 { world.step() }
+}
+
+fn is_rock(world: World, at: Vec2) -> Bool { world.habitat.cave.is_rock(space.nearest_cell(at)) }
+
+test "a new world has thousands of fish, and a boulder in the middle of its hall" {
+  world = World(each(0, 7, 65535))
+  expect world.habitat.fish.size > 2000
+  expect is_rock(world, hall) and world.boulders.any(stone => stone.is_under(hall))
+}
+
+test "a stone that's dropped on a crowd drives it off, and can be lifted out again" {
+  var world = World(1)
+  stone = world.lift_stone(hall) else panic("the hall has no boulder")
+  expect not is_rock(world, hall) and world.lift_stone(hall) is none
+
+  (before, spot) = (copy world.habitat.cave, vec2(122, 31))
+  expect fish_within(world.habitat, 6, spot) > 10
+  world.drop_stone(Outline { ..stone, center: spot })
+  run(edit world, 2)
+  expect space.cells_within(6, spot).all(cell => world.habitat.cave.is_rock(cell))
+
+  expect world.lift_stone(spot) is not none
+  expect world.habitat.cave == before
+}
+
+test "lifting a stone that leans on a wall leaves the wall whole" {
+  var world = World(1), spot = vec2(142, 170)
+  while not is_rock(world, spot + vec2(0, 2)) { spot.y += 1 }
+  before = copy world.habitat.cave
+  world.drop_stone(world.pick_stone(spot))
+  run(edit world, 3)
+  expect world.lift_stone(spot) is not none
+  expect world.habitat.cave == before
+}
+
+test "carving opens a passage that no fish knows of yet, and leaves the cave's rim" {
+  var world = World(1)
+  world.carve(vec2(225, 40), vec2(225, -20))
+  for y in 4..40 { expect not is_rock(world, vec2(225, F32(y))) }
+  expect is_rock(world, vec2(225, 3)) and is_rock(world, vec2(231, 10))
+  expect world.habitat.tally.water_votes(space.nearest_cell(vec2(225, 20))) == 0
+}
+
+test "a boulder that's carved away is gone" {
+  var world = World(1)
+  count = world.boulders.size
+  center = world.boulders[1].outline.center
+  for y in [F32(-2), 2] { world.carve(center + vec2(-3, y), center + vec2(3, y)) }
+  world.step()
+  expect world.boulders.size == count - 1
+}
