@@ -2,9 +2,12 @@
 import browser
 import gpu
 import graphics
-import shading { Camera2d, vec2 }
+import shading { vec2 }
+import widgets/tooltips
+import ./controls
+import ./hand { Hand }
+import ./toolbar { Toolbar }
 import ./life/school { step_seconds }
-import ./life/space { cave_size }
 import ./life/world { World }
 import ./paint/picture
 
@@ -27,7 +30,7 @@ task find_gpu {
 task play {
   run while @has_gpu == true and @screen is some(canvas)
 
-  var world = World(1)
+  var world = World(u16(Random.below(65536))), hand = Hand()
   var last_frame = await Window.next_frame(), unspent = step_seconds / 4
   loop {
     now = await Window.next_frame()
@@ -35,6 +38,7 @@ task play {
     // Steps are all the same length. A hidden tab gets no frames, so the gap is limited.
     unspent = min(unspent + F32(now - last_frame) / 1000, 4.25 * step_seconds)
     last_frame = now
+    for touch in controls.take_touches() { hand.apply(touch, edit world) }
     started = world.seconds
     while unspent >= step_seconds {
       world.step()
@@ -42,24 +46,25 @@ task play {
     }
 
     graphics.resize_to_display(canvas)
-    shape = vec2(F32(canvas.width), F32(canvas.height))
-    size = shape * (cave_size / shape).max_abs_component()
-    picture.draw(
-      canvas,
-      world,
-      Camera2d { top_left: (cave_size - size) / 2, size },
-      F32(world.seconds - started),
-    )
+    view = controls.view_of(vec2(F32(canvas.width), F32(canvas.height)))
+    picture.draw(canvas, world, hand, controls.tool, view, F32(world.seconds - started))
   }
 }
 
 view Page() {
-  <main>
+  <main class="dark" on.keydown={toolbar.press_key(event)}>
     <canvas
       role="img"
       aria-label="A flooded cave, painted by the memories of blind fish."
       on.mount={@screen = element}
+      on.pointerdown={controls.press(event)}
+      on.pointermove={controls.move(event)}
+      on.pointerup={controls.release()}
+      on.pointercancel={controls.release()}
+      on.pointerleave={controls.leave()}
     ></canvas>
-    if @has_gpu == false { <p>"This page needs WebGPU."</p> }
+    <header><h1>"The Remembered Cave"</h1></header>
+    if @has_gpu == false { <p class="no-gpu">"This page needs WebGPU."</p> } else { <Toolbar/> }
+    <tooltips.Tooltips/>
   </main>
 }

@@ -4,8 +4,10 @@ import test_tabs { BrowserTab, css, open_blank_tab, wait }
 
 with test_tabs
 
-// The middle of the largest chamber, and a place that's deep in the rock.
+// The middles of the largest chamber and of one with no boulders, and a place that's deep in the
+// rock.
 const hall = vec2(136, 102)
+const alcove = vec2(122, 31)
 const bedrock = vec2(222, 12)
 
 data Color { r: Int, g: Int, b: Int }
@@ -22,22 +24,41 @@ fn is_wall(color: Color) -> Bool {
 
 fn is_fish(color: Color) -> Bool { color.r > 120 and color.g > 120 and color.b > 120 }
 
+fn is_ghost(color: Color) -> Bool {
+  color.b > 110 and color.b > color.r + 20 and color.r > color.g
+}
+
+fn is_gold(color: Color) -> Bool { color.r > 170 and color.g > 130 and color.r > color.b + 70 }
+
 fn open() -> BrowserTab {
   tab = open_blank_tab()
   tab.add_gpu()
   tab.resize(960, 600)
   tab.visit("/")
+  tab.set_frame_rate(15)
   tab.set_gpu_drawing(false)
   tab
 }
 
 fn on_screen(at: Vec2) -> (F64, F64) { (F64(at.x * 3), F64(at.y * 3)) }
 
+fn point_at(tab: BrowserTab, at: Vec2) {
+  (x, y) = on_screen(at)
+  tab.point_at(css("canvas"), x, y)
+}
+
+fn drag(tab: BrowserTab, from: Vec2, to: Vec2) {
+  point_at(tab, from)
+  tab.pointer_down()
+  point_at(tab, to)
+  tab.pointer_up()
+}
+
 // Lets time pass, and only draws the end of it, as drawing is slow.
 fn watch(tab: BrowserTab, time: Duration) {
   wait(time)
   tab.set_gpu_drawing(true)
-  wait(35ms)
+  wait(140ms)
   tab.set_gpu_drawing(false)
 }
 
@@ -62,10 +83,10 @@ fn colors_within(tab: BrowserTab, radius: F32, at: Vec2) -> List<Color> {
 test "the fish paint the water and its walls out of the dark" {
   set_time_limit(3m)
   tab = open()
-  (chamber, beyond_wall) = (vec2(256, 148), vec2(300, 180))
+  (chamber, beyond_wall) = (alcove, vec2(100, 1))
   watch(tab, 50ms)
-  expect colors_within(tab, 20, hall).any(is_fish)
-  expect is_dark(color_at(tab, chamber + vec2(0, 31)))
+  expect colors_within(tab, 12, alcove).any(is_fish)
+  expect is_dark(color_at(tab, vec2(256, 183)))
 
   watch(tab, 8s)
   colors = colors_along(tab, chamber, beyond_wall)
@@ -78,4 +99,25 @@ test "a browser that has no GPU is told why there's nothing to see" {
   tab = test_tabs.open_tab("/")
   wait(100ms)
   expect tab.is_visible("This page needs WebGPU.")
+}
+
+test "a boulder that's carried off leaves a ghost, and is painted where it lands once fish find it" {
+  set_time_limit(3m)
+  tab = open()
+  watch(tab, 5s)
+  expect colors_within(tab, 8, hall).count(is_wall) > 10
+  expect not colors_within(tab, 10, hall).any(is_ghost)
+
+  point_at(tab, hall)
+  tab.pointer_down()
+  point_at(tab, bedrock)
+  watch(tab, 50ms)
+  expect colors_within(tab, 3, bedrock).count(is_wall) > 20
+  expect colors_within(tab, 8, hall).count(is_ghost) > 10
+
+  point_at(tab, alcove)
+  tab.pointer_up()
+  watch(tab, 8s)
+  expect colors_within(tab, 8, hall).count(is_ghost) > 5
+  expect colors_within(tab, 10, alcove).count(is_wall) > 5
 }

@@ -2,7 +2,7 @@
 // to inspect anything that has changed.
 import math { tau }
 import random { Rng }
-import shading { Vec2, clamp, direction, mix, modulo, smoothstep }
+import shading { Vec2, clamp, mix, modulo, smoothstep }
 import ../rules/fish { Fish, News }
 import ./route { Manner }
 import ./space
@@ -10,9 +10,9 @@ import ./space
 // Speeds are in cells a second.
 const cruising_speed: F32 = 10
 const fleeing_speed: F32 = 18
-const inspecting_speed: F32 = 2.2
+const inspecting_speed: F32 = 1.2
 
-const curiosity_seconds: F32 = 2.5
+const curiosity_seconds: F32 = 3
 
 // `character` is a fixed number from 0 to 1, and `stroke` is the angle that the tail has reached in
 // its cycle. `doubt` is how many more seconds the fish will spend feeling its way along walls,
@@ -32,8 +32,7 @@ pub data Mind {
   interest: Vec2 = Vec2.zero(),
 }
 
-pub fn Mind.new(edit rng: Rng, home: Vec2) -> Mind {
-  heading = direction(space.between(edit rng, 0, tau))
+pub fn Mind.new(edit rng: Rng, home: Vec2, heading: Vec2) -> Mind {
   Mind {
     character: F32(rng.float()),
     home,
@@ -43,13 +42,13 @@ pub fn Mind.new(edit rng: Rng, home: Vec2) -> Mind {
   }
 }
 
-// One fish in ten is a scout, which seeks out strange water and never settles.
-fn Mind.is_scout(self) -> Bool { @character < 0.1 }
+// One fish in twenty is a scout, which seeks out strange water and never settles.
+fn Mind.is_scout(self) -> Bool { @character < 0.05 }
 
 pub fn Mind.velocity(self) -> Vec2 { @heading * @speed }
 
 // Homesickness turns a fish back, but also drags its home slowly after it.
-fn Mind.homesickness(self, at: Vec2) -> F32 { smoothstep(16, 36, (@home - at).length()) }
+fn Mind.homesickness(self, at: Vec2) -> F32 { smoothstep(18, 38, (@home - at).length()) }
 
 fn Mind.manner(self) -> Manner {
   if @doubt > 0 { :checking } else if @is_scout() { :scouting } else { :cruising }
@@ -57,21 +56,25 @@ fn Mind.manner(self) -> Manner {
 
 // A cruising fish stays too far from remembered walls to sense them, so now and then it has to go
 // and check. Otherwise a ghost would last forever.
-pub fn Mind.wonder_about(edit self, fish: Fish, spot: Vec2) {
-  if @doubt == 0 and fish.memory.recall(space.nearest_cell(spot)) == :rock {
-    (@doubt, @errand) = (6, spot)
-  }
+// It also looks into gaps in its memory, though less often.
+pub fn Mind.wonder(edit self, fish: Fish, edit rng: Rng) {
+  if @doubt > 0 or not rng.chance(0.13) { return }
+  spot = space.somewhere_within(edit rng, 16, space.position(fish.at))
+  belief = fish.memory.recall(space.nearest_cell(spot))
+  if belief == :rock or (belief == :unknown and rng.chance(0.06)) { (@doubt, @errand) = (3, spot) }
 }
 
 pub fn Mind.notice(edit self, news: News) {
   // A fish that's checking a wall follows it for longer if it's new.
-  if news.has_new_wall and @doubt > 0 { @doubt += 0.07 }
-  if news.changed.is_empty() { return }
+  if news.has_new_wall and @doubt > 0 { @doubt += 0.08 }
+
+  // It inspects one change and then moves on, so a ghost is worn away by many short visits.
+  if news.changed.is_empty() or @curiosity > 0 { return }
 
   var sum = Vec2.zero()
   for cell in news.changed { sum += space.center(cell) }
   (@curiosity, @interest) = (1, sum / F32(news.changed.size))
-  (@doubt, @errand) = (5, none)
+  @doubt = 0
 }
 
 pub fn Mind.flee(edit self, away: Vec2) {
@@ -81,7 +84,7 @@ pub fn Mind.flee(edit self, away: Vec2) {
 // Chooses a heading and a speed. `urge` is the pull of the water that others have stirred.
 pub fn Mind.decide(edit self, fish: Fish, urge: Vec2) {
   at = space.position(fish.at)
-  if @curiosity > 0.7 {
+  if @curiosity > 0.55 {
     @wanted_heading = (@interest - at).normalize() else @heading
     @wanted_speed = inspecting_speed
     return

@@ -1,4 +1,4 @@
-import shading { vec2 }
+import shading { direction, vec2 }
 import ../rules/habitat { Habitat }
 import ./pool { middle }
 import ./school { glide, step_seconds }
@@ -25,7 +25,7 @@ fn closest_approach(had_pillar: Bool) -> F32 {
   }
 
   for cell in pillar { habitat.carve(cell) }
-  var mind = Mind { ..Mind(edit rng, middle), character: 0.5, heading: vec2(1, 0) }
+  var mind = Mind { ..Mind(edit rng, middle, vec2(1, 0)), character: 0.5 }
   for _ in 0..240 {
     at = space.position(habitat.fish[0].at)
     closest = min(closest, (at - middle).length())

@@ -17,7 +17,7 @@ const turns: [Vec2; _] = [
 // by `wall_appeal`. `daring` is positive for a fish that's drawn to water that it doesn't know.
 // `conformity` is how much it goes along with other fish.
 pub table Manner | berth: F32 | wall_appeal: F32 | daring: F32 | conformity: F32 {
-  cruising       | 10         | 0                | -0.3        | 1
+  cruising       | 10         | 0                | -1.4        | 1
   scouting       | 7          | 0                | 0.6         | 0.5
   checking       | 2.5        | 0.4              | 0.2         | 0.15
 }

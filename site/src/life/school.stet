@@ -1,6 +1,6 @@
 // All of the fish. Each mind proposes a move, and the habitat decides whether it can be made.
 import random { Rng }
-import shading { Vec2 }
+import shading { Vec2, vec2 }
 import ../rules/habitat { Habitat }
 import ./mind { Mind }
 import ./space
@@ -21,11 +21,15 @@ pub type School {
 
 pub fn School.new(seed: u16) -> School { School { rng: random.new(seed) } }
 
-// Scatters fish over a circle, leaving out any that would land in rock.
+// Sets fish milling around a center, leaving out any that would land in rock.
 pub fn School.release(edit self, edit habitat: Habitat, count: Int, center: Vec2, radius: F32) {
+  spin: F32 = if @rng.chance(0.5) { 1 } else { -1 }
   for _ in 0..count {
     at = space.somewhere_within(edit @rng, radius, center)
-    if habitat.release(space.nearest_cell(at).middle()) { @minds.push(Mind(edit @rng, at)) }
+    heading = (at - center).perpendicular().normalize() else vec2(1, 0)
+    if habitat.release(space.nearest_cell(at).middle()) {
+      @minds.push(Mind(edit @rng, at, heading * spin))
+    }
   }
 }
 
@@ -42,12 +46,9 @@ pub fn School.step(edit self, edit habitat: Habitat) {
 
 fn School.think(edit self, edit habitat: Habitat, index: Size) {
   edit mind = @minds[index]
-  mind.notice(habitat.sense(index))
   at = space.position(habitat.fish[index].at)
-  if @rng.chance(0.15) {
-    mind.wonder_about(habitat.fish[index], space.somewhere_within(edit @rng, 16, at))
-  }
-
+  mind.notice(habitat.sense(index))
+  mind.wonder(habitat.fish[index], edit @rng)
   whim = mind.heading.perpendicular() * space.between(edit @rng, -0.3, 0.3)
   mind.decide(habitat.fish[index], whim + @wake.urge(at, mind.heading))
   @wake.stir(at, mind.heading)

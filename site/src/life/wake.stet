@@ -39,5 +39,5 @@ pub fn Wake.urge(self, at: Vec2, heading: Vec2) -> Vec2 {
   ahead = @squares[index_of(at + heading * 2)]
   side = heading.perpendicular()
   (left, right) = (@squares[index_of(at - side * 3)].crowd, @squares[index_of(at + side * 3)].crowd)
-  ahead.push * (1.3 / (ahead.crowd + 2)) + side * ((left - right) / (left + right + 20) * 1.5)
+  ahead.push * (1.8 / (ahead.crowd + 2)) + side * ((left - right) / (left + right + 20) * 1.5)
 }

@@ -10,7 +10,7 @@ import ./school { School, step_seconds }
 import ./space
 
 // How many fish a chamber starts with, for each square of its radius.
-const crowding: F32 = 0.4
+const crowding: F32 = 0.42
 
 pub const chisel_radius: F32 = 5
 
@@ -33,7 +33,7 @@ pub fn World.new(seed: u16) -> World {
   for room in layout.chambers { world.furnish(room) }
   for room in layout.chambers {
     count = (room.radius * room.radius * crowding).to_int_clamped()
-    world.school.release(edit world.habitat, count, room.center, room.radius * 0.7)
+    world.school.release(edit world.habitat, count, room.center, room.radius * 0.55)
   }
 
   world
@@ -43,7 +43,7 @@ pub fn World.new(seed: u16) -> World {
 fn World.furnish(edit self, room: Chamber) {
   if room.radius < 25 { return }
   side = direction(space.between(edit @rng, 0, tau)) * room.radius
-  for (offset, size) in [(F32(0.13), F32(0.23)), (-0.55, 0.13)] {
+  for (offset, size) in [(F32(0.08), F32(0.25)), (-0.62, 0.13)] {
     var stone =
       Boulder(Outline { ..@pick_stone(room.center + side * offset), radius: room.radius * size })
     stone.spread_to(1, edit @habitat)

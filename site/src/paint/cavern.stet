@@ -1,8 +1,9 @@
 // The cave as the fish remember it. Water and rock only show where they're remembered, and grow
 // brighter as more fish agree. The real cave is used only to mark where the fish are wrong.
-import shading { Rgb, Vec2, exp, mix, noise, rgb, saturate, sin, smoothstep, vec2 }
+import shading { Rgb, Vec2, black, exp, mix, noise, rgb, saturate, sin, smoothstep, vec2 }
 import ./chart { Chart, Reading }
 import ./patterns { Shard, clouds, shard_at }
+import ./scene { Scene }
 
 const darkness = rgb(0.0012, 0.0016, 0.004)
 const deep_water = rgb(0.001, 0.014, 0.042)
@@ -11,21 +12,42 @@ const ochre = rgb(0.62, 0.27, 0.085)
 const rust = rgb(0.3, 0.085, 0.045)
 const slate = rgb(0.05, 0.035, 0.085)
 const violet = rgb(0.42, 0.2, 1.3)
-
-const shard_size: F32 = 2.7
-
-// What every shader needs to know about the frame. `pixel` is a pixel's width, in cells.
-pub data Scene { time: F32, pixel: F32 }
+const gold = rgb(1, 0.55, 0.06)
+const lamplight = rgb(0.5, 0.46, 0.4)
 
 pub fn color_at(at: Vec2, chart: Chart, scene: Scene) -> Rgb {
-  shard = shard_at(at, shard_size)
-  (here, nearby) = (chart.at(at), chart.around(at))
+  shard = shard_at(at)
 
   // Reading a little toward the shard's center makes the shore follow the stones.
-  shore = chart.at(at.mix(shard.center, 0.35))
-  is_wall = smoothstep(-0.3, 0.3, (min(shore.solid, shore.real) - 0.5) / scene.pixel)
-  lit = water(at, here, nearby, scene).mix(wall(at, shard, chart, scene), is_wall)
-  darkness + lit + ghost(at, shard, chart, scene)
+  shore = chart.at(at.mix(shard.center, 0.3))
+  is_rock = smoothstep(-0.3, 0.3, (shore.real - 0.5) / min(scene.pixel, 1))
+  nearby = chart.around(at)
+  wet = water(at, chart.at(at), nearby, scene)
+  dry = unnoticed(wet, shard, scene)
+    .mix(wall(at, shard, chart, scene), noticed(shore, nearby, shard))
+  darkness + wet.mix(dry, is_rock) + ghost(at, shard, chart, scene) + truth(at, shard, chart, scene)
+}
+
+// A new stone appears a shard at a time, as more of the fish come across it. They can't feel its
+// middle, so that goes by what they believe nearby.
+fn noticed(here: Reading, nearby: Reading, shard: Shard) -> F32 {
+  belief = max(here.solid / max(here.real, 0.3), nearby.solid * 2.6)
+  smoothstep(0, 0.15, belief - shard.luck.y * 0.5)
+}
+
+// Until then it's only a tracing, over the water that they remember.
+fn unnoticed(wet: Rgb, shard: Shard, scene: Scene) -> Rgb {
+  wet * 0.3 + gold * (smoothstep(0.06 + scene.pixel, 0, shard.inset) * 0.35)
+}
+
+// The lantern traces the real shore, and shows rock and water that no fish has found.
+fn truth(at: Vec2, shard: Shard, chart: Chart, scene: Scene) -> Rgb {
+  here = chart.at(at)
+  shoreline = smoothstep(0.03 + min(scene.pixel, 1) * 0.4, 0, (here.real - 0.5).abs())
+  stones =
+    here.real * smoothstep(0.02, 0.14 + scene.pixel, shard.inset) * mix(0.008, 0.024, shard.luck.x)
+  unfound = deep_water * ((1 - here.real) * exp(-here.votes) * 0.7)
+  (lamplight * (shoreline * 0.6 + stones) + unfound) * scene.lantern_light(at)
 }
 
 // How bright a point is when this many fish remember it.
@@ -57,25 +79,17 @@ fn wall(at: Vec2, shard: Shard, chart: Chart, scene: Scene) -> Rgb {
   color * (light * grain * mix(0.12, 1, crack))
 }
 
-// No fish has felt the middle of a boulder, so there its ghost is as strong as the ghost around it.
-fn haunting(at: Vec2, chart: Chart) -> F32 {
-  (here, nearby) = (chart.at(at), chart.around(at))
-  unsure = max(nearby.votes * 0.9 - here.votes, 0)
-  guess = smoothstep(0, 0.3, nearby.ghost) * (1 - here.real)
-  (here.ghost * here.votes + guess * unsure) / (here.votes + unsure + 0.01)
-}
-
 // A ghost is made of the same shards as its rock was, and they shrink as the fish change their
 // minds.
 fn ghost(at: Vec2, shard: Shard, chart: Chart, scene: Scene) -> Rgb {
   aura = chart.around(at).ghost
-  if aura < 0.001 { return shading.black }
+  if aura < 0.001 { return black }
 
-  belief = haunting(shard.center, chart)
-  radius = belief.sqrt() * mix(1.3, 2.6, shard.luck.x) - 0.25
+  belief = max(chart.at(shard.center).ghost, 0.0001)
+  radius = belief.pow(0.4) * mix(1.3, 2.6, shard.luck.x) - 0.25
   inside = min(shard.inset - 0.1, radius - (at - shard.center).length())
   body = smoothstep(0, scene.pixel, inside) * (0.3 + exp(max(inside, 0) * -4))
   flicker = 0.8 + sin(scene.time * 1.4 + shard.luck.y * 40) * 0.25
-  mist = clouds(at / 3 + vec2(0.1, 0.25) * scene.time) * (haunting(at, chart) * 0.16 + aura * 0.25)
+  mist = clouds(at / 3 + vec2(0.1, 0.25) * scene.time) * (chart.at(at).ghost * 0.16 + aura * 0.25)
   violet * (body * flicker * (0.4 + belief * 0.8) + mist)
 }

@@ -1,40 +1,64 @@
 // Turns a tally of memories into two small textures, which the cave is painted from.
 import gpu
 import graphics { Frame, Texture }
-import shading { Vec2, exp, rgba, smoothstep, transparent, vec2 }
+import shading { Rgba, Vec2, exp, gray, rgba, smoothstep, transparent, vec2 }
 import ../life/space { cave_size }
 import ../rules/cave { Cave }
 import ../rules/grid { columns, rows }
 import ../rules/tally { Tally }
+
+// Fish keep away from rock, so few of those that pass it ever feel it. Their votes count for more.
+const rock_weight: F32 = 5
 
 // `sharp` is blurred just enough to hide the grid, and `wide` is blurred over several cells.
 pub type Chart { sharp: Texture, wide: Texture }
 
 // What's believed about one point, and what's true of it. All but `votes` run from 0 to 1.
 pub data Reading {
-  solid: F32,  // The share of fish that remember rock. What none knows counts as rock.
+  solid: F32,  // The share of the vote for rock. What none knows counts as rock.
   votes: F32,  // How many fish remember anything.
-  ghost: F32,  // The share that remember rock where there's water.
+  ghost: F32,  // How strongly rock is remembered where there's water.
   real: F32,   // Whether there's really rock.
 }
 
 pub fn Chart.new(edit frame: Frame, tally: Tally, cave: Cave) -> Chart {
+  cells = count_votes(edit frame, tally, cave)
+  wide = blur(edit frame, blur(edit frame, cells, 1), 2)
+  Chart { sharp: blur(edit frame, fill_ghosts(edit frame, cells, wide), 0.42), wide }
+}
+
+// A texture with a pixel for each cell, whose four channels are a Reading's fields.
+fn count_votes(edit frame: Frame, tally: Tally, cave: Cave) -> Texture {
   (rock_votes, water_votes) = (gpu.Buffer.of(tally.rock), gpu.Buffer.of(tally.water))
   solid = gpu.Buffer.of(cave.solid)
-  cells = frame.render_to_texture(columns, rows, transparent, (edit pass) => {
+  frame.render_to_texture(columns, rows, transparent, (edit pass) => {
     pass.fill_with_alpha(:replace, pixel => {
       index = space.nearest_cell(pixel.position_2d()).index()
       (rock, water) = (F32(rock_votes.items()[index]), F32(water_votes.items()[index]))
       real = F32(solid.items()[index])
-      votes = rock + water
-      rgba(1 - water / (votes + 0.01), votes, rock / (votes + 0.01) * (1 - real), real)
+      total = rock * rock_weight + water + 0.01
+
+      // A ghost that's outvoted still shows faintly, for as long as some fish believe in it.
+      belief = max(rock * rock_weight / total, 0.55 * rock / (rock + 14))
+      rgba(1 - water / total, rock + water, belief * (1 - real), real)
     })
   })
+}
 
-  Chart {
-    sharp: blur(edit frame, cells, 0.42),
-    wide: blur(edit frame, blur(edit frame, cells, 1), 2),
-  }
+// No fish has felt the middle of a boulder, so its ghost would be hollow. This spreads a ghost over
+// the cells nearby that were once rock.
+fn fill_ghosts(edit frame: Frame, cells: Texture, wide: Texture) -> Texture {
+  ever_rock = frame.render_to_persistent_texture(1, columns, rows, (edit pass, before) => {
+    pass.fill(pixel => gray(max(before.sample(pixel.uv).r, cells.sample(pixel.uv).a).round()))
+  })
+
+  frame.render_to_texture(columns, rows, transparent, (edit pass) => {
+    pass.fill_with_alpha(:replace, pixel => {
+      cell = cells.sample(pixel.uv)
+      is_removed = ever_rock.sample(pixel.uv).r * (1 - cell.a)
+      Rgba { ..cell, b: max(cell.b, min(wide.sample(pixel.uv).b * 2.3, 0.9) * is_removed) }
+    })
+  })
 }
 
 // `spacing` is the distance between samples, in cells.

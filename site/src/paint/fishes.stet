@@ -4,7 +4,7 @@ import shading { Quad, Rgba, Vec2, rgb, saturate, sin, smoothstep, vec2 }
 import ../life/mind { Mind }
 import ../life/space
 import ../rules/fish { Fish }
-import ./cavern { Scene }
+import ./scene { Scene }
 
 const ivory = rgb(0.8, 0.74, 0.7)
 const blush = rgb(0.8, 0.42, 0.42)

@@ -11,13 +11,15 @@ pub fn scatter(at: Vec2) -> Vec2 {
 // Noise at two scales. The finer one is turned, which hides the grid that they're built on.
 pub fn clouds(at: Vec2) -> F32 { noise(at) * 0.65 + noise(at.rotate(vec2(1.9, 1.4))) * 0.35 }
 
+const shard_size: F32 = 2.7
+
 // One stone of a crazy paving. `inset` is how far a point is from the stone's edge, and `luck` is
 // the stone's own pair of random numbers.
 pub data Shard { center: Vec2, inset: F32, luck: Vec2 }
 
-// The shard that a point is on, where shards are about `size` across.
-pub fn shard_at(at: Vec2, size: F32) -> Shard {
-  point = at / size
+// The shard that a point is on.
+pub fn shard_at(at: Vec2) -> Shard {
+  point = at / shard_size
   var nearest = point + 9, second = point + 9
   for k in 0..9 {
     square = point.map(floor) + vec2(F32(k % 3 - 1), F32(k / 3 - 1))
@@ -31,5 +33,9 @@ pub fn shard_at(at: Vec2, size: F32) -> Shard {
   }
 
   gap = (second - point).length() - (nearest - point).length()
-  Shard { center: nearest * size, inset: gap * size / 2, luck: scatter(nearest.map(floor) + 71) }
+  Shard {
+    center: nearest * shard_size,
+    inset: gap * shard_size / 2,
+    luck: scatter(nearest.map(floor) + 71),
+  }
 }

@@ -3,17 +3,33 @@ import browser
 import gpu
 import graphics { Frame }
 import shading { Camera2d, black, exp }
+import ../hand { Hand, Tool }
 import ../life/space { cave_size }
 import ../life/world { World }
-import ./cavern { Scene }
+import ./cavern
+import ./cursor
+import ./scene { Scene }
 import ./chart { Chart }
 import ./fishes { Figure }
 import ./trails
 
 // `seconds` is how far the world has moved on since the last frame.
-pub fn draw(canvas: HTMLCanvasElement, world: World, view: Camera2d, seconds: F32) {
+pub fn draw(
+  canvas: HTMLCanvasElement,
+  world: World,
+  hand: Hand,
+  tool: Tool,
+  view: Camera2d,
+  seconds: F32,
+) {
   var frame = Frame(canvas)
-  scene = Scene { time: F32(world.seconds), pixel: view.size.y / F32(frame.height) }
+  scene = Scene {
+    time: F32(world.seconds),
+    pixel: view.size.y / F32(frame.height),
+    lantern: hand.at else cave_size / 2,
+    lantern_reach: if hand.at is none { 0 } else { 32 },
+  }
+
   map = Chart(edit frame, world.habitat.tally, world.habitat.cave)
   minds = world.school.minds
   figures = gpu.Buffer.of(List.filled_by(minds.size, k => Figure(world.habitat.fish[k], minds[k])))
@@ -32,6 +48,7 @@ pub fn draw(canvas: HTMLCanvasElement, world: World, view: Camera2d, seconds: F3
       figure => figure.quad(),
       (pixel, figure) => figure.color_at(pixel, scene),
     )
+    cursor.draw(edit pass, hand, tool, world, scene)
   })
 }
 

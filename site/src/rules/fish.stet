@@ -5,8 +5,8 @@ import ./grid { Cell, Point, Stride }
 import ./memory { Memory, are_further_than, votes_of_others }
 import ./tally { Belief, Tally }
 
-// How far a fish can feel the water that it pushes, in cells. That's about its own length.
-pub const sensing_range = 3
+// How far a fish can feel the water that it pushes, in cells. That's about twice its own length.
+pub const sensing_range = 4
 
 pub type Fish { pub readonly at: Point, pub readonly memory: Memory }
 

@@ -11,8 +11,8 @@ fn pool(rocks: [Cell]) -> Cave {
 const start = Cell { x: 20, y: 20 }
 const next_door = Cell { x: 21, y: 20 }
 
-test "a fish senses three cells away, and no further" {
-  (near, far) = (Cell { x: 23, y: 20 }, Cell { x: 23, y: 21 })
+test "a fish senses four cells away, and no further" {
+  (near, far) = (Cell { x: 24, y: 20 }, Cell { x: 24, y: 21 })
   var fish = Fish(start.middle()), tally = Tally()
   news = fish.sense(pool([near, far]), edit tally)
   expect fish.memory.recall(near) == :rock

@@ -1,0 +1,56 @@
+// The viewer's hand, which turns presses and drags into changes to the world.
+import shading { Vec2 }
+import ./life/boulder { Outline }
+import ./life/world { World }
+
+pub table Tool | label: Str | key: Str | hint: Str {
+  stone        | "Stone"    | "1"      | "Drag a boulder away to leave its ghost, or press the water to add one."
+  carve        | "Carve"    | "2"      | "Drag through the rock. A new passage stays dark until a fish finds it."
+}
+
+// What the pointer did, and where in the cave.
+pub type Touch = press(Tool, Vec2) | move(Vec2) | release | leave
+
+// `using` is the tool that's held down. `grip` reaches from the hand to the center of the stone
+// that it carries.
+pub type Hand {
+  pub readonly at: Vec2? = none,
+  pub readonly carried: Outline? = none,
+  using: Tool? = none,
+  grip: Vec2 = Vec2.zero(),
+}
+
+pub fn Hand.new() -> Hand { Hand {} }
+
+pub fn Hand.apply(edit self, touch: Touch, edit world: World) {
+  match touch {
+    :press(tool, at) => @press(tool, at, edit world)
+    :move(to) => @move(to, edit world)
+    :release => @release(edit world)
+    :leave => @at = none
+  }
+}
+
+fn Hand.press(edit self, tool: Tool, at: Vec2, edit world: World) {
+  // A release can go missing, as when a menu opens, and the stone mustn't be lost with it.
+  @release(edit world)
+  (@using, @at) = (tool, at)
+  match tool {
+    :stone => {
+      stone = world.lift_stone(at) else world.pick_stone(at)
+      (@carried, @grip) = (stone, stone.center - at)
+    }
+    :carve => world.carve(at, at)
+  }
+}
+
+fn Hand.move(edit self, to: Vec2, edit world: World) {
+  if @using == :carve { world.carve(@at else to, to) }
+  if edit @carried is some(stone) { stone.center = to + @grip }
+  @at = to
+}
+
+fn Hand.release(edit self, edit world: World) {
+  if @carried.take() is some(stone) { world.drop_stone(stone) }
+  @using = none
+}

@@ -1,0 +1,55 @@
+// What the viewer's hand holds, or is about to act on.
+import gpu
+import graphics { RenderPass }
+import shading { Quad, Rgba, Vec2, black, mix, rgb, saturate, smoothstep, vec2 }
+import ../hand { Hand, Tool }
+import ../life/boulder { Outline }
+import ../life/world { World, chisel_radius }
+import ./patterns { shard_at }
+import ./scene { Scene }
+
+const chalk = rgb(0.9, 0.82, 0.62)
+const dry_stone = rgb(0.5, 0.3, 0.16)
+
+pub fn draw(edit pass: RenderPass, hand: Hand, tool: Tool, world: World, scene: Scene) {
+  at = hand.at else return
+  if hand.carried is some(carried) {
+    pass.draw_quads(
+      gpu.Buffer.of([carried]),
+      :alpha,
+      quad_around,
+      (pixel, stone) => lifted(pixel.position_2d(), stone, scene),
+    )
+  } else if tool == :carve {
+    pass.draw_quads(
+      gpu.Buffer.of([at]),
+      :alpha,
+      center => Quad.square(center, chisel_radius + 2),
+      (pixel, center) => line((pixel.position_2d() - center).length() - chisel_radius, scene),
+    )
+  } else if tool == :stone and world.boulders.first_where(one => one.is_under(at)) is some(under) {
+    pass.draw_quads(
+      gpu.Buffer.of([under.outline]),
+      :alpha,
+      quad_around,
+      (pixel, stone) => line((stone.reach(pixel.position_2d()) - 1) * stone.radius - 0.7, scene),
+    )
+  }
+}
+
+fn quad_around(stone: Outline) -> Quad { Quad.square(stone.center, stone.radius * 1.6 + 3) }
+
+fn line(distance: F32, scene: Scene) -> Rgba {
+  chalk.with_alpha(smoothstep(1.5, 0.3, distance.abs() / scene.pixel) * 0.7)
+}
+
+// A stone that's held above the water, with its shadow below it.
+fn lifted(at: Vec2, stone: Outline, scene: Scene) -> Rgba {
+  shard = shard_at(at - stone.center)
+  facing = saturate(0.6 - shard.center.dot(vec2(0.3, 0.45)) / stone.radius)
+  crack = smoothstep(0.02, 0.14 + scene.pixel, shard.inset)
+  color = dry_stone * ((0.12 + facing) * mix(0.7, 1.1, shard.luck.x) * mix(0.25, 1, crack))
+  cover = smoothstep(0, scene.pixel, (1 - stone.reach(at)) * stone.radius)
+  shadow = smoothstep(1.3, 0.8, stone.reach(at - vec2(1.4, 2.2))) * 0.8
+  black.mix(color, cover).with_alpha(max(cover, shadow))
+}
