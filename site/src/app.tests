@@ -4,10 +4,10 @@ import test_tabs { BrowserTab, css, open_blank_tab, wait }
 
 with test_tabs
 
-// The middles of the largest chamber and of one with no boulders, and a place that's deep in the
-// rock.
+// These are the same in every cave. The alcove is a small chamber with no boulders.
 const hall = vec2(136, 102)
 const alcove = vec2(122, 31)
+const grotto = vec2(190, 23)
 const bedrock = vec2(222, 12)
 
 data Color { r: Int, g: Int, b: Int }
@@ -29,6 +29,10 @@ fn is_ghost(color: Color) -> Bool {
 }
 
 fn is_gold(color: Color) -> Bool { color.r > 170 and color.g > 130 and color.r > color.b + 70 }
+
+fn is_green(color: Color) -> Bool {
+  color.g > 130 and color.g > color.r + 20 and color.g > color.b + 30
+}
 
 fn open() -> BrowserTab {
   tab = open_blank_tab()
@@ -80,6 +84,17 @@ fn colors_within(tab: BrowserTab, radius: F32, at: Vec2) -> List<Color> {
   )
 }
 
+// Searches a ring, from this radius outward, for something as small as a fish.
+fn is_seen_around(tab: BrowserTab, at: Vec2, radius: F32, is_wanted: fn(Color) -> Bool) -> Bool {
+  for k in 0..600 {
+    if is_wanted(color_at(tab, at + shading.direction(F32(k) * 2.4) * (radius + F32(k) / 150))) {
+      return true
+    }
+  }
+
+  false
+}
+
 test "the fish paint the water and its walls out of the dark" {
   set_time_limit(3m)
   tab = open()
@@ -120,4 +135,18 @@ test "a boulder that's carried off leaves a ghost, and is painted where it lands
   watch(tab, 8s)
   expect colors_within(tab, 8, hall).count(is_ghost) > 5
   expect colors_within(tab, 10, alcove).count(is_wall) > 5
+  expect is_seen_around(tab, hall, 7, is_gold)
+}
+
+test "food glows in the dark, and so do the fish that eat it" {
+  set_time_limit(3m)
+  tab = open()
+  tab.click("Food")
+  drag(tab, grotto, grotto)
+  drag(tab, alcove, alcove)
+  watch(tab, 4s)
+  expect colors_within(tab, 4, grotto).any(is_green)
+
+  // No crumb lands this far from where it was dropped.
+  expect is_seen_around(tab, alcove, 8, is_green)
 }

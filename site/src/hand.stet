@@ -6,6 +6,7 @@ import ./life/world { World }
 pub table Tool | label: Str | key: Str | hint: Str {
   stone        | "Stone"    | "1"      | "Drag a boulder away to leave its ghost, or press the water to add one."
   carve        | "Carve"    | "2"      | "Drag through the rock. A new passage stays dark until a fish finds it."
+  food         | "Food"     | "3"      | "Scatter food to lure the fish. They make their home where they're fed."
 }
 
 // What the pointer did, and where in the cave.
@@ -18,6 +19,7 @@ pub type Hand {
   pub readonly carried: Outline? = none,
   using: Tool? = none,
   grip: Vec2 = Vec2.zero(),
+  last_sprinkle: Vec2 = Vec2.zero(),
 }
 
 pub fn Hand.new() -> Hand { Hand {} }
@@ -41,13 +43,20 @@ fn Hand.press(edit self, tool: Tool, at: Vec2, edit world: World) {
       (@carried, @grip) = (stone, stone.center - at)
     }
     :carve => world.carve(at, at)
+    :food => @sprinkle(at, 9, edit world)
   }
 }
 
 fn Hand.move(edit self, to: Vec2, edit world: World) {
   if @using == :carve { world.carve(@at else to, to) }
+  if @using == :food and (to - @last_sprinkle).length() > 6 { @sprinkle(to, 2, edit world) }
   if edit @carried is some(stone) { stone.center = to + @grip }
   @at = to
+}
+
+fn Hand.sprinkle(edit self, at: Vec2, crumbs: Int, edit world: World) {
+  world.drop_food(at, crumbs)
+  @last_sprinkle = at
 }
 
 fn Hand.release(edit self, edit world: World) {

@@ -16,6 +16,7 @@ pub fn press_key(event: KeyEvent) {
 table icon_of(tool: Tool) -> icons.Drawing {
   :stone => icons.mountain
   :carve => icons.pickaxe
+  :food  => icons.shrimp
 }
 
 pub view Toolbar() {

@@ -13,23 +13,22 @@ const fleeing_speed: F32 = 18
 const inspecting_speed: F32 = 1.2
 
 const curiosity_seconds: F32 = 3
+const fullness_seconds: F32 = 20
 
-// `character` is a fixed number from 0 to 1, and `stroke` is the angle that the tail has reached in
-// its cycle. `doubt` is how many more seconds the fish will spend feeling its way along walls,
-// starting with the one at `errand`. `curiosity` fades from 1 after it has found a change at
-// `interest`.
 pub data Mind {
-  character: F32,
+  character: F32,  // A fixed number from 0 to 1.
   home: Vec2,
   heading: Vec2,
   wanted_heading: Vec2,
   speed: F32 = 0,
   wanted_speed: F32 = 0,
-  stroke: F32,
-  doubt: F32 = 0,
-  errand: Vec2? = none,
-  curiosity: F32 = 0,
-  interest: Vec2 = Vec2.zero(),
+  stroke: F32,                   // The angle that the tail has reached in its cycle.
+  doubt: F32 = 0,                // How many more seconds it will spend feeling its way along walls.
+  errand: Vec2? = none,          // The spot that it has set out to check.
+  curiosity: F32 = 0,            // This fades from 1 after it has found a change.
+  interest: Vec2 = Vec2.zero(),  // Where that change was.
+  craving: Vec2? = none,         // The food that it can smell.
+  fullness: F32 = 0,             // This fades from 1 after it has eaten.
 }
 
 pub fn Mind.new(edit rng: Rng, home: Vec2, heading: Vec2) -> Mind {
@@ -51,6 +50,7 @@ pub fn Mind.velocity(self) -> Vec2 { @heading * @speed }
 fn Mind.homesickness(self, at: Vec2) -> F32 { smoothstep(18, 38, (@home - at).length()) }
 
 fn Mind.manner(self) -> Manner {
+  if @craving is not none { return :foraging }
   if @doubt > 0 { :checking } else if @is_scout() { :scouting } else { :cruising }
 }
 
@@ -77,6 +77,9 @@ pub fn Mind.notice(edit self, news: News) {
   @doubt = 0
 }
 
+// A fish makes its home where it's fed, so food can settle fish in a new part of the cave.
+pub fn Mind.eat(edit self, at: Vec2) { (@fullness, @craving, @home) = (1, none, at) }
+
 pub fn Mind.flee(edit self, away: Vec2) {
   (@wanted_heading, @heading, @speed) = (away, away, fleeing_speed)
 }
@@ -91,13 +94,12 @@ pub fn Mind.decide(edit self, fish: Fish, urge: Vec2) {
   }
 
   if @errand is some(spot) and (@doubt == 0 or (spot - at).length() < 4) { @errand = none }
-  to_errand = ((@errand else at) - at).normalize_or_zero() * 2
+  to_goal = ((@craving else @errand else at) - at).normalize_or_zero() * 2
   to_home = (@home - at).normalize_or_zero() * @homesickness(at)
-  desire = @heading + urge * @manner().conformity + to_errand + to_home
+  desire = @heading + urge * @manner().conformity + to_goal + to_home
   way = route.choose(fish, @manner(), @heading, desire)
   @wanted_heading = way.heading
-  @wanted_speed = cruising_speed * mix(1.15, 0.85, @character) * way.confidence
-    * (if @doubt > 0 { 0.6 } else { 1 })
+  @wanted_speed = cruising_speed * mix(1.15, 0.85, @character) * way.confidence * @manner().pace
 }
 
 // Turns and speeds up toward what was last decided.
@@ -108,6 +110,7 @@ pub fn Mind.advance(edit self, at: Vec2, seconds: F32) {
   @speed = mix(@speed, @wanted_speed, seconds * 4)
   @stroke = modulo(@stroke + (5 + @speed * 1.1) * seconds, tau)
   @doubt = max(@doubt - seconds, 0)
+  @fullness = max(@fullness - seconds / fullness_seconds, 0)
   @curiosity = max(@curiosity - seconds / curiosity_seconds, 0)
   @home = @home.mix(at, @homesickness(at) * seconds / (if @is_scout() { 0.5 } else { 25 }))
 }

@@ -2,6 +2,7 @@
 import random { Rng }
 import shading { Vec2, vec2 }
 import ../rules/habitat { Habitat }
+import ./food { Food }
 import ./mind { Mind }
 import ./space
 import ./wake { Wake }
@@ -33,14 +34,30 @@ pub fn School.release(edit self, edit habitat: Habitat, count: Int, center: Vec2
   }
 }
 
-pub fn School.step(edit self, edit habitat: Habitat) {
+pub fn School.step(edit self, edit habitat: Habitat, edit food: Food) {
   @turn = (@turn + 1) % steps_per_thought
   if @turn == 0 { @wake.fade() }
-  for index in @turn..@minds.size by steps_per_thought { @think(edit habitat, index) }
+  for index in @turn..@minds.size by steps_per_thought {
+    @forage(edit food, index, space.position(habitat.fish[index].at))
+    @think(edit habitat, index)
+  }
 
   for index, edit mind in @minds {
     mind.advance(space.position(habitat.fish[index].at), step_seconds)
     glide(edit habitat, index, mind.velocity() * step_seconds)
+  }
+}
+
+// A blind fish misses most of its snaps, so it has to circle a crumb for a while.
+fn School.forage(edit self, edit food: Food, index: Size, at: Vec2) {
+  edit mind = @minds[index]
+  mind.craving = none
+  if mind.fullness > 0 { return }
+  crumb = food.smelled_from(space.nearest_cell(at)) else return
+  mind.craving = food.crumbs[crumb].at
+  if (food.crumbs[crumb].at - at).length() < 1.5 and @rng.chance(0.12) {
+    food.bite(crumb)
+    mind.eat(at)
   }
 }
 

@@ -3,7 +3,8 @@ import ./pool { middle }
 const pillar_radius: F32 = 7
 
 fn run(edit school: School, edit habitat: Habitat, seconds: Int) {
-  for _ in 0..seconds * 60 { school.step(edit habitat) }
+  var no_food = Food()
+  for _ in 0..seconds * 60 { school.step(edit habitat, edit no_food) }
 }
 
 // 150 fish that have had a minute to learn their pool.

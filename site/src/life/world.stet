@@ -5,6 +5,7 @@ import random { Rng }
 import shading { Vec2, direction }
 import ../rules/habitat { Habitat }
 import ./boulder { Boulder, Outline }
+import ./food { Food }
 import ./layout { Chamber }
 import ./school { School, step_seconds }
 import ./space
@@ -18,6 +19,7 @@ pub type World {
   pub readonly habitat: Habitat,
   pub readonly school: School,
   pub readonly boulders: List<Boulder> = [],
+  pub readonly food: Food = Food(),
   pub readonly seconds: F64 = 0.0,
   rng: Rng,
 }
@@ -53,7 +55,8 @@ fn World.furnish(edit self, room: Chamber) {
 
 pub fn World.step(edit self) {
   @seconds += step_seconds
-  @school.step(edit @habitat)
+  @food.step(@habitat.cave, step_seconds)
+  @school.step(edit @habitat, edit @food)
   for edit stone in @boulders {
     if stone.is_sinking() { stone.sink(edit @habitat, edit @school) }
   }
@@ -90,3 +93,9 @@ pub fn World.lift_stone(edit self, at: Vec2) -> Outline? {
 }
 
 pub fn World.drop_stone(edit self, outline: Outline) { @boulders.push(Boulder(outline)) }
+
+pub fn World.drop_food(edit self, at: Vec2, crumbs: Int) {
+  for _ in 0..crumbs {
+    @food.add_crumb(space.somewhere_within(edit @rng, 4, at), @habitat.cave)
+  }
+}

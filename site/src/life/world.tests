@@ -56,3 +56,14 @@ test "a boulder that's carved away is gone" {
   world.step()
   expect world.boulders.size == count - 1
 }
+
+test "food lures fish down a new passage, and each bite feeds one of them" {
+  var world = World(1)
+  (mouth, end) = (vec2(192, 86), vec2(192, 46))
+  world.carve(mouth, end)
+  run(edit world, 5)
+  world.drop_food(end, 2)
+  run(edit world, 18)
+  expect world.food.crumbs.is_empty()
+  expect world.school.minds.count(mind => mind.fullness > 0) == 28
+}

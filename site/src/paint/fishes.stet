@@ -4,6 +4,7 @@ import shading { Quad, Rgba, Vec2, rgb, saturate, sin, smoothstep, vec2 }
 import ../life/mind { Mind }
 import ../life/space
 import ../rules/fish { Fish }
+import ./crumbs { food_glow }
 import ./scene { Scene }
 
 const ivory = rgb(0.8, 0.74, 0.7)
@@ -11,8 +12,17 @@ const blush = rgb(0.8, 0.42, 0.42)
 const gills = rgb(0.75, 0.13, 0.16)
 const gold = rgb(1, 0.62, 0.04)
 
-// All that the GPU is told about a fish. `size` is half its length.
-pub data Figure { at: Vec2, heading: Vec2, size: F32, stroke: F32, character: F32, curiosity: F32 }
+// All that the GPU is told about a fish. `size` is half its length, and it has a `glow` after
+// eating.
+pub data Figure {
+  at: Vec2,
+  heading: Vec2,
+  size: F32,
+  stroke: F32,
+  character: F32,
+  curiosity: F32,
+  glow: F32,
+}
 
 pub fn Figure.new(fish: Fish, mind: Mind) -> Figure {
   Figure {
@@ -22,6 +32,7 @@ pub fn Figure.new(fish: Fish, mind: Mind) -> Figure {
     stroke: mind.stroke,
     character: mind.character,
     curiosity: mind.curiosity,
+    glow: smoothstep(0.4, 0.9, mind.fullness),
   }
 }
 
@@ -43,7 +54,8 @@ pub fn Figure.color_at(self, pixel: Fragment, scene: Scene) -> Rgba {
   flesh = ivory
     .mix(blush, shading.fract(@character * 37))
     .mix(gills, smoothstep(0.17, 0.03, (vec2(x, y) - vec2(0.52, 0.16)).length()) * 0.7)
-  color = flesh.mix(gold, smoothstep(0, 0.5, @curiosity)) * (1 - smoothstep(0.03, 0.3, y) * 0.45)
+  color = flesh.mix(food_glow, @glow * 0.85).mix(gold, smoothstep(0, 0.5, @curiosity))
+    * (1 - smoothstep(0.03, 0.3, y) * 0.45)
   color.with_alpha(max(body * (0.8 + x * 0.2), @fins(x, y, edge) * 0.42))
 }
 

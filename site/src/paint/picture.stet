@@ -7,6 +7,7 @@ import ../hand { Hand, Tool }
 import ../life/space { cave_size }
 import ../life/world { World }
 import ./cavern
+import ./crumbs
 import ./cursor
 import ./scene { Scene }
 import ./chart { Chart }
@@ -48,6 +49,7 @@ pub fn draw(
       figure => figure.quad(),
       (pixel, figure) => figure.color_at(pixel, scene),
     )
+    crumbs.draw(edit pass, world.food.crumbs, scene)
     cursor.draw(edit pass, hand, tool, world, scene)
   })
 }

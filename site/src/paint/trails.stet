@@ -4,6 +4,7 @@ import graphics { Frame, Texture }
 import shading { Camera2d, Quad, Vec2, exp, rgb, smoothstep }
 import ../life/space { cave_size }
 import ../rules/grid { columns, rows }
+import ./crumbs { food_glow }
 import ./fishes { Figure }
 
 const pixels_per_cell = 4
@@ -23,7 +24,7 @@ pub fn extend(edit frame: Frame, figures: gpu.Buffer<Figure>, seconds: F32) -> T
       figure => Quad.square(figure.at - figure.heading, 0.55),
       (pixel, figure) => {
         strength = smoothstep(0.5, 0, (pixel.uv - 0.5).length()) * seconds * 2
-        calm.mix(excited, figure.curiosity).with_alpha(strength)
+        calm.mix(food_glow, figure.glow).mix(excited, figure.curiosity).with_alpha(strength)
       },
     )
   })
