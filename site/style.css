@@ -19,6 +19,9 @@ footer { inset: auto 0.5rem 0.9rem; display: grid; gap: 0.5rem; justify-items: c
 .tools button { border-radius: 1.15rem; color: inherit; }
 .tools button[aria-pressed="true"] { background: #e0a25c2e; color: #ffd9a6; }
 
+.zoom { position: fixed; right: 0.4rem; bottom: 0.5rem; }
+@media (max-width: 860px) { .zoom { bottom: 7.5rem; } }
+
 .no-gpu { position: fixed; inset: 45% 1rem auto; text-align: center; color: #ecd9bd; }
 
 @media (max-width: 560px) {

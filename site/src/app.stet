@@ -2,14 +2,17 @@
 import browser
 import gpu
 import graphics
-import shading { vec2 }
+import shading { Vec2, vec2 }
+import extra/gestures
+import extra/zoomable/buttons
 import widgets/tooltips
+import ./camera { closest_zoom }
 import ./controls
 import ./hand { Hand }
-import ./toolbar { Toolbar }
 import ./life/school { step_seconds }
 import ./life/world { World }
 import ./paint/picture
+import ./toolbar { Toolbar }
 
 var screen: HTMLCanvasElement? = none
 var has_gpu: Bool? = none
@@ -27,28 +30,36 @@ task find_gpu {
   }
 }
 
+// Nothing of the world is kept on the GPU, so while there's none it just waits.
 task play {
-  run while @has_gpu == true and @screen is some(canvas)
+  run while @screen is some(canvas)
 
   var world = World(u16(Random.below(65536))), hand = Hand()
   var last_frame = await Window.next_frame(), unspent = step_seconds / 4
+  controls.open_camera(size_of(canvas))
   loop {
+    // A hidden tab gets no frames, so the gap is limited.
     now = await Window.next_frame()
-
-    // Steps are all the same length. A hidden tab gets no frames, so the gap is limited.
-    unspent = min(unspent + F32(now - last_frame) / 1000, 4.25 * step_seconds)
+    seconds = min(F32(now - last_frame) / 1000, 4 * step_seconds)
     last_frame = now
-    for touch in controls.take_touches() { hand.apply(touch, edit world) }
-    started = world.seconds
+    touches = controls.take_touches()
+    if @has_gpu != true { continue }
+
+    for touch in touches { hand.apply(touch, edit world) }
+    unspent += seconds
     while unspent >= step_seconds {
       world.step()
       unspent -= step_seconds
     }
 
+    controls.advance_camera(size_of(canvas), seconds)
     graphics.resize_to_display(canvas)
-    view = controls.view_of(vec2(F32(canvas.width), F32(canvas.height)))
-    picture.draw(canvas, world, hand, controls.tool, view, F32(world.seconds - started))
+    picture.draw(canvas, world, hand, controls.tool, controls.shown.rectangle(), seconds)
   }
+}
+
+fn size_of(canvas: HTMLCanvasElement) -> Vec2 {
+  vec2(F32(max(canvas.client_width, 1)), F32(max(canvas.client_height, 1)))
 }
 
 view Page() {
@@ -59,12 +70,25 @@ view Page() {
       on.mount={@screen = element}
       on.pointerdown={controls.press(event)}
       on.pointermove={controls.move(event)}
-      on.pointerup={controls.release()}
-      on.pointercancel={controls.release()}
+      on.pointerup={controls.release(event)}
+      on.pointercancel={controls.cancel(event)}
       on.pointerleave={controls.leave()}
+      on.wheel.prevent={controls.move_camera(gestures.wheel(event, always_zooms: true))}
+      on.contextmenu={event.prevent_default()}
     ></canvas>
     <header><h1>"The Remembered Cave"</h1></header>
-    if @has_gpu == false { <p class="no-gpu">"This page needs WebGPU."</p> } else { <Toolbar/> }
+    if @has_gpu == false {
+      <p class="no-gpu">"This page needs WebGPU."</p>
+    } else {
+      <Toolbar/>
+      <div class="zoom">
+        <buttons.Buttons
+          can_zoom_in={controls.wanted.zoom < closest_zoom}
+          can_zoom_out={controls.wanted.zoom > 1}
+          on.zoom={controls.zoom_by(value)}
+        />
+      </div>
+    }
     <tooltips.Tooltips/>
   </main>
 }

@@ -44,7 +44,10 @@ fn open() -> BrowserTab {
   tab
 }
 
-fn on_screen(at: Vec2) -> (F64, F64) { (F64(at.x * 3), F64(at.y * 3)) }
+// The window shows 225 rows, and has (160, 106) in its middle.
+fn on_screen(at: Vec2) -> (F64, F64) {
+  (480 + F64(at.x - 160) * 600 / 225, 300 + F64(at.y - 106) * 600 / 225)
+}
 
 fn point_at(tab: BrowserTab, at: Vec2) {
   (x, y) = on_screen(at)
@@ -149,4 +152,30 @@ test "food glows in the dark, and so do the fish that eat it" {
 
   // No crumb lands this far from where it was dropped.
   expect is_seen_around(tab, alcove, 8, is_green)
+}
+
+test "a tap uses the tool, but a pinch only zooms" {
+  set_time_limit(3m)
+  tab = open()
+  tab.press("3")
+  watch(tab, 100ms)
+  (x, y) = on_screen(grotto)
+  tab.finger_down(css("canvas"), x - 10, y)
+  tab.finger_down(css("canvas"), x + 10, y, finger: 2)
+  tab.finger_move(css("canvas"), x - 40, y)
+  tab.finger_move(css("canvas"), x + 40, y, finger: 2)
+  tab.finger_up()
+  tab.finger_up(finger: 2)
+  watch(tab, 1s)
+  expect not colors_within(tab, 8, alcove).any(is_water)
+
+  tab.press("0")
+  watch(tab, 1s)
+  expect colors_within(tab, 8, alcove).any(is_water)
+  expect not colors_within(tab, 4, grotto).any(is_green)
+
+  tab.finger_down(css("canvas"), x, y)
+  tab.finger_up()
+  watch(tab, 400ms)
+  expect colors_within(tab, 4, grotto).any(is_green)
 }

@@ -1,5 +1,6 @@
 // The buttons along the bottom, and their keys.
 import icons { Icon }
+import extra/gestures
 import widgets/shortcuts { Command }
 import ./controls
 import ./hand { Tool }
@@ -11,6 +12,8 @@ var listener = shortcuts.Listener()
 
 pub fn press_key(event: KeyEvent) {
   if @listener.press(event, commands) is some(tool) { controls.choose(tool) }
+  window = controls.wanted.window
+  if gestures.key(event, window.x, window.y) is some(motion) { controls.move_camera(motion) }
 }
 
 table icon_of(tool: Tool) -> icons.Drawing {
