@@ -11,6 +11,7 @@ header, footer { position: fixed; pointer-events: none; user-select: none; color
 
 header { inset: 0.9rem 1.25rem auto; display: flex; flex-wrap: wrap; gap: 0.1rem 2rem; justify-content: space-between; align-items: baseline; }
 h1 { margin: 0; font-size: 1.35rem; font-weight: 400; font-style: italic; letter-spacing: 0.01em; color: #ecd9bd; }
+.report { margin: 0; font-size: 0.8125rem; font-variant-numeric: tabular-nums; }
 
 footer { inset: auto 0.5rem 0.9rem; display: grid; gap: 0.5rem; justify-items: center; text-align: center; }
 .hint { margin: 0; font-size: 0.875rem; }

@@ -12,10 +12,12 @@ import ./hand { Hand }
 import ./life/school { step_seconds }
 import ./life/world { World }
 import ./paint/picture
+import ./report
 import ./toolbar { Toolbar }
 
 var screen: HTMLCanvasElement? = none
 var has_gpu: Bool? = none
+var status = ""
 
 // A browser may take its GPU away, as after a long sleep, and then have none for a while.
 task find_gpu {
@@ -35,7 +37,7 @@ task play {
   run while @screen is some(canvas)
 
   var world = World(u16(Random.below(65536))), hand = Hand()
-  var last_frame = await Window.next_frame(), unspent = step_seconds / 4
+  var last_frame = await Window.next_frame(), unspent = step_seconds / 4, next_report = 0.0
   controls.open_camera(size_of(canvas))
   loop {
     // A hidden tab gets no frames, so the gap is limited.
@@ -52,9 +54,22 @@ task play {
       unspent -= step_seconds
     }
 
-    controls.advance_camera(size_of(canvas), seconds)
+    controls.advance_camera(
+      size_of(canvas),
+      hand.followed.map(index => world.fish_position(index)),
+      seconds,
+    )
     graphics.resize_to_display(canvas)
     picture.draw(canvas, world, hand, controls.tool, controls.shown.rectangle(), seconds)
+    if now >= next_report {
+      @status = if hand.followed is some(index) {
+        report.on_fish(world, index)
+      } else {
+        report.on_cave(world)
+      }
+
+      next_report = now + 400
+    }
   }
 }
 
@@ -76,7 +91,7 @@ view Page() {
       on.wheel.prevent={controls.move_camera(gestures.wheel(event, always_zooms: true))}
       on.contextmenu={event.prevent_default()}
     ></canvas>
-    <header><h1>"The Remembered Cave"</h1></header>
+    <header><h1>"The Remembered Cave"</h1><p class="report">{@status}</p></header>
     if @has_gpu == false {
       <p class="no-gpu">"This page needs WebGPU."</p>
     } else {

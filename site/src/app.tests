@@ -98,6 +98,15 @@ fn is_seen_around(tab: BrowserTab, at: Vec2, radius: F32, is_wanted: fn(Color) -
   false
 }
 
+// The words of the line at the top of the page.
+fn report_words(tab: BrowserTab) -> List<Text> {
+  tab.texts(css(".report"))[0].split(' ').list().map(word => "{word}")
+}
+
+fn number_in(word: Str) -> Int {
+  word.replace(",", "").replace("%", "").to_int() else panic("{word} isn't a number")
+}
+
 test "the fish paint the water and its walls out of the dark" {
   set_time_limit(3m)
   tab = open()
@@ -111,6 +120,10 @@ test "the fish paint the water and its walls out of the dark" {
   expect colors[..15].count(is_water) >= 8
   expect colors[15..].count(is_wall) >= 2
   expect is_dark(color_at(tab, bedrock))
+
+  words = report_words(tab)
+  expect 2000 < number_in(words[0]) < 3000 and 60 < number_in(words[3]) < 100
+  expect words[4..].join(" ") == "of the water · 0 inspecting a change"
 }
 
 test "a browser that has no GPU is told why there's nothing to see" {
@@ -139,6 +152,7 @@ test "a boulder that's carried off leaves a ghost, and is painted where it lands
   expect colors_within(tab, 8, hall).count(is_ghost) > 5
   expect colors_within(tab, 10, alcove).count(is_wall) > 5
   expect is_seen_around(tab, hall, 7, is_gold)
+  expect number_in(report_words(tab)[8]) > 5
 }
 
 test "food glows in the dark, and so do the fish that eat it" {
@@ -178,4 +192,25 @@ test "a tap uses the tool, but a pinch only zooms" {
   tab.finger_up()
   watch(tab, 400ms)
   expect colors_within(tab, 4, grotto).any(is_green)
+}
+
+test "while a fish is followed, only its own memory is painted" {
+  set_time_limit(3m)
+  tab = open()
+  wait(2s)
+  tab.click("Follow")
+  drag(tab, hall, hall)
+  watch(tab, 2s)
+  words = report_words(tab).reversed()
+  expect 5 < number_in(words[5]) < 60 and words[3] == "144"
+
+  // The fish is now near the middle of the window.
+  middle = vec2(160, 106)
+  expect colors_within(tab, 20, middle).count(is_water) > 4
+  expect colors_within(tab, 70, middle).count(is_water) < 12
+
+  tab.click("Stone")
+  watch(tab, 1s)
+  expect colors_within(tab, 25, hall).count(is_water) > 15
+  expect report_words(tab)[1..3] == ["fish", "remember"]
 }

@@ -35,6 +35,11 @@ pub fn Camera.follow(edit self, motion: Motion) {
   @center = @center.max(whole_center - slack).min(whole_center + slack)
 }
 
+// The camera for watching one fish. It has room for all that the fish can remember.
+pub fn Camera.close_on(self, center: Vec2) -> Camera {
+  Camera { ..self, center, zoom: min(@zoom * 2.6, closest_zoom) }
+}
+
 pub fn Camera.glide_toward(edit self, goal: Camera, seconds: F32) {
   share = 1 - exp(seconds * -10)
   self = Camera {

@@ -17,15 +17,22 @@ var drag = Drag.undecided
 pub var wanted = Camera {}
 pub var shown = Camera {}
 
-pub fn choose(chosen: Tool) { @tool = chosen }
+pub fn choose(chosen: Tool) {
+  @tool = chosen
+  @touches.push(:let_fish_go)
+}
 
 pub fn take_touches() -> List<Touch> { replace(edit @touches, []) }
 
 pub fn open_camera(window: Vec2) { (@wanted, @shown) = (Camera(window), Camera(window)) }
 
-pub fn advance_camera(window: Vec2, seconds: F32) {
+pub fn advance_camera(window: Vec2, followed: Vec2?, seconds: F32) {
   @wanted.window = window
-  @shown.glide_toward(@wanted, seconds)
+  match followed {
+    // The camera lags behind a fish, so that the cave doesn't lurch at each of its turns.
+    some(fish) => @shown.glide_toward(@wanted.close_on(fish), seconds * 0.15)
+    none => @shown.glide_toward(@wanted, seconds)
+  }
 }
 
 pub fn move_camera(motion: Motion) { @wanted.follow(motion) }

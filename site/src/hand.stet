@@ -7,16 +7,18 @@ pub table Tool | label: Str | key: Str | hint: Str {
   stone        | "Stone"    | "1"      | "Drag a boulder away to leave its ghost, or press the water to add one."
   carve        | "Carve"    | "2"      | "Drag through the rock. A new passage stays dark until a fish finds it."
   food         | "Food"     | "3"      | "Scatter food to lure the fish. They make their home where they're fed."
+  follow       | "Follow"   | "4"      | "Press a fish to see the little that it remembers. The ring is all that it can feel."
 }
 
-// What the pointer did, and where in the cave.
-pub type Touch = press(Tool, Vec2) | move(Vec2) | release | leave
+// What the viewer did, and where in the cave.
+pub type Touch = press(Tool, Vec2) | move(Vec2) | release | leave | let_fish_go
 
 // `using` is the tool that's held down. `grip` reaches from the hand to the center of the stone
 // that it carries.
 pub type Hand {
   pub readonly at: Vec2? = none,
   pub readonly carried: Outline? = none,
+  pub readonly followed: Int? = none,
   using: Tool? = none,
   grip: Vec2 = Vec2.zero(),
   last_sprinkle: Vec2 = Vec2.zero(),
@@ -30,6 +32,7 @@ pub fn Hand.apply(edit self, touch: Touch, edit world: World) {
     :move(to) => @move(to, edit world)
     :release => @release(edit world)
     :leave => @at = none
+    :let_fish_go => @followed = none
   }
 }
 
@@ -44,6 +47,7 @@ fn Hand.press(edit self, tool: Tool, at: Vec2, edit world: World) {
     }
     :carve => world.carve(at, at)
     :food => @sprinkle(at, 9, edit world)
+    :follow => @followed = world.nearest_fish(at)
   }
 }
 

@@ -17,9 +17,10 @@ pub fn press_key(event: KeyEvent) {
 }
 
 table icon_of(tool: Tool) -> icons.Drawing {
-  :stone => icons.mountain
-  :carve => icons.pickaxe
-  :food  => icons.shrimp
+  :stone  => icons.mountain
+  :carve  => icons.pickaxe
+  :food   => icons.shrimp
+  :follow => icons.fish
 }
 
 pub view Toolbar() {

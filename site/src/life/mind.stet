@@ -49,7 +49,7 @@ pub fn Mind.velocity(self) -> Vec2 { @heading * @speed }
 // Homesickness turns a fish back, but also drags its home slowly after it.
 fn Mind.homesickness(self, at: Vec2) -> F32 { smoothstep(18, 38, (@home - at).length()) }
 
-fn Mind.manner(self) -> Manner {
+pub fn Mind.manner(self) -> Manner {
   if @craving is not none { return :foraging }
   if @doubt > 0 { :checking } else if @is_scout() { :scouting } else { :cruising }
 }

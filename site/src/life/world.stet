@@ -99,3 +99,11 @@ pub fn World.drop_food(edit self, at: Vec2, crumbs: Int) {
     @food.add_crumb(space.somewhere_within(edit @rng, 4, at), @habitat.cave)
   }
 }
+
+pub fn World.fish_position(self, index: Int) -> Vec2 { space.position(@habitat.fish[index].at) }
+
+pub fn World.nearest_fish(self, at: Vec2) -> Int? {
+  List
+    .filled_by(@habitat.fish.size, index => Int(index))
+    .min_by(index => (@fish_position(index) - at).length())
+}

@@ -1,8 +1,11 @@
 // The cave as the fish remember it. Water and rock only show where they're remembered, and grow
 // brighter as more fish agree. The real cave is used only to mark where the fish are wrong.
-import shading { Rgb, Vec2, black, exp, mix, noise, rgb, saturate, sin, smoothstep, vec2 }
-import ./chart { Chart, Reading }
-import ./patterns { Shard, clouds, shard_at }
+import shading {
+  Rgb, Vec2, black, exp, floor, fract, mix, noise, rgb, saturate, sin, smoothstep, vec2,
+}
+import ../rules/memory { place_side }
+import ./chart { Chart, Reading, Surroundings }
+import ./patterns { Shard, clouds, scatter, shard_at }
 import ./scene { Scene }
 
 const darkness = rgb(0.0012, 0.0016, 0.004)
@@ -30,7 +33,7 @@ pub fn color_at(at: Vec2, chart: Chart, scene: Scene) -> Rgb {
 
 // A new stone appears a shard at a time, as more of the fish come across it. They can't feel its
 // middle, so that goes by what they believe nearby.
-fn noticed(here: Reading, nearby: Reading, shard: Shard) -> F32 {
+fn noticed(here: Reading, nearby: Surroundings, shard: Shard) -> F32 {
   belief = max(here.solid / max(here.real, 0.3), nearby.solid * 2.6)
   smoothstep(0, 0.15, belief - shard.luck.y * 0.5)
 }
@@ -53,11 +56,20 @@ fn truth(at: Vec2, shard: Shard, chart: Chart, scene: Scene) -> Rgb {
 // How bright a point is when this many fish remember it.
 fn vividness(votes: F32) -> F32 { (1 - exp(votes / -2)) * 0.3 + (1 - exp(votes / -45)) * 0.7 }
 
-fn water(at: Vec2, here: Reading, nearby: Reading, scene: Scene) -> Rgb {
+fn water(at: Vec2, here: Reading, nearby: Surroundings, scene: Scene) -> Rgb {
   shallowness = saturate(nearby.solid * 1.7 + (clouds(at / 14) - 0.4) * 0.3)
   color = deep_water.mix(shallow_water, shallowness) * (0.8 + shimmer(at, scene.time) * 0.9)
   shadow = 1 - smoothstep(0.05, 0.5, here.solid) * 0.75
-  color * (vividness(here.votes) * shadow)
+  color * (vividness(here.votes) * shadow * quilting(at, scene))
+}
+
+// One fish's memory is shown as the patchwork that it is, with a seam around each place.
+fn quilting(at: Vec2, scene: Scene) -> F32 {
+  if not scene.is_one_memory { return 1 }
+  place = at / F32(place_side)
+  to_seam = (0.5 - (place.map(fract) - 0.5).max_abs_component()) * F32(place_side)
+  mix(0.9, 1.7, scatter(place.map(floor)).x)
+    * mix(0.25, 1, smoothstep(0.03, 0.08 + scene.pixel, to_seam))
 }
 
 // A slowly shifting net of light on the floor.
@@ -74,7 +86,7 @@ fn wall(at: Vec2, shard: Shard, chart: Chart, scene: Scene) -> Rgb {
   facing = saturate(0.5 + (own.solid - nearby.solid) / (1.02 - own.solid) * 1.3)
   grain = 0.75 + clouds(at * 1.7) * 0.5
   crack = smoothstep(0.02, 0.14 + scene.pixel, shard.inset)
-  light = vividness(own.votes * 2) * mix(0.6, 1.1, shard.luck.y) * (0.25 + facing)
+  light = vividness(own.wall_votes * 10) * mix(0.6, 1.1, shard.luck.y) * (0.25 + facing)
     * (0.2 + exposure * 0.8)
   color * (light * grain * mix(0.12, 1, crack))
 }

@@ -21,26 +21,33 @@ pub data Reading {
   real: F32,   // Whether there's really rock.
 }
 
-pub fn Chart.new(edit frame: Frame, tally: Tally, cave: Cave) -> Chart {
-  cells = count_votes(edit frame, tally, cave)
+// The same, averaged over the cells around a point. `wall_votes` are the votes for rock that's
+// real.
+pub data Surroundings { solid: F32, votes: F32, ghost: F32, wall_votes: F32 }
+
+// Each of the tally's votes counts `weight` times.
+pub fn Chart.new(edit frame: Frame, tally: Tally, weight: F32, cave: Cave) -> Chart {
+  cells = count_votes(edit frame, tally, weight, cave)
   wide = blur(edit frame, blur(edit frame, cells, 1), 2)
   Chart { sharp: blur(edit frame, fill_ghosts(edit frame, cells, wide), 0.42), wide }
 }
 
-// A texture with a pixel for each cell, whose four channels are a Reading's fields.
-fn count_votes(edit frame: Frame, tally: Tally, cave: Cave) -> Texture {
+// A texture with a pixel for each cell, whose four channels are the fields of Surroundings. The
+// last is only 0 where there's really water.
+fn count_votes(edit frame: Frame, tally: Tally, weight: F32, cave: Cave) -> Texture {
   (rock_votes, water_votes) = (gpu.Buffer.of(tally.rock), gpu.Buffer.of(tally.water))
   solid = gpu.Buffer.of(cave.solid)
   frame.render_to_texture(columns, rows, transparent, (edit pass) => {
     pass.fill_with_alpha(:replace, pixel => {
       index = space.nearest_cell(pixel.position_2d()).index()
-      (rock, water) = (F32(rock_votes.items()[index]), F32(water_votes.items()[index]))
+      rock = F32(rock_votes.items()[index]) * weight
+      water = F32(water_votes.items()[index]) * weight
       real = F32(solid.items()[index])
       total = rock * rock_weight + water + 0.01
 
       // A ghost that's outvoted still shows faintly, for as long as some fish believe in it.
       belief = max(rock * rock_weight / total, 0.55 * rock / (rock + 14))
-      rgba(1 - water / total, rock + water, belief * (1 - real), real)
+      rgba(1 - water / total, rock + water, belief * (1 - real), (rock + 0.001) * real)
     })
   })
 }
@@ -49,16 +56,28 @@ fn count_votes(edit frame: Frame, tally: Tally, cave: Cave) -> Texture {
 // the cells nearby that were once rock.
 fn fill_ghosts(edit frame: Frame, cells: Texture, wide: Texture) -> Texture {
   ever_rock = frame.render_to_persistent_texture(1, columns, rows, (edit pass, before) => {
-    pass.fill(pixel => gray(max(before.sample(pixel.uv).r, cells.sample(pixel.uv).a).round()))
+    pass.fill(
+      pixel => gray(
+        max(before.sample(pixel.uv).r, is_real(cells.load(pixel.column(), pixel.row()))).round()
+      )
+    )
   })
 
   frame.render_to_texture(columns, rows, transparent, (edit pass) => {
     pass.fill_with_alpha(:replace, pixel => {
-      cell = cells.sample(pixel.uv)
-      is_removed = ever_rock.sample(pixel.uv).r * (1 - cell.a)
-      Rgba { ..cell, b: max(cell.b, min(wide.sample(pixel.uv).b * 2.3, 0.9) * is_removed) }
+      cell = cells.load(pixel.column(), pixel.row())
+      is_removed = ever_rock.sample(pixel.uv).r * (1 - is_real(cell))
+      Rgba {
+        ..cell,
+        b: max(cell.b, min(wide.sample(pixel.uv).b * 2.3, 0.9) * is_removed),
+        a: is_real(cell),
+      }
     })
   })
+}
+
+fn is_real(cell: Rgba) -> F32 {
+  if cell.a > 0 { 1 } else { 0 }
 }
 
 // `spacing` is the distance between samples, in cells.
@@ -82,19 +101,20 @@ fn smear(edit frame: Frame, texture: Texture, step: Vec2) -> Texture {
   })
 }
 
-pub fn Chart.at(self, at: Vec2) -> Reading { read_at(@sharp, at) }
+pub fn Chart.at(self, at: Vec2) -> Reading {
+  texel = @sharp.sample(at / cave_size)
+  Reading { solid: texel.r, votes: texel.g, ghost: texel.b, real: texel.a }
+}
 
-pub fn Chart.around(self, at: Vec2) -> Reading { read_at(@wide, at) }
+pub fn Chart.around(self, at: Vec2) -> Surroundings {
+  texel = @wide.sample(at / cave_size)
 
-fn read_at(texture: Texture, at: Vec2) -> Reading {
-  texel = texture.sample(at / cave_size)
-
-  // A texture's edge is stretched outward, so the votes have to be faded out beyond it.
+  // A texture's edge is stretched outward, so the walls have to be faded out beyond it.
   beyond = ((at - cave_size / 2).abs() - cave_size / 2).max(Vec2.zero()).length()
-  Reading {
+  Surroundings {
     solid: texel.r,
-    votes: texel.g * smoothstep(3, 0, beyond).powi(3),
+    votes: texel.g,
     ghost: texel.b,
-    real: texel.a,
+    wall_votes: texel.a * exp(-beyond),
   }
 }

@@ -4,6 +4,7 @@ import graphics { RenderPass }
 import shading { Quad, Rgba, Vec2, black, mix, rgb, saturate, smoothstep, vec2 }
 import ../hand { Hand, Tool }
 import ../life/boulder { Outline }
+import ../rules/fish { sensing_range }
 import ../life/world { World, chisel_radius }
 import ./patterns { shard_at }
 import ./scene { Scene }
@@ -12,29 +13,39 @@ const chalk = rgb(0.9, 0.82, 0.62)
 const dry_stone = rgb(0.5, 0.3, 0.16)
 
 pub fn draw(edit pass: RenderPass, hand: Hand, tool: Tool, world: World, scene: Scene) {
+  if hand.followed is some(index) {
+    draw_ring(edit pass, world.fish_position(index), sensing_range, scene)
+  }
+
   at = hand.at else return
   if hand.carried is some(carried) {
-    pass.draw_quads(
-      gpu.Buffer.of([carried]),
-      :alpha,
-      quad_around,
-      (pixel, stone) => lifted(pixel.position_2d(), stone, scene),
-    )
+    draw_lifted(edit pass, carried, scene)
   } else if tool == :carve {
-    pass.draw_quads(
-      gpu.Buffer.of([at]),
-      :alpha,
-      center => Quad.square(center, chisel_radius + 2),
-      (pixel, center) => line((pixel.position_2d() - center).length() - chisel_radius, scene),
-    )
+    draw_ring(edit pass, at, chisel_radius, scene)
   } else if tool == :stone and world.boulders.first_where(one => one.is_under(at)) is some(under) {
-    pass.draw_quads(
-      gpu.Buffer.of([under.outline]),
-      :alpha,
-      quad_around,
-      (pixel, stone) => line((stone.reach(pixel.position_2d()) - 1) * stone.radius - 0.7, scene),
-    )
+    draw_outline(edit pass, under.outline, scene)
   }
+}
+
+fn draw_ring(edit pass: RenderPass, at: Vec2, radius: F32, scene: Scene) {
+  pass.draw_quads(
+    gpu.Buffer.of([at]),
+    :alpha,
+    center => Quad.square(center, radius + 2),
+    (pixel, center) => line((pixel.position_2d() - center).length() - radius, scene),
+  )
+}
+
+fn draw_outline(edit pass: RenderPass, outline: Outline, scene: Scene) {
+  pass.draw_quads(gpu.Buffer.of([outline]), :alpha, quad_around, (pixel, stone) => {
+    line((stone.reach(pixel.position_2d()) - 1) * stone.radius - 0.7, scene)
+  })
+}
+
+fn draw_lifted(edit pass: RenderPass, outline: Outline, scene: Scene) {
+  pass.draw_quads(gpu.Buffer.of([outline]), :alpha, quad_around, (pixel, stone) => {
+    lifted(pixel.position_2d(), stone, scene)
+  })
 }
 
 fn quad_around(stone: Outline) -> Quad { Quad.square(stone.center, stone.radius * 1.6 + 3) }

@@ -3,6 +3,7 @@ import graphics { Fragment }
 import shading { Quad, Rgba, Vec2, rgb, saturate, sin, smoothstep, vec2 }
 import ../life/mind { Mind }
 import ../life/space
+import ../life/world { World }
 import ../rules/fish { Fish }
 import ./crumbs { food_glow }
 import ./scene { Scene }
@@ -22,9 +23,18 @@ pub data Figure {
   character: F32,
   curiosity: F32,
   glow: F32,
+  opacity: F32,
 }
 
-pub fn Figure.new(fish: Fish, mind: Mind) -> Figure {
+// While one fish is followed, the others are only shadows.
+pub fn figures(world: World, followed: Int?) -> List<Figure> {
+  List.filled_by(world.habitat.fish.size, index => {
+    opacity: F32 = if followed is none or followed == index { 1 } else { 0.05 }
+    Figure(world.habitat.fish[index], world.school.minds[index], opacity)
+  })
+}
+
+fn Figure.new(fish: Fish, mind: Mind, opacity: F32) -> Figure {
   Figure {
     at: space.position(fish.at),
     heading: mind.heading,
@@ -33,6 +43,7 @@ pub fn Figure.new(fish: Fish, mind: Mind) -> Figure {
     character: mind.character,
     curiosity: mind.curiosity,
     glow: smoothstep(0.4, 0.9, mind.fullness),
+    opacity,
   }
 }
 
@@ -56,7 +67,7 @@ pub fn Figure.color_at(self, pixel: Fragment, scene: Scene) -> Rgba {
     .mix(gills, smoothstep(0.17, 0.03, (vec2(x, y) - vec2(0.52, 0.16)).length()) * 0.7)
   color = flesh.mix(food_glow, @glow * 0.85).mix(gold, smoothstep(0, 0.5, @curiosity))
     * (1 - smoothstep(0.03, 0.3, y) * 0.45)
-  color.with_alpha(max(body * (0.8 + x * 0.2), @fins(x, y, edge) * 0.42))
+  color.with_alpha(max(body * (0.8 + x * 0.2), @fins(x, y, edge) * 0.42) * @opacity)
 }
 
 // A forked tail, and a pair of fins that spread out while the fish inspects something.

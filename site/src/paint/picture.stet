@@ -7,48 +7,50 @@ import ../hand { Hand, Tool }
 import ../life/space { cave_size }
 import ../life/world { World }
 import ./cavern
+import ./chart { Chart }
 import ./crumbs
 import ./cursor
-import ./scene { Scene }
-import ./chart { Chart }
 import ./fishes { Figure }
+import ./scene { Scene }
 import ./trails
 
-// `seconds` is how far the world has moved on since the last frame.
+// A lone fish's memory is painted as brightly as if this many fish shared it.
+const lone_weight: F32 = 60
+
+// `seconds` is the time since the last frame.
 pub fn draw(
   canvas: HTMLCanvasElement,
   world: World,
   hand: Hand,
   tool: Tool,
-  view: Camera2d,
+  camera: Camera2d,
   seconds: F32,
 ) {
   var frame = Frame(canvas)
   scene = Scene {
     time: F32(world.seconds),
-    pixel: view.size.y / F32(frame.height),
+    pixel: camera.size.y / F32(frame.height),
     lantern: hand.at else cave_size / 2,
-    lantern_reach: if hand.at is none { 0 } else { 32 },
+    lantern_reach: if hand.at is none or hand.followed is not none { 0 } else { 32 },
+    is_one_memory: hand.followed is not none,
   }
 
-  map = Chart(edit frame, world.habitat.tally, world.habitat.cave)
-  minds = world.school.minds
-  figures = gpu.Buffer.of(List.filled_by(minds.size, k => Figure(world.habitat.fish[k], minds[k])))
-  streaks = trails.extend(edit frame, figures, seconds)
+  map = match hand.followed {
+    some(index) =>
+      Chart(edit frame, world.habitat.fish[index].memory.tally(), lone_weight, world.habitat.cave)
+    none => Chart(edit frame, world.habitat.tally, 1, world.habitat.cave)
+  }
 
+  figures = gpu.Buffer.of(fishes.figures(world, hand.followed))
+  streaks = trails.extend(edit frame, figures, seconds)
   frame.render_to_screen(black, (edit pass) => {
-    pass.camera = view
+    pass.camera = camera
     pass.fill(pixel => {
       at = pixel.position_2d()
       (cavern.color_at(at, map, scene) + streaks.sample(at / cave_size).rgb()).map(soften)
     })
 
-    pass.draw_quads(
-      figures,
-      :alpha,
-      figure => figure.quad(),
-      (pixel, figure) => figure.color_at(pixel, scene),
-    )
+    pass.draw_quads(figures, :alpha, Figure.quad, (pixel, figure) => figure.color_at(pixel, scene))
     crumbs.draw(edit pass, world.food.crumbs, scene)
     cursor.draw(edit pass, hand, tool, world, scene)
   })

@@ -23,7 +23,7 @@ pub fn extend(edit frame: Frame, figures: gpu.Buffer<Figure>, seconds: F32) -> T
       :add,
       figure => Quad.square(figure.at - figure.heading, 0.55),
       (pixel, figure) => {
-        strength = smoothstep(0.5, 0, (pixel.uv - 0.5).length()) * seconds * 2
+        strength = smoothstep(0.5, 0, (pixel.uv - 0.5).length()) * seconds * 2 * figure.opacity
         calm.mix(food_glow, figure.glow).mix(excited, figure.curiosity).with_alpha(strength)
       },
     )

@@ -66,6 +66,19 @@ pub fn Memory.place_count(self) -> Int {
   @known.count(bits => bits != 0)
 }
 
+// A tally of this memory alone.
+pub fn Memory.tally(self) -> Tally {
+  var votes = Tally()
+  for slot, id in @places {
+    if @known[slot] == 0 { continue }
+    for spot in 0..cells_per_place {
+      votes.move_vote(cell_at(id, spot), :unknown, @recall(cell_at(id, spot)))
+    }
+  }
+
+  votes
+}
+
 pub spec fn are_further_than(distance: Int, a: Cell, b: Cell) -> Bool {
   (a.x - b.x).abs() > distance or (a.y - b.y).abs() > distance
 }

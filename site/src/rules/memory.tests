@@ -8,6 +8,7 @@ test "a cell is unknown until it's learned, and can be corrected" {
   memory.learn(cell, :water, edit tally)
   expect memory.recall(cell) == :water
   expect memory.place_count() == 1
+  expect memory.tally() == tally
 }
 
 test "after a tour of the whole cave, just 144 places are remembered" {
@@ -27,6 +28,7 @@ test "after a tour of the whole cave, just 144 places are remembered" {
 
   expect memory.place_count() == 144
   expect known == 144 * 25
+  expect memory.tally() == tally
 }
 
 test "the tally has a vote from each fish, until that fish forgets the place" {
