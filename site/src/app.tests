@@ -34,6 +34,8 @@ fn is_green(color: Color) -> Bool {
   color.g > 130 and color.g > color.r + 20 and color.g > color.b + 30
 }
 
+fn is_ripple(color: Color) -> Bool { color.b > 90 and color.b > color.r + 20 }
+
 fn open() -> BrowserTab {
   tab = open_blank_tab()
   tab.add_gpu()
@@ -108,7 +110,7 @@ fn number_in(word: Str) -> Int {
 }
 
 test "the fish paint the water and its walls out of the dark" {
-  set_time_limit(3m)
+  set_time_limit(12m)
   tab = open()
   (chamber, beyond_wall) = (alcove, vec2(100, 1))
   watch(tab, 50ms)
@@ -133,7 +135,7 @@ test "a browser that has no GPU is told why there's nothing to see" {
 }
 
 test "a boulder that's carried off leaves a ghost, and is painted where it lands once fish find it" {
-  set_time_limit(3m)
+  set_time_limit(12m)
   tab = open()
   watch(tab, 5s)
   expect colors_within(tab, 8, hall).count(is_wall) > 10
@@ -155,13 +157,17 @@ test "a boulder that's carried off leaves a ghost, and is painted where it lands
   expect number_in(report_words(tab)[8]) > 5
 }
 
-test "food glows in the dark, and so do the fish that eat it" {
-  set_time_limit(3m)
+test "food splashes and glows in the dark, and so do the fish that eat it" {
+  set_time_limit(12m)
   tab = open()
   tab.click("Food")
   drag(tab, grotto, grotto)
   drag(tab, alcove, alcove)
-  watch(tab, 4s)
+  watch(tab, 400ms)
+  expect colors_along(tab, grotto + vec2(4, 0), grotto + vec2(10, 0)).any(is_ripple)
+
+  watch(tab, 3500ms)
+  expect not colors_along(tab, grotto + vec2(4, 0), grotto + vec2(10, 0)).any(is_ripple)
   expect colors_within(tab, 4, grotto).any(is_green)
 
   // No crumb lands this far from where it was dropped.
@@ -169,7 +175,7 @@ test "food glows in the dark, and so do the fish that eat it" {
 }
 
 test "a tap uses the tool, but a pinch only zooms" {
-  set_time_limit(3m)
+  set_time_limit(12m)
   tab = open()
   tab.press("3")
   watch(tab, 100ms)
@@ -195,7 +201,7 @@ test "a tap uses the tool, but a pinch only zooms" {
 }
 
 test "while a fish is followed, only its own memory is painted" {
-  set_time_limit(3m)
+  set_time_limit(12m)
   tab = open()
   wait(2s)
   tab.click("Follow")

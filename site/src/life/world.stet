@@ -15,11 +15,17 @@ const crowding: F32 = 0.42
 
 pub const chisel_radius: F32 = 5
 
+pub const splash_seconds: F32 = 2
+
+// `reach` is how far its rings will spread.
+pub data Splash { at: Vec2, reach: F32, age: F32 = 0 }
+
 pub type World {
   pub readonly habitat: Habitat,
   pub readonly school: School,
   pub readonly boulders: List<Boulder> = [],
   pub readonly food: Food = Food(),
+  pub readonly splashes: List<Splash> = [],
   pub readonly seconds: F64 = 0.0,
   rng: Rng,
 }
@@ -62,6 +68,8 @@ pub fn World.step(edit self) {
   }
 
   @boulders.retain(stone => not stone.is_gone())
+  for edit splash in @splashes { splash.age += step_seconds }
+  @splashes.retain(splash => splash.age < splash_seconds)
 }
 
 // Cuts a passage along a line, through walls and boulders alike.
@@ -92,12 +100,20 @@ pub fn World.lift_stone(edit self, at: Vec2) -> Outline? {
   stone.outline
 }
 
-pub fn World.drop_stone(edit self, outline: Outline) { @boulders.push(Boulder(outline)) }
+pub fn World.drop_stone(edit self, outline: Outline) {
+  @boulders.push(Boulder(outline))
+  @splash(outline.center, outline.radius * 5)
+}
 
 pub fn World.drop_food(edit self, at: Vec2, crumbs: Int) {
+  @splash(at, 6 + F32(crumbs))
   for _ in 0..crumbs {
     @food.add_crumb(space.somewhere_within(edit @rng, 4, at), @habitat.cave)
   }
+}
+
+fn World.splash(edit self, at: Vec2, reach: F32) {
+  if not @habitat.cave.is_rock(space.nearest_cell(at)) { @splashes.push(Splash { at, reach }) }
 }
 
 pub fn World.fish_position(self, index: Int) -> Vec2 { space.position(@habitat.fish[index].at) }

@@ -13,28 +13,33 @@ const blush = rgb(0.8, 0.42, 0.42)
 const gills = rgb(0.75, 0.13, 0.16)
 const gold = rgb(1, 0.62, 0.04)
 
-// All that the GPU is told about a fish. `size` is half its length, and it has a `glow` after
-// eating.
+// All that the GPU is told about a fish.
 pub data Figure {
   at: Vec2,
   heading: Vec2,
-  size: F32,
+  size: F32,  // Half of its length.
   stroke: F32,
   character: F32,
   curiosity: F32,
-  glow: F32,
-  opacity: F32,
+  glow: F32,       // It glows for a while after eating.
+  attention: F32,  // How strongly its bow wave shows.
+  opacity: F32 = 1,
 }
 
 // While one fish is followed, the others are only shadows.
 pub fn figures(world: World, followed: Int?) -> List<Figure> {
   List.filled_by(world.habitat.fish.size, index => {
-    opacity: F32 = if followed is none or followed == index { 1 } else { 0.05 }
-    Figure(world.habitat.fish[index], world.school.minds[index], opacity)
+    figure = Figure(world.habitat.fish[index], world.school.minds[index])
+    if followed is none { return figure }
+    if followed == index {
+      Figure { ..figure, attention: 1 }
+    } else {
+      Figure { ..figure, attention: 0, opacity: 0.03 }
+    }
   })
 }
 
-fn Figure.new(fish: Fish, mind: Mind, opacity: F32) -> Figure {
+fn Figure.new(fish: Fish, mind: Mind) -> Figure {
   Figure {
     at: space.position(fish.at),
     heading: mind.heading,
@@ -43,7 +48,7 @@ fn Figure.new(fish: Fish, mind: Mind, opacity: F32) -> Figure {
     character: mind.character,
     curiosity: mind.curiosity,
     glow: smoothstep(0.4, 0.9, mind.fullness),
-    opacity,
+    attention: max(smoothstep(0, 0.5, mind.curiosity), saturate(mind.doubt) * 0.4),
   }
 }
 

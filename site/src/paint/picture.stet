@@ -11,6 +11,7 @@ import ./chart { Chart }
 import ./crumbs
 import ./cursor
 import ./fishes { Figure }
+import ./ripples
 import ./scene { Scene }
 import ./trails
 
@@ -50,6 +51,8 @@ pub fn draw(
       (cavern.color_at(at, map, scene) + streaks.sample(at / cave_size).rgb()).map(soften)
     })
 
+    ripples.draw_splashes(edit pass, world.splashes, map)
+    ripples.draw_bow_waves(edit pass, figures, scene)
     pass.draw_quads(figures, :alpha, Figure.quad, (pixel, figure) => figure.color_at(pixel, scene))
     crumbs.draw(edit pass, world.food.crumbs, scene)
     cursor.draw(edit pass, hand, tool, world, scene)
