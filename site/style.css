@@ -23,6 +23,8 @@ footer { inset: auto 0.5rem 0.9rem; display: grid; gap: 0.5rem; justify-items: c
 .zoom { position: fixed; right: 0.4rem; bottom: 0.5rem; }
 @media (max-width: 860px) { .zoom { bottom: 7.5rem; } }
 
+.toasts { --toasts-inset: 3.25rem 1rem auto auto; }
+
 .no-gpu { position: fixed; inset: 45% 1rem auto; text-align: center; color: #ecd9bd; }
 
 @media (max-width: 560px) {

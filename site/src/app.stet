@@ -5,15 +5,16 @@ import graphics
 import shading { Vec2, vec2 }
 import extra/gestures
 import extra/zoomable/buttons
+import widgets/toasts
 import widgets/tooltips
 import ./camera { closest_zoom }
 import ./controls
-import ./hand { Hand }
-import ./life/school { step_seconds }
-import ./life/world { World }
+import ./game { Game }
 import ./paint/picture
-import ./report
 import ./toolbar { Toolbar }
+
+// A hidden tab gets no frames, and a slow machine gets few. The world slows down to suit them.
+const longest_frame_seconds: F32 = 1.0 / 15.0
 
 var screen: HTMLCanvasElement? = none
 var has_gpu: Bool? = none
@@ -36,40 +37,21 @@ task find_gpu {
 task play {
   run while @screen is some(canvas)
 
-  var world = World(u16(Random.below(65536))), hand = Hand()
-  var last_frame = await Window.next_frame(), unspent = step_seconds / 4, next_report = 0.0
+  var game = Game(u16(Random.below(65536)))
+  var last_frame = await Window.next_frame(), last_status = -1000.0
   controls.open_camera(size_of(canvas))
   loop {
-    // A hidden tab gets no frames, so the gap is limited.
     now = await Window.next_frame()
-    seconds = min(F32(now - last_frame) / 1000, 4 * step_seconds)
+    seconds = min(F32(now - last_frame) / 1000, longest_frame_seconds)
     last_frame = now
     touches = controls.take_touches()
     if @has_gpu != true { continue }
 
-    for touch in touches { hand.apply(touch, edit world) }
-    unspent += seconds
-    while unspent >= step_seconds {
-      world.step()
-      unspent -= step_seconds
-    }
-
-    controls.advance_camera(
-      size_of(canvas),
-      hand.followed.map(index => world.fish_position(index)),
-      seconds,
-    )
+    if game.advance(touches, seconds) { toasts.show("A tremor has moved a boulder.") }
+    if now - last_status > 400 { (@status, last_status) = (game.status(), now) }
+    controls.advance_camera(size_of(canvas), game.followed_position(), seconds)
     graphics.resize_to_display(canvas)
-    picture.draw(canvas, world, hand, controls.tool, controls.shown.rectangle(), seconds)
-    if now >= next_report {
-      @status = if hand.followed is some(index) {
-        report.on_fish(world, index)
-      } else {
-        report.on_cave(world)
-      }
-
-      next_report = now + 400
-    }
+    picture.draw(canvas, game.world, game.hand, controls.tool, controls.shown.rectangle(), seconds)
   }
 }
 
@@ -104,6 +86,7 @@ view Page() {
         />
       </div>
     }
+    <toasts.ToastList/>
     <tooltips.Tooltips/>
   </main>
 }

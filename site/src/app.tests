@@ -220,3 +220,15 @@ test "while a fish is followed, only its own memory is painted" {
   expect colors_within(tab, 25, hall).count(is_water) > 15
   expect report_words(tab)[1..3] == ["fish", "remember"]
 }
+
+test "left alone, the cave has a tremor, and it's still remembered after the GPU is lost" {
+  set_time_limit(12m)
+  tab = open()
+  wait(33s)
+  expect tab.is_visible("A tremor has moved a boulder.")
+
+  tab.lose_gpu(missing_for: 1s)
+  watch(tab, 2200ms)
+  expect number_in(report_words(tab)[3]) > 85
+  expect colors_within(tab, 8, alcove).any(is_water)
+}

@@ -67,3 +67,27 @@ test "food lures fish down a new passage, and each bite feeds one of them" {
   expect world.food.crumbs.is_empty()
   expect world.school.minds.count(mind => mind.fullness > 0) == 28
 }
+
+test "cruising fish keep out of a boulder's ghost, until they've learned that it's water" {
+  set_time_limit(5m)
+  var world = World(1)
+  run(edit world, 90)
+  stone = world.lift_stone(hall) else panic("the hall has no boulder")
+  at_first = count_cruisers(edit world, stone)
+  run(edit world, 90)
+  expect count_cruisers(edit world, stone) > at_first * 2
+}
+
+// Adds up the cruising fish that are inside an outline, once a second for ten seconds.
+fn count_cruisers(edit world: World, outline: Outline) -> Int {
+  var count = 0
+  for _ in 0..10 {
+    run(edit world, 1)
+    for index, mind in world.school.minds {
+      is_cruising = mind.manner() == :cruising and mind.curiosity == 0
+      if is_cruising and outline.reach(world.fish_position(index)) < 0.8 { count += 1 }
+    }
+  }
+
+  count
+}

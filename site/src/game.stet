@@ -1,0 +1,41 @@
+// The world, together with the two things that change it: the viewer's hand, and the cave's own
+// unrest.
+import shading { Vec2 }
+import ./hand { Hand, Touch }
+import ./life/school { step_seconds }
+import ./life/unrest { Unrest }
+import ./life/world { World }
+import ./report
+
+// `unspent` is time that has passed, but isn't yet enough for a step. It starts partway, so that
+// frames that come a little early or late still get one step each.
+pub type Game {
+  pub readonly world: World,
+  pub readonly hand: Hand = Hand(),
+  unrest: Unrest,
+  unspent: F32 = step_seconds / 4,
+}
+
+pub fn Game.new(seed: u16) -> Game { Game { world: World(seed), unrest: Unrest(seed) } }
+
+// Returns true if there was a tremor.
+pub fn Game.advance(edit self, touches: [Touch], seconds: F32) -> Bool {
+  for touch in touches {
+    @hand.apply(touch, edit @world)
+    if touch is :press(_, _) { @unrest.postpone() }
+  }
+
+  @unspent += seconds
+  while @unspent >= step_seconds {
+    @world.step()
+    @unspent -= step_seconds
+  }
+
+  @unrest.advance(edit @world, seconds)
+}
+
+pub fn Game.followed_position(self) -> Vec2? { @world.fish_position(try @hand.followed) }
+
+pub fn Game.status(self) -> Text {
+  if @hand.followed is some(index) { report.on_fish(@world, index) } else { report.on_cave(@world) }
+}
