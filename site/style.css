@@ -9,11 +9,11 @@ canvas { position: fixed; inset: 0; width: 100%; height: 100%; touch-action: non
 /* The words float over the cave, and let the pointer through to it. */
 header, footer { position: fixed; pointer-events: none; user-select: none; color: #b4c0cf; text-shadow: 0 0 6px #000, 0 1px 2px #000; }
 
-header { inset: 0.9rem 1.25rem auto; display: flex; flex-wrap: wrap; gap: 0.1rem 2rem; justify-content: space-between; align-items: baseline; }
+header { inset: 0 0 auto; padding: 0.9rem 1.25rem 1.5rem; background: linear-gradient(#04060fd0, transparent); display: flex; flex-wrap: wrap; gap: 0.1rem 2rem; justify-content: space-between; align-items: baseline; }
 h1 { margin: 0; font-size: 1.35rem; font-weight: 400; font-style: italic; letter-spacing: 0.01em; color: #ecd9bd; }
 .report { margin: 0; font-size: 0.8125rem; font-variant-numeric: tabular-nums; }
 
-footer { inset: auto 0.5rem 0.9rem; display: grid; gap: 0.5rem; justify-items: center; text-align: center; }
+footer { inset: auto 0 0; padding: 1.5rem 0.5rem 0.9rem; background: linear-gradient(transparent, #04060fd0); display: grid; gap: 0.5rem; justify-items: center; text-align: center; }
 .hint { margin: 0; font-size: 0.875rem; }
 
 .tools { display: flex; gap: 2px; padding: 4px; pointer-events: auto; border: 1px solid #ffffff1c; border-radius: 1.4rem; background: #0a101ed9; text-shadow: none; }

@@ -36,6 +36,8 @@ fn is_green(color: Color) -> Bool {
 
 fn is_ripple(color: Color) -> Bool { color.b > 90 and color.b > color.r + 20 }
 
+fn is_crystal(color: Color) -> Bool { color.b > 150 and color.g > 130 and color.b > color.r + 25 }
+
 fn open() -> BrowserTab {
   tab = open_blank_tab()
   tab.add_gpu()
@@ -231,4 +233,24 @@ test "left alone, the cave has a tremor, and it's still remembered after the GPU
   watch(tab, 2200ms)
   expect number_in(report_words(tab)[3]) > 85
   expect colors_within(tab, 8, alcove).any(is_water)
+}
+
+test "a carved passage stays dark until fish swim down it, and they find crystals in the grotto" {
+  set_time_limit(12m)
+  tab = open()
+  tab.click("Carve")
+  drag(tab, vec2(190, 80), grotto)
+  watch(tab, 100ms)
+  expect is_water(color_at(tab, grotto))  // That's the lantern, which goes with the pointer.
+
+  point_at(tab, hall)
+  watch(tab, 100ms)
+  expect colors_along(tab, grotto, grotto + vec2(18, 0)).all(is_dark)
+
+  tab.click("Food")
+  for y in [F32(64), 42, 24] { drag(tab, vec2(190, y), vec2(190, y)) }
+  point_at(tab, hall)
+  watch(tab, 20s)
+  expect colors_within(tab, 4, vec2(190, 42)).count(is_water) > 10
+  expect is_seen_around(tab, grotto, 12, is_crystal)
 }

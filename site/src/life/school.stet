@@ -29,7 +29,7 @@ pub fn School.release(edit self, edit habitat: Habitat, count: Int, center: Vec2
     at = space.somewhere_within(edit @rng, radius, center)
     heading = (at - center).perpendicular().normalize() else vec2(1, 0)
     if habitat.release(space.nearest_cell(at).middle()) {
-      @minds.push(Mind(edit @rng, at, heading * spin))
+      @minds.push(Mind(edit @rng, at.mix(center, 0.6), heading * spin))
     }
   }
 }

@@ -5,6 +5,7 @@ import shading {
 }
 import ../rules/memory { place_side }
 import ./chart { Chart, Reading, Surroundings }
+import ./crystals
 import ./patterns { Shard, clouds, scatter, shard_at }
 import ./scene { Scene }
 
@@ -50,7 +51,8 @@ fn truth(at: Vec2, shard: Shard, chart: Chart, scene: Scene) -> Rgb {
   stones =
     here.real * smoothstep(0.02, 0.14 + scene.pixel, shard.inset) * mix(0.008, 0.024, shard.luck.x)
   unfound = deep_water * ((1 - here.real) * exp(-here.votes) * 0.7)
-  (lamplight * (shoreline * 0.6 + stones) + unfound) * scene.lantern_light(at)
+  (lamplight * (shoreline * exp(here.votes / -8) * 0.6 + stones) + unfound)
+    * scene.lantern_light(at)
 }
 
 // How bright a point is when this many fish remember it.
@@ -88,7 +90,8 @@ fn wall(at: Vec2, shard: Shard, chart: Chart, scene: Scene) -> Rgb {
   crack = smoothstep(0.02, 0.14 + scene.pixel, shard.inset)
   light = vividness(own.wall_votes * 10) * mix(0.6, 1.1, shard.luck.y) * (0.25 + facing)
     * (0.2 + exposure * 0.8)
-  color * (light * grain * mix(0.12, 1, crack))
+  sparkle = crystals.color_at(at, shard, scene) * (vividness(own.wall_votes * 30) * exposure)
+  (color * (light * grain) + sparkle) * mix(0.12, 1, crack)
 }
 
 // A ghost is made of the same shards as its rock was, and they shrink as the fish change their
