@@ -11,7 +11,15 @@ header, footer { position: fixed; pointer-events: none; user-select: none; color
 
 header { inset: 0 0 auto; padding: 0.9rem 1.25rem 1.5rem; background: linear-gradient(#04060fd0, transparent); display: flex; flex-wrap: wrap; gap: 0.1rem 2rem; justify-content: space-between; align-items: baseline; }
 h1 { margin: 0; font-size: 1.35rem; font-weight: 400; font-style: italic; letter-spacing: 0.01em; color: #ecd9bd; }
-.report { margin: 0; font-size: 0.8125rem; font-variant-numeric: tabular-nums; }
+header p, .legend { margin: 0; font-size: 0.8125rem; }
+
+.readings { display: grid; gap: 0.4rem; justify-items: end; }
+.report { font-variant-numeric: tabular-nums; }
+.legend { display: flex; gap: 1rem; padding: 0; list-style: none; color: #8f9bab; }
+.legend li::before { content: ""; display: inline-block; width: 0.5em; height: 0.5em; margin: 0 0.45em 0.1em 0; border-radius: 50%; background: var(--dot); box-shadow: 0 0 6px var(--dot); }
+.violet { --dot: #a981f0; }
+.gold { --dot: #f5c23a; }
+.green { --dot: #9cf04e; }
 
 footer { inset: auto 0 0; padding: 1.5rem 0.5rem 0.9rem; background: linear-gradient(transparent, #04060fd0); display: grid; gap: 0.5rem; justify-items: center; text-align: center; }
 .hint { margin: 0; font-size: 0.875rem; }
@@ -23,9 +31,14 @@ footer { inset: auto 0 0; padding: 1.5rem 0.5rem 0.9rem; background: linear-grad
 .zoom { position: fixed; right: 0.4rem; bottom: 0.5rem; }
 @media (max-width: 860px) { .zoom { bottom: 7.5rem; } }
 
-.toasts { --toasts-inset: 3.25rem 1rem auto auto; }
+.toasts { --toasts-inset: 4.25rem 1rem auto auto; }
 
 .no-gpu { position: fixed; inset: 45% 1rem auto; text-align: center; color: #ecd9bd; }
+
+@media (max-width: 720px) {
+  .legend { display: none; }
+  .toasts { --toasts-inset: 5.5rem 1rem auto auto; }
+}
 
 @media (max-width: 560px) {
   .tools button { flex-direction: column; gap: 2px; height: auto; padding: 0.4rem 0.65rem; font-size: 0.75rem; }

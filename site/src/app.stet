@@ -50,7 +50,7 @@ task play {
     if game.advance(touches, seconds) { toasts.show("A tremor has moved a boulder.") }
     if now - last_status > 400 { (@status, last_status) = (game.status(), now) }
     controls.advance_camera(size_of(canvas), game.followed_position(), seconds)
-    graphics.resize_to_display(canvas)
+    graphics.resize_to_display(canvas, most_pixels: 3_000_000)
     picture.draw(canvas, game.world, game.hand, controls.tool, controls.shown.rectangle(), seconds)
   }
 }
@@ -73,7 +73,7 @@ view Page() {
       on.wheel.prevent={controls.move_camera(gestures.wheel(event, always_zooms: true))}
       on.contextmenu={event.prevent_default()}
     ></canvas>
-    <header><h1>"The Remembered Cave"</h1><p class="report">{@status}</p></header>
+    <Heading/>
     if @has_gpu == false {
       <p class="no-gpu">"This page needs WebGPU."</p>
     } else {
@@ -89,4 +89,21 @@ view Page() {
     <toasts.ToastList/>
     <tooltips.Tooltips/>
   </main>
+}
+
+view Heading() {
+  <header>
+    <hgroup>
+      <h1>"The Remembered Cave"</h1>
+      <p>"The fish are blind. You see what they remember."</p>
+    </hgroup>
+    <div class="readings">
+      <p class="report">{@status}</p>
+      <ul class="legend">
+        <li class="violet">"ghost of a rock"</li>
+        <li class="gold">"inspecting a change"</li>
+        <li class="green">"just fed"</li>
+      </ul>
+    </div>
+  </header>
 }

@@ -22,7 +22,7 @@ fn is_wall(color: Color) -> Bool {
   color.r > 50 and color.r > color.g and color.r * 2 > color.b * 3
 }
 
-fn is_fish(color: Color) -> Bool { color.r > 120 and color.g > 120 and color.b > 120 }
+fn is_pale(color: Color) -> Bool { color.r > 120 and color.g > 120 and color.b > 120 }
 
 fn is_ghost(color: Color) -> Bool {
   color.b > 110 and color.b > color.r + 20 and color.r > color.g
@@ -116,7 +116,7 @@ test "the fish paint the water and its walls out of the dark" {
   tab = open()
   (chamber, beyond_wall) = (alcove, vec2(100, 1))
   watch(tab, 50ms)
-  expect colors_within(tab, 12, alcove).any(is_fish)
+  expect colors_within(tab, 12, alcove).any(is_pale)
   expect is_dark(color_at(tab, vec2(256, 183)))
 
   watch(tab, 8s)
@@ -125,9 +125,11 @@ test "the fish paint the water and its walls out of the dark" {
   expect colors[15..].count(is_wall) >= 2
   expect is_dark(color_at(tab, bedrock))
 
+  expect tab.texts(css("hgroup p")) == ["The fish are blind. You see what they remember."]
+  expect tab.texts(css(".legend li")) == ["ghost of a rock", "inspecting a change", "just fed"]
   words = report_words(tab)
   expect 2000 < number_in(words[0]) < 3000 and 60 < number_in(words[3]) < 100
-  expect words[4..].join(" ") == "of the water · 0 inspecting a change"
+  expect words[4..].join(" ") == "of the water · 0 inspecting"
 }
 
 test "a browser that has no GPU is told why there's nothing to see" {
@@ -242,6 +244,8 @@ test "a carved passage stays dark until fish swim down it, and they find crystal
   drag(tab, vec2(190, 80), grotto)
   watch(tab, 100ms)
   expect is_water(color_at(tab, grotto))  // That's the lantern, which goes with the pointer.
+  expect colors_along(tab, grotto + vec2(4, 0), grotto + vec2(6, 0)).any(is_pale)
+  expect tab.has_text(css(".hint"), "Drag through the rock.")
 
   point_at(tab, hall)
   watch(tab, 100ms)
@@ -253,4 +257,22 @@ test "a carved passage stays dark until fish swim down it, and they find crystal
   watch(tab, 20s)
   expect colors_within(tab, 4, vec2(190, 42)).count(is_water) > 10
   expect is_seen_around(tab, grotto, 12, is_crystal)
+}
+
+test "fish leave trails, which fade" {
+  set_time_limit(12m)
+  tab = open()
+  tab.set_gpu_drawing(true)
+  wait(1s)
+
+  // Following one fish unpaints the other chambers, which leaves the trails there on their own.
+  tab.click("Follow")
+  drag(tab, hall, hall)
+  watch(tab, 0s)
+  (next_chamber, once_zoomed) = (vec2(200, 84), vec2(280, 65))
+  expect colors_within(tab, 16, next_chamber).count(is_water) > 5
+
+  tab.set_gpu_drawing(true)
+  watch(tab, 3s)
+  expect colors_within(tab, 40, once_zoomed).count(is_water) < 3
 }

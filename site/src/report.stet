@@ -8,7 +8,7 @@ import ./rules/memory { capacity }
 pub fn on_cave(world: World) -> Text {
   fish = world.habitat.fish.size.with_commas()
   curious = world.school.minds.count(mind => mind.curiosity > 0).with_commas()
-  "{fish} fish remember {percent_remembered(world.habitat)}% of the water · {curious} inspecting a change"
+  "{fish} fish remember {percent_remembered(world.habitat)}% of the water · {curious} inspecting"
 }
 
 pub fn on_fish(world: World, index: Int) -> Text {
