@@ -55,8 +55,8 @@ pub fn Mind.manner(self) -> Manner {
 }
 
 // A cruising fish stays too far from remembered walls to sense them, so now and then it has to go
-// and check. Otherwise a ghost would last forever.
-// It also looks into gaps in its memory, though less often.
+// and check. Otherwise a ghost would last forever. It also looks into gaps in its memory, though
+// less often.
 pub fn Mind.wonder(edit self, fish: Fish, edit rng: Rng) {
   if @doubt > 0 or not rng.chance(0.13) { return }
   spot = space.somewhere_within(edit rng, 16, space.position(fish.at))

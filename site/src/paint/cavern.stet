@@ -1,5 +1,6 @@
 // The cave as the fish remember it. Water and rock only show where they're remembered, and grow
-// brighter as more fish agree. The real cave is used only to mark where the fish are wrong.
+// brighter as more fish agree. The real cave only sharpens the shoreline, marks where the fish are
+// wrong, and shows under the lantern.
 import shading {
   Rgb, Vec2, black, exp, floor, fract, mix, noise, rgb, saturate, sin, smoothstep, vec2,
 }

@@ -8,6 +8,9 @@ import ./tally { Belief, Tally }
 // How far a fish can feel the water that it pushes, in cells. That's about twice its own length.
 pub const sensing_range = 4
 
+// A fish forgets nothing that's within this many cells of it, both across and down.
+const retained_range = 50
+
 pub type Fish { pub readonly at: Point, pub readonly memory: Memory }
 
 pub fn Fish.new(at: Point) -> Fish { Fish { at, memory: Memory() } }
@@ -32,7 +35,7 @@ pub spec fn keeps_other_beliefs(before: Fish, after: Memory) -> Bool {
   every cell: Cell {
     is_in_range(here, cell)
       or after.recall(cell) == before.memory.recall(cell)
-      or (after.recall(cell) == :unknown and are_further_than(50, here, cell))
+      or (after.recall(cell) == :unknown and are_further_than(retained_range, here, cell))
   }
 }
 
@@ -82,28 +85,35 @@ pub fn Fish.sense(edit self, cave: Cave, edit tally: Tally) -> News {
   news
 }
 
-// The rule for swimming. Every cell of the rectangle that the move spans is free of rock, both real
-// and remembered, apart from the one that the fish was in. So it can't even cut a corner.
-pub spec fn has_swum_clear(before: Fish, after: Fish, cave: Cave) -> Bool {
-  (from, to) = (before.at.cell(), after.at.cell())
-  identical(after.memory, before.memory) and every cell: Cell {
+// Whether the whole rectangle that a move spans is free of rock, both real and remembered. So a
+// fish can't even cut a corner.
+spec fn is_way_clear(fish: Fish, cave: Cave, to: Cell) -> Bool {
+  from = fish.at.cell()
+  to == from or every cell: Cell {
     is_crossed = min(from.x, to.x) <= cell.x <= max(from.x, to.x)
       and min(from.y, to.y) <= cell.y <= max(from.y, to.y)
-    if is_crossed and cell != from {
-      not cave.is_rock(cell) and before.memory.recall(cell) != :rock
-    }
+    if is_crossed { not cave.is_rock(cell) and fish.memory.recall(cell) != :rock }
   }
 }
 
-// Returns false, and stays where it is, if the way is blocked.
+// The rule for swimming. A fish makes the move if the way is clear, and otherwise stays where it
+// is. Either way it learns nothing.
+pub spec fn has_swum(before: Fish, after: Fish, cave: Cave, dx: Stride, dy: Stride) -> Bool {
+  goal = before.at.moved(dx, dy) else before.at
+  identical(after.memory, before.memory)
+    and after.at == (if is_way_clear(before, cave, goal.cell()) { goal } else { before.at })
+}
+
+// Returns false if the way is blocked.
 pub fn Fish.swim(edit self, cave: Cave, dx: Stride, dy: Stride) -> Bool {
-  claim has_swum_clear(old self, self, cave)
+  claim has_swum(old self, self, cave, dx, dy)
   claim if result { @at.x == old @at.x + dx and @at.y == old @at.y + dy } else { @at == old @at }
 
   goal = @at.moved(dx, dy) else return false
   (from, to) = (@at.cell(), goal.cell())
   is_clear = to == from
-    or (@can_enter(cave, to)
+    or (@can_enter(cave, from)
+      and @can_enter(cave, to)
       and @can_enter(cave, Cell { x: from.x, y: to.y })
       and @can_enter(cave, Cell { x: to.x, y: from.y }))
   if is_clear { @at = goal }

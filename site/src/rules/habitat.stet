@@ -1,7 +1,7 @@
 // The cave, its fish and their combined memory. Other modules can only change a Habitat through
 // these methods, so its rules hold however the fish are steered, and whatever the viewer does.
 import ./cave { Cave }
-import ./fish { Fish, News, has_sensed, has_swum_clear }
+import ./fish { Fish, News, has_sensed, has_swum }
 import ./grid { Cell, Point, Stride }
 import ./tally { Tally }
 
@@ -24,6 +24,7 @@ pub fn Habitat.new(take cave: Cave) -> Habitat { Habitat { cave, fish: [], tally
 pub fn Habitat.release(edit self, at: Point) -> Bool {
   claim result == not @cave.is_rock(at.cell())
   claim @fish.size == old @fish.size + (if result { 1 } else { 0 })
+  claim every index, one in old @fish { identical(@fish[index], one) }
 
   if @cave.is_rock(at.cell()) { return false }
   @fish.push(Fish(at))
@@ -66,7 +67,7 @@ pub fn Habitat.sense(edit self, index: Size) -> News {
 pub fn Habitat.swim(edit self, index: Size, dx: Stride, dy: Stride) -> Bool {
   require index < @fish.size
   claim changes_only(index, old self, self)
-  claim has_swum_clear(old @fish[index], @fish[index], @cave)
+  claim has_swum(old @fish[index], @fish[index], @cave, dx, dy)
 
   @fish[index].swim(@cave, dx, dy)
 }
