@@ -56,9 +56,6 @@ pub fn Fish.sense(edit self, cave: Cave, edit tally: Tally) -> News {
   var news = News {}
   for dy in -sensing_range..=sensing_range {
     invariant keeps_other_beliefs(old self, @memory)
-    invariant every cell: Cell {
-      if is_in_range(here, cell) and cell.y < here.y + dy { knows(@memory, cave, cell) }
-    }
 
     for dx in -sensing_range..=sensing_range {
       invariant keeps_other_beliefs(old self, @memory)
