@@ -73,6 +73,16 @@ fn watch(tab: BrowserTab, time: Duration) {
   tab.set_gpu_drawing(false)
 }
 
+// Trails need every frame to be drawn, which is quicker in a small window.
+fn draw_every_frame(tab: BrowserTab, time: Duration) {
+  tab.resize(160, 100)
+  tab.set_gpu_drawing(true)
+  wait(time)
+  tab.set_gpu_drawing(false)
+  tab.resize(960, 600)
+  wait(70ms)
+}
+
 fn color_at(tab: BrowserTab, at: Vec2) -> Color {
   (x, y) = on_screen(at)
   seen = tab.color_at(css("canvas"), x, y)
@@ -117,6 +127,8 @@ test "the fish paint the water and its walls out of the dark" {
   (chamber, beyond_wall) = (alcove, vec2(100, 1))
   watch(tab, 50ms)
   expect colors_within(tab, 12, alcove).any(is_pale)
+  expect is_seen_around(tab, vec2(256, 148), 12, is_pale)
+  expect colors_along(tab, vec2(95, 40), vec2(95, 160)).all(is_dark)
   expect is_dark(color_at(tab, vec2(256, 183)))
 
   watch(tab, 8s)
@@ -262,8 +274,7 @@ test "a carved passage stays dark until fish swim down it, and they find crystal
 test "fish leave trails, which fade" {
   set_time_limit(12m)
   tab = open()
-  tab.set_gpu_drawing(true)
-  wait(1s)
+  draw_every_frame(tab, 1s)
 
   // Following one fish unpaints the other chambers, which leaves the trails there on their own.
   tab.click("Follow")
@@ -272,7 +283,7 @@ test "fish leave trails, which fade" {
   (next_chamber, once_zoomed) = (vec2(200, 84), vec2(280, 65))
   expect colors_within(tab, 16, next_chamber).count(is_water) > 5
 
-  tab.set_gpu_drawing(true)
-  watch(tab, 3s)
+  draw_every_frame(tab, 3s)
+  watch(tab, 0s)
   expect colors_within(tab, 40, once_zoomed).count(is_water) < 3
 }
