@@ -68,6 +68,17 @@ test "food lures fish down a new passage, and each bite feeds one of them" {
   expect world.school.minds.count(mind => mind.fullness > 0) == 28
 }
 
+test "food lures settled fish all the way into a grotto" {
+  set_time_limit(5m)
+  var world = World(1)
+  grotto = vec2(190, 23)
+  run(edit world, 60)
+  world.carve(vec2(190, 80), grotto)
+  for y in [F32(64), 42, 24] { world.drop_food(vec2(190, y), 9) }
+  run(edit world, 40)
+  expect fish_within(world.habitat, 10, grotto) > 0
+}
+
 test "cruising fish keep out of a boulder's ghost, until they've learned that it's water" {
   set_time_limit(5m)
   var world = World(1)
