@@ -1,5 +1,6 @@
 // What the whole shoal does when a boulder is lifted. Every fish counts, whatever it's doing, since
 // the viewer sees them all.
+import random
 import shading { vec2 }
 import ./boulder { Outline }
 import ./space
@@ -77,4 +78,39 @@ test "a boulder that no fish has felt leaves no hole" {
   patch = lift_from_hall(edit world)
   run(edit world, 120)
   expect count_fish(edit world, [patch], 10).sum() >= 20 * 10
+}
+
+// A stone that's dropped stands in water that the fish already know.
+type Stones = large | small | dropped
+
+fn lift_all(edit world: World, outlines: [Outline]) {
+  for outline in outlines { expect world.lift_stone(outline.center) is not none }
+}
+
+// Each case has a stone in each of six chambers, and draws its own cave and time.
+test "fresh ghosts of every kind hold at most a third as many fish as open water" {
+  set_time_limit(20m)
+  kind = each(Stones.all)
+  var rng = random.new(u16(each(0..2) * Stones.all.size + Int(kind)))
+  var world = World(u16(rng.below(65536)))
+  var outlines = world.boulders.map(stone => stone.outline)
+  outlines.retain(outline => (outline.radius < 5) == (kind == :small))
+  var open_water = copy world
+  lift_all(edit open_water, outlines)
+  if kind == :dropped {
+    run(edit open_water, 30)
+    world = copy open_water
+    for edit outline in outlines {
+      outline = world.pick_stone(outline.center)
+      world.drop_stone(outline)
+    }
+  }
+
+  standing_seconds = 30 + rng.below(20)
+  run(edit world, standing_seconds)
+  run(edit open_water, standing_seconds)
+  lift_all(edit world, outlines)
+  in_ghosts = count_fish(edit world, outlines, 10).sum()
+  in_open_water = count_fish(edit open_water, outlines, 10).sum()
+  expect in_open_water > 100 and in_ghosts * 3 <= in_open_water
 }

@@ -50,3 +50,21 @@ test "a fish stops to inspect a change that it senses, and nothing else makes it
   expect not inspectors.is_empty()
   expect inspectors.all(mind => mind.wanted_speed < 3 and (mind.interest - middle - 9).length() < 3)
 }
+
+test "a fish swims just as if a pillar still stood, until it senses for itself that it has gone" {
+  var habitat = pool.dig(), school = School(u16(each(0..8))), no_food = Food()
+  pillar = space.cells_within(pillar_radius, middle)
+  for cell in pillar { _ = habitat.fill(cell) }
+  school.release(edit habitat, 1, middle + 12, 1)
+  run(edit school, edit habitat, 60)
+
+  var changed = copy habitat, twin = copy school
+  for cell in pillar { changed.carve(cell) }
+  while changed.fish[0].memory == habitat.fish[0].memory {
+    expect changed.fish[0].at == habitat.fish[0].at and twin.minds == school.minds
+    school.step(edit habitat, edit no_food)
+    twin.step(edit changed, edit no_food)
+  }
+
+  expect pool.fish_within(changed, pillar_radius + 5, middle) == 1
+}
