@@ -1,6 +1,6 @@
 # The Remembered Cave
 
-Some 2,300 blind fish learn a flooded cave by the pressure of their own swimming. You see what they remember, and the rest is dark. Move a boulder, and its violet ghost stays behind. The fish swerve around it, turn gold as they stop to inspect it, and wear it away. The longer they've known a rock, the longer its ghost lasts.
+Some 2,300 blind fish learn a flooded cave by the pressure of their own swimming. You see what they remember, and the rest is dark. Move a boulder, and its violet ghost stays behind. The fish part around it, turn gold as they stop to inspect its rim, and slowly wear it away. The longer they've known a rock, the longer its ghost lasts.
 
     stet run     # serves it at http://127.0.0.1:8080, for a browser that has WebGPU
     stet prove
@@ -32,10 +32,14 @@ The cave is 320 cells by 200, and a *place* is a square of 5 by 5.
 
 **Only tested:**
 
-- Fish swerve well ahead of a remembered rock, swim faster in water that they know, and inspect changes. Ghosts linger and then dissolve.
+- Fish swerve well ahead of a remembered rock, swim faster in water that they know, and inspect changes.
+- A fresh ghost is a hole in the shoal. If its boulder stood for 30 seconds or more, then over its first ten seconds it holds, on average, at most a third as many fish as open water, unless there's food in or beside it. It then fills, and dissolves unaided within some five minutes.
+- No fish is told where a ghost is. A lone fish swims just as if the rock still stood, until it senses that it has gone.
 - The chambers are joined and the grottoes sealed, in a sample of 24 caves.
 - Stones, carving, food, tremors, the camera and the tools.
 - The picture. Tests look in it for fish, water, walls, ghosts, lifted stones, food, splashes, trails, crystals and the lantern, and read the page's text.
+
+A fish that finds rock gone stops short and edges back as it inspects, and keeps clear of that spot for 12 to 35 seconds before it goes back and ventures in. It noses up to a new stone, and then keeps clear for 50. The smell of food overcomes both. Other fish feel only the water that it moves.
 
 The fishes' bow waves, the seams of a patchwork, and the outlines on a stone that's new or under the pointer have only been checked by eye. Nothing has been run on a real GPU.
 

@@ -1,5 +1,5 @@
 // What a fish wants. It cruises around a home that it knows, slows down in strange water, and stops
-// to inspect anything that has changed.
+// to inspect anything that has changed. Then it keeps clear of that spot for a while.
 import math { tau }
 import random { Rng }
 import shading { Vec2, clamp, mix, modulo, smoothstep }
@@ -11,9 +11,21 @@ import ./space
 const cruising_speed: F32 = 10
 const fleeing_speed: F32 = 18
 const inspecting_speed: F32 = 1.2
+const backing_speed: F32 = 0.3
 
 const curiosity_seconds: F32 = 3
 const fullness_seconds: F32 = 20
+
+// How long a fish keeps clear of a new stone. It has only felt one side, so by its map alone it
+// would head through the middle.
+const stone_wariness_seconds: F32 = 50
+
+// The same for a gap. Bolder fish get over it sooner, so a ghost fills by degrees.
+const least_gap_wariness_seconds: F32 = 12
+const most_gap_wariness_seconds: F32 = 35
+
+// A fish takes two gaps for parts of one if they're within this many cells.
+const gap_width: F32 = 20
 
 pub data Mind {
   character: F32,  // A fixed number from 0 to 1.
@@ -27,6 +39,8 @@ pub data Mind {
   errand: Vec2? = none,          // The spot that it has set out to check.
   curiosity: F32 = 0,            // This fades from 1 after it has found a change.
   interest: Vec2 = Vec2.zero(),  // Where that change was.
+  is_gap: Bool = false,          // Whether it was a gap, and not a new stone.
+  wariness: F32 = 0,             // How many more seconds it will keep clear of it.
   craving: Vec2? = none,         // The food that it can smell.
   fullness: F32 = 0,             // This fades from 1 after it has eaten.
 }
@@ -48,6 +62,19 @@ pub fn Mind.velocity(self) -> Vec2 { @heading * @speed }
 
 // Homesickness turns a fish back, but also drags its home slowly after it.
 fn Mind.homesickness(self, at: Vec2) -> F32 { smoothstep(18, 38, (@home - at).length()) }
+
+// The smell of food overcomes a fish's wariness.
+fn Mind.is_wary(self) -> Bool { @wariness > 0 and @craving is none }
+
+// A fish noses up to a change, except for a gap that it doesn't trust yet. That would take it into
+// the ghost, so it stops short, and feels the gap for longer as it edges back.
+fn Mind.is_shy(self) -> Bool { @is_gap and @is_wary() }
+
+fn Mind.aversion(self, at: Vec2) -> Vec2 {
+  if not @is_wary() { return Vec2.zero() }
+  away = at - @interest
+  away.normalize_or_zero() * (smoothstep(14, 6, away.length()) * 5)
+}
 
 pub fn Mind.manner(self) -> Manner {
   if @craving is not none { return :foraging }
@@ -73,8 +100,19 @@ pub fn Mind.notice(edit self, news: News) {
 
   var sum = Vec2.zero()
   for cell in news.changed { sum += space.center(cell) }
-  (@curiosity, @interest) = (1, sum / F32(news.changed.size))
+  spot = sum / F32(news.changed.size)
+
+  // More of the same gap is no fresh alarm. If it were, a ghost would hardly wear away.
+  is_same_gap = @is_gap and (spot - @interest).length() <= gap_width
+  if not news.has_gap {
+    @wariness = stone_wariness_seconds
+  } else if not is_same_gap {
+    @wariness = mix(least_gap_wariness_seconds, most_gap_wariness_seconds, @character)
+  }
+
+  (@curiosity, @interest, @is_gap) = (1, spot, news.has_gap)
   @doubt = 0
+  if @is_shy() { @speed = -backing_speed }
 }
 
 // A fish makes its home where it's fed, so food can settle fish in a new part of the cave.
@@ -87,16 +125,22 @@ pub fn Mind.flee(edit self, away: Vec2) {
 // Chooses a heading and a speed. `urge` is the pull of the water that others have stirred.
 pub fn Mind.decide(edit self, fish: Fish, urge: Vec2) {
   at = space.position(fish.at)
-  if @curiosity > 0.55 {
+  (sated_curiosity, approach): (F32, F32) = if @is_shy() {
+    (0.2, -backing_speed)
+  } else {
+    (0.55, inspecting_speed)
+  }
+
+  if @curiosity > sated_curiosity {
     @wanted_heading = (@interest - at).normalize() else @heading
-    @wanted_speed = inspecting_speed
+    @wanted_speed = approach
     return
   }
 
   if @errand is some(spot) and (@doubt == 0 or (spot - at).length() < 4) { @errand = none }
   to_goal = ((@craving else @errand else at) - at).normalize_or_zero() * 2
   to_home = (@home - at).normalize_or_zero() * @homesickness(at)
-  desire = @heading + urge * @manner().conformity + to_goal + to_home
+  desire = @heading + urge * @manner().conformity + to_goal + to_home + @aversion(at)
   way = route.choose(fish, @manner(), @heading, desire)
   @wanted_heading = way.heading
   @wanted_speed = cruising_speed * mix(1.15, 0.85, @character) * way.confidence * @manner().pace
@@ -110,7 +154,14 @@ pub fn Mind.advance(edit self, at: Vec2, seconds: F32) {
   @speed = mix(@speed, @wanted_speed, seconds * 4)
   @stroke = modulo(@stroke + (5 + @speed * 1.1) * seconds, tau)
   @doubt = max(@doubt - seconds, 0)
+  @calm_down(seconds)
   @fullness = max(@fullness - seconds / fullness_seconds, 0)
   @curiosity = max(@curiosity - seconds / curiosity_seconds, 0)
   @home = @home.mix(at, @homesickness(at) * seconds / (if @is_scout() { 0.5 } else { 25 }))
+}
+
+// Once a fish has got over a gap, it goes back for a closer look.
+fn Mind.calm_down(edit self, seconds: F32) {
+  if @is_gap and 0 < @wariness <= seconds { (@doubt, @errand) = (6, @interest) }
+  @wariness = max(@wariness - seconds, 0)
 }

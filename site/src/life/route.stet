@@ -15,9 +15,10 @@ const turns: [Vec2; _] = [
 
 // A remembered wall repels a fish that's within `berth` cells, and attracts one that's further off
 // by `wall_appeal`. `daring` is positive for a fish that's drawn to water that it doesn't know.
-// `conformity` is how much it goes along with other fish.
+// `conformity` is how much it goes along with other fish. A cruiser's dislike of strange water has
+// to outweigh a stream, since most fish know a boulder mainly as a place where they've never been.
 pub table Manner | pace: F32 | berth: F32 | wall_appeal: F32 | daring: F32 | conformity: F32 {
-  cruising       | 1         | 10         | 0                | -1.4        | 1
+  cruising       | 1         | 10         | 0                | -2          | 1
   scouting       | 1         | 7          | 0                | 0.6         | 0.5
   checking       | 0.6       | 2.5        | 0.4              | 0.2         | 0.15
   foraging       | 1.2       | 3          | 0                | 0           | 0.3

@@ -68,7 +68,7 @@ fn School.think(edit self, edit habitat: Habitat, index: Size) {
   mind.wonder(habitat.fish[index], edit @rng)
   whim = mind.heading.perpendicular() * space.between(edit @rng, -0.3, 0.3)
   mind.decide(habitat.fish[index], whim + @wake.urge(at, mind.heading))
-  @wake.stir(at, mind.heading)
+  @wake.stir(at, mind.velocity().normalize_or_zero())
 }
 
 // Sweeps a fish away from a falling stone. It darts from side to side, which frees it from a

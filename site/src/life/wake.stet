@@ -8,7 +8,7 @@ const spacing = 4
 const across = grid.columns / spacing
 const down = grid.rows / spacing
 
-// `push` is the sum of the headings of fish that were here lately, and `crowd` is their number.
+// `push` is the sum of the courses of fish that were here lately, and `crowd` is their number.
 data Square { push: Vec2 = Vec2.zero(), crowd: F32 = 0 }
 
 pub type Wake { squares: List<Square> }
@@ -20,9 +20,10 @@ fn index_of(at: Vec2) -> Int {
     + (at.x / spacing).to_int_clamped(0, across - 1)
 }
 
-pub fn Wake.stir(edit self, at: Vec2, heading: Vec2) {
+// `course` is the way that the fish is moving, which isn't the way it faces if it's backing off.
+pub fn Wake.stir(edit self, at: Vec2, course: Vec2) {
   edit square = @squares[index_of(at)]
-  square.push += heading
+  square.push += course
   square.crowd += 1
 }
 

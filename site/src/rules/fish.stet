@@ -15,8 +15,9 @@ pub type Fish { pub readonly at: Point, pub readonly memory: Memory }
 
 pub fn Fish.new(at: Point) -> Fish { Fish { at, memory: Memory() } }
 
-// What a fish noticed: the cells that weren't as it remembered, and whether any wall was new to it.
-pub data News { changed: List<Cell> = [], has_new_wall: Bool = false }
+// What a fish noticed: the cells that weren't as it remembered, whether any of those is a gap where
+// it remembered rock, and whether any wall was new to it.
+pub data News { changed: List<Cell> = [], has_gap: Bool = false, has_new_wall: Bool = false }
 
 pub spec fn is_in_range(a: Cell, b: Cell) -> Bool {
   claim if result { not are_further_than(sensing_range, a, b) }
@@ -73,6 +74,7 @@ pub fn Fish.sense(edit self, cave: Cave, edit tally: Tally) -> News {
       @memory.learn(cell, truth, edit tally)
       if belief != :unknown {
         news.changed.push(cell)
+        if belief == :rock { news.has_gap = true }
       } else if truth == :rock {
         news.has_new_wall = true
       }

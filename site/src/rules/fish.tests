@@ -26,7 +26,7 @@ test "a rock that's gone blocks a fish until the fish senses again" {
   _ = fish.sense(pool([next_door]), edit tally)
   expect not fish.swim(pool([]), 200, 0)
 
-  expect fish.sense(pool([]), edit tally) == News { changed: [next_door] }
+  expect fish.sense(pool([]), edit tally) == News { changed: [next_door], has_gap: true }
   expect fish.swim(pool([]), 200, 0)
   expect fish.at.cell() == next_door
 }
