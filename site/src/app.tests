@@ -1,6 +1,7 @@
 // These open the page in a browser that has a GPU, and look at the picture. Positions are in cells.
 import shading { Vec2 }
 import test_tabs { BrowserTab, css, open_blank_tab, wait }
+import ./life/layout { grottoes }
 
 with test_tabs
 
@@ -36,7 +37,15 @@ fn is_green(color: Color) -> Bool {
 
 fn is_ripple(color: Color) -> Bool { color.b > 90 and color.b > color.r + 20 }
 
-fn is_crystal(color: Color) -> Bool { color.b > 150 and color.g > 130 and color.b > color.r + 25 }
+// The top grotto's crystals are bluer than the brightest water.
+fn is_crystal(color: Color) -> Bool {
+  color.g > 130 and color.g > color.r + 10 and color.b > color.g + 25
+}
+
+// Plain rock is never this red, and never green or blue, however dimly it's lit.
+fn is_tinted(color: Color) -> Bool {
+  (color.r > 25 and color.r > color.g * 2 and color.b > color.g) or color.g > color.r + 10
+}
 
 fn open() -> BrowserTab {
   tab = open_blank_tab()
@@ -107,6 +116,24 @@ fn is_seen_around(tab: BrowserTab, at: Vec2, radius: F32, is_wanted: fn(Color) -
     if is_wanted(color_at(tab, at + shading.direction(F32(k) * 2.4) * (radius + F32(k) / 150))) {
       return true
     }
+  }
+
+  false
+}
+
+// Whether there's any color of crystal in the lining of each grotto.
+fn tinted_linings(tab: BrowserTab) -> List<Bool> {
+  grottoes.map(one => is_seen_around(tab, one.center, one.radius, is_tinted))
+}
+
+// Follows the fish that's nearest to a point, and searches all around it.
+fn is_seen_by_fish(tab: BrowserTab, at: Vec2, is_wanted: fn(Color) -> Bool) -> Bool {
+  tab.click("Follow")
+  wait(1s)
+  drag(tab, at, at)
+  watch(tab, 500ms)
+  for radius in 8..112 by 16 {
+    if is_seen_around(tab, vec2(160, 106), F32(radius), is_wanted) { return true }
   }
 
   false
@@ -269,6 +296,25 @@ test "a carved passage stays dark until fish swim down it, and they find crystal
   watch(tab, 20s)
   expect colors_within(tab, 4, vec2(190, 42)).count(is_water) > 10
   expect is_seen_around(tab, grotto, 12, is_crystal)
+}
+
+test "crystals show only in the grotto that's been found, and not for a fish that missed it" {
+  set_time_limit(12m)
+  tab = open()
+  watch(tab, 25s)
+  expect tinted_linings(tab) == [false, false, false]
+
+  tab.click("Carve")
+  drag(tab, vec2(190, 80), grotto)
+  tab.click("Food")
+  for y in [F32(64), 42, 24] { drag(tab, vec2(190, y), vec2(190, y)) }
+  point_at(tab, hall)
+  watch(tab, 20s)
+  expect is_seen_around(tab, grotto, 12, is_crystal)
+  expect tinted_linings(tab) == [true, false, false]
+
+  expect is_seen_by_fish(tab, grotto, is_crystal)
+  expect not is_seen_by_fish(tab, vec2(140, 42), is_crystal)
 }
 
 test "fish leave trails, which fade" {
