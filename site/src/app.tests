@@ -1,7 +1,7 @@
 // These open the page in a browser that has a GPU, and look at the picture. Positions are in cells.
 import shading { Vec2 }
 import test_tabs { BrowserTab, css, open_blank_tab, wait }
-import ./life/layout { grottoes }
+import ./life/layout { chambers, grottoes }
 
 with test_tabs
 
@@ -315,6 +315,55 @@ test "crystals show only in the grotto that's been found, and not for a fish tha
 
   expect is_seen_by_fish(tab, grotto, is_crystal)
   expect not is_seen_by_fish(tab, vec2(140, 42), is_crystal)
+}
+
+// Carves a passage, and lays a trail of food along it.
+fn lure(tab: BrowserTab, from: Vec2, to: Vec2) {
+  tab.click("Carve")
+  drag(tab, from, to)
+  tab.click("Food")
+  for share in [F32(0.4), 0.7, 0.95] { drag(tab, from.mix(to, share), from.mix(to, share)) }
+  point_at(tab, hall)
+}
+
+// A crystal of that grotto, which is too bright to be mistaken for water.
+fn is_crystal_of(index: Int, color: Color) -> Bool {
+  match index {
+    0 => is_crystal(color)
+    1 => color.r > 80 and color.r * 2 > color.g * 3 and color.b > color.g + 10
+    else => color.g > 190 and color.g > color.b + 25 and color.b > color.r + 25
+  }
+}
+
+test "each grotto's lining is plain rock, however well it's lit, until its water is remembered" {
+  set_time_limit(20m)
+  index = each(0..grottoes.size)
+  (center, radius) = (grottoes[index].center, grottoes[index].radius)
+  (one_side, other_side) = [(1, 7), (1, 6), (5, 4)][index]
+
+  // Each visit has a new cave.
+  tab = open()
+  for _ in 0..=index { tab.reload() }
+  tab.set_gpu_drawing(false)
+  wait(1s)
+
+  dead_end = center + (chambers[one_side].center - center).normalize_or_zero() * (radius + 13)
+  lure(tab, chambers[one_side].center, dead_end)
+  watch(tab, 15s)
+  expect is_seen_around(tab, center, radius, is_wall)
+  expect tinted_linings(tab) == [false, false, false]
+
+  lure(tab, chambers[other_side].center, center)
+  lure(tab, chambers[one_side].center, dead_end)
+  watch(tab, 15s)
+  expect is_seen_around(tab, center, radius, color => is_crystal_of(index, color))
+  expect tinted_linings(tab).count(is_seen => is_seen) == 1
+
+  // A fish in the dead end has only felt the lining from behind. This search takes in the water
+  // around it, where food has the same green as the last grotto's crystals.
+  if index < 2 {
+    expect not is_seen_by_fish(tab, dead_end, color => is_crystal_of(index, color))
+  }
 }
 
 test "fish leave trails, which fade" {
