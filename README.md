@@ -11,7 +11,7 @@ Some 2,300 blind fish learn a flooded cave by the pressure of their own swimming
 | Key | Tool | |
 |-|-|-|
 | 1 | Stone | Drag a boulder, or press the water to add one. Drop it on the rock to be rid of it. |
-| 2 | Carve | Cut a passage. Three sealed grottoes are lined with crystals, which show once a fish gets in. |
+| 2 | Carve | Cut a passage. Three sealed grottoes are lined with crystals, which show once a fish has found their water. |
 | 3 | Food | Scatter crumbs. Fish follow the scent, glow green when fed, and settle where they ate. |
 | 4 | Follow | Press a fish to see its own patchwork of places. Choose any tool to let it go. |
 
@@ -36,6 +36,7 @@ The cave is 320 cells by 200, and a *place* is a square of 5 by 5.
 - A fresh ghost is a hole in the shoal. If its boulder stood for 30 seconds or more, then over its first ten seconds it holds, on average, at most a third as many fish as open water, unless there's food in or beside it. It then fills, and dissolves unaided within some five minutes.
 - No fish is told where a ghost is. A lone fish swims just as if the rock still stood, until it senses that it has gone.
 - The chambers are joined and the grottoes sealed, in a sample of 24 caves.
+- A grotto's crystals show only while the memory that's painted, the shoal's or the followed fish's, holds some of the water that the grotto began with. Until then its lining is plain rock, even beside a passage that you've carved.
 - Stones, carving, food, tremors, the camera and the tools.
 - The picture. Tests look in it for fish, water, walls, ghosts, lifted stones, food, splashes, trails, crystals and the lantern, and read the page's text.
 

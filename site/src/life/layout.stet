@@ -32,8 +32,11 @@ const passages: [(Int, Int); _] = [
   (0, 1), (0, 2), (0, 3), (2, 3), (1, 4), (1, 5), (4, 5), (2, 7), (7, 1), (3, 6), (6, 0),
 ]
 
+// Each cave is bent by a different part of the noise.
+fn shift_of(seed: u16) -> Vec2 { vec2(F32(seed % 256), F32(seed / 256)) * 3.7 }
+
 pub fn dig(seed: u16) -> Cave {
-  shift = vec2(F32(seed % 256), F32(seed / 256)) * 3.7
+  shift = shift_of(seed)
   var cave = Cave()
   for y in 0..grid.rows {
     for x in 0..grid.columns {
@@ -47,6 +50,15 @@ pub fn dig(seed: u16) -> Cave {
   cave
 }
 
+// The cells that are dug for a grotto, without any other water that's near it.
+pub fn water_of(grotto: Chamber, seed: u16) -> List<Cell> {
+  shift = shift_of(seed)
+  space.cells_within(grotto.radius * 2, grotto.center).filter(cell => {
+    at = space.center(cell)
+    grotto_depth(grotto, at, bend(at, shift)) + roughness(at, shift) < 0
+  })
+}
+
 // A rim of rock always stays, so that the fish have a wall to feel at the cave's edge.
 pub fn can_dig(cell: Cell) -> Bool {
   rim = 4
@@ -55,7 +67,7 @@ pub fn can_dig(cell: Cell) -> Bool {
 
 // Roughly how far it is to the nearest water. It's negative in the water.
 fn depth_in_rock(at: Vec2, shift: Vec2) -> F32 {
-  bent = at + wobble(at / 34 + shift) * 19 + wobble(at / 13 - shift) * 7
+  bent = bend(at, shift)
   passage_radius = 5.5 + noise(at / 25 + shift + 40) * 4
   var depth: F32 = 99
   for room in chambers {
@@ -67,13 +79,20 @@ fn depth_in_rock(at: Vec2, shift: Vec2) -> F32 {
     depth = blend(depth, to_middle - passage_radius)
   }
 
-  // Grottoes are bent less, so that they stay clear of the cave's edge.
-  for room in grottoes {
-    depth = min(depth, (at.mix(bent, 0.4) - room.center).length() - room.radius)
-  }
-
-  depth + (noise(at / 5 + shift) - 0.5) * 2.5
+  for room in grottoes { depth = min(depth, grotto_depth(room, at, bent)) }
+  depth + roughness(at, shift)
 }
+
+// Grottoes are bent less, so that they stay clear of the cave's edge.
+fn grotto_depth(grotto: Chamber, at: Vec2, bent: Vec2) -> F32 {
+  (at.mix(bent, 0.4) - grotto.center).length() - grotto.radius
+}
+
+fn bend(at: Vec2, shift: Vec2) -> Vec2 {
+  at + wobble(at / 34 + shift) * 19 + wobble(at / 13 - shift) * 7
+}
+
+fn roughness(at: Vec2, shift: Vec2) -> F32 { (noise(at / 5 + shift) - 0.5) * 2.5 }
 
 fn wobble(at: Vec2) -> Vec2 { vec2(noise(at), noise(at + 17.3)) - 0.5 }
 

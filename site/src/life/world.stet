@@ -3,6 +3,7 @@
 import math { tau }
 import random { Rng }
 import shading { Vec2, direction }
+import ../rules/grid { Cell }
 import ../rules/habitat { Habitat }
 import ./boulder { Boulder, Outline }
 import ./food { Food }
@@ -20,9 +21,11 @@ pub const splash_seconds: F32 = 2
 // `reach` is how far its rings will spread.
 pub data Splash { at: Vec2, reach: F32, age: F32 = 0 }
 
+// `grotto_waters` is in the same order as the layout's grottoes.
 pub type World {
   pub readonly habitat: Habitat,
   pub readonly school: School,
+  pub readonly grotto_waters: List<List<Cell>>,
   pub readonly boulders: List<Boulder> = [],
   pub readonly food: Food = Food(),
   pub readonly splashes: List<Splash> = [],
@@ -35,6 +38,7 @@ pub fn World.new(seed: u16) -> World {
   var world = World {
     habitat: Habitat(layout.dig(seed)),
     school: School(seed),
+    grotto_waters: layout.grottoes.map(room => layout.water_of(room, seed)),
     rng: random.stream(seed, 1),
   }
 

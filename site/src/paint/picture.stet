@@ -9,6 +9,7 @@ import ../life/world { World }
 import ./cavern
 import ./chart { Chart }
 import ./crumbs
+import ./crystals
 import ./cursor
 import ./fishes { Figure }
 import ./ripples
@@ -28,20 +29,23 @@ pub fn draw(
   seconds: F32,
 ) {
   var frame = Frame(canvas)
+  lone_tally = hand.followed.map(index => world.habitat.fish[index].memory.tally())
+  tally = lone_tally else world.habitat.tally
   scene = Scene {
     time: F32(world.seconds),
     pixel: camera.size.y / F32(frame.height),
     lantern: hand.at else cave_size / 2,
     lantern_reach: if hand.at is none or hand.followed is not none { 0 } else { 32 },
     is_one_memory: hand.followed is not none,
+    crystal_colors: crystals.remembered(tally, world),
   }
 
-  map = match hand.followed {
-    some(index) =>
-      Chart(edit frame, world.habitat.fish[index].memory.tally(), lone_weight, world.habitat.cave)
-    none => Chart(edit frame, world.habitat.tally, 1, world.habitat.cave)
-  }
-
+  map = Chart(
+    edit frame,
+    tally,
+    if scene.is_one_memory { lone_weight } else { 1 },
+    world.habitat.cave,
+  )
   figures = gpu.Buffer.of(fishes.figures(world, hand.followed))
   streaks = trails.extend(edit frame, figures, seconds)
   frame.render_to_screen(black, (edit pass) => {
