@@ -1,4 +1,5 @@
 // The key to the colors.
+import shading
 import test_tabs { BrowserTab, css, open_blank_tab, wait }
 
 fn open(width: Int, height: Int) -> BrowserTab {
@@ -32,4 +33,37 @@ test "the key is there on a phone, and when zoomed in" with test_tabs {
   tab.press("+")
   wait(500ms)
   expect_whole_key(tab)
+}
+
+test "the key is whole at any width, beside a long report and the notice of a tremor"
+    with test_tabs {
+  set_time_limit(12m)
+  tab = open(960, 600)
+  wait(30s)
+  tab.click("Follow")
+  tab.click(css("canvas"))
+  wait(500ms)
+  for width in 320..=1280 by 20 {
+    tab.resize(width, if width < 560 { 640 } else { 360 })
+    expect tab.has_text(css(".toast"), "A tremor") and tab.has_text(css(".report"), "This fish")
+    expect_whole_key(tab)
+  }
+}
+
+// A test can only see the canvas's pixels, so the key's colors are read from the style sheet.
+const styles: Str = embed "../style.css"
+
+// The lightness of the color that the key's rule gives to a property, if that's an opaque one.
+fn luminance_of(property: Str) -> F32? {
+  rule = try styles.lines().first_where(line => line.starts_with(".legend \{"))
+  (digits, _) = (try rule.cut_text(" {property}: #").1).cut(';')
+  if digits.size != 6 { return none }
+  color = shading.srgb(u32(try digits.parse_digits(16)))
+  color.r * 0.2126 + color.g * 0.7152 + color.b * 0.0722
+}
+
+test "the key's words stand out by 7 to 1, whatever is painted behind them" {
+  words = luminance_of("color") else panic("the key's words have no solid color")
+  backing = luminance_of("background") else panic("the cave shows through the key")
+  expect (words + 0.05) / (backing + 0.05) >= 7
 }
