@@ -15,7 +15,9 @@ header p, .legend { margin: 0; font-size: 0.8125rem; }
 
 .readings { display: grid; gap: 0.4rem; justify-items: end; }
 .report { font-variant-numeric: tabular-nums; }
-.legend { display: flex; gap: 1rem; padding: 0; list-style: none; color: #8f9bab; }
+
+/* The key has a solid backing, since lit rock or pale fish may be behind it. */
+.legend { display: flex; flex-wrap: wrap; gap: 0 0.9rem; padding: 0.2rem 0.7rem; list-style: none; border: 1px solid #ffffff1c; border-radius: 0.9rem; background: #0a101e; color: #dfe6ef; text-shadow: none; }
 .legend li::before { content: ""; display: inline-block; width: 0.5em; height: 0.5em; margin: 0 0.45em 0.1em 0; border-radius: 50%; background: var(--dot); box-shadow: 0 0 6px var(--dot); }
 .violet { --dot: #a981f0; }
 .gold { --dot: #f5c23a; }
@@ -31,13 +33,14 @@ footer { inset: auto 0 0; padding: 1.5rem 0.5rem 0.9rem; background: linear-grad
 .zoom { position: fixed; right: 0.4rem; bottom: 0.5rem; }
 @media (max-width: 860px) { .zoom { bottom: 7.5rem; } }
 
-.toasts { --toasts-inset: 4.25rem 1rem auto auto; }
+.toasts { --toasts-inset: 5.25rem 1rem auto auto; }
 
 .no-gpu { position: fixed; inset: 45% 1rem auto; text-align: center; color: #ecd9bd; }
 
 @media (max-width: 720px) {
-  .legend { display: none; }
-  .toasts { --toasts-inset: 5.5rem 1rem auto auto; }
+  header { flex-direction: column; }
+  .readings { justify-items: start; }
+  .toasts { --toasts-inset: 10.5rem 1rem auto auto; }
 }
 
 @media (max-width: 560px) {
