@@ -80,8 +80,9 @@ test "a boulder that no fish has felt leaves no hole" {
   expect count_fish(edit world, [patch], 10).sum() >= 20 * 10
 }
 
-// A stone that's dropped stands in water that the fish already know.
-type Stones = large | small | dropped
+// The last two stand in water that the fish already know: a new stone, or a large boulder that's
+// been away for a long time.
+type Stones = large | small | dropped | put_back
 
 fn lift_all(edit world: World, outlines: [Outline]) {
   for outline in outlines { expect world.lift_stone(outline.center) is not none }
@@ -97,16 +98,16 @@ test "fresh ghosts of every kind hold at most a third as many fish as open water
   outlines.retain(outline => (outline.radius < 5) == (kind == :small))
   var open_water = copy world
   lift_all(edit open_water, outlines)
-  if kind == :dropped {
-    run(edit open_water, 30)
+  if kind is :dropped | :put_back {
+    run(edit open_water, if kind == :dropped { 30 } else { 150 })
     world = copy open_water
     for edit outline in outlines {
-      outline = world.pick_stone(outline.center)
+      if kind == :dropped { outline = world.pick_stone(outline.center) }
       world.drop_stone(outline)
     }
   }
 
-  standing_seconds = 30 + rng.below(20)
+  standing_seconds = 30 + rng.below(10)
   run(edit world, standing_seconds)
   run(edit open_water, standing_seconds)
   lift_all(edit world, outlines)
