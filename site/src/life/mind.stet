@@ -70,10 +70,12 @@ fn Mind.is_wary(self) -> Bool { @wariness > 0 and @craving is none }
 // the ghost, so it stops short, and feels the gap for longer as it edges back.
 fn Mind.is_shy(self) -> Bool { @is_gap and @is_wary() }
 
+// A fish can't tell how far a stone reaches, so it leaves room for a large one.
 fn Mind.aversion(self, at: Vec2) -> Vec2 {
   if not @is_wary() { return Vec2.zero() }
   away = at - @interest
-  away.normalize_or_zero() * (smoothstep(14, 6, away.length()) * 5)
+  berth: F32 = if @is_gap { 14 } else { 18 }
+  away.normalize_or_zero() * (smoothstep(berth, berth - 8, away.length()) * 5)
 }
 
 pub fn Mind.manner(self) -> Manner {
