@@ -6,7 +6,11 @@ import ./grid { Cell }
 pub type Cave { pub readonly solid: List<u32> } where solid.size == grid.cell_count
 
 // A cave starts as unbroken rock.
-pub fn Cave.new() -> Cave { Cave { solid: List.filled(grid.cell_count, u32(1)) } }
+pub fn Cave.new() -> Cave {
+  claim every cell: Cell { result.is_rock(cell) }
+
+  Cave { solid: List.filled(grid.cell_count, u32(1)) }
+}
 
 pub fn Cave.is_rock(self, cell: Cell) -> Bool { @solid[cell.index()] == 1 }
 

@@ -18,22 +18,39 @@ pub type Habitat {
       and @tally.water_votes(cell) == @fish.count(one => one.memory.recall(cell) == :water)
   }
 
-pub fn Habitat.new(take cave: Cave) -> Habitat { Habitat { cave, fish: [], tally: Tally() } }
+pub fn Habitat.new(take cave: Cave) -> Habitat {
+  claim identical(result.cave, old cave) and result.fish.is_empty()
+
+  Habitat { cave, fish: [], tally: Tally() }
+}
 
 // Adds a fish that knows nothing, unless there's rock at that point.
 pub fn Habitat.release(edit self, at: Point) -> Bool {
   claim result == not @cave.is_rock(at.cell())
   claim @fish.size == old @fish.size + (if result { 1 } else { 0 })
   claim every index, one in old @fish { identical(@fish[index], one) }
+  claim if result { is_newborn(@fish[@fish.size - 1], at) }
+  claim identical(@cave, old @cave)
 
   if @cave.is_rock(at.cell()) { return false }
   @fish.push(Fish(at))
   true
 }
 
+pub spec fn is_newborn(fish: Fish, at: Point) -> Bool {
+  fish.at == at and every cell: Cell { fish.memory.recall(cell) == :unknown }
+}
+
+spec fn differ_only_at(cell: Cell, before: Cave, after: Cave) -> Bool {
+  every other: Cell {
+    other == cell or after.is_rock(other) == before.is_rock(other)
+  }
+}
+
 // Turns a cell to water. No fish is told.
 pub fn Habitat.carve(edit self, cell: Cell) {
   claim not @cave.is_rock(cell)
+  claim differ_only_at(cell, old @cave, @cave)
   claim identical(@fish, old @fish)
 
   @cave.set_rock(cell, false)
@@ -43,6 +60,7 @@ pub fn Habitat.carve(edit self, cell: Cell) {
 pub fn Habitat.fill(edit self, cell: Cell) -> Bool {
   claim result == every one in @fish { one.at.cell() != cell }
   claim @cave.is_rock(cell) == result
+  claim differ_only_at(cell, old @cave, @cave)
   claim identical(@fish, old @fish)
 
   if @fish.any(one => one.at.cell() == cell) { return false }
