@@ -2,7 +2,7 @@
 // elsewhere, but these two methods are the only way to change it.
 import ./cave { Cave }
 import ./grid { Cell, Point, Stride }
-import ./memory { Memory, are_further_than, votes_of_others }
+import ./memory { Memory, are_further_than, are_rivals, votes_of_others }
 import ./tally { Belief, Tally }
 
 // How far a fish can feel the water that it pushes, in cells. That's about twice its own length.
@@ -29,21 +29,44 @@ pub spec fn knows(memory: Memory, cave: Cave, cell: Cell) -> Bool {
   memory.recall(cell) == (if cave.is_rock(cell) { Belief.rock } else { Belief.water })
 }
 
-// Beyond its range a fish believes what it did, unless it has forgotten a distant cell to make
-// room.
-pub spec fn keeps_other_beliefs(before: Fish, after: Memory) -> Bool {
+// Whether a fish that senses from here needs the room that a cell's place would take up.
+pub spec fn is_crowded_out(here: Cell, cell: Cell) -> Bool {
+  claim if result { are_further_than(retained_range, here, cell) }
+
+  any sensed: Cell { is_in_range(here, sensed) and are_rivals(sensed, cell) }
+}
+
+// The rule for sensing. The fish learns the truth about each cell in its range. Beyond that it
+// believes what it did, except for the places that have to make room.
+pub spec fn has_sensed(before: Fish, after: Fish, cave: Cave) -> Bool {
   here = before.at.cell()
-  every cell: Cell {
-    is_in_range(here, cell)
-      or after.recall(cell) == before.memory.recall(cell)
-      or (after.recall(cell) == :unknown and are_further_than(retained_range, here, cell))
+  after.at == before.at and every cell: Cell {
+    if is_in_range(here, cell) {
+      knows(after.memory, cave, cell)
+    } else if is_crowded_out(here, cell) {
+      after.memory.recall(cell) == :unknown
+    } else {
+      after.memory.recall(cell) == before.memory.recall(cell)
+    }
   }
 }
 
-// The rule for sensing. The fish learns the truth about each cell in its range, and about no other.
-pub spec fn has_sensed(before: Fish, after: Fish, cave: Cave) -> Bool {
-  after.at == before.at and keeps_other_beliefs(before, after.memory) and every cell: Cell {
-    if is_in_range(before.at.cell(), cell) { knows(after.memory, cave, cell) }
+// Whether `sense` has been to a cell by the time that it reaches this offset.
+spec fn is_passed(here: Cell, dx: Int, dy: Int, cell: Cell) -> Bool {
+  is_in_range(here, cell)
+    and (cell.y < here.y + dy or (cell.y == here.y + dy and cell.x < here.x + dx))
+}
+
+spec fn has_sensed_up_to(dx: Int, dy: Int, before: Fish, after: Memory, cave: Cave) -> Bool {
+  here = before.at.cell()
+  every cell: Cell {
+    if is_passed(here, dx, dy, cell) {
+      knows(after, cave, cell)
+    } else if any sensed: Cell { is_passed(here, dx, dy, sensed) and are_rivals(sensed, cell) } {
+      after.recall(cell) == :unknown
+    } else {
+      after.recall(cell) == before.memory.recall(cell)
+    }
   }
 }
 
@@ -56,14 +79,10 @@ pub fn Fish.sense(edit self, cave: Cave, edit tally: Tally) -> News {
   here = @at.cell()
   var news = News {}
   for dy in -sensing_range..=sensing_range {
-    invariant keeps_other_beliefs(old self, @memory)
+    invariant has_sensed_up_to(-sensing_range, dy, old self, @memory, cave)
 
     for dx in -sensing_range..=sensing_range {
-      invariant keeps_other_beliefs(old self, @memory)
-      invariant every cell: Cell {
-        is_done = cell.y < here.y + dy or (cell.y == here.y + dy and cell.x < here.x + dx)
-        if is_in_range(here, cell) and is_done { knows(@memory, cave, cell) }
-      }
+      invariant has_sensed_up_to(dx, dy, old self, @memory, cave)
 
       if dx * dx + dy * dy > sensing_range * sensing_range { continue }
       cell = here.offset(dx, dy) else continue

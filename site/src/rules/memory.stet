@@ -13,9 +13,6 @@ const patchwork_side = 12
 // How many places a fish can remember.
 pub const capacity = patchwork_side * patchwork_side
 
-// To make room, a fish only forgets cells that are further than this from the one that it learns.
-const forgetting_distance = 55
-
 const places_across = grid.columns / place_side
 
 type PlaceId = u16 where it < places_across * grid.rows / place_side
@@ -83,6 +80,20 @@ pub spec fn are_further_than(distance: Int, a: Cell, b: Cell) -> Bool {
   (a.x - b.x).abs() > distance or (a.y - b.y).abs() > distance
 }
 
+pub spec fn are_in_one_place(a: Cell, b: Cell) -> Bool {
+  a.x / place_side == b.x / place_side and a.y / place_side == b.y / place_side
+}
+
+// Two places compete for one slot if they're a whole number of patchworks apart, both across and
+// down.
+pub spec fn are_rivals(a: Cell, b: Cell) -> Bool {
+  claim if result { are_further_than(55, a, b) }
+
+  not are_in_one_place(a, b)
+    and a.x / place_side % patchwork_side == b.x / place_side % patchwork_side
+    and a.y / place_side % patchwork_side == b.y / place_side % patchwork_side
+}
+
 // A cell's votes for rock and for water, leaving out this memory's own. If those stay the same
 // while the memory changes, then the tally has followed it exactly.
 pub spec fn votes_of_others(memory: Memory, tally: Tally, cell: Cell) -> (Int, Int) {
@@ -98,8 +109,8 @@ pub fn Memory.learn(edit self, cell: Cell, belief: Belief, edit tally: Tally) {
   claim @recall(cell) == belief
   claim every other: Cell {
     other == cell
-      or @recall(other) == (old self).recall(other)
-      or (@recall(other) == :unknown and are_further_than(forgetting_distance, cell, other))
+      or @recall(other)
+        == (if are_rivals(cell, other) { Belief.unknown } else { (old self).recall(other) })
   }
 
   claim every other: Cell {
