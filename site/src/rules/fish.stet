@@ -72,6 +72,17 @@ spec fn has_sensed_up_to(dx: Int, dy: Int, before: Fish, after: Memory, cave: Ca
 
 pub fn Fish.sense(edit self, cave: Cave, edit tally: Tally) -> News {
   claim has_sensed(old self, self, cave)
+
+  // Sensing never leaves a fish with fewer places, and costs it nothing where it has been before.
+  claim @memory.place_count() >= (old @memory).place_count()
+  claim if every cell: Cell {
+    if is_in_range(@at.cell(), cell) { (old @memory).recall(cell) != :unknown }
+  } {
+    every cell: Cell {
+      is_in_range(@at.cell(), cell) or @memory.recall(cell) == (old @memory).recall(cell)
+    }
+  }
+
   claim every cell: Cell {
     votes_of_others(@memory, tally, cell) == votes_of_others(old @memory, old tally, cell)
   }

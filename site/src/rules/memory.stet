@@ -14,8 +14,9 @@ const patchwork_side = 12
 pub const capacity = patchwork_side * patchwork_side
 
 const places_across = grid.columns / place_side
+const places_in_cave = places_across * grid.rows / place_side
 
-type PlaceId = u16 where it < places_across * grid.rows / place_side
+type PlaceId = u16 where it < places_in_cave
 type Slot = Int where 0 <= it < capacity
 
 // Which of its place's cells a cell is.
@@ -25,6 +26,10 @@ type Spot = Int where 0 <= it < cells_per_place
 // `known`, and another in `rock`. In a browser, arrays of numbers are quicker than an array of
 // records.
 pub type Memory { places: [PlaceId; capacity], known: [u32; capacity], rock: [u32; capacity] }
+  // A slot that's in use holds a place that belongs there, and has no bits but its cells'.
+  claim every slot in 0..capacity {
+    @known[slot] == 0 or (slot_for(@places[slot]) == slot and @known[slot] < 1 << cells_per_place)
+  }
 
 pub fn Memory.new() -> Memory {
   claim every cell: Cell { result.recall(cell) == :unknown }
@@ -38,6 +43,10 @@ fn place_of(cell: Cell) -> PlaceId {
 
 fn slot_of(cell: Cell) -> Slot {
   cell.y / place_side % patchwork_side * patchwork_side + cell.x / place_side % patchwork_side
+}
+
+spec fn slot_for(id: Int) -> Int {
+  id / places_across % patchwork_side * patchwork_side + id % places_across % patchwork_side
 }
 
 fn spot_of(cell: Cell) -> Spot { cell.y % place_side * place_side + cell.x % place_side }
@@ -57,23 +66,53 @@ pub fn Memory.recall(self, cell: Cell) -> Belief {
   if @rock[slot] & bit_of(cell) == 0 { :water } else { :rock }
 }
 
-pub fn Memory.place_count(self) -> Int {
-  claim result <= capacity
+// Whether there's an answer for any cell of a place. The cave's places are numbered row by row.
+spec fn knows_place(memory: Memory, number: Int) -> Bool {
+  any cell: Cell {
+    cell.y / 5 * 64 + cell.x / 5 == number and memory.recall(cell) != :unknown
+  }
+}
 
+// How many of the cave's places a memory can answer for, however it stores them.
+pub spec fn places_known(memory: Memory) -> Int {
+  range_list(0, places_in_cave).count(number => knows_place(memory, number))
+}
+
+pub fn Memory.place_count(self) -> Int {
+  claim result == places_known(self)
+  claim result <= 144
+
+  proof slots_count_places(self, capacity)
   @known.count(bits => bits != 0)
 }
 
 // A tally of this memory alone.
 pub fn Memory.tally(self) -> Tally {
+  claim every cell: Cell { votes_of_others(self, result, cell) == (0, 0) }
+
   var votes = Tally()
   for slot, id in @places {
+    invariant is_counted_up_to(slot, 0, self, votes)
+
     if @known[slot] == 0 { continue }
     for spot in 0..cells_per_place {
+      invariant is_counted_up_to(slot, spot, self, votes)
+
       votes.move_vote(cell_at(id, spot), :unknown, @recall(cell_at(id, spot)))
     }
   }
 
   votes
+}
+
+spec fn is_counted_up_to(slot: Int, spot: Int, memory: Memory, votes: Tally) -> Bool {
+  every cell: Cell {
+    if slot_of(cell) < slot or (slot_of(cell) == slot and spot_of(cell) < spot) {
+      votes_of_others(memory, votes, cell) == (0, 0)
+    } else {
+      votes.rock_votes(cell) == 0 and votes.water_votes(cell) == 0
+    }
+  }
 }
 
 pub spec fn are_further_than(distance: Int, a: Cell, b: Cell) -> Bool {
@@ -117,6 +156,8 @@ pub fn Memory.learn(edit self, cell: Cell, belief: Belief, edit tally: Tally) {
     votes_of_others(self, tally, other) == votes_of_others(old self, old tally, other)
   }
 
+  claim if belief != :unknown { @place_count() >= (old self).place_count() }
+
   slot = slot_of(cell)
   if @places[slot] != place_of(cell) {
     @forget(slot, edit tally)
@@ -127,6 +168,7 @@ pub fn Memory.learn(edit self, cell: Cell, belief: Belief, edit tally: Tally) {
 }
 
 fn Memory.forget(edit self, slot: Slot, edit tally: Tally) {
+  claim @known == (old @known).with_item_at(slot, @known[slot])
   claim every cell: Cell {
     @recall(cell) == (if slot_of(cell) == slot { Belief.unknown } else { (old self).recall(cell) })
   }
@@ -165,4 +207,39 @@ fn Memory.revise(edit self, cell: Cell, belief: Belief, edit tally: Tally) {
   slot = slot_of(cell)
   @known[slot] = if belief == :unknown { @known[slot] & ~bit } else { @known[slot] | bit }
   @rock[slot] = if belief == :rock { @rock[slot] | bit } else { @rock[slot] & ~bit }
+}
+
+// A place is known just if it's in its slot, and that slot is in use.
+proof fn known_places_have_slots(memory: Memory, id: PlaceId) {
+  claim knows_place(memory, id)
+    == (memory.places[slot_for(id)] == id and memory.known[slot_for(id)] != 0)
+
+  bits = memory.known[slot_for(id)]
+  if memory.places[slot_for(id)] == id and bits != 0 {
+    cell = cell_at(id, bits.trailing_zeros())
+    prove memory.recall(cell) != :unknown
+  }
+}
+
+// Each slot that's in use accounts for one known place.
+proof fn slots_count_places(memory: Memory, slots: Int) {
+  require 0 <= slots <= capacity
+  claim memory.known[..slots].count(bits => bits != 0)
+    == range_list(0, places_in_cave).count(id => knows_place(memory, id) and slot_for(id) < slots)
+
+  if slots == 0 { return }
+  slots_count_places(memory, slots - 1)
+  prove every id: PlaceId {
+    knows_place(memory, id)
+      == (memory.places[slot_for(id)] == id and memory.known[slot_for(id)] != 0)
+  } by {
+    known_places_have_slots(memory, id)
+  }
+
+  count_differs_at(
+    range_list(0, places_in_cave),
+    memory.places[slots - 1],
+    id => knows_place(memory, id) and slot_for(id) < slots,
+    id => knows_place(memory, id) and slot_for(id) < slots - 1,
+  )
 }
