@@ -5,6 +5,8 @@ import ./grid { Cell, Point, Stride }
 import ./memory { Memory, are_further_than, are_rivals, votes_of_others }
 import ./tally { Belief, Tally }
 
+part proofs/fish
+
 // How far a fish can feel the water that it pushes, in cells. That's about twice its own length.
 pub const sensing_range = 4
 
@@ -51,27 +53,31 @@ pub spec fn has_sensed(before: Fish, after: Fish, cave: Cave) -> Bool {
   }
 }
 
-// Whether `sense` has been to a cell by the time that it reaches this offset.
-spec fn is_passed(here: Cell, dx: Int, dy: Int, cell: Cell) -> Bool {
-  is_in_range(here, cell)
-    and (cell.y < here.y + dy or (cell.y == here.y + dy and cell.x < here.x + dx))
+// Whether a fish is about to find a cell to be other than it remembers.
+pub spec fn is_surprise(fish: Fish, cave: Cave, cell: Cell) -> Bool {
+  is_in_range(fish.at.cell(), cell)
+    and fish.memory.recall(cell) == (if cave.is_rock(cell) { Belief.water } else { Belief.rock })
 }
 
-spec fn has_sensed_up_to(dx: Int, dy: Int, before: Fish, after: Memory, cave: Cave) -> Bool {
-  here = before.at.cell()
-  every cell: Cell {
-    if is_passed(here, dx, dy, cell) {
-      knows(after, cave, cell)
-    } else if any sensed: Cell { is_passed(here, dx, dy, sensed) and are_rivals(sensed, cell) } {
-      after.recall(cell) == :unknown
-    } else {
-      after.recall(cell) == before.memory.recall(cell)
-    }
-  }
+pub spec fn is_gap(fish: Fish, cave: Cave, cell: Cell) -> Bool {
+  is_surprise(fish, cave, cell) and not cave.is_rock(cell)
+}
+
+spec fn is_new_wall(fish: Fish, cave: Cave, cell: Cell) -> Bool {
+  is_in_range(fish.at.cell(), cell) and cave.is_rock(cell) and fish.memory.recall(cell) == :unknown
+}
+
+// The rule for news. It lists each cell that's corrected, once, and no others.
+pub spec fn is_true_news(news: News, before: Fish, cave: Cave) -> Bool {
+  news.changed.all_distinct(cell => cell)
+    and (every cell: Cell { news.changed.has(cell) == is_surprise(before, cave, cell) })
+    and news.has_gap == (any cell: Cell { is_gap(before, cave, cell) })
+    and news.has_new_wall == (any cell: Cell { is_new_wall(before, cave, cell) })
 }
 
 pub fn Fish.sense(edit self, cave: Cave, edit tally: Tally) -> News {
   claim has_sensed(old self, self, cave)
+  claim is_true_news(result, old self, cave)
 
   // Sensing never leaves a fish with fewer places, and costs it nothing where it has been before.
   claim @memory.place_count() >= (old @memory).place_count()
@@ -91,14 +97,17 @@ pub fn Fish.sense(edit self, cave: Cave, edit tally: Tally) -> News {
   var news = News {}
   for dy in -sensing_range..=sensing_range {
     invariant has_sensed_up_to(-sensing_range, dy, old self, @memory, cave)
+    invariant is_news_up_to(-sensing_range, dy, news, old self, cave)
 
     for dx in -sensing_range..=sensing_range {
       invariant has_sensed_up_to(dx, dy, old self, @memory, cave)
+      invariant is_news_up_to(dx, dy, news, old self, cave)
 
       if dx * dx + dy * dy > sensing_range * sensing_range { continue }
       cell = here.offset(dx, dy) else continue
       truth = if cave.is_rock(cell) { Belief.rock } else { Belief.water }
       belief = @memory.recall(cell)
+      prove belief == (old @memory).recall(cell)
       if belief == truth { continue }
 
       @memory.learn(cell, truth, edit tally)
@@ -108,6 +117,12 @@ pub fn Fish.sense(edit self, cave: Cave, edit tally: Tally) -> News {
       } else if truth == :rock {
         news.has_new_wall = true
       }
+    }
+
+    // The end of one row is the start of the next.
+    prove every cell: Cell {
+      is_passed(sensing_range + 1, dy, old self, cell)
+        == is_passed(-sensing_range, dy + 1, old self, cell)
     }
   }
 

@@ -1,7 +1,7 @@
 // The cave, its fish and their combined memory. Other modules can only change a Habitat through
 // these methods, so its rules hold however the fish are steered, and whatever the viewer does.
 import ./cave { Cave }
-import ./fish { Fish, News, has_sensed, has_swum }
+import ./fish { Fish, News, has_sensed, has_swum, is_true_news }
 import ./grid { Cell, Point, Stride }
 import ./tally { Tally }
 
@@ -78,6 +78,7 @@ pub fn Habitat.sense(edit self, index: Size) -> News {
   require index < @fish.size
   claim changes_only(index, old self, self)
   claim has_sensed(old @fish[index], @fish[index], @cave)
+  claim is_true_news(result, old @fish[index], @cave)
 
   @fish[index].sense(@cave, edit @tally)
 }
