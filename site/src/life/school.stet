@@ -1,29 +1,37 @@
 // All of the fish. Each mind proposes a move, and the habitat decides whether it can be made.
 import random { Rng }
 import shading { Vec2, vec2 }
-import ../rules/habitat { Habitat }
+import ../rules/cave { Cave }
+import ../rules/fish { Fish, has_come_from, has_learned, has_sensed }
+import ../rules/habitat { Habitat, changes_only }
 import ./food { Food }
 import ./mind { Mind }
 import ./space
 import ./wake { Wake }
+
+part proofs/school
 
 pub const step_seconds: F32 = 1.0 / 60.0
 
 // A fish senses and decides at one step in eight, and the fish take turns.
 const steps_per_thought = 8
 
+type Turn = Int where 0 <= it < steps_per_thought
+
 // `minds` is in the same order as the habitat's fish.
 pub type School {
   pub readonly minds: List<Mind> = [],
   wake: Wake = Wake(),
   rng: Rng,
-  turn: Int = 0,
+  pub readonly turn: Turn = 0,
 }
 
 pub fn School.new(seed: u16) -> School { School { rng: random.new(seed) } }
 
 // Sets fish milling around a center, leaving out any that would land in rock.
 pub fn School.release(edit self, edit habitat: Habitat, count: Int, center: Vec2, radius: F32) {
+  claim @minds.size - old @minds.size == habitat.fish.size - old habitat.fish.size
+
   spin: F32 = if @rng.chance(0.5) { 1 } else { -1 }
   for _ in 0..count {
     at = space.somewhere_within(edit @rng, radius, center)
@@ -34,15 +42,43 @@ pub fn School.release(edit self, edit habitat: Habitat, count: Int, center: Vec2
   }
 }
 
+pub spec fn School.has_turn(self, index: Int) -> Bool { index % 8 == @turn }
+
+// What a step does to a fish's memory. On its turn it senses from where it was, and otherwise it
+// learns nothing.
+pub spec fn remembers_rightly(has_turn: Bool, before: Fish, after: Fish, cave: Cave) -> Bool {
+  if has_turn {
+    has_learned(before, after.memory, cave)
+  } else {
+    identical(after.memory, before.memory)
+  }
+}
+
 pub fn School.step(edit self, edit habitat: Habitat, edit food: Food) {
+  proved require @minds.size == habitat.fish.size
+  claim @turn == (old @turn + 1) % 8
+  claim identical(habitat.cave, old habitat.cave)
+  claim @minds.size == old @minds.size and habitat.fish.size == old habitat.fish.size
+  claim every index, one in old habitat.fish {
+    remembers_rightly(@has_turn(index), one, habitat.fish[index], habitat.cave)
+      and has_come_from(one.at, habitat.fish[index], habitat.cave)
+  }
+
   @turn = (@turn + 1) % steps_per_thought
   if @turn == 0 { @wake.fade() }
   for index in @turn..@minds.size by steps_per_thought {
+    invariant @has_turn(index) and @minds.size == old @minds.size
+    invariant have_sensed_up_to(index, self, old habitat, habitat)
+
     @forage(edit food, index, space.position(habitat.fish[index].at))
     @think(edit habitat, index)
   }
 
+  spec sensed = habitat
+  prove have_sensed_up_to(@minds.size, self, old habitat, sensed)
   for index, edit mind in @minds {
+    invariant have_swum_up_to(index, sensed, habitat)
+
     mind.advance(space.position(habitat.fish[index].at), step_seconds)
     glide(edit habitat, index, mind.velocity() * step_seconds)
   }
@@ -62,6 +98,10 @@ fn School.forage(edit self, edit food: Food, index: Size, at: Vec2) {
 }
 
 fn School.think(edit self, edit habitat: Habitat, index: Size) {
+  claim changes_only(index, old habitat, habitat)
+  claim has_sensed(old habitat.fish[index], habitat.fish[index], habitat.cave)
+  claim @minds.size == old @minds.size and @turn == old @turn
+
   edit mind = @minds[index]
   at = space.position(habitat.fish[index].at)
   mind.notice(habitat.sense(index))
@@ -81,6 +121,10 @@ pub fn School.startle(edit self, edit habitat: Habitat, index: Size, away: Vec2)
 
 // Moves a fish, or slides it along whatever is in its way.
 pub fn glide(edit habitat: Habitat, index: Size, by: Vec2) {
+  claim changes_only(index, old habitat, habitat)
+  claim identical(habitat.fish[index].memory, old habitat.fish[index].memory)
+  claim has_come_from(old habitat.fish[index].at, habitat.fish[index], habitat.cave)
+
   (dx, dy) = (space.stride(by.x), space.stride(by.y))
   _ = habitat.swim(index, dx, dy) or habitat.swim(index, dx, 0) or habitat.swim(index, 0, dy)
 }

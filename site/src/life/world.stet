@@ -32,6 +32,8 @@ pub type World {
   pub readonly seconds: F64 = 0.0,
   rng: Rng,
 }
+  // Each fish has a mind.
+  claim @school.minds.size == @habitat.fish.size
 
 // The fish start huddled in the middle of each chamber, knowing nothing.
 pub fn World.new(seed: u16) -> World {

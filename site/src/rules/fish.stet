@@ -40,17 +40,21 @@ pub spec fn is_crowded_out(here: Cell, cell: Cell) -> Bool {
 
 // The rule for sensing. The fish learns the truth about each cell in its range. Beyond that it
 // believes what it did, except for the places that have to make room.
-pub spec fn has_sensed(before: Fish, after: Fish, cave: Cave) -> Bool {
+pub spec fn has_learned(before: Fish, after: Memory, cave: Cave) -> Bool {
   here = before.at.cell()
-  after.at == before.at and every cell: Cell {
+  every cell: Cell {
     if is_in_range(here, cell) {
-      knows(after.memory, cave, cell)
+      knows(after, cave, cell)
     } else if is_crowded_out(here, cell) {
-      after.memory.recall(cell) == :unknown
+      after.recall(cell) == :unknown
     } else {
-      after.memory.recall(cell) == before.memory.recall(cell)
+      after.recall(cell) == before.memory.recall(cell)
     }
   }
+}
+
+pub spec fn has_sensed(before: Fish, after: Fish, cave: Cave) -> Bool {
+  after.at == before.at and has_learned(before, after.memory, cave)
 }
 
 // Whether a fish is about to find a cell to be other than it remembers.
@@ -146,6 +150,17 @@ pub spec fn has_swum(before: Fish, after: Fish, cave: Cave, dx: Stride, dy: Stri
   goal = before.at.moved(dx, dy) else before.at
   identical(after.memory, before.memory)
     and after.at == (if is_way_clear(before, cave, goal.cell()) { goal } else { before.at })
+}
+
+// Whether two points are no further apart than this many strides, both across and down.
+pub spec fn is_within_strides(count: Int, a: Point, b: Point) -> Bool {
+  (a.x - b.x).abs() <= count * 255 and (a.y - b.y).abs() <= count * 255
+}
+
+// Whether a fish has come from a point by one stride at most, through nothing that's rock or that
+// it now remembers as rock.
+pub spec fn has_come_from(start: Point, fish: Fish, cave: Cave) -> Bool {
+  is_within_strides(1, start, fish.at) and is_way_clear(fish, cave, start.cell())
 }
 
 // Returns false if the way is blocked.

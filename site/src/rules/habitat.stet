@@ -1,7 +1,7 @@
 // The cave, its fish and their combined memory. Other modules can only change a Habitat through
 // these methods, so its rules hold however the fish are steered, and whatever the viewer does.
 import ./cave { Cave }
-import ./fish { Fish, News, has_sensed, has_swum, is_true_news }
+import ./fish { Fish, News, has_come_from, has_sensed, has_swum, is_true_news }
 import ./grid { Cell, Point, Stride }
 import ./tally { Tally }
 
@@ -68,7 +68,7 @@ pub fn Habitat.fill(edit self, cell: Cell) -> Bool {
   true
 }
 
-spec fn changes_only(index: Int, before: Habitat, after: Habitat) -> Bool {
+pub spec fn changes_only(index: Int, before: Habitat, after: Habitat) -> Bool {
   identical(after.cave, before.cave)
     and after.fish.size == before.fish.size
     and every other, one in before.fish { other == index or identical(after.fish[other], one) }
@@ -87,6 +87,8 @@ pub fn Habitat.swim(edit self, index: Size, dx: Stride, dy: Stride) -> Bool {
   require index < @fish.size
   claim changes_only(index, old self, self)
   claim has_swum(old @fish[index], @fish[index], @cave, dx, dy)
+  claim has_come_from(old @fish[index].at, @fish[index], @cave)
+  claim result or identical(@fish[index], old @fish[index])
 
   @fish[index].swim(@cave, dx, dy)
 }
