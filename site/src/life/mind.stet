@@ -93,7 +93,20 @@ pub fn Mind.wonder(edit self, fish: Fish, edit rng: Rng) {
   if belief == :rock or (belief == :unknown and rng.chance(0.06)) { (@doubt, @errand) = (3, spot) }
 }
 
+// Whether a mind is the same fish's, and is still concerned with the same change.
+pub spec fn keeps_interest(before: Mind, after: Mind) -> Bool {
+  identical(after.character, before.character)
+    and identical(after.interest, before.interest)
+    and after.is_gap == before.is_gap
+}
+
 pub fn Mind.notice(edit self, news: News) {
+  claim if news.changed.is_empty() or old @curiosity > 0 {
+    identical(self, Mind { ..old self, doubt: @doubt })
+  } else {
+    @curiosity == 1 and @is_gap == news.has_gap and identical(@character, old @character)
+  }
+
   // A fish that's checking a wall follows it for longer if it's new.
   if news.has_new_wall and @doubt > 0 { @doubt += 0.08 }
 

@@ -2,10 +2,11 @@
 import random { Rng }
 import shading { Vec2, vec2 }
 import ../rules/cave { Cave }
-import ../rules/fish { Fish, has_come_from, has_learned, has_sensed }
+import ../rules/fish { Fish, has_come_from, has_learned, has_sensed, is_gap, is_surprise }
+import ../rules/grid { Cell }
 import ../rules/habitat { Habitat, changes_only }
 import ./food { Food }
-import ./mind { Mind }
+import ./mind { Mind, keeps_interest }
 import ./space
 import ./wake { Wake }
 
@@ -31,6 +32,8 @@ pub fn School.new(seed: u16) -> School { School { rng: random.new(seed) } }
 // Sets fish milling around a center, leaving out any that would land in rock.
 pub fn School.release(edit self, edit habitat: Habitat, count: Int, center: Vec2, radius: F32) {
   claim @minds.size - old @minds.size == habitat.fish.size - old habitat.fish.size
+  claim every index, one in old @minds { identical(@minds[index], one) }
+  claim every index, one in old habitat.fish { identical(habitat.fish[index], one) }
 
   spin: F32 = if @rng.chance(0.5) { 1 } else { -1 }
   for _ in 0..count {
@@ -54,6 +57,23 @@ pub spec fn remembers_rightly(has_turn: Bool, before: Fish, after: Fish, cave: C
   }
 }
 
+// What a step does to a fish's mind. It takes up a change just when that same fish senses one and
+// isn't busy with another, and it knows whether that was a gap. So no fish is told of a ghost.
+pub spec fn heeds_rightly(
+  has_turn: Bool,
+  fish: Fish,
+  cave: Cave,
+  before: Mind,
+  after: Mind,
+) -> Bool {
+  if has_turn and not (before.curiosity > 0) and any cell: Cell { is_surprise(fish, cave, cell) } {
+    identical(after.character, before.character)
+      and after.is_gap == any cell: Cell { is_gap(fish, cave, cell) }
+  } else {
+    keeps_interest(before, after)
+  }
+}
+
 pub fn School.step(edit self, edit habitat: Habitat, edit food: Food) {
   proved require @minds.size == habitat.fish.size
   claim @turn == (old @turn + 1) % 8
@@ -64,11 +84,16 @@ pub fn School.step(edit self, edit habitat: Habitat, edit food: Food) {
       and has_come_from(one.at, habitat.fish[index], habitat.cave)
   }
 
+  claim every index, one in old habitat.fish {
+    heeds_rightly(@has_turn(index), one, habitat.cave, old @minds[index], @minds[index])
+  }
+
   @turn = (@turn + 1) % steps_per_thought
   if @turn == 0 { @wake.fade() }
   for index in @turn..@minds.size by steps_per_thought {
     invariant @has_turn(index) and @minds.size == old @minds.size
     invariant have_sensed_up_to(index, self, old habitat, habitat)
+    invariant have_heeded_up_to(index, old habitat, old self, self)
 
     @forage(edit food, index, space.position(habitat.fish[index].at))
     @think(edit habitat, index)
@@ -76,12 +101,21 @@ pub fn School.step(edit self, edit habitat: Habitat, edit food: Food) {
 
   spec sensed = habitat
   prove have_sensed_up_to(@minds.size, self, old habitat, sensed)
+  spec thought = self
+  prove have_heeded_up_to(@minds.size, old habitat, old self, thought)
   for index, edit mind in @minds {
+    invariant every other, one in thought.minds { keeps_interest(one, @minds[other]) }
     invariant have_swum_up_to(index, sensed, habitat)
 
     mind.advance(space.position(habitat.fish[index].at), step_seconds)
     glide(edit habitat, index, mind.velocity() * step_seconds)
   }
+}
+
+spec fn changes_only_mind(index: Int, before: School, after: School) -> Bool {
+  after.turn == before.turn
+    and after.minds.size == before.minds.size
+    and every other, one in before.minds { other == index or identical(after.minds[other], one) }
 }
 
 // A blind fish misses most of its snaps, so it has to circle a crumb for a while.
@@ -100,11 +134,18 @@ fn School.forage(edit self, edit food: Food, index: Size, at: Vec2) {
 fn School.think(edit self, edit habitat: Habitat, index: Size) {
   claim changes_only(index, old habitat, habitat)
   claim has_sensed(old habitat.fish[index], habitat.fish[index], habitat.cave)
-  claim @minds.size == old @minds.size and @turn == old @turn
+  claim changes_only_mind(index, old self, self)
+  claim heeds_rightly(true, old habitat.fish[index], habitat.cave, old @minds[index], @minds[index])
 
   edit mind = @minds[index]
   at = space.position(habitat.fish[index].at)
-  mind.notice(habitat.sense(index))
+  news = habitat.sense(index)
+  prove if not news.changed.is_empty() {
+    news.changed.has(news.changed[0])
+      and is_surprise(old habitat.fish[index], habitat.cave, news.changed[0])
+  }
+
+  mind.notice(news)
   mind.wonder(habitat.fish[index], edit @rng)
   whim = mind.heading.perpendicular() * space.between(edit @rng, -0.3, 0.3)
   mind.decide(habitat.fish[index], whim + @wake.urge(at, mind.heading))

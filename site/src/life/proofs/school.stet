@@ -23,3 +23,13 @@ spec fn have_swum_up_to(next: Int, before: Habitat, after: Habitat) -> Bool {
       }
     }
 }
+
+spec fn have_heeded_up_to(next: Int, habitat: Habitat, before: School, after: School) -> Bool {
+  every index, one in before.minds {
+    if index < next and after.has_turn(index) {
+      heeds_rightly(true, habitat.fish[index], habitat.cave, one, after.minds[index])
+    } else {
+      identical(after.minds[index], one)
+    }
+  }
+}
