@@ -1,8 +1,9 @@
 // A boulder, which can be dropped into the water and lifted out again.
 import shading { Vec2, sin, vec2 }
+import ../rules/fish { has_only_swum }
 import ../rules/grid { Cell }
-import ../rules/habitat { Habitat }
-import ./school { School, step_seconds }
+import ../rules/habitat { Habitat, have_swum_up_to }
+import ./school { School, keeps_interests, step_seconds }
 import ./space
 
 // A boulder takes at least this long to sink, and waits at most that long for fish to get clear.
@@ -42,9 +43,19 @@ pub fn Boulder.is_under(self, at: Vec2) -> Bool {
 // A sinking boulder drives the fish outward, and spreads from its center only as far as the nearest
 // of them. So it never closes around one.
 pub fn Boulder.sink(edit self, edit habitat: Habitat, edit school: School) {
+  claim habitat.fish.size == old habitat.fish.size and keeps_interests(old school, school)
+  claim every index, one in old habitat.fish {
+    has_only_swum(one, habitat.fish[index], old habitat.cave)
+  }
+
+  claim habitat.cave.has_all_rock_of(old habitat.cave)
+
   @age += step_seconds
   var room = min(@age / quickest_seconds, 1)
   for index in 0..habitat.fish.size {
+    invariant keeps_interests(old school, school)
+    invariant have_swum_up_to(index, old habitat, habitat)
+
     at = space.position(habitat.fish[index].at)
     if (at - @outline.center).length() > @outline.radius * 1.3 + 3 { continue }
     room = min(room, @outline.reach(at) - 1.2 / @outline.radius)
@@ -55,6 +66,9 @@ pub fn Boulder.sink(edit self, edit habitat: Habitat, edit school: School) {
 }
 
 pub fn Boulder.spread_to(edit self, reach: F32, edit habitat: Habitat) {
+  claim identical(habitat.fish, old habitat.fish)
+  claim habitat.cave.has_all_rock_of(old habitat.cave)
+
   @spread = reach
   for cell in space.cells_within(@outline.radius * 1.3, @outline.center) {
     if habitat.cave.is_rock(cell) or @outline.reach(space.center(cell)) > reach { continue }

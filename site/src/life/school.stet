@@ -2,9 +2,11 @@
 import random { Rng }
 import shading { Vec2, vec2 }
 import ../rules/cave { Cave }
-import ../rules/fish { Fish, has_come_from, has_learned, has_sensed, is_gap, is_surprise }
+import ../rules/fish {
+  Fish, has_come_from, has_learned, has_only_swum, has_sensed, is_gap, is_surprise,
+}
 import ../rules/grid { Cell }
-import ../rules/habitat { Habitat, changes_only }
+import ../rules/habitat { Habitat, changes_only, have_swum_up_to }
 import ./food { Food }
 import ./mind { Mind, keeps_interest }
 import ./space
@@ -112,6 +114,12 @@ pub fn School.step(edit self, edit habitat: Habitat, edit food: Food) {
   }
 }
 
+pub spec fn keeps_interests(before: School, after: School) -> Bool {
+  after.turn == before.turn
+    and after.minds.size == before.minds.size
+    and every index, one in before.minds { keeps_interest(one, after.minds[index]) }
+}
+
 spec fn changes_only_mind(index: Int, before: School, after: School) -> Bool {
   after.turn == before.turn
     and after.minds.size == before.minds.size
@@ -155,6 +163,10 @@ fn School.think(edit self, edit habitat: Habitat, index: Size) {
 // Sweeps a fish away from a falling stone. It darts from side to side, which frees it from a
 // corner.
 pub fn School.startle(edit self, edit habitat: Habitat, index: Size, away: Vec2) {
+  claim changes_only(index, old habitat, habitat) and changes_only_mind(index, old self, self)
+  claim has_only_swum(old habitat.fish[index], habitat.fish[index], habitat.cave)
+  claim keeps_interest(old @minds[index], @minds[index])
+
   dart = away + away.perpendicular() * space.between(edit @rng, -0.6, 0.6)
   glide(edit habitat, index, dart * (16 * step_seconds))
   @minds[index].flee(away)
@@ -163,8 +175,7 @@ pub fn School.startle(edit self, edit habitat: Habitat, index: Size, away: Vec2)
 // Moves a fish, or slides it along whatever is in its way.
 pub fn glide(edit habitat: Habitat, index: Size, by: Vec2) {
   claim changes_only(index, old habitat, habitat)
-  claim identical(habitat.fish[index].memory, old habitat.fish[index].memory)
-  claim has_come_from(old habitat.fish[index].at, habitat.fish[index], habitat.cave)
+  claim has_only_swum(old habitat.fish[index], habitat.fish[index], habitat.cave)
 
   (dx, dy) = (space.stride(by.x), space.stride(by.y))
   _ = habitat.swim(index, dx, dy) or habitat.swim(index, dx, 0) or habitat.swim(index, 0, dy)

@@ -3,13 +3,16 @@
 import math { tau }
 import random { Rng }
 import shading { Vec2, direction }
+import ../rules/fish { can_swim, has_come_from, has_only_swum, is_clear_stride }
 import ../rules/grid { Cell }
 import ../rules/habitat { Habitat }
 import ./boulder { Boulder, Outline }
 import ./food { Food }
 import ./layout { Chamber }
-import ./school { School, step_seconds }
+import ./school { School, heeds_rightly, keeps_interests, remembers_rightly, step_seconds }
 import ./space
+
+part proofs/world
 
 // How many fish a chamber starts with, for each square of its radius.
 const crowding: F32 = 0.42
@@ -65,12 +68,58 @@ fn World.furnish(edit self, room: Chamber) {
   }
 }
 
+spec fn sinking_count(stones: [Boulder]) -> Int { stones.count(stone => stone.is_sinking()) }
+
+// Each fish is joined to where it was by this many strides, which cross nothing that was rock or
+// that it now remembers as rock.
+spec fn have_swum(strides: Int, before: Habitat, after: Habitat) -> Bool {
+  after.fish.size == before.fish.size and every index, was in before.fish {
+    can_swim(strides, was.at, after.fish[index].at, after.fish[index].memory, before.cave)
+  }
+}
+
 pub fn World.step(edit self) {
+  // The fish are the same ones. Each swims a stride at most, and one more for each stone that may
+  // startle it.
+  claim have_swum(1 + sinking_count(old @boulders), old @habitat, @habitat)
+
+  // They take turns to sense, and nothing else reaches a memory or tells a mind of a change.
+  claim @school.turn == (old @school.turn + 1) % 8
+  claim every index, was in old @habitat.fish {
+    (has_turn, cave) = (@school.has_turn(index), old @habitat.cave)
+    remembers_rightly(has_turn, was, @habitat.fish[index], cave)
+      and heeds_rightly(has_turn, was, cave, old @school.minds[index], @school.minds[index])
+  }
+
+  // Only a sinking stone changes the cave, and it only adds rock.
+  claim @habitat.cave.has_all_rock_of(old @habitat.cave)
+  claim sinking_count(old @boulders) > 0 or identical(@habitat.cave, old @habitat.cave)
+
   @seconds += step_seconds
   @food.step(@habitat.cave, step_seconds)
   @school.step(edit @habitat, edit @food)
-  for edit stone in @boulders {
-    if stone.is_sinking() { stone.sink(edit @habitat, edit @school) }
+  spec (habitat, school) = (@habitat, @school)
+  proof first_stride(old @habitat, habitat)
+  for position, edit stone in @boulders {
+    invariant have_swum(1 + sinking_count((old @boulders)[..position]), old @habitat, @habitat)
+    invariant keeps_interests(school, @school)
+    invariant every index, one in habitat.fish {
+      identical(@habitat.fish[index].memory, one.memory)
+    }
+
+    invariant @habitat.cave.has_all_rock_of(habitat.cave)
+    invariant sinking_count((old @boulders)[..position]) > 0
+      or identical(@habitat.cave, habitat.cave)
+
+    if not stone.is_sinking() { continue }
+    spec before = @habitat
+    stone.sink(edit @habitat, edit @school)
+    proof next_stride(
+      1 + sinking_count((old @boulders)[..position]),
+      old @habitat,
+      before,
+      @habitat,
+    )
   }
 
   @boulders.retain(stone => not stone.is_gone())

@@ -14,6 +14,12 @@ pub fn Cave.new() -> Cave {
 
 pub fn Cave.is_rock(self, cell: Cell) -> Bool { @solid[cell.index()] == 1 }
 
+pub spec fn Cave.has_all_rock_of(self, other: Cave) -> Bool {
+  every cell: Cell {
+    if other.is_rock(cell) { @is_rock(cell) }
+  }
+}
+
 pub fn Cave.set_rock(edit self, cell: Cell, is_rock: Bool) {
   claim every other: Cell {
     @is_rock(other) == (if other == cell { is_rock } else { (old self).is_rock(other) })

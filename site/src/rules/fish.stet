@@ -135,12 +135,11 @@ pub fn Fish.sense(edit self, cave: Cave, edit tally: Tally) -> News {
 
 // Whether the whole rectangle that a move spans is free of rock, both real and remembered. So a
 // fish can't even cut a corner.
-spec fn is_way_clear(fish: Fish, cave: Cave, to: Cell) -> Bool {
-  from = fish.at.cell()
+spec fn is_way_clear(from: Cell, to: Cell, memory: Memory, cave: Cave) -> Bool {
   to == from or every cell: Cell {
     is_crossed = min(from.x, to.x) <= cell.x <= max(from.x, to.x)
       and min(from.y, to.y) <= cell.y <= max(from.y, to.y)
-    if is_crossed { not cave.is_rock(cell) and fish.memory.recall(cell) != :rock }
+    if is_crossed { not cave.is_rock(cell) and memory.recall(cell) != :rock }
   }
 }
 
@@ -149,18 +148,41 @@ spec fn is_way_clear(fish: Fish, cave: Cave, to: Cell) -> Bool {
 pub spec fn has_swum(before: Fish, after: Fish, cave: Cave, dx: Stride, dy: Stride) -> Bool {
   goal = before.at.moved(dx, dy) else before.at
   identical(after.memory, before.memory)
-    and after.at == (if is_way_clear(before, cave, goal.cell()) { goal } else { before.at })
+    and after.at
+      == (if is_way_clear(before.at.cell(), goal.cell(), before.memory, cave) {
+        goal
+      } else {
+        before.at
+      })
 }
 
 // Whether two points are no further apart than this many strides, both across and down.
-pub spec fn is_within_strides(count: Int, a: Point, b: Point) -> Bool {
+spec fn is_within_strides(count: Int, a: Point, b: Point) -> Bool {
   (a.x - b.x).abs() <= count * 255 and (a.y - b.y).abs() <= count * 255
+}
+
+pub spec fn is_clear_stride(from: Point, to: Point, memory: Memory, cave: Cave) -> Bool {
+  is_within_strides(1, from, to) and is_way_clear(from.cell(), to.cell(), memory, cave)
 }
 
 // Whether a fish has come from a point by one stride at most, through nothing that's rock or that
 // it now remembers as rock.
 pub spec fn has_come_from(start: Point, fish: Fish, cave: Cave) -> Bool {
-  is_within_strides(1, start, fish.at) and is_way_clear(fish, cave, start.cell())
+  is_clear_stride(start, fish.at, fish.memory, cave)
+}
+
+pub spec fn has_only_swum(before: Fish, after: Fish, cave: Cave) -> Bool {
+  identical(after.memory, before.memory) and has_come_from(before.at, after, cave)
+}
+
+// Whether two points are joined by at most this many clear strides.
+pub spec fn can_swim(strides: Int, from: Point, to: Point, memory: Memory, cave: Cave) -> Bool {
+  claim if result and strides >= 0 { is_within_strides(strides, from, to) }
+
+  if strides <= 0 { return from == to }
+  any last: Point {
+    can_swim(strides - 1, from, last, memory, cave) and is_clear_stride(last, to, memory, cave)
+  }
 }
 
 // Returns false if the way is blocked.

@@ -1,7 +1,7 @@
 // The cave, its fish and their combined memory. Other modules can only change a Habitat through
 // these methods, so its rules hold however the fish are steered, and whatever the viewer does.
 import ./cave { Cave }
-import ./fish { Fish, News, has_come_from, has_sensed, has_swum, is_true_news }
+import ./fish { Fish, News, has_come_from, has_only_swum, has_sensed, has_swum, is_true_news }
 import ./grid { Cell, Point, Stride }
 import ./tally { Tally }
 
@@ -91,4 +91,17 @@ pub fn Habitat.swim(edit self, index: Size, dx: Stride, dy: Stride) -> Bool {
   claim result or identical(@fish[index], old @fish[index])
 
   @fish[index].swim(@cave, dx, dy)
+}
+
+// The fish before `next` have swum a stride at most, and nothing else has changed.
+pub spec fn have_swum_up_to(next: Int, before: Habitat, after: Habitat) -> Bool {
+  identical(after.cave, before.cave)
+    and after.fish.size == before.fish.size
+    and every index, one in before.fish {
+      if index < next {
+        has_only_swum(one, after.fish[index], after.cave)
+      } else {
+        identical(after.fish[index], one)
+      }
+    }
 }

@@ -11,19 +11,6 @@ spec fn have_sensed_up_to(next: Int, school: School, before: Habitat, after: Hab
     }
 }
 
-spec fn have_swum_up_to(next: Int, before: Habitat, after: Habitat) -> Bool {
-  identical(after.cave, before.cave)
-    and after.fish.size == before.fish.size
-    and every index, one in before.fish {
-      if index < next {
-        identical(after.fish[index].memory, one.memory)
-          and has_come_from(one.at, after.fish[index], after.cave)
-      } else {
-        identical(after.fish[index], one)
-      }
-    }
-}
-
 spec fn have_heeded_up_to(next: Int, habitat: Habitat, before: School, after: School) -> Bool {
   every index, one in before.minds {
     if index < next and after.has_turn(index) {
