@@ -15,11 +15,15 @@ pub type Game {
   unrest: Unrest,
   unspent: F32 = step_seconds / 4,
 }
+  // The fish that's followed is one of the world's.
+  claim if @hand.followed is some(index) { 0 <= index < @world.habitat.fish.size }
 
 pub fn Game.new(seed: u16) -> Game { Game { world: World(seed), unrest: Unrest(seed) } }
 
 // Returns true if there was a tremor.
 pub fn Game.advance(edit self, touches: [Touch], seconds: F32) -> Bool {
+  claim @world.habitat.fish.size == old @world.habitat.fish.size
+
   for touch in touches {
     @hand.apply(touch, edit @world)
     if touch is :press(_, _) { @unrest.postpone() }

@@ -1,7 +1,7 @@
 // The viewer's hand, which turns presses and drags into changes to the world.
 import shading { Vec2 }
 import ./life/boulder { Outline }
-import ./life/world { World }
+import ./life/world { World, leaves_fish_alone }
 
 pub table Tool | label: Str | key: Str | hint: Str {
   stone        | "Stone"    | "1"      | "Drag a boulder away to leave its ghost, or press the water to add one."
@@ -27,6 +27,8 @@ pub type Hand {
 pub fn Hand.new() -> Hand { Hand {} }
 
 pub fn Hand.apply(edit self, touch: Touch, edit world: World) {
+  claim leaves_fish_alone(old world, world)
+
   match touch {
     :press(tool, at) => @press(tool, at, edit world)
     :move(to) => @move(to, edit world)

@@ -5,7 +5,7 @@ import shading { Vec2 }
 import ./boulder { Outline }
 import ./layout
 import ./space
-import ./world { World }
+import ./world { World, leaves_fish_alone }
 
 const seconds_per_drip: F32 = 19
 const seconds_per_tremor: F32 = 50
@@ -21,6 +21,8 @@ pub fn Unrest.postpone(edit self) {
 
 // Returns true if a tremor has moved a boulder.
 pub fn Unrest.advance(edit self, edit world: World, seconds: F32) -> Bool {
+  claim leaves_fish_alone(old world, world)
+
   @until_drip -= seconds
   if @until_drip <= 0 {
     room = layout.chambers[@rng.below(layout.chambers.size)]

@@ -127,8 +127,15 @@ pub fn World.step(edit self) {
   @splashes.retain(splash => splash.age < splash_seconds)
 }
 
+// The rule for a tool or a tremor. No fish is added, lost, moved or told of it.
+pub spec fn leaves_fish_alone(before: World, after: World) -> Bool {
+  identical(after.habitat.fish, before.habitat.fish) and identical(after.school, before.school)
+}
+
 // Cuts a passage along a line, through walls and boulders alike.
 pub fn World.carve(edit self, from: Vec2, to: Vec2) {
+  claim leaves_fish_alone(old self, self)
+
   strokes = ((to - from).length() / 2).to_int_clamped(1, 1000)
   for k in 0..=strokes {
     for cell in space.cells_within(chisel_radius, from.mix(to, F32(k) / F32(strokes))) {
@@ -174,6 +181,12 @@ fn World.splash(edit self, at: Vec2, reach: F32) {
 pub fn World.fish_position(self, index: Int) -> Vec2 { space.position(@habitat.fish[index].at) }
 
 pub fn World.nearest_fish(self, at: Vec2) -> Int? {
+  claim if result is some(index) {
+    0 <= index < @habitat.fish.size
+  } else {
+    @habitat.fish.is_empty()
+  }
+
   List
     .filled_by(@habitat.fish.size, index => Int(index))
     .min_by(index => (@fish_position(index) - at).length())
