@@ -8,8 +8,8 @@ fn run(edit school: School, edit habitat: Habitat, seconds: Int) {
 }
 
 // 150 fish that have had a minute to learn their pool.
-fn settled(has_pillar: Bool) -> (School, Habitat) {
-  var habitat = pool.dig(), school = School(1)
+fn settled(has_pillar: Bool, seed: u16 = 1) -> (School, Habitat) {
+  var habitat = pool.dig(), school = School(seed)
   if has_pillar {
     for cell in space.cells_within(pillar_radius, middle) { _ = habitat.fill(cell) }
   }
@@ -19,17 +19,29 @@ fn settled(has_pillar: Bool) -> (School, Habitat) {
   (school, habitat)
 }
 
-test "the memory of a pillar lingers after it has gone, and slowly dissolves" {
-  var (school, habitat) = settled(true)
+fn rock_votes(habitat: Habitat, cells: [Cell]) -> Int {
+  cells.sum(cell => Int(habitat.tally.rock_votes(cell)))
+}
+
+// Of the first 60 seeds, 26 has the ghost that goes soonest, and 47 and 50 those that last longest.
+test "the memory of a pillar lingers after it has gone, and dissolves within five minutes" {
+  set_time_limit(10m)
+  var (school, habitat) = settled(true, seed: each(0, 1, 2, 3, 4, 5, 26, 47, 50))
   pillar = space.cells_within(pillar_radius, middle)
-  believed = pillar.sum(cell => Int(habitat.tally.rock_votes(cell)))
+  believed = rock_votes(habitat, pillar)
   for cell in pillar { habitat.carve(cell) }
 
   run(edit school, edit habitat, 8)
-  expect pillar.sum(cell => Int(habitat.tally.rock_votes(cell))) > believed * 2 / 3
+  expect rock_votes(habitat, pillar) > believed * 9 / 10
 
-  run(edit school, edit habitat, 180)
-  expect pillar.sum(cell => Int(habitat.tally.rock_votes(cell))) < believed / 5
+  run(edit school, edit habitat, 22)
+  expect rock_votes(habitat, pillar) > believed * 2 / 3
+
+  run(edit school, edit habitat, 150)
+  expect believed / 10 < rock_votes(habitat, pillar) < believed / 3
+
+  run(edit school, edit habitat, 120)
+  expect rock_votes(habitat, pillar) < believed / 7
 }
 
 test "fish cruise faster once they know the water" {
