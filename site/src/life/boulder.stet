@@ -36,6 +36,8 @@ pub fn Boulder.is_sinking(self) -> Bool { @spread < 1 and @age < longest_seconds
 // It's gone if it has all been carved away, or if it was dropped where there was already rock.
 pub fn Boulder.is_gone(self) -> Bool { @cells.is_empty() and not @is_sinking() }
 
+pub fn Boulder.has_cell(self, cell: Cell) -> Bool { @cells.has(cell) }
+
 pub fn Boulder.is_under(self, at: Vec2) -> Bool {
   @outline.reach(at) < 1.5 and @cells.any(cell => (space.center(cell) - at).length() < 1.5)
 }

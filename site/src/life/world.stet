@@ -155,9 +155,15 @@ pub fn World.pick_stone(edit self, center: Vec2) -> Outline {
   }
 }
 
+// The position in `boulders` of the one that's at this point, or else of one that's just beside it.
+pub fn World.find_stone(self, at: Vec2) -> Size? {
+  @boulders.find_where(one => one.has_cell(space.nearest_cell(at)))
+    else @boulders.find_where(one => one.is_under(at))
+}
+
 // Takes the boulder that's here out of the water, if there is one.
 pub fn World.lift_stone(edit self, at: Vec2) -> Outline? {
-  stone = @boulders.remove(try @boulders.find_where(one => one.is_under(at)))
+  stone = @boulders.remove(try @find_stone(at))
   stone.lift(edit @habitat)
   stone.outline
 }

@@ -40,6 +40,22 @@ test "lifting a stone that leans on a wall leaves the wall whole" {
   expect world.habitat.cave == before
 }
 
+test "of two stones that touch, the one that's pressed is the one that's lifted" {
+  var world = World(1)
+  older = world.boulders[0].outline
+  var spot = copy older.center
+  while is_rock(world, spot) { spot.x += 0.25 }
+  before = copy world.habitat.cave
+  newer = world.pick_stone(spot)
+  world.drop_stone(newer)
+  run(edit world, 3)
+  expect is_rock(world, spot)
+  expect world.lift_stone(spot) == newer and world.habitat.cave == before
+
+  // A press just beside a stone still finds it.
+  expect world.lift_stone(spot) == older
+}
+
 test "carving opens a passage that no fish knows of yet, and leaves the cave's rim" {
   var world = World(1)
   world.carve(vec2(225, 40), vec2(225, -20))

@@ -22,8 +22,8 @@ pub fn draw(edit pass: RenderPass, hand: Hand, tool: Tool, world: World, scene: 
     draw_lifted(edit pass, carried, scene)
   } else if tool == :carve {
     draw_ring(edit pass, at, chisel_radius, scene)
-  } else if tool == :stone and world.boulders.first_where(one => one.is_under(at)) is some(under) {
-    draw_outline(edit pass, under.outline, scene)
+  } else if tool == :stone and world.find_stone(at) is some(index) {
+    draw_outline(edit pass, world.boulders[index].outline, scene)
   }
 }
 
