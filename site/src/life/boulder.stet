@@ -43,7 +43,8 @@ pub fn Boulder.is_under(self, at: Vec2) -> Bool {
 }
 
 // A sinking boulder drives the fish outward, and spreads from its center only as far as the nearest
-// of them. So it never closes around one.
+// of them. One that's cornered against other rock stops it short for good, and may be walled in
+// until it's lifted.
 pub fn Boulder.sink(edit self, edit habitat: Habitat, edit school: School) {
   claim habitat.fish.size == old habitat.fish.size and keeps_interests(old school, school)
   claim every index, one in old habitat.fish {
