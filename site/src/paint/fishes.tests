@@ -1,0 +1,16 @@
+test "bow waves are shown for fish that inspect or check, or else for the followed one alone" {
+  var world = World(1)
+  for _ in 0..5 * 60 { world.step() }
+  _ = world.lift_stone(world.boulders[0].outline.center)
+  for _ in 0..60 { world.step() }
+  minds = world.school.minds
+  expect minds.any(mind => mind.curiosity > 0.5) and minds.any(mind => mind.doubt > 0)
+  for index, figure in figures(world, none) {
+    expect figure.at == world.fish_position(index) and figure.heading == minds[index].heading
+    expect (figure.attention > 0) == (minds[index].curiosity > 0 or minds[index].doubt > 0)
+  }
+
+  for index, figure in figures(world, 7) {
+    expect figure.attention == (if index == 7 { 1 } else { 0 })
+  }
+}
