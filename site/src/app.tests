@@ -1,4 +1,5 @@
 // These open the page in a browser that has a GPU, and look at the picture. Positions are in cells.
+import math
 import shading { Vec2 }
 import test_tabs { BrowserTab, css, open_blank_tab, wait }
 import ./life/layout { chambers, grottoes }
@@ -381,4 +382,127 @@ test "fish leave trails, which fade" {
   draw_every_frame(tab, 3s)
   watch(tab, 0s)
   expect colors_within(tab, 40, once_zoomed).count(is_water) < 3
+}
+
+// The line that the hand draws. Fish are pinker, and rock is redder.
+fn is_chalk(color: Color) -> Bool {
+  color.g > 150 and 0 <= color.r - color.g < 16 and 12 < color.g - color.b < 50
+}
+
+// How many of 24 rays from a point cross a chalk line, at the distances where a boulder's rim can
+// be.
+fn outlined_rays(tab: BrowserTab, center: Vec2) -> Int {
+  rays = List.filled_by(24, k => shading.direction(F32(k) / 24 * math.tau))
+  rays.count(ray => colors_along(tab, center + ray * 4, center + ray * 16).any(is_chalk))
+}
+
+// The lines of a new stone are yellower than any rock, and the water shows between them.
+fn is_tracing(color: Color) -> Bool {
+  color.r > 100 and color.g * 4 > color.r * 3 and color.r > color.b + 30
+}
+
+test "a boulder is outlined while it can be picked up, and a new stone is a tracing until it's felt" {
+  set_time_limit(12m)
+  tab = open()
+  wait(3s)
+  point_at(tab, hall)
+  watch(tab, 0s)
+  expect outlined_rays(tab, hall) == 24
+  expect not colors_within(tab, 3, hall).any(is_chalk)
+
+  tab.press("3")
+  watch(tab, 0s)
+  expect outlined_rays(tab, hall) < 6
+
+  tab.press("1")
+  drag(tab, alcove, alcove)
+  point_at(tab, bedrock)
+  watch(tab, 300ms)
+  expect outlined_rays(tab, hall) < 6
+  fresh = colors_within(tab, 3, alcove)
+  expect fresh.count(is_tracing) >= 4 and fresh.count(is_water) >= 8
+
+  watch(tab, 10s)
+  felt = colors_within(tab, 3, alcove)
+  expect felt.count(is_wall) > 20 and not felt.any(is_water)
+}
+
+// While a fish is followed, a cell is this many pixels wide, and so positions here are in pixels.
+const close_cell: F32 = 600.0 / 225.0 * 2.6
+
+fn pixel_at(tab: BrowserTab, at: Vec2) -> Color {
+  seen = tab.color_at(css("canvas"), F64(at.x), F64(at.y))
+  Color { r: seen.r, g: seen.g, b: seen.b }
+}
+
+// The middle of the ring around the followed fish, which is near the middle of the window.
+fn find_ring(tab: BrowserTab) -> Vec2 {
+  var low = vec2(999, 999), high = vec2(0, 0)
+  for y in 220..380 by 3 {
+    for x in 400..560 by 2 {
+      at = vec2(F32(x), F32(y))
+      if is_chalk(pixel_at(tab, at)) { (low, high) = (low.min(at), high.max(at)) }
+    }
+  }
+
+  // It's as wide as the fish can feel.
+  expect (high - low - close_cell * 8).max_abs_component() < 6
+  (low + high) / 2
+}
+
+// Where a line of 70 pixels through a point is much darker than the water on both sides of it.
+fn seams_along(tab: BrowserTab, middle: Vec2, way: Vec2) -> List<Int> {
+  greens = List.filled_by(70, k => pixel_at(tab, middle + way * (F32(k) - 35)).g)
+  List
+    .filled_by(64, k => Int(k) + 3)
+    .filter(k => greens[k] * 5 < min(greens[k - 3], greens[k + 3]) * 4)
+}
+
+// Whether a ray from a fish crosses a crest at this radius, which is paler than the water on both
+// sides.
+fn is_crest(tab: BrowserTab, fish: Vec2, turn: Int, radius: Int) -> Bool {
+  way = shading.direction(F32(turn) / 24 * math.tau)
+  colors = [-4, 0, 4].map(k => pixel_at(tab, fish + way * F32(radius + k)))
+  is_water(colors[1]) and colors[1].r > max(colors[0].r, colors[2].r) + 12
+}
+
+// The most rays in a row, of 24, that cross a crest at one radius.
+fn widest_crest(tab: BrowserTab, fish: Vec2) -> Int {
+  var widest = 0
+  for radius in 9..=22 {
+    crests = List.filled_by(24, turn => is_crest(tab, fish, turn, radius))
+    var run = 0
+    for is_seen in crests + crests {
+      run = if is_seen { run + 1 } else { 0 }
+      widest = max(widest, run)
+    }
+  }
+
+  widest
+}
+
+test "a followed fish pushes a bow wave, over a patchwork that has a seam every five cells" {
+  set_time_limit(12m)
+  tab = open()
+  wait(2s)
+  tab.click("Follow")
+  drag(tab, alcove, alcove)
+  watch(tab, 3s)
+  fish = find_ring(tab)
+
+  // The wave is an arc of at least a quarter turn, and at most a half.
+  expect 6 <= widest_crest(tab, fish) <= 12
+
+  // Seams run both ways, and somewhere there's room for two in a line, five cells apart.
+  var has_pair = false
+  for way in [vec2(1, 0), vec2(0, 1)] {
+    lines =
+      [F32(-14), -7, 7, 14].map(side => seams_along(tab, fish + way.perpendicular() * side, way))
+    expect lines.count(seams => not seams.is_empty()) >= 2
+    for seams in lines {
+      if seams.any(at => seams.has(at + 34) or seams.has(at + 35)) { has_pair = true }
+    }
+  }
+
+  expect has_pair
 }
