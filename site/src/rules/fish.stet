@@ -21,10 +21,11 @@ pub fn Fish.new(at: Point) -> Fish { Fish { at, memory: Memory() } }
 // it remembered rock, and whether any wall was new to it.
 pub data News { changed: List<Cell> = [], has_gap: Bool = false, has_new_wall: Bool = false }
 
+// The 4 is written out, so that a slip in `sensing_range` breaks a proof.
 pub spec fn is_in_range(a: Cell, b: Cell) -> Bool {
   claim if result { not are_further_than(sensing_range, a, b) }
 
-  (a.x - b.x) * (a.x - b.x) + (a.y - b.y) * (a.y - b.y) <= sensing_range * sensing_range
+  (a.x - b.x) * (a.x - b.x) + (a.y - b.y) * (a.y - b.y) <= 4 * 4
 }
 
 pub spec fn knows(memory: Memory, cave: Cave, cell: Cell) -> Bool {
@@ -99,19 +100,22 @@ pub fn Fish.sense(edit self, cave: Cave, edit tally: Tally) -> News {
 
   here = @at.cell()
   var news = News {}
+  spec var felt: List<Cell> = []
   for dy in -sensing_range..=sensing_range {
-    invariant has_sensed_up_to(-sensing_range, dy, old self, @memory, cave)
-    invariant is_news_up_to(-sensing_range, dy, news, old self, cave)
+    invariant has_felt(felt, old self, @memory, cave) and is_news_of(felt, news, old self, cave)
+    invariant are_cells_before(-sensing_range, dy, here, felt)
 
     for dx in -sensing_range..=sensing_range {
-      invariant has_sensed_up_to(dx, dy, old self, @memory, cave)
-      invariant is_news_up_to(dx, dy, news, old self, cave)
+      invariant has_felt(felt, old self, @memory, cave)
+      invariant is_news_of(felt, news, old self, cave)
+      invariant are_cells_before(dx, dy, here, felt)
 
       if dx * dx + dy * dy > sensing_range * sensing_range { continue }
       cell = here.offset(dx, dy) else continue
       truth = if cave.is_rock(cell) { Belief.rock } else { Belief.water }
       belief = @memory.recall(cell)
-      prove belief == (old @memory).recall(cell)
+      proof is_yet_to_be_felt(cell, felt, old self, @memory, cave)
+      spec felt = felt + [cell]
       if belief == truth { continue }
 
       @memory.learn(cell, truth, edit tally)
@@ -121,12 +125,6 @@ pub fn Fish.sense(edit self, cave: Cave, edit tally: Tally) -> News {
       } else if truth == :rock {
         news.has_new_wall = true
       }
-    }
-
-    // The end of one row is the start of the next.
-    prove every cell: Cell {
-      is_passed(sensing_range + 1, dy, old self, cell)
-        == is_passed(-sensing_range, dy + 1, old self, cell)
     }
   }
 

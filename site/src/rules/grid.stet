@@ -33,10 +33,17 @@ pub type Stride = Int where -grains_per_cell < it < grains_per_cell
 
 pub data Point { x: GrainX, y: GrainY }
 
-pub fn Point.cell(self) -> Cell { Cell { x: @x / grains_per_cell, y: @y / grains_per_cell } }
+pub fn Point.cell(self) -> Cell {
+  claim 0 <= @x - result.x * 256 < 256 and 0 <= @y - result.y * 256 < 256
+
+  Cell { x: @x / grains_per_cell, y: @y / grains_per_cell }
+}
 
 // The point that's this far away, or none if that's off the grid.
 pub fn Point.moved(self, dx: Stride, dy: Stride) -> Point? {
+  claim (result is not none) == (0 <= @x + dx < 320 * 256 and 0 <= @y + dy < 200 * 256)
+  claim if result is some(to) { to.x == @x + dx and to.y == @y + dy }
+
   Point { x: try GrainX.of(@x + dx), y: try GrainY.of(@y + dy) }
 }
 

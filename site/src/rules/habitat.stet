@@ -37,7 +37,7 @@ pub fn Habitat.release(edit self, at: Point) -> Bool {
   true
 }
 
-pub spec fn is_newborn(fish: Fish, at: Point) -> Bool {
+spec fn is_newborn(fish: Fish, at: Point) -> Bool {
   fish.at == at and every cell: Cell { fish.memory.recall(cell) == :unknown }
 }
 

@@ -1,20 +1,19 @@
-// The rules for sensing and for news, as they stand partway through `sense`.
+// The rules for sensing and for news, as they stand once only some cells have been felt.
 part of fish
 
-// Whether `sense` has been to a cell by the time that it reaches this offset.
-spec fn is_passed(dx: Int, dy: Int, fish: Fish, cell: Cell) -> Bool {
-  here = fish.at.cell()
-  is_in_range(here, cell)
-    and (cell.y < here.y + dy or (cell.y == here.y + dy and cell.x < here.x + dx))
+// Whether these are the cells that `sense` has been to by the time that it reaches an offset.
+spec fn are_cells_before(dx: Int, dy: Int, here: Cell, felt: [Cell]) -> Bool {
+  every cell: Cell {
+    is_earlier = cell.y < here.y + dy or (cell.y == here.y + dy and cell.x < here.x + dx)
+    felt.has(cell) == (is_in_range(here, cell) and is_earlier)
+  }
 }
 
-spec fn has_sensed_up_to(dx: Int, dy: Int, before: Fish, after: Memory, cave: Cave) -> Bool {
+spec fn has_felt(felt: [Cell], before: Fish, after: Memory, cave: Cave) -> Bool {
   every cell: Cell {
-    if is_passed(dx, dy, before, cell) {
+    if felt.has(cell) {
       knows(after, cave, cell)
-    } else if any sensed: Cell {
-      is_passed(dx, dy, before, sensed) and are_rivals(sensed, cell)
-    } {
+    } else if felt.any(sensed => are_rivals(sensed, cell)) {
       after.recall(cell) == :unknown
     } else {
       after.recall(cell) == before.memory.recall(cell)
@@ -22,16 +21,20 @@ spec fn has_sensed_up_to(dx: Int, dy: Int, before: Fish, after: Memory, cave: Ca
   }
 }
 
-spec fn is_news_up_to(dx: Int, dy: Int, news: News, before: Fish, cave: Cave) -> Bool {
+spec fn is_news_of(felt: [Cell], news: News, before: Fish, cave: Cave) -> Bool {
   news.changed.all_distinct(cell => cell)
     and (every cell: Cell {
-      news.changed.has(cell)
-        == (is_passed(dx, dy, before, cell) and is_surprise(before, cave, cell))
+      news.changed.has(cell) == (felt.has(cell) and is_surprise(before, cave, cell))
     })
-    and news.has_gap == (any cell: Cell {
-      is_passed(dx, dy, before, cell) and is_gap(before, cave, cell)
-    })
-    and news.has_new_wall == (any cell: Cell {
-      is_passed(dx, dy, before, cell) and is_new_wall(before, cave, cell)
-    })
+    and news.has_gap == felt.any(cell => is_gap(before, cave, cell))
+    and news.has_new_wall == felt.any(cell => is_new_wall(before, cave, cell))
+}
+
+// Cells that are in range are too close together to crowd each other out.
+proof fn is_yet_to_be_felt(cell: Cell, felt: [Cell], before: Fish, now: Memory, cave: Cave) {
+  require has_felt(felt, before, now, cave), not felt.has(cell)
+  require is_in_range(before.at.cell(), cell),
+    every one in felt { is_in_range(before.at.cell(), one) }
+  claim now.recall(cell) == before.memory.recall(cell)
+  claim every one in felt { not are_rivals(cell, one) }
 }
