@@ -56,7 +56,6 @@ pub fn Boulder.sink(edit self, edit habitat: Habitat, edit school: School) {
   @age += step_seconds
   var room = min(@age / quickest_seconds, 1)
   for index in 0..habitat.fish.size {
-    invariant keeps_interests(old school, school)
     invariant have_swum_up_to(index, old habitat, habitat)
 
     at = space.position(habitat.fish[index].at)

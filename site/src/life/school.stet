@@ -103,10 +103,8 @@ pub fn School.step(edit self, edit habitat: Habitat, edit food: Food) {
 
   spec sensed = habitat
   prove have_sensed_up_to(@minds.size, self, old habitat, sensed)
-  spec thought = self
-  prove have_heeded_up_to(@minds.size, old habitat, old self, thought)
+  prove have_heeded_up_to(@minds.size, old habitat, old self, self)
   for index, edit mind in @minds {
-    invariant every other, one in thought.minds { keeps_interest(one, @minds[other]) }
     invariant have_swum_up_to(index, sensed, habitat)
 
     mind.advance(space.position(habitat.fish[index].at), step_seconds)

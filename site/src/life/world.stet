@@ -9,7 +9,7 @@ import ../rules/habitat { Habitat }
 import ./boulder { Boulder, Outline }
 import ./food { Food }
 import ./layout { Chamber }
-import ./school { School, heeds_rightly, keeps_interests, remembers_rightly, step_seconds }
+import ./school { School, heeds_rightly, remembers_rightly, step_seconds }
 import ./space
 
 part proofs/world
@@ -98,18 +98,10 @@ pub fn World.step(edit self) {
   @seconds += step_seconds
   @food.step(@habitat.cave, step_seconds)
   @school.step(edit @habitat, edit @food)
-  spec (habitat, school) = (@habitat, @school)
-  proof first_stride(old @habitat, habitat)
+  proof first_stride(old @habitat, @habitat)
   for position, edit stone in @boulders {
+    // Each stone that sinks may add a stride to a fish's path.
     invariant have_swum(1 + sinking_count((old @boulders)[..position]), old @habitat, @habitat)
-    invariant keeps_interests(school, @school)
-    invariant every index, one in habitat.fish {
-      identical(@habitat.fish[index].memory, one.memory)
-    }
-
-    invariant @habitat.cave.has_all_rock_of(habitat.cave)
-    invariant sinking_count((old @boulders)[..position]) > 0
-      or identical(@habitat.cave, habitat.cave)
 
     if not stone.is_sinking() { continue }
     spec before = @habitat

@@ -128,6 +128,7 @@ pub fn Fish.sense(edit self, cave: Cave, edit tally: Tally) -> News {
     }
   }
 
+  proof all_are_felt(felt, news, old self, @memory, cave)
   news
 }
 

@@ -5,10 +5,6 @@ proof fn first_stride(start: Habitat, after: Habitat) {
   require after.fish.size == start.fish.size
   require every index, was in start.fish { has_come_from(was.at, after.fish[index], start.cave) }
   claim have_swum(1, start, after)
-
-  prove every index, was in start.fish {
-    can_swim(0, was.at, was.at, after.fish[index].memory, start.cave)
-  }
 }
 
 // A stride that's clear now was also clear at the start, when there was less rock.

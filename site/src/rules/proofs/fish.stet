@@ -38,3 +38,14 @@ proof fn is_yet_to_be_felt(cell: Cell, felt: [Cell], before: Fish, now: Memory, 
   claim now.recall(cell) == before.memory.recall(cell)
   claim every one in felt { not are_rivals(cell, one) }
 }
+
+proof fn all_are_felt(felt: [Cell], news: News, before: Fish, after: Memory, cave: Cave) {
+  require every cell: Cell { felt.has(cell) == is_in_range(before.at.cell(), cell) }
+  require has_felt(felt, before, after, cave), is_news_of(felt, news, before, cave)
+  claim has_learned(before, after, cave) and is_true_news(news, before, cave)
+
+  // A cell is crowded out by some cell in range, and all of those have been felt.
+  prove every cell: Cell {
+    is_crowded_out(before.at.cell(), cell) == felt.any(sensed => are_rivals(sensed, cell))
+  }
+}
