@@ -4,7 +4,7 @@ Some 2,300 blind fish learn a flooded cave by the pressure of their own swimming
 
     stet run     # serves it at http://127.0.0.1:8080, for a browser that has WebGPU
     stet prove
-    stet test    # takes some minutes, as the page's tests draw with a software GPU
+    stet test    # takes some twenty minutes, as the page's tests draw with a software GPU
 
 ## What you can do
 
@@ -21,29 +21,41 @@ The pointer is a dim lantern, which shows the real cave around it. Zoom with the
 
 The cave is 320 cells by 200, and a *place* is a square of 5 by 5.
 
+A fish moves in *strides*, each of which is under a cell across and under a cell down. The world takes 60 steps a second.
+
 **Proved,** however the fish are steered and whatever you do:
 
 - **No fish is ever in real rock, or swims through it,** even across a corner, and rock is never put on a fish. A fish counts as one point, just behind its nose, so its drawn tail may overlap a wall.
-- **A fish corrects its memory only within 4 cells.** When it senses, it learns the truth about every cell that near. Any other belief stays as it was, except that it may forget a cell that's over 50 away. Swimming, carving, stones and other fish change nothing in its memory.
-- **A fish never enters a cell that it remembers as rock,** so it has to check again first. A move is made just when neither real nor remembered rock is in the way, and it stays on the grid.
-- **The tally that the cave is painted from is exact.** For each cell, it has the number of fish that remember rock, and the number that remember water.
+- **A fish corrects its memory only within 4 cells.** It senses at one step in eight, and learns the truth about every cell that near. Swimming, carving, stones and other fish change nothing in its memory.
+- **A memory answers for 144 places at most,** and the count that's worked out for a followed fish is exact.
+- **A fish forgets only to make room.** Places that are a multiple of 60 cells apart, both across and down, share a slot, and sensing one pushes out the other. Every other belief stays. So a fish forgets nothing within 50 cells, nothing at all if it knew every cell in its range, and never ends up with fewer places.
+- **A fish never enters a cell that it remembers as rock,** so it has to check again first. A stride is made just when neither real nor remembered rock is in the way, and it stays on the grid.
+- **A step keeps the same fish, each with a mind of its own.** It moves each by one stride at most, and one more for each stone that's sinking. It changes the cave only while a stone sinks, and then only adds rock.
+- **A fish takes up only the changes that it senses for itself.** Its news is exactly the cells that it corrected. Unless it's already inspecting, its mind takes that up, and knows truly whether any rock has gone. Nothing else changes which spot it's concerned with.
+- **No tool, drip or tremor adds, loses or moves a fish,** or touches its memory or its mind. A fish that's followed is always one of the world's.
+- **Carving or filling a cell changes no other.** Releasing a fish leaves the cave and the other fish as they were, and the new one knows nothing.
+- **The tally that the cave is painted from is exact.** For each cell, it has the number of fish that remember rock, and the number that remember water. So is the tally of a followed fish.
 
-**A memory holds 144 places.** That's the size of its arrays, and a test shows that a tour of the whole cave leaves just that many.
+**Where the proofs stop.** They'd allow a fish that never chose to move. Where it steers, which cells a stone or the chisel picks, how many steps a frame takes, and all that's drawn or shown are only tested. They don't rule out a panic: an index or a sum that isn't proved safe is checked as the page runs.
 
 **Only tested:**
 
+- A memory does reach 144 places, after a tour of the whole cave.
+- While one stone sinks, no fish moves more than two thirds of a cell in a step.
 - Fish swerve well ahead of a remembered rock, swim faster in water that they know, and inspect changes.
-- A fresh ghost is a hole in the shoal. If its boulder stood for 30 seconds or more, then over its first ten seconds it holds, on average, at most a third as many fish as open water, unless there's food in or beside it. It then fills, and dissolves unaided within some five minutes.
-- No fish is told where a ghost is. A lone fish swims just as if the rock still stood, until it senses that it has gone.
+- A fresh ghost is a hole in the shoal. If its boulder stood for 30 seconds or more, then over its first ten seconds it holds, on average, at most a third as many fish as open water, unless there's food in or beside it. It then fills, and dissolves unaided within some five minutes, by when under a fifth of the votes for it are left.
+- A lone fish swims just as if the rock still stood, until it senses that it has gone.
 - The chambers are joined and the grottoes sealed, in a sample of 24 caves.
 - A grotto's crystals show only while the memory that's painted, the shoal's or the followed fish's, holds some of the water that the grotto began with. Until then its lining is plain rock, even beside a passage that you've carved.
-- Stones, carving, food, tremors, the camera and the tools.
-- The picture. Tests look in it for fish, water, walls, ghosts, lifted stones, food, splashes, trails, crystals and the lantern, and read the page's text.
+- A stone that's dropped in open water drives the fish off and fills its outline. Lifting it gives back just the water that it took. Of two stones that touch, a press takes the one that it's on.
+- **A stone that corners a fish stops short for good.** It spreads from its center only as far as the nearest fish, and gives up after 2.5 seconds, so beside other rock it can end up far smaller than its outline. It can also wall a fish into a crevice. Lifting it frees the fish, and it starts afresh when it's dropped again.
+- Carving, food, tremors, the camera and the tools.
+- The picture. Tests look in it for fish, water, walls, ghosts, lifted stones, food, splashes, trails, crystals, the lantern, a bow wave, a patchwork's seams, a new stone's tracing and the outline of a boulder under the pointer, and read the page's text.
 - The key to the colors is whole and uncovered in windows from 320 to 1,280 pixels wide, and has light words on a solid, dark backing.
 
 A fish that finds rock gone stops short and edges back as it inspects, and keeps clear of that spot for 12 to 35 seconds before it goes back and ventures in. It noses up to a new stone, and then keeps clear for 50. The smell of food overcomes both. Other fish feel only the water that it moves.
 
-The fishes' bow waves, the seams of a patchwork, and the outlines on a stone that's new or under the pointer have only been checked by eye. Nothing has been run on a real GPU.
+Nothing has been run on a real GPU.
 
 The painting isn't the bare tally. Votes for rock count for more than those for water, the real shoreline sharpens remembered walls, and the middle of a boulder or a ghost, which no fish can feel, is filled in from its rim.
 
@@ -51,8 +63,9 @@ The painting isn't the bare tally. Votes for rock count for more than those for 
 
 It's in site/src. Start with rules/habitat.stet.
 
-- rules/ has the cave, memories and moves, in whole numbers, and all of the claims.
-- life/ has what the fish want, and the stones and food. It can only change the rules' state through a `Habitat`.
+- rules/ has the cave, memories and moves, in whole numbers, and the claims about them.
+- life/ has what the fish want, and the stones and food. It can only change the rules' state through a `Habitat`. The claims about a whole step are on `World.step`, and those about the tools and tremors are on `Hand.apply` and `Unrest.advance`.
+- Each proofs/ folder has what only the prover needs.
 - paint/ has the shaders, starting from picture.stet. The world runs on the CPU, so it survives the loss of the GPU.
 - The rest is the page and its controls.
 
