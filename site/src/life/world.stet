@@ -103,6 +103,9 @@ pub fn World.step(edit self) {
     // Each stone that sinks may add a stride to a fish's path.
     invariant have_swum(1 + sinking_count((old @boulders)[..position]), old @habitat, @habitat)
 
+    // This stone is counted if it's sinking.
+    prove sinking_count((old @boulders)[..position + 1])
+      == sinking_count((old @boulders)[..position]) + Int(stone.is_sinking())
     if not stone.is_sinking() { continue }
     spec before = @habitat
     stone.sink(edit @habitat, edit @school)
