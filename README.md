@@ -4,7 +4,7 @@ Some 2,300 blind fish learn a flooded cave by the pressure of their own swimming
 
     stet run     # serves it at http://127.0.0.1:8080, for a browser that has WebGPU
     stet prove
-    stet test    # takes some twenty minutes, as the page's tests draw with a software GPU
+    stet test    # takes about a quarter of an hour, as the page's tests draw with a software GPU
 
 ## What you can do
 
