@@ -27,3 +27,21 @@ test "no fish is pinned against a wall whose rocks touch only at their corners" 
   school.release(edit habitat, 150, middle, pool.radius)
   for _ in 0..4 { expect count_pinned(edit school, edit habitat, 15) == 0 }
 }
+
+// Every kind of nook, notch and thin wall turns up among the loose rocks and the scratches.
+test "every fish that has a way out keeps swimming, whatever the shape of the rock" {
+  set_time_limit(5m)
+  seed = u16(each(0..8))
+  var habitat = pool.dig(), school = School(seed), rng = random.new(seed)
+  school.release(edit habitat, 150, middle, 5)
+  for _ in 0..25 {
+    from = space.somewhere_within(edit rng, pool.radius, middle)
+    to = space.somewhere_within(edit rng, F32(rng.below(12)), from)
+    for k in 0..=12 {
+      at = from.mix(to, F32(k) / 12)
+      if (at - middle).length() > 7 { _ = habitat.fill(space.nearest_cell(at)) }
+    }
+  }
+
+  for _ in 0..4 { expect count_pinned(edit school, edit habitat, 30) == 0 }
+}
