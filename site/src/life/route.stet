@@ -2,6 +2,8 @@
 // module is never shown the real cave, which is why fish swerve around rocks that have gone.
 import shading { Vec2, direction, saturate }
 import ../rules/fish { Fish }
+import ../rules/grid { Cell }
+import ../rules/memory { Memory }
 import ./space
 
 // How far ahead a fish plans, in cells.
@@ -57,16 +59,27 @@ pub fn choose(fish: Fish, manner: Manner, heading: Vec2, desire: Vec2) -> Route 
 
 fn look(fish: Fish, way: Vec2) -> Outlook {
   from = space.position(fish.at)
-  var strange: F32 = 0
+  var strange: F32 = 0, last = fish.at.cell()
   for distance in 1..=foresight {
-    match fish.memory.recall(space.nearest_cell(from + way * F32(distance))) {
-      :rock => return Outlook { wall: F32(distance - 1), strange }
-      :unknown => strange += 1 / F32(foresight)
-      :water => {}
+    cell = space.nearest_cell(from + way * F32(distance))
+    belief = fish.memory.recall(cell)
+    if belief == :rock or is_pinched(fish.memory, last, cell) {
+      return Outlook { wall: F32(distance - 1), strange }
     }
+
+    if belief == :unknown { strange += 1 / F32(foresight) }
+    last = cell
   }
 
   Outlook { strange }
+}
+
+// No fish can slip between two rocks that touch at a corner, so it mustn't plan to.
+fn is_pinched(memory: Memory, from: Cell, to: Cell) -> Bool {
+  from.x != to.x
+    and from.y != to.y
+    and memory.recall(Cell { x: from.x, y: to.y }) == :rock
+    and memory.recall(Cell { x: to.x, y: from.y }) == :rock
 }
 
 fn Outlook.room(self, manner: Manner) -> F32 { saturate(@wall / manner.berth) }
