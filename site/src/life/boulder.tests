@@ -16,6 +16,16 @@ fn has_gained(stone: Boulder, before: Cave, after: Cave) -> Bool {
   after == expected
 }
 
+// A cave with rock in all of an outline.
+fn with_stone(cave: Cave, outline: Outline) -> Cave {
+  var filled = copy cave
+  for cell in space.cells_within(outline.radius * 2, outline.center) {
+    if outline.reach(space.center(cell)) <= 1 { filled.set_rock(cell, true) }
+  }
+
+  filled
+}
+
 // How far the innermost fish is beyond the stone's edge, in cells.
 fn clearance(stone: Boulder, habitat: Habitat) -> F32 {
   var least: F32 = 99
@@ -34,32 +44,33 @@ fn run(edit stone: Boulder, edit habitat: Habitat, edit school: School, seconds:
   }
 }
 
-test "a stone stops short of a fish that it corners, for good, and lifting it frees the fish" {
-  // The fish is in a blind tunnel, which ends well inside the stone's outline.
+test "a stone that's dropped over a blind tunnel drives the fish out, and fills its outline" {
+  // The tunnel ends well inside the stone's outline, or else just beyond it.
   var habitat = pool.dig(), school = School(u16(each(0..6)))
+  length = each(3, 12)
   mouth = middle + vec2(pool.radius, 0.5)
-  for x in 0..3 { habitat.carve(space.nearest_cell(mouth + vec2(F32(x), 0))) }
-  school.release(edit habitat, 1, mouth + vec2(1.5, 0), 0)
+  for x in 0..length { habitat.carve(space.nearest_cell(mouth + vec2(F32(x), 0))) }
+  school.release(edit habitat, 1, mouth + vec2(F32(length) - 1.5, 0), 0)
   before = copy habitat.cave
 
   var stone = Boulder(Outline { center: mouth - vec2(2, 0), radius: 9, lumps: 0 })
   run(edit stone, edit habitat, edit school, 3)
-  expect not stone.is_sinking() and 0.3 < stone.spread < 0.5
-  expect has_gained(stone, before, habitat.cave) and clearance(stone, habitat) > 0
-
-  // The stone has plugged the tunnel.
-  settled = copy habitat.cave
-  run(edit stone, edit habitat, edit school, 20)
-  expect habitat.cave == settled and pool.fish_within(habitat, pool.radius, middle) == 0
+  expect pool.fish_within(habitat, pool.radius, middle) == 1
+  expect not stone.is_sinking() and habitat.cave == with_stone(before, stone.outline)
 
   stone.lift(edit habitat)
   expect habitat.cave == before
-  for _ in 0..60 {
-    run(edit stone, edit habitat, edit school, 1)
-    if pool.fish_within(habitat, pool.radius - 1, middle) == 1 { break }
-  }
+}
 
-  expect pool.fish_within(habitat, pool.radius - 1, middle) == 1
+test "a boulder isn't lost by being dropped on a fish at the end of a passage" {
+  var habitat = pool.dig(), school = School(u16(each(0..6)))
+  mouth = middle + vec2(pool.radius, 0.5)
+  for x in 0..12 { habitat.carve(space.nearest_cell(mouth + vec2(F32(x), 0))) }
+  school.release(edit habitat, 1, mouth + vec2(11, 0), 0)
+
+  var stone = Boulder(Outline { center: mouth + vec2(11, 0), radius: 6, lumps: 0 })
+  run(edit stone, edit habitat, edit school, 3)
+  expect not stone.is_sinking() and not stone.is_gone()
 }
 
 test "a stone fills its whole outline against a wall, if there's no fish in the way" {
