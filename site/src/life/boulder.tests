@@ -1,20 +1,11 @@
 // What a dropped stone does to the cave, and to the fish that are in its way.
 import random
 import ../rules/cave { Cave }
+import ../rules/grid
 import ./food { Food }
 import ./layout
 import ./pool { middle }
 import ./world { World }
-
-// Whether a cave is as it was, but for rock in all of a stone's outline that's within its spread.
-fn has_gained(stone: Boulder, before: Cave, after: Cave) -> Bool {
-  var expected = copy before
-  for cell in space.cells_within(stone.outline.radius * 2, stone.outline.center) {
-    if stone.outline.reach(space.center(cell)) <= stone.spread { expected.set_rock(cell, true) }
-  }
-
-  after == expected
-}
 
 // A cave with rock in all of an outline.
 fn with_stone(cave: Cave, outline: Outline) -> Cave {
@@ -26,14 +17,29 @@ fn with_stone(cave: Cave, outline: Outline) -> Cave {
   filled
 }
 
-// How far the innermost fish is beyond the stone's edge, in cells.
-fn clearance(stone: Boulder, habitat: Habitat) -> F32 {
-  var least: F32 = 99
-  for fish in habitat.fish {
-    least = min(least, stone.outline.reach(space.position(fish.at)))
+// How many cells of water are joined to a cell. It fills them in, so that each is counted once.
+fn drain(edit cave: Cave, start: Cell) -> Int {
+  var waiting: List<Cell> = [start], count = 0
+  while waiting.pop() is some(cell) {
+    if cave.is_rock(cell) { continue }
+    cave.set_rock(cell, true)
+    count += 1
+    for (dx, dy) in [(1, 0), (-1, 0), (0, 1), (0, -1)] {
+      if cell.offset(dx, dy) is some(next) { waiting.push(next) }
+    }
   }
 
-  (least - stone.spread) * stone.outline.radius
+  count
+}
+
+// The size of the smallest body of water that has a fish in it.
+fn least_room(habitat: Habitat) -> Int {
+  var cave = copy habitat.cave, least = grid.cell_count
+  for fish in habitat.fish {
+    if not cave.is_rock(fish.at.cell()) { least = min(least, drain(edit cave, fish.at.cell())) }
+  }
+
+  least
 }
 
 fn run(edit stone: Boulder, edit habitat: Habitat, edit school: School, seconds: Int) {
@@ -78,7 +84,7 @@ test "a stone fills its whole outline against a wall, if there's no fish in the 
   before = copy habitat.cave
   var stone = Boulder(Outline { center: middle + vec2(pool.radius - 2, 0), radius: 9, lumps: 0 })
   run(edit stone, edit habitat, edit school, 1)
-  expect stone.spread == 1 and has_gained(stone, before, habitat.cave)
+  expect not stone.is_sinking() and habitat.cave == with_stone(before, stone.outline)
 }
 
 // Steps the world until its newest stone has sunk, and returns the longest move of any fish.
@@ -97,10 +103,10 @@ fn let_sink(edit world: World) -> F32 {
   longest
 }
 
-test "wherever a boulder is dropped, it fills its outline unless a fish is cornered at its edge" {
+test "wherever a boulder is dropped, it fills its outline and shuts no fish into a crevice" {
   set_time_limit(10m)
   seed: u16 = each(1, 7, 300)
-  var start = World(seed), rng = random.new(seed), in_open_water = 0, stopped_short = 0
+  var start = World(seed), rng = random.new(seed), in_open_water = 0, beside_rock = 0
   for _ in 0..20 * 60 { start.step() }
   lifted = start.lift_stone(vec2(136, 102)) else panic("the hall has no boulder")
   before = start.habitat.cave
@@ -118,18 +124,39 @@ test "wherever a boulder is dropped, it fills its outline unless a fish is corne
     world.drop_stone(Outline { ..lifted, center: spot })
     expect let_sink(edit world) < 0.65
     stone = world.boulders[start.boulders.size]
-    expect not stone.is_sinking() and has_gained(stone, before, world.habitat.cave)
+    expect not stone.is_sinking() and least_room(world.habitat) >= 100
+    expect world.habitat.cave == with_stone(before, stone.outline)
 
-    if not space.cells_within(lifted.radius * 1.3 + 2, spot).any(cell => before.is_rock(cell)) {
+    if space.cells_within(lifted.radius * 1.3 + 2, spot).any(cell => before.is_rock(cell)) {
+      beside_rock += 1
+    } else {
       in_open_water += 1
-      expect stone.spread == 1
-    } else if stone.spread < 1 {
-      stopped_short += 1
-      expect 0 < clearance(stone, world.habitat) < 2
     }
 
     expect world.lift_stone(spot) is not none and world.habitat.cave == before
   }
 
-  expect in_open_water >= 3 and stopped_short >= 1
+  expect in_open_water >= 3 and beside_rock >= 10
+}
+
+test "stones that sink together shut no fish into the gaps between them" {
+  set_time_limit(5m)
+  seed = u16(each(0..12))
+  var habitat = pool.dig(), school = School(seed), rng = random.new(seed), no_food = Food()
+  school.release(edit habitat, 150, middle, pool.radius)
+  var stones = List.filled_by(5, _ => {
+    center = space.somewhere_within(edit rng, pool.radius, middle)
+    Boulder(Outline { center, radius: space.between(edit rng, 4, 9), lumps: center.x })
+  })
+
+  var expected = copy habitat.cave
+  for stone in stones { expected = with_stone(expected, stone.outline) }
+  while stones.any(stone => stone.is_sinking()) {
+    school.step(edit habitat, edit no_food)
+    for edit stone in stones {
+      if stone.is_sinking() { stone.sink(edit habitat, edit school) }
+    }
+  }
+
+  expect least_room(habitat) >= 100 and habitat.cave == expected
 }
