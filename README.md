@@ -43,12 +43,13 @@ A fish moves in *strides*, each of which is under a cell across and under a cell
 - A memory does reach 144 places, after a tour of the whole cave.
 - While one stone sinks, no fish moves more than two thirds of a cell in a step.
 - Fish swerve well ahead of a remembered rock, swim faster in water that they know, and inspect changes.
+- No fish stays pinned against rock, in pools of drawn rubble. Very rarely, one dithers in a corner for a minute.
 - A fresh ghost is a hole in the shoal. If its boulder stood for 30 seconds or more, then over its first ten seconds it holds, on average, at most a third as many fish as open water, unless there's food in or beside it. It then fills, and dissolves unaided within some five minutes, by when under a fifth of the votes for it are left.
 - A lone fish swims just as if the rock still stood, until it senses that it has gone.
 - The chambers are joined and the grottoes sealed, in a sample of 24 caves.
 - A grotto's crystals show only while the memory that's painted, the shoal's or the followed fish's, holds some of the water that the grotto began with. Until then its lining is plain rock, even beside a passage that you've carved.
-- A stone that's dropped in open water drives the fish off and fills its outline. Lifting it gives back just the water that it took. Of two stones that touch, a press takes the one that it's on.
-- **A stone that corners a fish stops short for good.** It spreads from its center only as far as the nearest fish, and gives up after 2.5 seconds, so beside other rock it can end up far smaller than its outline. It can also wall a fish into a crevice. Lifting it frees the fish, and it starts afresh when it's dropped again.
+- A dropped stone drives the fish out, even from a blind tunnel, and fills its outline. Lifting it gives back just the water that it took. Of two stones that touch, a press takes the one that it's on.
+- A stone can dam fish in, but never into less than 100 cells of water. If they're already shut in with no such room to go to, it leaves their water alone, and if that leaves it nothing to fill, it's gone.
 - Carving, food, tremors, the camera and the tools.
 - The picture. Tests look in it for fish, water, walls, ghosts, lifted stones, food, splashes, trails, crystals, the lantern, a bow wave, a patchwork's seams, a new stone's tracing and the outline of a boulder under the pointer, and read the page's text.
 - The key to the colors is whole and uncovered in windows from 320 to 1,280 pixels wide, and has light words on a solid, dark backing.

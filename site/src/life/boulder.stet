@@ -1,14 +1,16 @@
 // A boulder, which can be dropped into the water and lifted out again.
 import shading { Vec2, sin, vec2 }
+import ../rules/cave { Cave }
 import ../rules/fish { has_only_swum }
-import ../rules/grid { Cell }
+import ../rules/grid { Cell, Point }
 import ../rules/habitat { Habitat, have_swum_up_to }
+import ./escape { Escape }
 import ./school { School, keeps_interests, step_seconds }
 import ./space
 
 // A boulder takes at least this long to sink, and waits at most that long for fish to get clear.
 const quickest_seconds: F32 = 0.4
-const longest_seconds: F32 = 2.5
+const longest_seconds: F32 = 5
 
 // A lumpy circle. `lumps` is any number, and chooses the shape.
 pub data Outline { center: Vec2, radius: F32, lumps: F32 }
@@ -21,19 +23,32 @@ pub fn Outline.reach(self, at: Vec2) -> F32 {
   offset.length() / (@radius * (1 + bulge))
 }
 
-// `cells` are those that it has turned to rock, and `spread` is the reach that it has filled.
+fn Outline.water_within(self, cave: Cave) -> List<Cell> {
+  space.cells_within(@radius * 1.3, @center)
+    .filter(cell => not cave.is_rock(cell) and @reach(space.center(cell)) <= 1)
+}
+
+// Which way a sinking stone sweeps a fish, if it does. Those that are safe but near are kept off.
+fn Outline.current_at(self, point: Point, escape: Escape, cave: Cave) -> Vec2? {
+  offset = space.position(point) - @center
+  outward = offset.normalize() else vec2(1, 0)
+  if escape.way_out(point.cell(), outward, cave) is some(way) { return way }
+  if offset.length() <= @radius * 1.3 + 3 { outward } else { none }
+}
+
+// `cells` are those that it has turned to rock.
 pub type Boulder {
   pub readonly outline: Outline,
   cells: List<Cell> = [],
-  pub readonly spread: F32 = 0,
   age: F32 = 0,
+  has_settled: Bool = false,
 }
 
 pub fn Boulder.new(outline: Outline) -> Boulder { Boulder { outline } }
 
-pub fn Boulder.is_sinking(self) -> Bool { @spread < 1 and @age < longest_seconds }
+pub fn Boulder.is_sinking(self) -> Bool { not @has_settled }
 
-// It's gone if it has all been carved away, or if it was dropped where there was already rock.
+// It's gone if it has all been carved away, or if it was dropped where it had no room.
 pub fn Boulder.is_gone(self) -> Bool { @cells.is_empty() and not @is_sinking() }
 
 pub fn Boulder.has_cell(self, cell: Cell) -> Bool { @cells.has(cell) }
@@ -42,9 +57,8 @@ pub fn Boulder.is_under(self, at: Vec2) -> Bool {
   @outline.reach(at) < 1.5 and @cells.any(cell => (space.center(cell) - at).length() < 1.5)
 }
 
-// A sinking boulder drives the fish outward, and spreads from its center only as far as the nearest
-// of them. One that's cornered against other rock stops it short for good, and may be walled in
-// until it's lifted.
+// A sinking boulder drives the fish out, and spreads behind them. So it never shuts one into a
+// crevice. Where they have no way out, it leaves their water alone.
 pub fn Boulder.sink(edit self, edit habitat: Habitat, edit school: School) {
   claim habitat.fish.size == old habitat.fish.size and keeps_interests(old school, school)
   claim every index, one in old habitat.fish {
@@ -54,26 +68,34 @@ pub fn Boulder.sink(edit self, edit habitat: Habitat, edit school: School) {
   claim habitat.cave.has_all_rock_of(old habitat.cave)
 
   @age += step_seconds
-  var room = min(@age / quickest_seconds, 1)
+  covered = @outline.water_within(habitat.cave)
+  escape = Escape(covered, habitat.cave)
   for index in 0..habitat.fish.size {
     invariant have_swum_up_to(index, old habitat, habitat)
 
-    at = space.position(habitat.fish[index].at)
-    if (at - @outline.center).length() > @outline.radius * 1.3 + 3 { continue }
-    room = min(room, @outline.reach(at) - 1.2 / @outline.radius)
-    school.startle(edit habitat, index, (at - @outline.center).normalize() else vec2(1, 0))
+    away = @outline.current_at(habitat.fish[index].at, escape, habitat.cave) else continue
+    school.startle(edit habitat, index, away)
   }
 
-  if room > @spread { @spread_to(room, edit habitat) }
+  reached = covered.filter(cell => @outline.reach(space.center(cell)) <= @age / quickest_seconds)
+  clear = escape.left_behind(reached, habitat.fish.map(one => one.at.cell()))
+  @fill(clear, edit habitat)
+  @has_settled = clear.size == covered.size or @age >= longest_seconds
 }
 
-pub fn Boulder.spread_to(edit self, reach: F32, edit habitat: Habitat) {
+// Sets a boulder down at once, in water that has no fish yet.
+pub fn Boulder.place(edit self, edit habitat: Habitat) {
+  claim identical(habitat.fish, old habitat.fish)
+
+  @fill(@outline.water_within(habitat.cave), edit habitat)
+  @has_settled = true
+}
+
+fn Boulder.fill(edit self, cells: [Cell], edit habitat: Habitat) {
   claim identical(habitat.fish, old habitat.fish)
   claim habitat.cave.has_all_rock_of(old habitat.cave)
 
-  @spread = reach
-  for cell in space.cells_within(@outline.radius * 1.3, @outline.center) {
-    if habitat.cave.is_rock(cell) or @outline.reach(space.center(cell)) > reach { continue }
+  for cell in cells {
     if habitat.fill(cell) { @cells.push(cell) }
   }
 }

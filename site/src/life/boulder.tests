@@ -1,6 +1,5 @@
 // What a dropped stone does to the cave, and to the fish that are in its way.
 import random
-import ../rules/cave { Cave }
 import ../rules/grid
 import ./food { Food }
 import ./layout
@@ -90,7 +89,7 @@ test "a stone fills its whole outline against a wall, if there's no fish in the 
 // Steps the world until its newest stone has sunk, and returns the longest move of any fish.
 fn let_sink(edit world: World) -> F32 {
   var longest: F32 = 0
-  for _ in 0..152 {
+  for _ in 0..5 * 60 {
     starts = world.habitat.fish.map(fish => space.position(fish.at))
     world.step()
     for index, start in starts {
@@ -141,7 +140,7 @@ test "wherever a boulder is dropped, it fills its outline and shuts no fish into
 
 test "stones that sink together shut no fish into the gaps between them" {
   set_time_limit(5m)
-  seed = u16(each(0..12))
+  seed = u16(each(0, 1, 2, 3, 4, 5, 6, 7, 8, 9, 10, 11, 144))
   var habitat = pool.dig(), school = School(seed), rng = random.new(seed), no_food = Food()
   school.release(edit habitat, 150, middle, pool.radius)
   var stones = List.filled_by(5, _ => {
@@ -158,5 +157,22 @@ test "stones that sink together shut no fish into the gaps between them" {
     }
   }
 
-  expect least_room(habitat) >= 100 and habitat.cave == expected
+  expect least_room(habitat) >= 100
+
+  // With the last seed, two stones dam some fish in, and filling the rest would leave too little.
+  expect (habitat.cave == expected) == (seed != 144)
+}
+
+test "a stone leaves a small sealed pool to the fish that's in it, and fills it if there's none" {
+  has_fish = each(false, true)
+  var habitat = pool.dig(), school = School(1)
+  pocket = space.cells_within(2, middle + vec2(pool.radius + 4, 0))
+  for cell in pocket { habitat.carve(cell) }
+  if has_fish { school.release(edit habitat, 1, space.center(pocket[0]), 0) }
+
+  var stone = Boulder(Outline { center: middle + vec2(pool.radius + 2, 0), radius: 9, lumps: 0 })
+  var expected = with_stone(habitat.cave, stone.outline)
+  for cell in pocket { expected.set_rock(cell, not has_fish) }
+  run(edit stone, edit habitat, edit school, 6)
+  expect not stone.is_sinking() and habitat.cave == expected
 }

@@ -3,6 +3,7 @@
 import math { tau }
 import random { Rng }
 import shading { Vec2, direction, vec2 }
+import ../rules/cave { Cave }
 import ../rules/grid { Cell, Column, Point, Row, Stride, columns, grains_per_cell, rows }
 
 pub const cave_size: Vec2 = vec2(columns, rows)
@@ -31,6 +32,13 @@ pub fn cells_within(radius: F32, at: Vec2) -> List<Cell> {
   }
 
   cells
+}
+
+// The cells of water that share a side with a cell.
+pub fn water_beside(cell: Cell, cave: Cave) -> List<Cell> {
+  [(1, 0), (-1, 0), (0, 1), (0, -1)]
+    .filter_map(((dx, dy)) => cell.offset(dx, dy))
+    .filter(next => not cave.is_rock(next))
 }
 
 pub fn between(edit rng: Rng, low: F32, high: F32) -> F32 { low + F32(rng.float()) * (high - low) }

@@ -63,7 +63,7 @@ fn World.furnish(edit self, room: Chamber) {
   for (offset, size) in [(F32(0.08), F32(0.25)), (-0.62, 0.13)] {
     var stone =
       Boulder(Outline { ..@pick_stone(room.center + side * offset), radius: room.radius * size })
-    stone.spread_to(1, edit @habitat)
+    stone.place(edit @habitat)
     @boulders.push(stone)
   }
 }

@@ -1,0 +1,75 @@
+// The ways out from under a sinking stone, and from any crevice that it would close off.
+import shading { Vec2 }
+import ../rules/cave { Cave }
+import ../rules/grid { Cell }
+import ./space
+
+// Water that's left with fewer cells than this is a crevice, and no fish may be shut into it.
+const least_room = 100
+
+// `depths` has the number of cells that a fish would have to swim to be safe. Cells that have no
+// way out are `dead_ends`, and those that are in neither are safe already.
+pub type Escape { depths: Map<Cell, Int>, dead_ends: Set<Cell> }
+
+// `covered` is the water that the stone has still to fill.
+pub fn Escape.new(covered: [Cell], cave: Cave) -> Escape {
+  stone = Set.of(covered)
+  var doomed = copy stone, safe = Set<Cell>(), frontier = Deque<(Cell, Int)>()
+  for cell in covered {
+    for next in space.water_beside(cell, cave) {
+      if not doomed.has(next) and not safe.has(next) {
+        room = room_at(next, stone, cave)
+        edit kind = if room.size < least_room { doomed } else { safe }
+        for one in room { kind.add(one) }
+      }
+
+      if safe.has(next) { frontier.push_back((cell, 1)) }
+    }
+  }
+
+  var depths = Map<Cell, Int>()
+  while frontier.pop_front() is some((cell, depth)) {
+    if not doomed.has(cell) { continue }
+    _ = doomed.swap_remove(cell)
+    depths[cell] = depth
+    for next in space.water_beside(cell, cave) { frontier.push_back((next, depth + 1)) }
+  }
+
+  Escape { depths, dead_ends: doomed }
+}
+
+// The water that's joined to a cell once the stone is there, or enough of it not to be a crevice.
+fn room_at(start: Cell, stone: Set<Cell>, cave: Cave) -> Set<Cell> {
+  var room = Set<Cell>(), frontier = Deque<Cell>()
+  frontier.push_back(start)
+  while room.size < least_room and frontier.pop_front() is some(cell) {
+    if stone.has(cell) or room.has(cell) { continue }
+    room.add(cell)
+    for next in space.water_beside(cell, cave) { frontier.push_back(next) }
+  }
+
+  room
+}
+
+fn Escape.depth(self, cell: Cell) -> Int { @depths.get(cell) else 0 }
+
+// Which way leads out from a cell, or none if it's safe or has no way out. Of equally short ways,
+// it leans toward `outward`.
+pub fn Escape.way_out(self, cell: Cell, outward: Vec2, cave: Cave) -> Vec2? {
+  depth = try @depths.get(cell)
+  var way = Vec2.zero()
+  for next in space.water_beside(cell, cave) {
+    step = space.center(next) - space.center(cell)
+    if @depth(next) < depth { way += step * (1.1 + step.dot(outward)) }
+  }
+
+  way.normalize()
+}
+
+// Those of the cells that can be filled without cutting off a fish, given the cells that have one.
+// They're deeper than any fish, whose way out only leads through shallower ones.
+pub fn Escape.left_behind(self, cells: [Cell], occupied: [Cell]) -> List<Cell> {
+  deepest = occupied.map(cell => @depth(cell)).max() else 0
+  is_any_shut_in = occupied.any(cell => @dead_ends.has(cell))
+  cells.filter(cell => if @dead_ends.has(cell) { not is_any_shut_in } else { @depth(cell) > deepest })
+}
