@@ -1,3 +1,5 @@
+import shading { vec2 }
+
 test "a cave that's left alone drips food and moves a boulder, but a busy one doesn't" {
   is_busy = each(false, true)
   var world = World(1), unrest = Unrest(1), tremors = 0
@@ -11,4 +13,43 @@ test "a cave that's left alone drips food and moves a boulder, but a busy one do
   expect world.food.crumbs.is_empty() == is_busy
   expect world.boulders.size == before.size
   expect world.boulders.count(stone => not before.has(stone.outline)) == tremors
+}
+
+fn let_sink(edit world: World) {
+  while world.boulders.any(stone => stone.is_sinking()) { world.step() }
+}
+
+// Waits for a tremor, and returns the boulder that it has moved.
+fn shake(edit unrest: Unrest, edit world: World) -> Outline {
+  while not unrest.advance(edit world, 60) {}
+  world.boulders[world.boulders.size - 1].outline
+}
+
+fn has_room(world: World, stone: Outline) -> Bool {
+  space.cells_within(stone.radius * 1.3, stone.center)
+    .all(cell => not world.habitat.cave.is_rock(cell))
+}
+
+test "a tremor doesn't roll a large boulder to a spot that only has room for a small one on it" {
+  var start = World(1)
+  large = start.boulders[0].outline
+  start.drop_stone(Outline { center: large.center + vec2(6, 0), radius: 4.5, lumps: 0 })
+  let_sink(edit start)
+  for seed in 0..100 {
+    var world = copy start, unrest = Unrest(u16(seed))
+    moved = shake(edit unrest, edit world)
+    expect has_room(world, moved)
+  }
+}
+
+test "a tremor doesn't roll a boulder into a sealed grotto" {
+  var start = World(1)
+  grotto = layout.grottoes[0]
+  for stone in copy start.boulders { _ = start.lift_stone(stone.outline.center) }
+  start.drop_stone(Outline { center: grotto.center + vec2(0, 42), radius: 4.5, lumps: 0 })
+  let_sink(edit start)
+  for seed in 0..300 {
+    var world = copy start, unrest = Unrest(u16(seed))
+    expect (shake(edit unrest, edit world).center - grotto.center).length() > grotto.radius
+  }
 }
