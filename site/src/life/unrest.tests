@@ -53,3 +53,24 @@ test "a tremor doesn't roll a boulder into a sealed grotto" {
     expect (shake(edit unrest, edit world).center - grotto.center).length() > grotto.radius
   }
 }
+
+test "each tremor rolls one boulder, through water, to where it has room" {
+  seed = u16(each(0..6))
+  var world = World(seed), unrest = Unrest(seed), rng = random.new(seed)
+  for stone in copy world.boulders {
+    world.drop_stone(world.pick_stone(space.somewhere_within(edit rng, 9, stone.outline.center)))
+  }
+
+  for _ in 0..20 {
+    let_sink(edit world)
+    before = world.boulders.map(stone => stone.outline)
+    moved = shake(edit unrest, edit world)
+    [was] = before.filter(one => not world.boulders.any(stone => stone.outline == one)) else {
+      panic("a tremor has to move just one boulder")
+    }
+
+    expect moved == Outline { ..was, center: moved.center } and has_room(world, moved)
+    path = List.filled_by(200, k => space.nearest_cell(was.center.mix(moved.center, F32(k) / 199)))
+    expect not path.any(cell => world.habitat.cave.is_rock(cell))
+  }
+}
