@@ -2,13 +2,16 @@
 // boulders.
 import random { Rng }
 import shading { Vec2 }
-import ./boulder { Outline }
+import ./boulder { Boulder, Outline }
 import ./layout
 import ./space
 import ./world { World, leaves_fish_alone }
 
 const seconds_per_drip: F32 = 19
 const seconds_per_tremor: F32 = 50
+
+// How many cells a tremor can move a boulder.
+const longest_roll = 45
 
 pub type Unrest { rng: Rng, until_drip: F32 = 14, until_tremor: F32 = 30 }
 
@@ -39,11 +42,30 @@ pub fn Unrest.advance(edit self, edit world: World, seconds: F32) -> Bool {
 // Tries one boulder and one spot, and returns false if there's no room for it there.
 fn Unrest.roll_a_boulder(edit self, edit world: World) -> Bool {
   if world.boulders.is_empty() { return false }
-  from = world.boulders[@rng.below(world.boulders.size)].outline
-  to = space.somewhere_within(edit @rng, 45, from.center)
-  if not is_open_water(world, to, from.radius + 3) { return false }
-  stone = world.lift_stone(from.center) else return false
-  world.drop_stone(Outline { ..stone, center: to })
+  stone = world.boulders[@rng.below(world.boulders.size)]
+  from = stone.outline
+
+  // It's lifted by its center, so that mustn't be another stone's, or have been carved away.
+  if not stone.has_cell(space.nearest_cell(from.center)) { return false }
+  to = space.somewhere_within(edit @rng, longest_roll, from.center)
+  if not is_open_water(world, to, from.radius + 3) or not can_roll(stone, to, world) {
+    return false
+  }
+
+  lifted = world.lift_stone(from.center) else panic("the boulder has rock at its center")
+  world.drop_stone(Outline { ..lifted, center: to })
+  true
+}
+
+// Whether there's no rock but the boulder's own on a line from its center.
+fn can_roll(stone: Boulder, to: Vec2, world: World) -> Bool {
+  for k in 0..=longest_roll {
+    near = space.cells_within(1.5, stone.outline.center.mix(to, F32(k) / F32(longest_roll)))
+    if near.any(cell => world.habitat.cave.is_rock(cell) and not stone.has_cell(cell)) {
+      return false
+    }
+  }
+
   true
 }
 
