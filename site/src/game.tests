@@ -1,0 +1,20 @@
+import shading { vec2 }
+import ./hand { Tool }
+
+const hall = vec2(136, 102)
+
+// Plays at 15 frames a second, and returns whether there was any tremor or splash.
+fn is_disturbed(edit game: Game, seconds: Int) -> Bool {
+  for _ in 0..seconds * 15 {
+    if game.advance([], 1.0 / 15.0) or not game.world.splashes.is_empty() { return true }
+  }
+
+  false
+}
+
+test "the cave keeps still during a long drag of the chisel" {
+  set_time_limit(5m)
+  var game = Game(1)
+  _ = game.advance([:press(:carve, vec2(210, 8)), :move(vec2(210, 40))], 0)
+  expect not is_disturbed(edit game, 25)
+}
