@@ -18,3 +18,15 @@ test "the cave keeps still during a long drag of the chisel" {
   _ = game.advance([:press(:carve, vec2(210, 8)), :move(vec2(210, 40))], 0)
   expect not is_disturbed(edit game, 25)
 }
+
+test "whatever tool is held down, the cave keeps still until 19 seconds after it's let go" {
+  set_time_limit(10m)
+  var game = Game(1)
+
+  // The press is on bare rock, so that it makes no splash of its own.
+  _ = game.advance([:press(each(Tool.all), vec2(2, 2))], 0)
+  expect not is_disturbed(edit game, 55)
+  _ = game.advance([:release], 0)
+  expect not is_disturbed(edit game, 18)
+  expect is_disturbed(edit game, 40)
+}
