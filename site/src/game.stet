@@ -29,6 +29,8 @@ pub fn Game.advance(edit self, touches: [Touch], seconds: F32) -> Bool {
     if touch is :press(_, _) { @unrest.postpone() }
   }
 
+  if @hand.is_working() { @unrest.postpone() }
+
   @unspent += seconds
   while @unspent >= step_seconds {
     @world.step()

@@ -26,6 +26,8 @@ pub type Hand {
 
 pub fn Hand.new() -> Hand { Hand {} }
 
+pub fn Hand.is_working(self) -> Bool { @using is not none }
+
 pub fn Hand.apply(edit self, touch: Touch, edit world: World) {
   claim leaves_fish_alone(old world, world)
 
