@@ -277,6 +277,30 @@ test "left alone, the cave has a tremor, and it's still remembered after the GPU
   expect colors_within(tab, 8, alcove).any(is_water)
 }
 
+// Takes the GPU away, does something while it's gone, and waits for it to come back.
+fn during_outage(tab: BrowserTab, act: fn()) {
+  wait(140ms)
+  tab.lose_gpu(missing_for: 1s)
+  wait(300ms)
+  act()
+  wait(2s)
+}
+
+test "a chisel that's let go while the GPU is lost cuts no further" {
+  set_time_limit(12m)
+  tab = open()
+  tab.click("Carve")
+  point_at(tab, bedrock)
+  tab.pointer_down()
+  during_outage(tab, () => tab.pointer_up())
+
+  // The lantern shows what has been cut.
+  point_at(tab, bedrock + vec2(0, 12))
+  watch(tab, 0s)
+  expect is_water(color_at(tab, bedrock + vec2(0, 3)))
+  expect not is_water(color_at(tab, bedrock + vec2(0, 12)))
+}
+
 test "a carved passage stays dark until fish swim down it, and they find crystals in the grotto" {
   set_time_limit(12m)
   tab = open()

@@ -1,6 +1,5 @@
 // A fish that plans a way which it can't swim stays where it is, beating its tail.
 import random
-import shading { vec2 }
 import ../rules/grid { Cell }
 import ../rules/habitat { Habitat }
 import ./food { Food }
