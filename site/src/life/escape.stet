@@ -71,5 +71,9 @@ pub fn Escape.way_out(self, cell: Cell, outward: Vec2, cave: Cave) -> Vec2? {
 pub fn Escape.left_behind(self, cells: [Cell], occupied: [Cell]) -> List<Cell> {
   deepest = occupied.map(cell => @depth(cell)).max() else 0
   is_any_shut_in = occupied.any(cell => @dead_ends.has(cell))
-  cells.filter(cell => if @dead_ends.has(cell) { not is_any_shut_in } else { @depth(cell) > deepest })
+  cells.filter(cell => if @dead_ends.has(cell) {
+    not is_any_shut_in
+  } else {
+    @depth(cell) > deepest
+  })
 }
