@@ -301,6 +301,44 @@ test "a chisel that's let go while the GPU is lost cuts no further" {
   expect not is_water(color_at(tab, bedrock + vec2(0, 12)))
 }
 
+test "while the GPU is lost, the viewer can let go of anything, but can't start work in the dark" {
+  set_time_limit(12m)
+  tab = open()
+  match each("stone", "food", "fish", "nothing") {
+    "stone" => {
+      point_at(tab, alcove)
+      tab.pointer_down()
+      during_outage(tab, () => tab.pointer_up())
+      point_at(tab, bedrock)
+      watch(tab, 0s)
+      expect not colors_within(tab, 3, bedrock).any(is_wall)
+    }
+    "food" => {
+      tab.click("Food")
+      point_at(tab, bedrock)
+      tab.pointer_down()
+      during_outage(tab, () => tab.pointer_up())
+      point_at(tab, grotto)
+      watch(tab, 400ms)
+      expect not is_seen_around(tab, grotto, 0, is_green)
+    }
+    "fish" => {
+      tab.click("Follow")
+      drag(tab, hall, hall)
+      during_outage(tab, () => tab.click("Stone"))
+      wait(500ms)
+      expect report_words(tab)[1..3] == ["fish", "remember"]
+    }
+    else => {
+      tab.click("Carve")
+      during_outage(tab, () => drag(tab, bedrock, bedrock + vec2(0, 12)))
+      point_at(tab, bedrock)
+      watch(tab, 0s)
+      expect not is_water(color_at(tab, bedrock + vec2(0, 3)))
+    }
+  }
+}
+
 test "a carved passage stays dark until fish swim down it, and they find crystals in the grotto" {
   set_time_limit(12m)
   tab = open()
