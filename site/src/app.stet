@@ -45,7 +45,10 @@ task play {
     seconds = min(F32(now - last_frame) / 1000, longest_frame_seconds)
     last_frame = now
     touches = controls.take_touches()
-    if @has_gpu != true { continue }
+    if @has_gpu != true {
+      game.wait(touches)
+      continue
+    }
 
     if game.advance(touches, seconds) { toasts.show("A tremor has moved a boulder.") }
     if now - last_status > 400 { (@status, last_status) = (game.status(), now) }

@@ -4,7 +4,7 @@ import shading { Vec2 }
 import ./hand { Hand, Touch }
 import ./life/school { step_seconds }
 import ./life/unrest { Unrest }
-import ./life/world { World }
+import ./life/world { World, leaves_fish_alone }
 import ./report
 
 // `unspent` is time that has passed, but isn't yet enough for a step. It starts partway, so that
@@ -38,6 +38,15 @@ pub fn Game.advance(edit self, touches: [Touch], seconds: F32) -> Bool {
   }
 
   @unrest.advance(edit @world, seconds)
+}
+
+// While nothing can be drawn, the world stands still. The hand can let go, but does no work unseen.
+pub fn Game.wait(edit self, touches: [Touch]) {
+  claim leaves_fish_alone(old @world, @world)
+
+  for touch in touches {
+    if touch is :release | :leave | :let_fish_go { @hand.apply(touch, edit @world) }
+  }
 }
 
 pub fn Game.followed_position(self) -> Vec2? { @world.fish_position(try @hand.followed) }
