@@ -286,6 +286,20 @@ fn during_outage(tab: BrowserTab, act: fn()) {
   wait(2s)
 }
 
+test "a ghost is still whole after the GPU is lost" {
+  set_time_limit(12m)
+  tab = open()
+  watch(tab, 10s)
+  center = vec2(138.5, 102)
+  drag(tab, hall, bedrock)
+  watch(tab, 0s)
+  expect colors_within(tab, 3, center).count(is_ghost) > 30
+
+  during_outage(tab, () => {})
+  watch(tab, 0s)
+  expect colors_within(tab, 3, center).count(is_ghost) > 30
+}
+
 test "a chisel that's let go while the GPU is lost cuts no further" {
   set_time_limit(12m)
   tab = open()
