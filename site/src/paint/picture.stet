@@ -28,6 +28,9 @@ pub fn draw(
   camera: Camera2d,
   seconds: F32,
 ) {
+  // The GPU can be lost at any time, so it carries nothing from frame to frame but the trails.
+  claim Frame.render_to_persistent_texture.calls.size <= 1
+
   var frame = Frame(canvas)
   lone_tally = hand.followed.map(index => world.habitat.fish[index].memory.tally())
   tally = lone_tally else world.habitat.tally
