@@ -1,10 +1,11 @@
 // Turns a tally of memories into two small textures, which the cave is painted from.
 import gpu
 import graphics { Frame, Texture }
-import shading { Rgba, Vec2, exp, gray, rgba, smoothstep, transparent, vec2 }
+import shading { Rgba, Vec2, exp, rgba, smoothstep, transparent, vec2 }
 import ../life/space { cave_size }
 import ../rules/cave { Cave }
 import ../rules/grid { columns, rows }
+import ../rules/habitat { Habitat }
 import ../rules/tally { Tally }
 
 // Fish keep away from rock, so few of those that pass it ever feel it. Their votes count for more.
@@ -26,10 +27,10 @@ pub data Reading {
 pub data Surroundings { solid: F32, votes: F32, ghost: F32, wall_votes: F32 }
 
 // Each of the tally's votes counts `weight` times.
-pub fn Chart.new(edit frame: Frame, tally: Tally, weight: F32, cave: Cave) -> Chart {
-  cells = count_votes(edit frame, tally, weight, cave)
+pub fn Chart.new(edit frame: Frame, tally: Tally, weight: F32, habitat: Habitat) -> Chart {
+  cells = count_votes(edit frame, tally, weight, habitat.cave)
   wide = blur(edit frame, blur(edit frame, cells, 1), 2)
-  Chart { sharp: blur(edit frame, fill_ghosts(edit frame, cells, wide), 0.42), wide }
+  Chart { sharp: blur(edit frame, fill_ghosts(edit frame, cells, wide, habitat), 0.42), wide }
 }
 
 // A texture with a pixel for each cell, whose four channels are the fields of Surroundings. The
@@ -54,19 +55,13 @@ fn count_votes(edit frame: Frame, tally: Tally, weight: F32, cave: Cave) -> Text
 
 // No fish has felt the middle of a boulder, so its ghost would be hollow. This spreads a ghost over
 // the cells nearby that were once rock.
-fn fill_ghosts(edit frame: Frame, cells: Texture, wide: Texture) -> Texture {
-  ever_rock = frame.render_to_persistent_texture(1, columns, rows, (edit pass, before) => {
-    pass.fill(
-      pixel => gray(
-        max(before.sample(pixel.uv).r, is_real(cells.load(pixel.column(), pixel.row()))).round()
-      )
-    )
-  })
-
+fn fill_ghosts(edit frame: Frame, cells: Texture, wide: Texture, habitat: Habitat) -> Texture {
+  carved = gpu.Buffer.of(habitat.carved)
   frame.render_to_texture(columns, rows, transparent, (edit pass) => {
     pass.fill_with_alpha(:replace, pixel => {
       cell = cells.load(pixel.column(), pixel.row())
-      is_removed = ever_rock.sample(pixel.uv).r * (1 - is_real(cell))
+      index = space.nearest_cell(pixel.position_2d()).index()
+      is_removed = F32(carved.items()[index]) * (1 - is_real(cell))
       Rgba {
         ..cell,
         b: max(cell.b, min(wide.sample(pixel.uv).b * 2.3, 0.9) * is_removed),

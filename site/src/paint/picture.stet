@@ -43,12 +43,7 @@ pub fn draw(
     crystal_colors: crystals.remembered(tally, world),
   }
 
-  map = Chart(
-    edit frame,
-    tally,
-    if scene.is_one_memory { lone_weight } else { 1 },
-    world.habitat.cave,
-  )
+  map = Chart(edit frame, tally, if scene.is_one_memory { lone_weight } else { 1 }, world.habitat)
   figures = gpu.Buffer.of(fishes.figures(world, hand.followed))
   streaks = trails.extend(edit frame, figures, seconds)
   frame.render_to_screen(black, (edit pass) => {

@@ -5,11 +5,15 @@ import ./fish { Fish, News, has_come_from, has_only_swum, has_sensed, has_swum, 
 import ./grid { Cell, Point, Stride }
 import ./tally { Tally }
 
+// `carved` has 1 for each cell that has ever been turned from rock to water. Only the picture uses
+// it.
 pub type Habitat {
   pub readonly cave: Cave,
   pub readonly fish: List<Fish>,
   pub readonly tally: Tally,
+  pub readonly carved: List<u32> = List.filled(grid.cell_count, u32(0)),
 }
+  claim @carved.size == grid.cell_count
   // No fish is ever inside real rock.
   claim every one in @fish { not @cave.is_rock(one.at.cell()) }
   // The tally is exactly what the fish remember.
@@ -53,6 +57,7 @@ pub fn Habitat.carve(edit self, cell: Cell) {
   claim differ_only_at(cell, old @cave, @cave)
   claim identical(@fish, old @fish)
 
+  if @cave.is_rock(cell) { @carved[cell.index()] = 1 }
   @cave.set_rock(cell, false)
 }
 
