@@ -244,6 +244,27 @@ test "a tap uses the tool, but a pinch only zooms" {
   expect colors_within(tab, 4, grotto).any(is_green)
 }
 
+// The lantern starts at (160, 106), and each press of a key moves it by 3 cells.
+fn walk(tab: BrowserTab, key: Str, presses: Int) {
+  for _ in 0..presses { tab.press(key) }
+}
+
+test "a boulder can be moved by the keyboard alone" {
+  set_time_limit(12m)
+  tab = open()
+  wait(5s)
+  walk(tab, "a", 8)
+  walk(tab, "w", 1)
+  tab.key_down("e")
+  walk(tab, "w", 24)
+  tab.key_repeat("e")
+  walk(tab, "a", 5)
+  tab.key_up("e")
+  watch(tab, 300ms)
+  expect colors_within(tab, 8, hall).count(is_ghost) > 10
+  expect colors_within(tab, 3, alcove).count(is_tracing) >= 4
+}
+
 test "while a fish is followed, only its own memory is painted" {
   set_time_limit(12m)
   tab = open()
