@@ -2,6 +2,7 @@
 import math
 import shading { Vec2 }
 import test_tabs { BrowserTab, css, open_blank_tab, wait }
+import ./hand { Tool }
 import ./life/layout { chambers, grottoes }
 
 with test_tabs
@@ -263,6 +264,36 @@ test "a boulder can be moved by the keyboard alone" {
   watch(tab, 300ms)
   expect colors_within(tab, 8, hall).count(is_ghost) > 10
   expect colors_within(tab, 3, alcove).count(is_tracing) >= 4
+}
+
+test "the page names the keys that move the lantern and use each tool, and they work" {
+  set_time_limit(12m)
+  tool = each(Tool.all)
+  tab = open()
+  wait(200ms)
+  tab.press(tool.key)
+  walk(tab, "d", 10)
+  walk(tab, "w", 29)
+  walk(tab, "s", 1)
+  watch(tab, 0s)
+  expect is_water(color_at(tab, grotto))  // That's the lantern.
+  expect tab.is_visible("W, A, S and D move the lantern. Hold E to use the tool.")
+
+  // Leaving the window lets go of the key, since its release will never be heard.
+  tab.key_down("e")
+  if tool == :carve { walk(tab, "d", 8) }
+  tab.hide()
+  tab.show()
+  walk(tab, "d", 4)
+  watch(tab, 500ms)
+  expect match tool {
+    :stone => not is_water(color_at(tab, grotto))
+      and not colors_within(tab, 3, grotto + vec2(12, 0)).any(is_wall)
+    :carve => is_water(color_at(tab, grotto + vec2(24, 0)))
+      and not is_water(color_at(tab, grotto + vec2(36, 0)))
+    :food => is_seen_around(tab, grotto, 0, is_green)
+    :follow => report_words(tab)[..2] == ["This", "fish"]
+  }
 }
 
 test "while a fish is followed, only its own memory is painted" {
