@@ -15,7 +15,7 @@ Some 2,300 blind fish learn a flooded cave by the pressure of their own swimming
 | 3 | Food | Scatter crumbs. Fish follow the scent, glow green when fed, and settle where they ate. |
 | 4 | Follow | Press a fish to see its own patchwork of places. Choose any tool to let it go. |
 
-The pointer is a dim lantern, which shows the real cave around it. Zoom with the wheel, a pinch, or `+`, `-` and `0`. Pan with the right button, two fingers or the arrow keys. Left alone, the cave drips food, and tremors shift its boulders.
+The pointer is a dim lantern, which shows the real cave around it. `W`, `A`, `S` and `D` move it too, and holding `E` uses the tool. Zoom with the wheel, a pinch, or `+`, `-` and `0`. Pan with the right button, two fingers or the arrow keys. Left alone, the cave drips food, and tremors shift its boulders.
 
 ## The rules
 

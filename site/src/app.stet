@@ -63,7 +63,7 @@ fn size_of(canvas: HTMLCanvasElement) -> Vec2 {
 }
 
 view Page() {
-  <main class="dark" on.keydown={toolbar.press_key(event)}>
+  <main class="dark" on.keydown={toolbar.press_key(event)} on.keyup={toolbar.lift_key(event)}>
     <canvas
       role="img"
       aria-label="A flooded cave, painted by the memories of blind fish."

@@ -13,6 +13,13 @@ var touches: List<Touch> = []
 var pointers = gestures.Pointers()
 var drag = Drag.undecided
 
+// Where in the cave the lantern last was, which is where the keys go on from.
+var aim: Vec2? = none
+var is_key_held = false
+
+// A key moves the lantern across the window's shorter side in this many presses.
+const presses_per_window: F32 = 75
+
 // The camera that's `shown` glides toward the one that's `wanted`.
 pub var wanted = Camera {}
 pub var shown = Camera {}
@@ -64,7 +71,12 @@ pub fn move(event: PointerEvent) {
     if @drag == :moving_camera { move_camera(motion) }
   }
 
-  @touches.push(:move(@shown.cave_point(event.x, event.y)))
+  move_hand(@shown.cave_point(event.x, event.y))
+}
+
+fn move_hand(to: Vec2) {
+  @aim = to
+  @touches.push(:move(to))
 }
 
 pub fn release(event: PointerEvent) {
@@ -79,3 +91,31 @@ pub fn cancel(event: PointerEvent) {
 }
 
 pub fn leave() { @touches.push(:leave) }
+
+// Where the lantern would be after a press in this direction. It stays in the window.
+fn aim_toward(way: Vec2) -> Vec2 {
+  seen = @shown.rectangle()
+  step = min(seen.size.x, seen.size.y) / presses_per_window
+  ((@aim else @shown.center) + way * step).max(seen.top_left).min(seen.top_left + seen.size)
+}
+
+pub fn nudge(way: Vec2) { move_hand(aim_toward(way)) }
+
+pub fn hold_key() {
+  if @is_key_held { return }
+  @is_key_held = true
+  @touches.push(:press(@tool, aim_toward(Vec2.zero())))
+}
+
+pub fn release_key() {
+  if @is_key_held { @touches.push(:release) }
+  @is_key_held = false
+}
+
+// A key that's let go in another window is never reported.
+task release_on_leaving {
+  loop {
+    await Window.wait_for(["blur"])
+    release_key()
+  }
+}

@@ -17,7 +17,7 @@ fn open(width: Int, height: Int) -> BrowserTab {
 fn expect_whole_key(tab: BrowserTab) {
   expect tab.texts(css(".legend li")) == ["ghost of a rock", "inspecting a change", "just fed"]
   window = tab.bounding_box(css("canvas"))
-  others = tab.bounding_boxes(css("hgroup, .report, .hint, .tools, .zoom, .toast"))
+  others = tab.bounding_boxes(css("hgroup, .report, .hint, .keys, .tools, .zoom, .toast"))
   for entry in tab.bounding_boxes(css(".legend li")) {
     expect 0 <= entry.x <= window.width - entry.width
     expect 0 <= entry.y <= window.height - entry.height
@@ -47,6 +47,17 @@ test "the key is whole at any width, beside a long report and the notice of a tr
     tab.resize(width, if width < 560 { 640 } else { 360 })
     expect tab.has_text(css(".toast"), "A tremor") and tab.has_text(css(".report"), "This fish")
     expect_whole_key(tab)
+  }
+}
+
+test "the zoom buttons keep clear of the hint, once the keys are named below it" with test_tabs {
+  set_time_limit(5m)
+  tab = open(960, 600)
+  tab.press("4")
+  for width in 320..=1280 by 20 {
+    tab.resize(width, 640)
+    words = tab.bounding_boxes(css(".hint, .keys"))
+    expect words.size == 2 and not words.any(one => one.overlaps(tab.bounding_box(css(".zoom"))))
   }
 }
 

@@ -1,5 +1,6 @@
-// The buttons along the bottom, and their keys.
+// The buttons along the bottom, and the keys.
 import icons { Icon }
+import shading { vec2 }
 import extra/gestures
 import widgets/shortcuts { Command }
 import ./controls
@@ -10,10 +11,27 @@ const commands: List<Command<Tool>> =
 
 var listener = shortcuts.Listener()
 
+// The lantern's keys are only named once there's a sign of a keyboard.
+var has_keyboard = false
+
 pub fn press_key(event: KeyEvent) {
+  @has_keyboard = true
   if @listener.press(event, commands) is some(tool) { controls.choose(tool) }
   window = controls.wanted.window
   if gestures.key(event, window.x, window.y) is some(motion) { controls.move_camera(motion) }
+  if event.ctrl or event.meta or event.alt { return }
+  match event.key.lower_ascii() {
+    "w" => controls.nudge(vec2(0, -1))
+    "a" => controls.nudge(vec2(-1, 0))
+    "s" => controls.nudge(vec2(0, 1))
+    "d" => controls.nudge(vec2(1, 0))
+    "e" => controls.hold_key()
+    else => {}
+  }
+}
+
+pub fn lift_key(event: KeyEvent) {
+  if event.key.lower_ascii() == "e" { controls.release_key() }
 }
 
 table icon_of(tool: Tool) -> icons.Drawing {
@@ -26,6 +44,9 @@ table icon_of(tool: Tool) -> icons.Drawing {
 pub view Toolbar() {
   <footer>
     <p class="hint">{controls.tool.hint}</p>
+    if @has_keyboard {
+      <p class="keys">"W, A, S and D move the lantern. Hold E to use the tool."</p>
+    }
     <div class="tools" role="group" aria-label="Tools">
       for tool in Tool.all {
         <button
