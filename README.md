@@ -31,7 +31,7 @@ A fish moves in *strides*, each of which is under a cell across and under a cell
 - **A fish forgets only to make room.** Places that are a multiple of 60 cells apart, both across and down, share a slot, and sensing one pushes out the other. Every other belief stays. So a fish forgets nothing within 50 cells, nothing at all if it knew every cell in its range, and never ends up with fewer places.
 - **A fish never enters a cell that it remembers as rock,** so it has to check again first. A stride is made just when neither real nor remembered rock is in the way, and it stays on the grid.
 - **A step keeps the same fish, each with a mind of its own.** It moves each by one stride at most, and one more for each stone that's sinking. It changes the cave only while a stone sinks, and then only adds rock.
-- **A fish takes up only the changes that it senses for itself.** Its news is exactly the cells that it corrected. Unless it's already inspecting, its mind takes that up, and knows truly whether any rock has gone. Nothing else changes which spot it's concerned with.
+- **A fish takes up only the changes that it senses for itself.** Its news is exactly the cells that it corrected. Unless it's already inspecting, it starts to, and knows truly whether any rock has gone. Nothing else makes it curious or wary, or changes the spot that it inspects. That it picks the right spot is only tested.
 - **No tool, drip or tremor adds, loses or moves a fish,** or touches its memory or its mind. A fish that's followed is always one of the world's.
 - **Carving or filling a cell changes no other.** Releasing a fish leaves the cave and the other fish as they were, and the new one knows nothing.
 - **The tally that the cave is painted from is exact.** For each cell, it has the number of fish that remember rock, and the number that remember water. So is the tally of a followed fish.

@@ -93,11 +93,19 @@ pub fn Mind.wonder(edit self, fish: Fish, edit rng: Rng) {
   if belief == :rock or (belief == :unknown and rng.chance(0.06)) { (@doubt, @errand) = (3, spot) }
 }
 
-// Whether a mind is the same fish's, and is still concerned with the same change.
+// Whether a mind is the same fish's, is still concerned with the same change, and hasn't turned
+// curious or wary.
 pub spec fn keeps_interest(before: Mind, after: Mind) -> Bool {
   identical(after.character, before.character)
     and identical(after.interest, before.interest)
     and after.is_gap == before.is_gap
+    and (before.curiosity > 0 or not (after.curiosity > 0))
+    and (before.wariness > 0 or not (after.wariness > 0))
+}
+
+// The same, and a change that has just been found isn't dropped at once.
+pub spec fn only_fades(before: Mind, after: Mind) -> Bool {
+  keeps_interest(before, after) and (before.curiosity != 1 or after.curiosity > 0)
 }
 
 pub fn Mind.notice(edit self, news: News) {
@@ -163,6 +171,8 @@ pub fn Mind.decide(edit self, fish: Fish, urge: Vec2) {
 
 // Turns and speeds up toward what was last decided.
 pub fn Mind.advance(edit self, at: Vec2, seconds: F32) {
+  claim if 0 <= seconds <= 1 { only_fades(old self, self) }
+
   off_course = @heading.cross(@wanted_heading).atan2(@heading.dot(@wanted_heading))
   turn = clamp(off_course * 5, -5, 5) * seconds
   @heading = (@heading + @heading.perpendicular() * turn).normalize_or_zero()

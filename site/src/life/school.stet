@@ -8,7 +8,7 @@ import ../rules/fish {
 import ../rules/grid { Cell }
 import ../rules/habitat { Habitat, changes_only, have_swum_up_to }
 import ./food { Food }
-import ./mind { Mind, keeps_interest }
+import ./mind { Mind, keeps_interest, only_fades }
 import ./space
 import ./wake { Wake }
 
@@ -59,8 +59,13 @@ pub spec fn remembers_rightly(has_turn: Bool, before: Fish, after: Fish, cave: C
   }
 }
 
-// What a step does to a fish's mind. It takes up a change just when that same fish senses one and
-// isn't busy with another, and it knows whether that was a gap. So no fish is told of a ghost.
+spec fn is_surprised(fish: Fish, cave: Cave, mind: Mind) -> Bool {
+  not (mind.curiosity > 0) and any cell: Cell { is_surprise(fish, cave, cell) }
+}
+
+// What a step does to a fish's mind. It starts to inspect a change just when that same fish senses
+// one and isn't busy with another, and it knows whether that was a gap. So no fish is told of a
+// ghost.
 pub spec fn heeds_rightly(
   has_turn: Bool,
   fish: Fish,
@@ -68,8 +73,9 @@ pub spec fn heeds_rightly(
   before: Mind,
   after: Mind,
 ) -> Bool {
-  if has_turn and not (before.curiosity > 0) and any cell: Cell { is_surprise(fish, cave, cell) } {
+  if has_turn and is_surprised(fish, cave, before) {
     identical(after.character, before.character)
+      and after.curiosity > 0
       and after.is_gap == any cell: Cell { is_gap(fish, cave, cell) }
   } else {
     keeps_interest(before, after)
@@ -102,10 +108,12 @@ pub fn School.step(edit self, edit habitat: Habitat, edit food: Food) {
   }
 
   spec sensed = habitat
+  spec heeded = @minds
   prove have_sensed_up_to(@minds.size, self, old habitat, sensed)
   prove have_heeded_up_to(@minds.size, old habitat, old self, self)
   for index, edit mind in @minds {
     invariant have_swum_up_to(index, sensed, habitat)
+    invariant every other in 0..index { only_fades(heeded[other], @minds[other]) }
 
     mind.advance(space.position(habitat.fish[index].at), step_seconds)
     glide(edit habitat, index, mind.velocity() * step_seconds)
@@ -115,7 +123,10 @@ pub fn School.step(edit self, edit habitat: Habitat, edit food: Food) {
 pub spec fn keeps_interests(before: School, after: School) -> Bool {
   after.turn == before.turn
     and after.minds.size == before.minds.size
-    and every index, one in before.minds { keeps_interest(one, after.minds[index]) }
+    and every index, one in before.minds {
+      keeps_interest(one, after.minds[index])
+        and identical(after.minds[index].curiosity, one.curiosity)
+    }
 }
 
 spec fn changes_only_mind(index: Int, before: School, after: School) -> Bool {
@@ -142,6 +153,9 @@ fn School.think(edit self, edit habitat: Habitat, index: Size) {
   claim has_sensed(old habitat.fish[index], habitat.fish[index], habitat.cave)
   claim changes_only_mind(index, old self, self)
   claim heeds_rightly(true, old habitat.fish[index], habitat.cave, old @minds[index], @minds[index])
+  claim if is_surprised(old habitat.fish[index], habitat.cave, old @minds[index]) {
+    @minds[index].curiosity == 1
+  }
 
   edit mind = @minds[index]
   at = space.position(habitat.fish[index].at)
@@ -164,6 +178,7 @@ pub fn School.startle(edit self, edit habitat: Habitat, index: Size, away: Vec2)
   claim changes_only(index, old habitat, habitat) and changes_only_mind(index, old self, self)
   claim has_only_swum(old habitat.fish[index], habitat.fish[index], habitat.cave)
   claim keeps_interest(old @minds[index], @minds[index])
+  claim identical(@minds[index].curiosity, old @minds[index].curiosity)
 
   dart = away + away.perpendicular() * space.between(edit @rng, -0.6, 0.6)
   glide(edit habitat, index, dart * (16 * step_seconds))

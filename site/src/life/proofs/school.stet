@@ -15,6 +15,8 @@ spec fn have_heeded_up_to(next: Int, habitat: Habitat, before: School, after: Sc
   every index, one in before.minds {
     if index < next and after.has_turn(index) {
       heeds_rightly(true, habitat.fish[index], habitat.cave, one, after.minds[index])
+        and (not is_surprised(habitat.fish[index], habitat.cave, one)
+          or after.minds[index].curiosity == 1)
     } else {
       identical(after.minds[index], one)
     }
