@@ -30,3 +30,10 @@ test "whatever tool is held down, the cave keeps still until 19 seconds after it
   expect not is_disturbed(edit game, 18)
   expect is_disturbed(edit game, 40)
 }
+
+test "the world takes 60 steps a second, at any frame rate" {
+  rate = each(15, 24, 60, 144)
+  var game = Game(1)
+  for _ in 0..rate * 2 { _ = game.advance([], 1 / F32(rate)) }
+  expect (game.world.seconds * 60).round() == 120
+}
