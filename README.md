@@ -6,6 +6,16 @@ Some 2,300 blind fish learn a flooded cave by the pressure of their own swimming
     stet prove
     stet test    # takes about a quarter of an hour, as the page's tests draw with a software GPU
 
+## Questions for the owner
+
+The spec doesn't settle these.
+
+- **Should rock block a fish's sense?** Today a fish learns every cell within 4, even behind a thin wall, and the claims require that. So a passage can light up before it's cut through.
+- **Should a carved boulder keep its shape?** Today it's whole again once it's been moved, or only pressed. A tremor can move it too, unless its center is cut out.
+- **Should the cave be saved?** Today a reload starts a new one, and nothing can be undone.
+- **Should new food replace old?** Today there are at most 400 crumbs, which is some 45 presses. More make a splash and nothing else, until some are eaten or rot, after 90 seconds.
+- **Should an interrupted drag put a boulder back?** Today a second finger, or a touch that the browser cancels, drops it where it is. Over rock, it's gone.
+
 ## What you can do
 
 | Key | Tool | |
@@ -15,7 +25,7 @@ Some 2,300 blind fish learn a flooded cave by the pressure of their own swimming
 | 3 | Food | Scatter crumbs. Fish follow the scent, glow green when fed, and settle where they ate. |
 | 4 | Follow | Press a fish to see its own patchwork of places. Choose any tool to let it go. |
 
-The pointer is a dim lantern, which shows the real cave around it. `W`, `A`, `S` and `D` move it too, and holding `E` uses the tool. Zoom with the wheel, a pinch, or `+`, `-` and `0`. Pan with the right button, two fingers or the arrow keys. Left alone, the cave drips food, and tremors shift its boulders.
+The pointer is a dim lantern, which shows the real cave around it. `W`, `A`, `S` and `D` move it too, and holding `E` uses the tool. Zoom with the wheel, a pinch, or `+`, `-` and `0`. Pan with the right button, two fingers or the arrow keys. Left alone, the cave drips food, and tremors roll its boulders.
 
 ## The rules
 
@@ -44,14 +54,15 @@ A fish moves in *strides*, each of which is under a cell across and under a cell
 - While one stone sinks, no fish moves more than two thirds of a cell in a step.
 - Fish swerve well ahead of a remembered rock, swim faster in water that they know, and inspect changes.
 - No fish stays pinned against rock, in pools of drawn rubble. Very rarely, one dithers in a corner for a minute.
-- A fresh ghost is a hole in the shoal. If its boulder stood for 30 seconds or more, then over its first ten seconds it holds, on average, at most a third as many fish as open water, unless there's food in or beside it. It then fills, and dissolves unaided within some five minutes, by when under a fifth of the votes for it are left.
+- A fresh ghost is a hole in the shoal. If its boulder stood for 30 seconds or more, then over its first ten seconds it holds, on average, at most a third as many fish as open water, unless there's food in or beside it. It then fills, and dissolves unaided within some five minutes. By then under a fifth of the votes for it are left, for the hall's boulder and for a pillar in a pool. A small boulder's can be slower: of 144 ghosts that were measured by hand, two still had 23% and 30%.
 - A lone fish swims just as if the rock still stood, until it senses that it has gone.
-- The chambers are joined and the grottoes sealed, in a sample of 24 caves.
+- The chambers are joined and the grottoes sealed, in a sample of 24 caves. A run by hand found the same of all 65,536, though 3% also have a stray pocket of sealed water.
 - A grotto's crystals show only while the memory that's painted, the shoal's or the followed fish's, holds some of the water that the grotto began with. Until then its lining is plain rock, even beside a passage that you've carved.
 - A dropped stone drives the fish out, even from a blind tunnel, and fills its outline. Lifting it gives back just the water that it took. Of two stones that touch, a press takes the one that it's on.
 - A stone can dam fish in, but never into less than 100 cells of water. If they're already shut in with no such room to go to, it leaves their water alone, and if that leaves it nothing to fill, it's gone.
 - A tremor rolls one boulder, through water, to where it has room.
-- Carving, food, the camera and the tools.
+- Carving, food, the camera and the tools, by pointer and by keyboard. The cave keeps still while a tool is held.
+- If the GPU is lost, the world waits, and comes back with its ghosts whole. Meanwhile you can let go of a tool or a fish, but can't start any work.
 - The picture. Tests look in it for fish, water, walls, ghosts, lifted stones, food, splashes, trails, crystals, the lantern, a bow wave, a patchwork's seams, a new stone's tracing and the outline of a boulder under the pointer, and read the page's text.
 - The key to the colors is whole and uncovered in windows from 320 to 1,280 pixels wide, and has light words on a solid, dark backing.
 
