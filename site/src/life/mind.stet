@@ -104,7 +104,7 @@ pub spec fn keeps_interest(before: Mind, after: Mind) -> Bool {
 }
 
 // The same, and a change that has just been found isn't dropped at once.
-pub spec fn only_fades(before: Mind, after: Mind) -> Bool {
+spec fn only_fades(before: Mind, after: Mind) -> Bool {
   keeps_interest(before, after) and (before.curiosity != 1 or after.curiosity > 0)
 }
 

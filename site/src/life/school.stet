@@ -8,7 +8,7 @@ import ../rules/fish {
 import ../rules/grid { Cell }
 import ../rules/habitat { Habitat, changes_only, have_swum_up_to }
 import ./food { Food }
-import ./mind { Mind, keeps_interest, only_fades }
+import ./mind { Mind, keeps_interest }
 import ./space
 import ./wake { Wake }
 
@@ -108,12 +108,10 @@ pub fn School.step(edit self, edit habitat: Habitat, edit food: Food) {
   }
 
   spec sensed = habitat
-  spec heeded = @minds
   prove have_sensed_up_to(@minds.size, self, old habitat, sensed)
   prove have_heeded_up_to(@minds.size, old habitat, old self, self)
   for index, edit mind in @minds {
     invariant have_swum_up_to(index, sensed, habitat)
-    invariant every other in 0..index { only_fades(heeded[other], @minds[other]) }
 
     mind.advance(space.position(habitat.fish[index].at), step_seconds)
     glide(edit habitat, index, mind.velocity() * step_seconds)

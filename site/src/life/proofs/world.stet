@@ -1,6 +1,7 @@
 // Joins the strides of one step into a path.
 part of world
 
+// A path starts with the stride that each fish chooses for itself.
 proof fn first_stride(start: Habitat, after: Habitat) {
   require after.fish.size == start.fish.size
   require every index, was in start.fish { has_come_from(was.at, after.fish[index], start.cave) }
