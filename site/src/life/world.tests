@@ -118,3 +118,20 @@ fn count_cruisers(edit world: World, outline: Outline) -> Int {
 
   count
 }
+
+test "food that's dropped in the hall feeds its fish, however much lies in a sealed grotto" {
+  set_time_limit(5m)
+  var world = World(1)
+  (grotto, spot, bedrock) = (vec2(190, 23), vec2(160, 102), vec2(222, 12))
+  for _ in 0..50 { world.drop_food(grotto, 9) }
+  run(edit world, 1)
+  crumbs = copy world.food.crumbs
+  world.drop_food(bedrock, 9)
+  expect world.food.crumbs == crumbs and crumbs.size == 400
+
+  world.drop_food(spot, 9)
+  expect world.food.crumbs.size == 400
+  expect world.food.crumbs.count(crumb => (crumb.at - spot).length() < 5) == 9
+  run(edit world, 5)
+  expect world.school.minds.any(mind => mind.fullness > 0 and (mind.home - spot).length() < 10)
+}
