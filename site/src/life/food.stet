@@ -16,12 +16,20 @@ pub data Crumb { at: Vec2, bites: i32 = bites_per_crumb, age: F32 = 0 }
 // For each cell, `scent` has the position in `crumbs` of the one that it smells of, or `no_scent`.
 // Finished crumbs stay in the list until the scent is spread again, so that those positions hold.
 pub type Food { pub readonly crumbs: List<Crumb> = [], scent: List<i32>, until_spread: F32 = 0 }
+  claim @crumbs.size <= 400
 
 const no_scent: i32 = -1
 
 pub fn Food.new() -> Food { Food { scent: List.filled(grid.cell_count, no_scent) } }
 
 pub fn Food.add_crumb(edit self, at: Vec2, cave: Cave) {
+  // A crumb that lands on water is always added, and one that lands on rock replaces nothing.
+  claim if cave.is_rock(space.nearest_cell(at)) {
+    identical(self, old self)
+  } else {
+    @crumbs.size == min(old @crumbs.size + 1, 400) and identical(@crumbs[@crumbs.size - 1].at, at)
+  }
+
   if @crumbs.size < most_crumbs and not cave.is_rock(space.nearest_cell(at)) {
     @crumbs.push(Crumb { at })
   }
