@@ -13,7 +13,6 @@ The spec doesn't settle these.
 - **Should rock block a fish's sense?** Today a fish learns every cell within 4, even behind a thin wall, and the claims require that. So a passage can light up before it's cut through.
 - **Should a carved boulder keep its shape?** Today it's whole again once it's been moved, or only pressed. A tremor can move it too, unless its center is cut out.
 - **Should the cave be saved?** Today a reload starts a new one, and nothing can be undone.
-- **Should new food replace old?** Today there are at most 400 crumbs, which is some 45 presses. More make a splash and nothing else, until some are eaten or rot, after 90 seconds.
 - **Should an interrupted drag put a boulder back?** Today a second finger, or a touch that the browser cancels, drops it where it is. Over rock, it's gone.
 
 ## What you can do
@@ -45,6 +44,7 @@ A fish moves in *strides*, each of which is under a cell across and under a cell
 - **No tool, drip or tremor adds, loses or moves a fish,** or touches its memory or its mind. A fish that's followed is always one of the world's.
 - **Carving or filling a cell changes no other.** Releasing a fish leaves the cave and the other fish as they were, and the new one knows nothing.
 - **The tally that the cave is painted from is exact.** For each cell, it has the number of fish that remember rock, and the number that remember water. So is the tally of a followed fish.
+- **There are 400 crumbs at most.** One that lands on water is always added, and one that lands on rock replaces nothing. Which one makes room is only tested.
 
 **Where the proofs stop.** They'd allow a fish that never chose to move. Where it steers, which cells a stone or the chisel picks, how many steps a frame takes, and all that's drawn or shown are only tested. They don't rule out a panic: an index or a sum that isn't proved safe is checked as the page runs.
 
@@ -61,6 +61,7 @@ A fish moves in *strides*, each of which is under a cell across and under a cell
 - A dropped stone drives the fish out, even from a blind tunnel, and fills its outline. Lifting it gives back just the water that it took. Of two stones that touch, a press takes the one that it's on.
 - A stone can dam fish in, but never into less than 100 cells of water. If they're already shut in with no such room to go to, it leaves their water alone, and if that leaves it nothing to fill, it's gone.
 - A tremor rolls one boulder, through water, to where it has room.
+- Past 400 crumbs, each new one replaces the oldest, and every scent still leads to the crumb that gave it.
 - Carving, food, the camera and the tools, by pointer and by keyboard. The cave keeps still while a tool is held.
 - If the GPU is lost, the world waits, and comes back with its ghosts whole. Meanwhile you can let go of a tool or a fish, but can't start any work.
 - The picture. Tests look in it for fish, water, walls, ghosts, lifted stones, food, splashes, trails, crystals, the lantern, a bow wave, a patchwork's seams, a new stone's tracing and the outline of a boulder under the pointer, and read the page's text.

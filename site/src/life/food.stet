@@ -13,8 +13,12 @@ const seconds_per_spread: F32 = 0.5
 
 pub data Crumb { at: Vec2, bites: i32 = bites_per_crumb, age: F32 = 0 }
 
-// For each cell, `scent` has the position in `crumbs` of the one that it smells of, or `no_scent`.
-// Finished crumbs stay in the list until the scent is spread again, so that those positions hold.
+fn Crumb.is_finished(self, cave: Cave) -> Bool {
+  @bites <= 0 or @age >= seconds_to_rot or cave.is_rock(space.nearest_cell(@at))
+}
+
+// `crumbs` has the oldest first. For each cell, `scent` has the position of the one that it smells
+// of, or `no_scent`. Finished crumbs stay until the scent is spread again, or their room is needed.
 pub type Food { pub readonly crumbs: List<Crumb> = [], scent: List<i32>, until_spread: F32 = 0 }
   claim @crumbs.size <= 400
 
@@ -22,6 +26,7 @@ const no_scent: i32 = -1
 
 pub fn Food.new() -> Food { Food { scent: List.filled(grid.cell_count, no_scent) } }
 
+// Past the limit, a new crumb replaces the oldest.
 pub fn Food.add_crumb(edit self, at: Vec2, cave: Cave) {
   // A crumb that lands on water is always added, and one that lands on rock replaces nothing.
   claim if cave.is_rock(space.nearest_cell(at)) {
@@ -30,8 +35,19 @@ pub fn Food.add_crumb(edit self, at: Vec2, cave: Cave) {
     @crumbs.size == min(old @crumbs.size + 1, 400) and identical(@crumbs[@crumbs.size - 1].at, at)
   }
 
-  if @crumbs.size < most_crumbs and not cave.is_rock(space.nearest_cell(at)) {
-    @crumbs.push(Crumb { at })
+  if cave.is_rock(space.nearest_cell(at)) { return }
+  if @crumbs.size == most_crumbs {
+    @remove_crumb(@crumbs.find_where(crumb => crumb.is_finished(cave)) else 0)
+  }
+
+  @crumbs.push(Crumb { at })
+}
+
+// Its scent goes with it, and every other scent stays with its own crumb.
+fn Food.remove_crumb(edit self, index: Size) {
+  _ = @crumbs.remove(index)
+  for edit source in @scent {
+    if source == index { source = no_scent } else if source > index { source -= 1 }
   }
 }
 
@@ -42,11 +58,7 @@ pub fn Food.step(edit self, cave: Cave, seconds: F32) {
   if @until_spread > 0 { return }
 
   @until_spread = seconds_per_spread
-  @crumbs.retain(
-    crumb => crumb.bites > 0
-      and crumb.age < seconds_to_rot
-      and not cave.is_rock(space.nearest_cell(crumb.at))
-  )
+  @crumbs.retain(crumb => not crumb.is_finished(cave))
   @spread_scent(cave)
 }
 
