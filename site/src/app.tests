@@ -555,6 +555,66 @@ test "a boulder is outlined while it can be picked up, and a new stone is a trac
   expect felt.count(is_wall) > 20 and not felt.any(is_water)
 }
 
+fn slide_finger(tab: BrowserTab, from: Vec2, to: Vec2) {
+  (start, end) = (on_screen(from), on_screen(to))
+  tab.finger_down(css("canvas"), start.0, start.1)
+  tab.finger_move(css("canvas"), end.0, end.1)
+  wait(140ms)
+}
+
+fn tap_second_finger(tab: BrowserTab) {
+  tab.finger_down(css("canvas"), 300, 400, finger: 2)
+  tab.finger_up(finger: 2)
+  tab.finger_up()
+}
+
+// Whether the Stone tool outlines a boulder all around this point.
+fn has_boulder(tab: BrowserTab, at: Vec2) -> Bool {
+  point_at(tab, at)
+  watch(tab, 0s)
+  outlined_rays(tab, at) >= 20
+}
+
+test "a second finger or a canceled touch puts a boulder back, but lifting the finger drops it" {
+  set_time_limit(20m)
+  (ending, to) =
+    each(("finger", bedrock), ("cancel", bedrock), ("finger", alcove), ("lift", bedrock))
+  tab = open()
+  wait(200ms)
+  slide_finger(tab, hall, to)
+  match ending {
+    "finger" => tap_second_finger(tab)
+    "cancel" => tab.cancel_touch()
+    else => tab.finger_up()
+  }
+
+  wait(5s)
+  expect has_boulder(tab, hall) == (ending != "lift")
+  if to == alcove { expect not has_boulder(tab, alcove) }
+}
+
+test "a finger that slides before a pinch adds no stone, though it would if it were lifted" {
+  set_time_limit(12m)
+  tab = open()
+  wait(200ms)
+  spot = alcove + vec2(4.5, 0)
+  slide_finger(tab, alcove, spot)
+  (x, y) = on_screen(spot)
+  tab.finger_down(css("canvas"), x + 30, y, finger: 2)
+  tab.finger_move(css("canvas"), x + 90, y, finger: 2)
+  tab.finger_up()
+  tab.finger_up(finger: 2)
+  expect tab.is_enabled("Zoom out")
+  tab.press("0")
+  wait(2s)
+  expect not has_boulder(tab, spot)
+
+  slide_finger(tab, alcove, spot)
+  tab.finger_up()
+  wait(2s)
+  expect has_boulder(tab, spot)
+}
+
 // While a fish is followed, a cell is this many pixels wide, and so positions here are in pixels.
 const close_cell: F32 = 600.0 / 225.0 * 2.6
 
