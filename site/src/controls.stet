@@ -51,7 +51,7 @@ pub fn zoom_by(scale: F64) {
 pub fn press(event: PointerEvent) {
   @pointers.press(event)
   if @pointers.count() > 1 or event.button != 0 {
-    @touches.push(:release)
+    @touches.push(if @pointers.count() > 1 { :interrupt } else { :lapse })
     @drag = :moving_camera
   } else if event.touch {
     @drag = :undecided
@@ -87,7 +87,7 @@ pub fn release(event: PointerEvent) {
 
 pub fn cancel(event: PointerEvent) {
   @pointers.cancel(event)
-  @touches.push(:release)
+  @touches.push(:interrupt)
 }
 
 pub fn leave() { @touches.push(:leave) }
@@ -107,8 +107,10 @@ pub fn hold_key() {
   @touches.push(:press(@tool, aim_toward(Vec2.zero())))
 }
 
-pub fn release_key() {
-  if @is_key_held { @touches.push(:release) }
+pub fn release_key() { end_key(:release) }
+
+fn end_key(ending: Touch) {
+  if @is_key_held { @touches.push(ending) }
   @is_key_held = false
 }
 
@@ -116,6 +118,6 @@ pub fn release_key() {
 task release_on_leaving {
   loop {
     await Window.wait_for(["blur"])
-    release_key()
+    end_key(:lapse)
   }
 }

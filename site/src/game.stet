@@ -45,7 +45,7 @@ pub fn Game.wait(edit self, touches: [Touch]) {
   claim leaves_fish_alone(old @world, @world)
 
   for touch in touches {
-    if touch is :release | :leave | :let_fish_go { @hand.apply(touch, edit @world) }
+    if touch is not (:press(_, _) | :move(_)) { @hand.apply(touch, edit @world) }
   }
 }
 

@@ -10,8 +10,10 @@ pub table Tool | label: Str | key: Str | hint: Str {
   follow       | "Follow"   | "4"      | "Press a fish to see the little that it remembers. The ring is all that it can feel."
 }
 
-// What the viewer did, and where in the cave.
-pub type Touch = press(Tool, Vec2) | move(Vec2) | release | leave | let_fish_go
+// What the viewer did, and where in the cave. A press ends with a `release` only if the viewer lets
+// go. A second finger or a canceled touch will `interrupt` it, and it will `lapse` if its release
+// can't be heard.
+pub type Touch = press(Tool, Vec2) | move(Vec2) | release | interrupt | lapse | leave | let_fish_go
 
 // `using` is the tool that's held down. `grip` reaches from the hand to the center of the stone
 // that it carries.
@@ -34,7 +36,7 @@ pub fn Hand.apply(edit self, touch: Touch, edit world: World) {
   match touch {
     :press(tool, at) => @press(tool, at, edit world)
     :move(to) => @move(to, edit world)
-    :release => @release(edit world)
+    :release | :interrupt | :lapse => @release(edit world)
     :leave => @at = none
     :let_fish_go => @followed = none
   }

@@ -1,8 +1,10 @@
+import random
 import shading { vec2 }
 import ./life/space
 
 const hall = vec2(136, 102)
 const alcove = vec2(122, 31)
+const bedrock = vec2(222, 12)
 
 fn after(touches: [Touch]) -> World {
   var world = World(1), hand = Hand()
@@ -30,4 +32,80 @@ test "a boulder that's dropped on rock, or outside the cave, is gone" {
 test "the chisel cuts all along a quick drag, and only while it's pressed" {
   world = after([:press(:carve, vec2(210, 8)), :move(vec2(210, 40)), :release, :move(vec2(230, 8))])
   expect not is_rock(world, vec2(210, 24)) and is_rock(world, vec2(230, 8))
+}
+
+fn run(edit world: World, steps: Int) {
+  for _ in 0..steps { world.step() }
+}
+
+test "an interrupted drag leaves the cave as it was, whether it held a boulder or a new stone" {
+  (from, to) = each((hall, bedrock), (hall, alcove), (alcove, alcove + vec2(4.5, 0)))
+  var world = World(1), hand = Hand()
+  before = copy world
+  hand.apply(:press(:stone, from), edit world)
+  hand.apply(:move(to), edit world)
+  run(edit world, 120)
+  hand.apply(:interrupt, edit world)
+  hand.apply(:release, edit world)
+  run(edit world, 5 * 60)
+  expect world.habitat.cave == before.habitat.cave and world.boulders.size == before.boulders.size
+}
+
+test "carving and food stay when they're interrupted, and go no further" {
+  carved = after([:press(:carve, bedrock), :interrupt, :move(bedrock + vec2(12, 0))])
+  expect not is_rock(carved, bedrock) and is_rock(carved, bedrock + vec2(12, 0))
+  grotto = vec2(190, 23)
+  fed = after([:press(:food, grotto), :interrupt, :move(grotto + vec2(7, 0))])
+  expect fed.food.crumbs.size == 9
+}
+
+// A boulder is known by its lumps.
+fn whereabouts(world: World, lumps: F32) -> Vec2? {
+  world.boulders.first_where(stone => stone.outline.lumps == lumps)?.outline.center
+}
+
+test "however drags end, and however fast they come, no boulder is lost unless it's let go" {
+  set_time_limit(10m)
+  seed = u16(each(0..12))
+  var world = World(seed), hand = Hand(), rng = random.new(seed), let_go = List<F32>()
+  first = world.boulders.map(stone => stone.outline)
+
+  // There are few spots, so that stones often land on boulders, and on others that are sinking.
+  spots = [first[0].center, first[1].center, first[3].center, first[5].center, alcove, bedrock]
+  for _ in 0..25 {
+    known = world.boulders.map(stone => stone.outline)
+    hand.apply(:press(:stone, spots[rng.below(spots.size)]), edit world)
+    held = copy hand.carried else panic("the Stone tool always takes a stone")
+    hand.apply(:move(spots[rng.below(spots.size)]), edit world)
+    run(edit world, rng.below(2) * 30)
+    ending: Touch = [Touch.release, :interrupt, :lapse, :press(:follow, hall)][rng.below(4)]
+    hand.apply(ending, edit world)
+    if ending == :release { let_go.push(held.lumps) }
+    if ending == :interrupt {
+      expect whereabouts(world, held.lumps) == (if known.has(held) { held.center } else { none })
+    }
+
+    run(edit world, rng.below(2) * 30)
+  }
+
+  run(edit world, 5 * 60)
+  for one in first {
+    expect let_go.has(one.lumps) or whereabouts(world, one.lumps) is not none
+  }
+}
+
+test "a boulder that's put back still has its place, though a larger stone has sunk over it" {
+  var world = World(1), hand = Hand()
+  (large, small) = (world.boulders[0].outline, world.boulders[1].outline)
+  lift_small: [Touch] = [:press(:stone, small.center), :move(bedrock)]
+  drop_large: [Touch] = [:press(:stone, large.center), :move(small.center), :release]
+  for touch in each(drop_large + lift_small, lift_small + [:interrupt] + drop_large) {
+    hand.apply(touch, edit world)
+  }
+
+  run(edit world, 120)
+  hand.apply(:interrupt, edit world)
+  run(edit world, 120)
+  expect whereabouts(world, small.lumps) == small.center
+  expect world.lift_stone(small.center) == small
 }
