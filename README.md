@@ -13,7 +13,6 @@ The spec doesn't settle these.
 - **Should rock block a fish's sense?** Today a fish learns every cell within 4, even behind a thin wall, and the claims require that. So a passage can light up before it's cut through.
 - **Should a carved boulder keep its shape?** Today it's whole again once it's been moved, or only pressed. A tremor can move it too, unless its center is cut out.
 - **Should the cave be saved?** Today a reload starts a new one, and nothing can be undone.
-- **Should an interrupted drag put a boulder back?** Today a second finger, or a touch that the browser cancels, drops it where it is. Over rock, it's gone.
 
 ## What you can do
 
@@ -60,6 +59,7 @@ A fish moves in *strides*, each of which is under a cell across and under a cell
 - A grotto's crystals show only while the memory that's painted, the shoal's or the followed fish's, holds some of the water that the grotto began with. Until then its lining is plain rock, even beside a passage that you've carved.
 - A dropped stone drives the fish out, even from a blind tunnel, and fills its outline. Lifting it gives back just the water that it took. Of two stones that touch, a press takes the one that it's on.
 - A stone can dam fish in, but never into less than 100 cells of water. If they're already shut in with no such room to go to, it leaves their water alone, and if that leaves it nothing to fill, it's gone.
+- Only letting go of a boulder, or carving it away, gets rid of it, apart from that. After a second finger or a canceled touch, it sinks back where it was lifted from, and a new stone isn't placed. Carving and food stay. If a press ends in any other way, as when you leave the window with `E` held, the stone drops where it is, but a boulder that would be lost goes back. No stone takes the place of an earlier one that's in the hand or still sinking.
 - A tremor rolls one boulder, through water, to where it has room.
 - Past 400 crumbs, each new one replaces the oldest, and every scent still leads to the crumb that gave it.
 - Carving, food, the camera and the tools, by pointer and by keyboard. The cave keeps still while a tool is held.

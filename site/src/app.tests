@@ -593,6 +593,20 @@ test "a second finger or a canceled touch puts a boulder back, but lifting the f
   if to == alcove { expect not has_boulder(tab, alcove) }
 }
 
+test "leaving the window with E held doesn't lose a boulder that's over rock" {
+  set_time_limit(12m)
+  tab = open()
+  wait(200ms)
+  point_at(tab, hall)
+  tab.key_down("e")
+  point_at(tab, bedrock)
+  wait(140ms)
+  tab.hide()
+  tab.show()
+  wait(2s)
+  expect has_boulder(tab, hall)
+}
+
 test "a finger that slides before a pinch adds no stone, though it would if it were lifted" {
   set_time_limit(12m)
   tab = open()

@@ -37,3 +37,12 @@ test "the world takes 60 steps a second, at any frame rate" {
   for _ in 0..rate * 2 { _ = game.advance([], 1 / F32(rate)) }
   expect (game.world.seconds * 60).round() == 120
 }
+
+test "a drag that's interrupted while nothing can be drawn puts its boulder back" {
+  var game = Game(1)
+  before = copy game.world.habitat.cave
+  _ = game.advance([:press(:stone, hall), :move(vec2(222, 12))], 0)
+  game.wait([each(Touch.interrupt, Touch.lapse), :release])
+  _ = game.advance([], 2)
+  expect game.world.habitat.cave == before
+}

@@ -16,12 +16,13 @@ pub table Tool | label: Str | key: Str | hint: Str {
 pub type Touch = press(Tool, Vec2) | move(Vec2) | release | interrupt | lapse | leave | let_fish_go
 
 // `using` is the tool that's held down. `grip` reaches from the hand to the center of the stone
-// that it carries.
+// that it carries. `lifted` is that stone as it lay, unless it's a new one.
 pub type Hand {
   pub readonly at: Vec2? = none,
   pub readonly carried: Outline? = none,
   pub readonly followed: Int? = none,
   using: Tool? = none,
+  lifted: Outline? = none,
   grip: Vec2 = Vec2.zero(),
   last_sprinkle: Vec2 = Vec2.zero(),
 }
@@ -36,19 +37,22 @@ pub fn Hand.apply(edit self, touch: Touch, edit world: World) {
   match touch {
     :press(tool, at) => @press(tool, at, edit world)
     :move(to) => @move(to, edit world)
-    :release | :interrupt | :lapse => @release(edit world)
+    :release => @end_press(@carried, edit world)
+    :interrupt => @end_press(@lifted, edit world)
+    :lapse => @lapse(edit world)
     :leave => @at = none
     :let_fish_go => @followed = none
   }
 }
 
 fn Hand.press(edit self, tool: Tool, at: Vec2, edit world: World) {
-  // A release can go missing, as when a menu opens, and the stone mustn't be lost with it.
-  @release(edit world)
+  // A release can go missing, as when a menu opens.
+  @lapse(edit world)
   (@using, @at) = (tool, at)
   match tool {
     :stone => {
-      stone = world.lift_stone(at) else world.pick_stone(at)
+      @lifted = world.lift_stone(at)
+      stone = @lifted else world.pick_stone(at)
       (@carried, @grip) = (stone, stone.center - at)
     }
     :carve => world.carve(at, at)
@@ -69,7 +73,13 @@ fn Hand.sprinkle(edit self, at: Vec2, crumbs: Int, edit world: World) {
   @last_sprinkle = at
 }
 
-fn Hand.release(edit self, edit world: World) {
-  if @carried.take() is some(stone) { world.drop_stone(stone) }
-  @using = none
+// The viewer may not have let go, so a boulder that would be lost goes back instead.
+fn Hand.lapse(edit self, edit world: World) {
+  has_room = @carried is some(stone) and world.has_room_for(stone)
+  @end_press(if has_room { @carried } else { @lifted }, edit world)
+}
+
+fn Hand.end_press(edit self, take dropped: Outline?, edit world: World) {
+  if dropped is some(stone) { world.drop_stone(stone) }
+  (@using, @carried, @lifted) = (none, none, none)
 }

@@ -36,15 +36,27 @@ fn Outline.current_at(self, point: Point, escape: Escape, cave: Cave) -> Vec2? {
   if offset.length() <= @radius * 1.3 + 3 { outward } else { none }
 }
 
-// `cells` are those that it has turned to rock.
+// `bed` has the cells that it may turn to rock, and `cells` those that it has.
 pub type Boulder {
   pub readonly outline: Outline,
+  bed: Set<Cell>,
   cells: List<Cell> = [],
   age: F32 = 0,
   has_settled: Bool = false,
 }
 
-pub fn Boulder.new(outline: Outline) -> Boulder { Boulder { outline } }
+// Its bed is the water that it's dropped on, less what others are still sinking into. So it never
+// takes another's place, even if that one is lifted and has to be put back.
+pub fn Boulder.new(outline: Outline, cave: Cave, others: [Boulder]) -> Boulder {
+  var bed = Set.of(outline.water_within(cave))
+  for other in others {
+    if other.is_sinking() { bed.remove_all(other.bed) }
+  }
+
+  Boulder { outline, bed }
+}
+
+pub fn Boulder.has_room(self) -> Bool { not @bed.is_empty() }
 
 pub fn Boulder.is_sinking(self) -> Bool { not @has_settled }
 
@@ -77,17 +89,18 @@ pub fn Boulder.sink(edit self, edit habitat: Habitat, edit school: School) {
     school.startle(edit habitat, index, away)
   }
 
-  reached = covered.filter(cell => @outline.reach(space.center(cell)) <= @age / quickest_seconds)
+  unfilled = covered.filter(cell => @bed.has(cell))
+  reached = unfilled.filter(cell => @outline.reach(space.center(cell)) <= @age / quickest_seconds)
   clear = escape.left_behind(reached, habitat.fish.map(one => one.at.cell()))
   @fill(clear, edit habitat)
-  @has_settled = clear.size == covered.size or @age >= longest_seconds
+  @has_settled = clear.size == unfilled.size or @age >= longest_seconds
 }
 
 // Sets a boulder down at once, in water that has no fish yet.
 pub fn Boulder.place(edit self, edit habitat: Habitat) {
   claim identical(habitat.fish, old habitat.fish)
 
-  @fill(@outline.water_within(habitat.cave), edit habitat)
+  @fill(@bed.keys(), edit habitat)
   @has_settled = true
 }
 

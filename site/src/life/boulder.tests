@@ -41,6 +41,10 @@ fn least_room(habitat: Habitat) -> Int {
   least
 }
 
+fn dropped(center: Vec2, radius: F32, habitat: Habitat) -> Boulder {
+  Boulder(Outline { center, radius, lumps: 0 }, habitat.cave, [])
+}
+
 fn run(edit stone: Boulder, edit habitat: Habitat, edit school: School, seconds: Int) {
   var no_food = Food()
   for _ in 0..seconds * 60 {
@@ -58,7 +62,7 @@ test "a stone that's dropped over a blind tunnel drives the fish out, and fills 
   school.release(edit habitat, 1, mouth + vec2(F32(length) - 1.5, 0), 0)
   before = copy habitat.cave
 
-  var stone = Boulder(Outline { center: mouth - vec2(2, 0), radius: 9, lumps: 0 })
+  var stone = dropped(mouth - vec2(2, 0), 9, habitat)
   run(edit stone, edit habitat, edit school, 3)
   expect pool.fish_within(habitat, pool.radius, middle) == 1
   expect not stone.is_sinking() and habitat.cave == with_stone(before, stone.outline)
@@ -73,7 +77,7 @@ test "a boulder isn't lost by being dropped on a fish at the end of a passage" {
   for x in 0..12 { habitat.carve(space.nearest_cell(mouth + vec2(F32(x), 0))) }
   school.release(edit habitat, 1, mouth + vec2(11, 0), 0)
 
-  var stone = Boulder(Outline { center: mouth + vec2(11, 0), radius: 6, lumps: 0 })
+  var stone = dropped(mouth + vec2(11, 0), 6, habitat)
   run(edit stone, edit habitat, edit school, 3)
   expect not stone.is_sinking() and not stone.is_gone()
 }
@@ -81,7 +85,7 @@ test "a boulder isn't lost by being dropped on a fish at the end of a passage" {
 test "a stone fills its whole outline against a wall, if there's no fish in the way" {
   var habitat = pool.dig(), school = School(1)
   before = copy habitat.cave
-  var stone = Boulder(Outline { center: middle + vec2(pool.radius - 2, 0), radius: 9, lumps: 0 })
+  var stone = dropped(middle + vec2(pool.radius - 2, 0), 9, habitat)
   run(edit stone, edit habitat, edit school, 1)
   expect not stone.is_sinking() and habitat.cave == with_stone(before, stone.outline)
 }
@@ -143,10 +147,12 @@ test "stones that sink together shut no fish into the gaps between them" {
   seed = u16(each(0, 1, 2, 3, 4, 5, 6, 7, 8, 9, 10, 11, 144))
   var habitat = pool.dig(), school = School(seed), rng = random.new(seed), no_food = Food()
   school.release(edit habitat, 150, middle, pool.radius)
-  var stones = List.filled_by(5, _ => {
+  var stones = List<Boulder>()
+  for _ in 0..5 {
     center = space.somewhere_within(edit rng, pool.radius, middle)
-    Boulder(Outline { center, radius: space.between(edit rng, 4, 9), lumps: center.x })
-  })
+    outline = Outline { center, radius: space.between(edit rng, 4, 9), lumps: center.x }
+    stones.push(Boulder(outline, habitat.cave, stones))
+  }
 
   var expected = copy habitat.cave
   for stone in stones { expected = with_stone(expected, stone.outline) }
@@ -170,7 +176,7 @@ test "a stone leaves a small sealed pool to the fish that's in it, and fills it 
   for cell in pocket { habitat.carve(cell) }
   if has_fish { school.release(edit habitat, 1, space.center(pocket[0]), 0) }
 
-  var stone = Boulder(Outline { center: middle + vec2(pool.radius + 2, 0), radius: 9, lumps: 0 })
+  var stone = dropped(middle + vec2(pool.radius + 2, 0), 9, habitat)
   var expected = with_stone(habitat.cave, stone.outline)
   for cell in pocket { expected.set_rock(cell, not has_fish) }
   run(edit stone, edit habitat, edit school, 6)

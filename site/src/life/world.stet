@@ -61,8 +61,8 @@ fn World.furnish(edit self, room: Chamber) {
   if room.radius < 25 { return }
   side = direction(space.between(edit @rng, 0, tau)) * room.radius
   for (offset, size) in [(F32(0.08), F32(0.25)), (-0.62, 0.13)] {
-    var stone =
-      Boulder(Outline { ..@pick_stone(room.center + side * offset), radius: room.radius * size })
+    outline = Outline { ..@pick_stone(room.center + side * offset), radius: room.radius * size }
+    var stone = Boulder(outline, @habitat.cave, @boulders)
     stone.place(edit @habitat)
     @boulders.push(stone)
   }
@@ -163,8 +163,12 @@ pub fn World.lift_stone(edit self, at: Vec2) -> Outline? {
   stone.outline
 }
 
+pub fn World.has_room_for(self, outline: Outline) -> Bool {
+  Boulder(outline, @habitat.cave, @boulders).has_room()
+}
+
 pub fn World.drop_stone(edit self, outline: Outline) {
-  @boulders.push(Boulder(outline))
+  @boulders.push(Boulder(outline, @habitat.cave, @boulders))
   @splash(outline.center, outline.radius * 5)
 }
 
