@@ -1,7 +1,10 @@
 // What's carved out of a boulder stays out, whatever is done with it afterward.
+import random { Rng }
 import shading { Vec2, vec2 }
 import ./hand { Hand, Tool }
+import ./life/pool { least_room }
 import ./life/space
+import ./life/unrest { Unrest }
 import ./life/world { World }
 import ./rules/grid { Cell }
 
@@ -67,4 +70,81 @@ test "a ring that's dropped on a crowd keeps its hollow, and has no fish in it" 
   run(edit world, 6)
   expect cells_of(world, grip + way) == shifted(ring, way) and is_water(world, hollow)
   expect not world.habitat.fish.any(fish => hollow.has(fish.at.cell()))
+}
+
+fn let_sink(edit world: World) {
+  while world.boulders.any(stone => stone.is_sinking()) { world.step() }
+}
+
+type Move = press | drag | put_back | tremor
+
+// Moves the world's only boulder. A drag takes it onto a fish, which is often near a wall.
+fn make_move(edit world: World, move: Move, grip: Vec2, edit rng: Rng) {
+  to = world.fish_position(rng.below(world.habitat.fish.size))
+  match move {
+    :press => drag(edit world, :stone, grip, grip)
+    :drag => {
+      goal = world.boulders[0].outline.center + (to - grip)
+      drag(edit world, :stone, grip, to)
+      expect (world.boulders[0].outline.center - goal).max_abs_component() < 0.501
+    }
+    :put_back => {
+      var hand = Hand()
+      hand.apply(:press(:stone, grip), edit world)
+      hand.apply(:move(to), edit world)
+      run(edit world, 1)
+      hand.apply(:interrupt, edit world)
+    }
+    :tremor => {
+      var unrest = Unrest(u16(rng.below(65536)))
+      for _ in 0..100 {
+        if unrest.advance(edit world, 60) { break }
+      }
+    }
+  }
+}
+
+test "a boulder is just its uncut cells, however it's carved and moved, and shuts in no fish" {
+  set_time_limit(20m)
+  seed = u16(each(0..6))
+  var start = World(seed), rng = random.new(seed), moves = 0
+  run(edit start, 10)
+  for _ in 0..8 {
+    // One cave has just one large boulder. The other has none, but is carved in the same places.
+    var world = copy start, bare = copy start
+    kept = world.boulders[rng.below(6) * 2].outline
+    for stone in start.boulders {
+      _ = bare.lift_stone(stone.outline.center)
+      if stone.outline != kept { _ = world.lift_stone(stone.outline.center) }
+    }
+
+    // The middles of its cells, whether they lie in water or over other rock.
+    var body = space.cells_within(kept.radius * 2, kept.center).map(space.center)
+    body.retain(at => kept.reach(at) <= 1)
+    for turn in 0..5 {
+      from = world.boulders[0].outline.center
+      if turn == 0 or rng.chance(0.5) {
+        cut = space.somewhere_within(edit rng, kept.radius, from)
+        drag(edit world, :carve, cut, cut)
+        bare.carve(cut, cut)
+        body.retain(at => (at - cut).length() >= 5)
+      }
+
+      // That cut may have come while it was sinking.
+      let_sink(edit world)
+      cells = body.map(space.nearest_cell).filter(cell => not bare.habitat.cave.is_rock(cell))
+      grip = space.center(cells.first() else break)
+      expect cells_of(world, grip) == cells
+      expect least_room(world.habitat) >= 100
+
+      make_move(edit world, Move.all[rng.below(4)], grip, edit rng)
+      way = (world.boulders[0].outline.center - from).map(shading.round)
+      for edit at in body { at += way }
+      for _ in 0..rng.below(20) { world.step() }
+      expect world.boulders.size == 1
+      moves += 1
+    }
+  }
+
+  expect moves >= 30
 }

@@ -1,9 +1,8 @@
 // What a dropped stone does to the cave, and to the fish that are in its way.
 import random
-import ../rules/grid
 import ./food { Food }
 import ./layout
-import ./pool { middle }
+import ./pool { least_room, middle }
 import ./world { World }
 
 // A cave with rock in all of an outline.
@@ -14,31 +13,6 @@ fn with_stone(cave: Cave, outline: Outline) -> Cave {
   }
 
   filled
-}
-
-// How many cells of water are joined to a cell. It fills them in, so that each is counted once.
-fn drain(edit cave: Cave, start: Cell) -> Int {
-  var waiting: List<Cell> = [start], count = 0
-  while waiting.pop() is some(cell) {
-    if cave.is_rock(cell) { continue }
-    cave.set_rock(cell, true)
-    count += 1
-    for (dx, dy) in [(1, 0), (-1, 0), (0, 1), (0, -1)] {
-      if cell.offset(dx, dy) is some(next) { waiting.push(next) }
-    }
-  }
-
-  count
-}
-
-// The size of the smallest body of water that has a fish in it.
-fn least_room(habitat: Habitat) -> Int {
-  var cave = copy habitat.cave, least = grid.cell_count
-  for fish in habitat.fish {
-    if not cave.is_rock(fish.at.cell()) { least = min(least, drain(edit cave, fish.at.cell())) }
-  }
-
-  least
 }
 
 fn dropped(center: Vec2, radius: F32, habitat: Habitat) -> Boulder {
