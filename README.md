@@ -11,7 +11,6 @@ Some 2,300 blind fish learn a flooded cave by the pressure of their own swimming
 The spec doesn't settle these.
 
 - **Should rock block a fish's sense?** Today a fish learns every cell within 4, even behind a thin wall, and the claims require that. So a passage can light up before it's cut through.
-- **Should a carved boulder keep its shape?** Today it's whole again once it's been moved, or only pressed. A tremor can move it too, unless its center is cut out.
 - **Should the cave be saved?** Today a reload starts a new one, and nothing can be undone.
 
 ## What you can do
@@ -43,6 +42,7 @@ A fish moves in *strides*, each of which is under a cell across and under a cell
 - **No tool, drip or tremor adds, loses or moves a fish,** or touches its memory or its mind. A fish that's followed is always one of the world's.
 - **Carving or filling a cell changes no other.** Releasing a fish leaves the cave and the other fish as they were, and the new one knows nothing.
 - **The tally that the cave is painted from is exact.** For each cell, it has the number of fish that remember rock, and the number that remember water. So is the tally of a followed fish.
+- **A carved boulder's shape never grows.** A cut only takes cells from it, a move keeps just the cells that are left, and a sinking stone fills no cell outside its shape. That the hand and the tremors drop the shape that they lifted is only tested.
 - **There are 400 crumbs at most.** One that lands on water is always added, and one that lands on rock replaces nothing. Which one makes room is only tested.
 
 **Where the proofs stop.** They'd allow a fish that never chose to move. Where it steers, which cells a stone or the chisel picks, how many steps a frame takes, and all that's drawn or shown are only tested. They don't rule out a panic: an index or a sum that isn't proved safe is checked as the page runs.
@@ -57,10 +57,11 @@ A fish moves in *strides*, each of which is under a cell across and under a cell
 - A lone fish swims just as if the rock still stood, until it senses that it has gone.
 - The chambers are joined and the grottoes sealed, in a sample of 24 caves. A run by hand found the same of all 65,536, though 3% also have a stray pocket of sealed water.
 - A grotto's crystals show only while the memory that's painted, the shoal's or the followed fish's, holds some of the water that the grotto began with. Until then its lining is plain rock, even beside a passage that you've carved.
-- A dropped stone drives the fish out, even from a blind tunnel, and fills its outline. Lifting it gives back just the water that it took. Of two stones that touch, a press takes the one that it's on.
+- A dropped stone drives the fish out, even from a blind tunnel, and fills its shape. Lifting it gives back just the water that it took. Of two stones that touch, a press takes the one that it's on.
 - A stone can dam fish in, but never into less than 100 cells of water. If they're already shut in with no such room to go to, it leaves their water alone, and if that leaves it nothing to fill, it's gone.
 - Only letting go of a boulder, or carving it away, gets rid of it, apart from that. After a second finger or a canceled touch, it sinks back where it was lifted from, and a new stone isn't placed. Carving and food stay. If a press ends in any other way, as when you leave the window with `E` held, the stone drops where it is, but a boulder that would be lost goes back. No stone takes the place of an earlier one that's in the hand or still sinking.
-- A tremor rolls one boulder, through water, to where it has room.
+- What the chisel passes over inside a boulder's outline is gone from it for good, whether it's then pressed, dragged, put back or rolled. A part that only lay over other rock comes along. The pieces move as one, by whole cells. A press well inside a cut is a press on water, and a hollow of under 100 cells is a crevice like any other.
+- A tremor rolls one boulder, through water, to where it has room. It passes over one whose center is cut out.
 - Past 400 crumbs, each new one replaces the oldest, and every scent still leads to the crumb that gave it.
 - Carving, food, the camera and the tools, by pointer and by keyboard. The cave keeps still while a tool is held.
 - If the GPU is lost, the world waits, and comes back with its ghosts whole. Meanwhile you can let go of a tool or a fish, but can't start any work.

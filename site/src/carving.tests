@@ -72,6 +72,29 @@ test "a ring that's dropped on a crowd keeps its hollow, and has no fish in it" 
   expect not world.habitat.fish.any(fish => hollow.has(fish.at.cell()))
 }
 
+test "a press well inside a cut adds a new stone, and leaves the boulder alone" {
+  var world = World(1)
+  (grip, hollow) = (vec2(129, 98), vec2(136, 105))
+  drag(edit world, :carve, hollow, hollow)
+  ring = cells_of(world, grip)
+  drag(edit world, :stone, hollow, hollow)
+  run(edit world, 2)
+  expect world.boulders.size == 13 and cells_of(world, grip) == ring
+  expect world.find_stone(hollow) == 12
+}
+
+test "a tremor rolls a notched boulder, and the notch stays" {
+  var world = World(1), unrest = Unrest(1)
+  for stone in copy world.boulders[1..] { _ = world.lift_stone(stone.shape.outline.center) }
+  from = world.boulders[0].shape.outline.center
+  drag(edit world, :carve, vec2(129, 98), vec2(129, 98))
+  notched = cells_of(world, from)
+  while not unrest.advance(edit world, 60) {}
+  run(edit world, 2)
+  to = world.boulders[0].shape.outline.center
+  expect to != from and notched.size < 230 and cells_of(world, to) == shifted(notched, to - from)
+}
+
 fn let_sink(edit world: World) {
   while world.boulders.any(stone => stone.is_sinking()) { world.step() }
 }
@@ -84,9 +107,9 @@ fn make_move(edit world: World, move: Move, grip: Vec2, edit rng: Rng) {
   match move {
     :press => drag(edit world, :stone, grip, grip)
     :drag => {
-      goal = world.boulders[0].outline.center + (to - grip)
+      goal = world.boulders[0].shape.outline.center + (to - grip)
       drag(edit world, :stone, grip, to)
-      expect (world.boulders[0].outline.center - goal).max_abs_component() < 0.501
+      expect (world.boulders[0].shape.outline.center - goal).max_abs_component() < 0.501
     }
     :put_back => {
       var hand = Hand()
@@ -112,17 +135,17 @@ test "a boulder is just its uncut cells, however it's carved and moved, and shut
   for _ in 0..8 {
     // One cave has just one large boulder. The other has none, but is carved in the same places.
     var world = copy start, bare = copy start
-    kept = world.boulders[rng.below(6) * 2].outline
+    kept = world.boulders[rng.below(6) * 2].shape.outline
     for stone in start.boulders {
-      _ = bare.lift_stone(stone.outline.center)
-      if stone.outline != kept { _ = world.lift_stone(stone.outline.center) }
+      _ = bare.lift_stone(stone.shape.outline.center)
+      if stone.shape.outline != kept { _ = world.lift_stone(stone.shape.outline.center) }
     }
 
     // The middles of its cells, whether they lie in water or over other rock.
     var body = space.cells_within(kept.radius * 2, kept.center).map(space.center)
     body.retain(at => kept.reach(at) <= 1)
     for turn in 0..5 {
-      from = world.boulders[0].outline.center
+      from = world.boulders[0].shape.outline.center
       if turn == 0 or rng.chance(0.5) {
         cut = space.somewhere_within(edit rng, kept.radius, from)
         drag(edit world, :carve, cut, cut)
@@ -138,7 +161,7 @@ test "a boulder is just its uncut cells, however it's carved and moved, and shut
       expect least_room(world.habitat) >= 100
 
       make_move(edit world, Move.all[rng.below(4)], grip, edit rng)
-      way = (world.boulders[0].outline.center - from).map(shading.round)
+      way = (world.boulders[0].shape.outline.center - from).map(shading.round)
       for edit at in body { at += way }
       for _ in 0..rng.below(20) { world.step() }
       expect world.boulders.size == 1

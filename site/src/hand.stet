@@ -1,6 +1,6 @@
 // The viewer's hand, which turns presses and drags into changes to the world.
 import shading { Vec2 }
-import ./life/boulder { Outline }
+import ./life/shape { Shape }
 import ./life/world { World, leaves_fish_alone }
 
 pub table Tool | label: Str | key: Str | hint: Str {
@@ -19,10 +19,10 @@ pub type Touch = press(Tool, Vec2) | move(Vec2) | release | interrupt | lapse | 
 // that it carries. `lifted` is that stone as it lay, unless it's a new one.
 pub type Hand {
   pub readonly at: Vec2? = none,
-  pub readonly carried: Outline? = none,
+  pub readonly carried: Shape? = none,
   pub readonly followed: Int? = none,
   using: Tool? = none,
-  lifted: Outline? = none,
+  lifted: Shape? = none,
   grip: Vec2 = Vec2.zero(),
   last_sprinkle: Vec2 = Vec2.zero(),
 }
@@ -53,7 +53,7 @@ fn Hand.press(edit self, tool: Tool, at: Vec2, edit world: World) {
     :stone => {
       @lifted = world.lift_stone(at)
       stone = @lifted else world.pick_stone(at)
-      (@carried, @grip) = (stone, stone.center - at)
+      (@carried, @grip) = (stone, stone.outline.center - at)
     }
     :carve => world.carve(at, at)
     :food => @sprinkle(at, 9, edit world)
@@ -64,7 +64,7 @@ fn Hand.press(edit self, tool: Tool, at: Vec2, edit world: World) {
 fn Hand.move(edit self, to: Vec2, edit world: World) {
   if @using == :carve { world.carve(@at else to, to) }
   if @using == :food and (to - @last_sprinkle).length() > 6 { @sprinkle(to, 2, edit world) }
-  if edit @carried is some(stone) { stone.center = to + @grip }
+  if edit @carried is some(stone) { stone = stone.moved_to(to + @grip) }
   @at = to
 }
 
@@ -79,7 +79,7 @@ fn Hand.lapse(edit self, edit world: World) {
   @end_press(if has_room { @carried } else { @lifted }, edit world)
 }
 
-fn Hand.end_press(edit self, take dropped: Outline?, edit world: World) {
+fn Hand.end_press(edit self, take dropped: Shape?, edit world: World) {
   if dropped is some(stone) { world.drop_stone(stone) }
   (@using, @carried, @lifted) = (none, none, none)
 }

@@ -61,21 +61,21 @@ test "carving and food stay when they're interrupted, and go no further" {
 
 // A boulder is known by its lumps.
 fn whereabouts(world: World, lumps: F32) -> Vec2? {
-  world.boulders.first_where(stone => stone.outline.lumps == lumps)?.outline.center
+  world.boulders.first_where(stone => stone.shape.outline.lumps == lumps)?.shape.outline.center
 }
 
 test "however drags end, and however fast they come, no boulder is lost unless it's let go" {
   set_time_limit(10m)
   seed = u16(each(0..12))
   var world = World(seed), hand = Hand(), rng = random.new(seed), let_go = List<F32>()
-  first = world.boulders.map(stone => stone.outline)
+  first = world.boulders.map(stone => stone.shape.outline)
 
   // There are few spots, so that stones often land on boulders, and on others that are sinking.
   spots = [first[0].center, first[1].center, first[3].center, first[5].center, alcove, bedrock]
   for _ in 0..25 {
-    known = world.boulders.map(stone => stone.outline)
+    known = world.boulders.map(stone => stone.shape.outline)
     hand.apply(:press(:stone, spots[rng.below(spots.size)]), edit world)
-    held = copy hand.carried else panic("the Stone tool always takes a stone")
+    held = hand.carried?.outline else panic("the Stone tool always takes a stone")
     hand.apply(:move(spots[rng.below(spots.size)]), edit world)
     run(edit world, rng.below(2) * 30)
     ending: Touch = [Touch.release, :interrupt, :lapse, :press(:follow, hall)][rng.below(4)]
@@ -96,7 +96,7 @@ test "however drags end, and however fast they come, no boulder is lost unless i
 
 test "a boulder that's put back still has its place, though a larger stone has sunk over it" {
   var world = World(1), hand = Hand()
-  (large, small) = (world.boulders[0].outline, world.boulders[1].outline)
+  (large, small) = (world.boulders[0].shape.outline, world.boulders[1].shape.outline)
   lift_small: [Touch] = [:press(:stone, small.center), :move(bedrock)]
   drop_large: [Touch] = [:press(:stone, large.center), :move(small.center), :release]
   for touch in each(drop_large + lift_small, lift_small + [:interrupt] + drop_large) {
@@ -107,5 +107,5 @@ test "a boulder that's put back still has its place, though a larger stone has s
   hand.apply(:interrupt, edit world)
   run(edit world, 120)
   expect whereabouts(world, small.lumps) == small.center
-  expect world.lift_stone(small.center) == small
+  expect world.lift_stone(small.center)?.outline == small
 }

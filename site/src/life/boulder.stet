@@ -1,44 +1,41 @@
 // A boulder, which can be dropped into the water and lifted out again.
-import shading { Vec2, sin, vec2 }
+import shading { Vec2, vec2 }
 import ../rules/cave { Cave }
 import ../rules/fish { has_only_swum }
 import ../rules/grid { Cell, Point }
 import ../rules/habitat { Habitat, have_swum_up_to }
 import ./escape { Escape }
 import ./school { School, keeps_interests, step_seconds }
+import ./shape { Shape }
 import ./space
 
 // A boulder takes at least this long to sink, and waits at most that long for fish to get clear.
 const quickest_seconds: F32 = 0.4
 const longest_seconds: F32 = 5
 
-// A lumpy circle. `lumps` is any number, and chooses the shape.
-pub data Outline { center: Vec2, radius: F32, lumps: F32 }
+fn water_under(shape: Shape, cave: Cave) -> List<Cell> {
+  claim every cell in result { shape.cells().has(cell) }
 
-// This is 0 at the center and 1 on the outline.
-pub fn Outline.reach(self, at: Vec2) -> F32 {
-  offset = at - @center
-  angle = offset.y.atan2(offset.x + 0.0001)
-  bulge = sin(angle * 2 + @lumps) * 0.14 + sin(angle * 3 + @lumps * 7) * 0.08
-  offset.length() / (@radius * (1 + bulge))
-}
-
-fn Outline.water_within(self, cave: Cave) -> List<Cell> {
-  space.cells_within(@radius * 1.3, @center)
-    .filter(cell => not cave.is_rock(cell) and @reach(space.center(cell)) <= 1)
+  shape.cells().filter(cell => not cave.is_rock(cell))
 }
 
 // Which way a sinking stone sweeps a fish, if it does. Those that are safe but near are kept off.
-fn Outline.current_at(self, point: Point, escape: Escape, cave: Cave) -> Vec2? {
-  offset = space.position(point) - @center
+fn current_at(point: Point, shape: Shape, escape: Escape, cave: Cave) -> Vec2? {
+  at = space.position(point)
+  offset = at - shape.outline.center
   outward = offset.normalize() else vec2(1, 0)
   if escape.way_out(point.cell(), outward, cave) is some(way) { return way }
-  if offset.length() <= @radius * 1.3 + 3 { outward } else { none }
+  if offset.length() > shape.outline.extent() + 3 { return none }
+  if not shape.is_carved { return outward }
+
+  // From inside a cut, outward may lead straight back under the stone.
+  away = at - try shape.middles().min_by(middle => (at - middle).length())
+  if away.length() <= 3 { away.normalize() } else { none }
 }
 
 // `bed` has the cells that it may turn to rock, and `cells` those that it has.
 pub type Boulder {
-  pub readonly outline: Outline,
+  pub readonly shape: Shape,
   bed: Set<Cell>,
   cells: List<Cell> = [],
   age: F32 = 0,
@@ -47,13 +44,13 @@ pub type Boulder {
 
 // Its bed is the water that it's dropped on, less what others are still sinking into. So it never
 // takes another's place, even if that one is lifted and has to be put back.
-pub fn Boulder.new(outline: Outline, cave: Cave, others: [Boulder]) -> Boulder {
-  var bed = Set.of(outline.water_within(cave))
+pub fn Boulder.new(take shape: Shape, cave: Cave, others: [Boulder]) -> Boulder {
+  var bed = Set.of(water_under(shape, cave))
   for other in others {
     if other.is_sinking() { bed.remove_all(other.bed) }
   }
 
-  Boulder { outline, bed }
+  Boulder { shape, bed }
 }
 
 pub fn Boulder.has_room(self) -> Bool { not @bed.is_empty() }
@@ -66,7 +63,13 @@ pub fn Boulder.is_gone(self) -> Bool { @cells.is_empty() and not @is_sinking() }
 pub fn Boulder.has_cell(self, cell: Cell) -> Bool { @cells.has(cell) }
 
 pub fn Boulder.is_under(self, at: Vec2) -> Bool {
-  @outline.reach(at) < 1.5 and @cells.any(cell => (space.center(cell) - at).length() < 1.5)
+  @shape.outline.reach(at) < 1.5 and @cells.any(cell => (space.center(cell) - at).length() < 1.5)
+}
+
+spec fn adds_rock_only_in(cells: [Cell], before: Habitat, after: Habitat) -> Bool {
+  every cell: Cell {
+    if after.cave.is_rock(cell) { before.cave.is_rock(cell) or cells.has(cell) }
+  }
 }
 
 // A sinking boulder drives the fish out, and spreads behind them. So it never shuts one into a
@@ -79,19 +82,25 @@ pub fn Boulder.sink(edit self, edit habitat: Habitat, edit school: School) {
 
   claim habitat.cave.has_all_rock_of(old habitat.cave)
 
+  // It fills nothing that has been cut out of it.
+  claim identical(@shape, old @shape) and adds_rock_only_in(@shape.cells(), old habitat, habitat)
+
   @age += step_seconds
-  covered = @outline.water_within(habitat.cave)
+  covered = water_under(@shape, habitat.cave)
   escape = Escape(covered, habitat.cave)
   for index in 0..habitat.fish.size {
     invariant have_swum_up_to(index, old habitat, habitat)
 
-    away = @outline.current_at(habitat.fish[index].at, escape, habitat.cave) else continue
+    away = current_at(habitat.fish[index].at, @shape, escape, habitat.cave) else continue
     school.startle(edit habitat, index, away)
   }
 
   unfilled = covered.filter(cell => @bed.has(cell))
-  reached = unfilled.filter(cell => @outline.reach(space.center(cell)) <= @age / quickest_seconds)
+  reached =
+    unfilled.filter(cell => @shape.outline.reach(space.center(cell)) <= @age / quickest_seconds)
   clear = escape.left_behind(reached, habitat.fish.map(one => one.at.cell()))
+  prove every cell in reached { covered.has(cell) }
+  prove every cell in clear { covered.has(cell) }
   @fill(clear, edit habitat)
   @has_settled = clear.size == unfilled.size or @age >= longest_seconds
 }
@@ -107,6 +116,7 @@ pub fn Boulder.place(edit self, edit habitat: Habitat) {
 fn Boulder.fill(edit self, cells: [Cell], edit habitat: Habitat) {
   claim identical(habitat.fish, old habitat.fish)
   claim habitat.cave.has_all_rock_of(old habitat.cave)
+  claim adds_rock_only_in(cells, old habitat, habitat)
 
   for cell in cells {
     if habitat.fill(cell) { @cells.push(cell) }
@@ -117,7 +127,9 @@ pub fn Boulder.lift(self, edit habitat: Habitat) {
   for cell in @cells { habitat.carve(cell) }
 }
 
-// Lets go of any cells that have been carved away, since another boulder may come to fill them.
-pub fn Boulder.shed_carved(edit self, habitat: Habitat) {
+// What the chisel has passed over is gone for good, even where it lay over other rock or had yet to
+// sink. `path` has the middle of each cut.
+pub fn Boulder.shed_carved(edit self, path: [Vec2], radius: F32, habitat: Habitat) {
+  for at in path { @shape.cut(radius, at) }
   @cells.retain(cell => habitat.cave.is_rock(cell))
 }

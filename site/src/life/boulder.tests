@@ -3,6 +3,7 @@ import random
 import ./food { Food }
 import ./layout
 import ./pool { least_room, middle }
+import ./shape { Outline }
 import ./world { World }
 
 // A cave with rock in all of an outline.
@@ -16,7 +17,7 @@ fn with_stone(cave: Cave, outline: Outline) -> Cave {
 }
 
 fn dropped(center: Vec2, radius: F32, habitat: Habitat) -> Boulder {
-  Boulder(Outline { center, radius, lumps: 0 }, habitat.cave, [])
+  Boulder(Shape(Outline { center, radius, lumps: 0 }), habitat.cave, [])
 }
 
 fn run(edit stone: Boulder, edit habitat: Habitat, edit school: School, seconds: Int) {
@@ -39,7 +40,7 @@ test "a stone that's dropped over a blind tunnel drives the fish out, and fills 
   var stone = dropped(mouth - vec2(2, 0), 9, habitat)
   run(edit stone, edit habitat, edit school, 3)
   expect pool.fish_within(habitat, pool.radius, middle) == 1
-  expect not stone.is_sinking() and habitat.cave == with_stone(before, stone.outline)
+  expect not stone.is_sinking() and habitat.cave == with_stone(before, stone.shape.outline)
 
   stone.lift(edit habitat)
   expect habitat.cave == before
@@ -61,7 +62,7 @@ test "a stone fills its whole outline against a wall, if there's no fish in the 
   before = copy habitat.cave
   var stone = dropped(middle + vec2(pool.radius - 2, 0), 9, habitat)
   run(edit stone, edit habitat, edit school, 1)
-  expect not stone.is_sinking() and habitat.cave == with_stone(before, stone.outline)
+  expect not stone.is_sinking() and habitat.cave == with_stone(before, stone.shape.outline)
 }
 
 // Steps the world until its newest stone has sunk, and returns the longest move of any fish.
@@ -93,18 +94,18 @@ test "wherever a boulder is dropped, it fills its outline and shuts no fish into
     spot = match drop % 3 {
       0 => start.fish_position(rng.below(start.habitat.fish.size))
       1 => space.somewhere_within(edit rng, room.radius, room.center)
-      else => space.somewhere_within(edit rng, 14, lifted.center)
+      else => space.somewhere_within(edit rng, 14, lifted.outline.center)
     }
 
     if before.is_rock(space.nearest_cell(spot)) { continue }
     var world = copy start
-    world.drop_stone(Outline { ..lifted, center: spot })
+    world.drop_stone(lifted.moved_to(spot))
     expect let_sink(edit world) < 0.65
     stone = world.boulders[start.boulders.size]
     expect not stone.is_sinking() and least_room(world.habitat) >= 100
-    expect world.habitat.cave == with_stone(before, stone.outline)
+    expect world.habitat.cave == with_stone(before, stone.shape.outline)
 
-    if space.cells_within(lifted.radius * 1.3 + 2, spot).any(cell => before.is_rock(cell)) {
+    if space.cells_within(lifted.outline.radius * 1.3 + 2, spot).any(cell => before.is_rock(cell)) {
       beside_rock += 1
     } else {
       in_open_water += 1
@@ -125,11 +126,11 @@ test "stones that sink together shut no fish into the gaps between them" {
   for _ in 0..5 {
     center = space.somewhere_within(edit rng, pool.radius, middle)
     outline = Outline { center, radius: space.between(edit rng, 4, 9), lumps: center.x }
-    stones.push(Boulder(outline, habitat.cave, stones))
+    stones.push(Boulder(Shape(outline), habitat.cave, stones))
   }
 
   var expected = copy habitat.cave
-  for stone in stones { expected = with_stone(expected, stone.outline) }
+  for stone in stones { expected = with_stone(expected, stone.shape.outline) }
   while stones.any(stone => stone.is_sinking()) {
     school.step(edit habitat, edit no_food)
     for edit stone in stones {
@@ -151,7 +152,7 @@ test "a stone leaves a small sealed pool to the fish that's in it, and fills it 
   if has_fish { school.release(edit habitat, 1, space.center(pocket[0]), 0) }
 
   var stone = dropped(middle + vec2(pool.radius + 2, 0), 9, habitat)
-  var expected = with_stone(habitat.cave, stone.outline)
+  var expected = with_stone(habitat.cave, stone.shape.outline)
   for cell in pocket { expected.set_rock(cell, not has_fish) }
   run(edit stone, edit habitat, edit school, 6)
   expect not stone.is_sinking() and habitat.cave == expected

@@ -2,7 +2,7 @@
 // the viewer sees them all.
 import random
 import shading { vec2 }
-import ./boulder { Outline }
+import ./shape { Outline, Shape }
 import ./space
 import ./world { World }
 
@@ -13,7 +13,7 @@ fn run(edit world: World, seconds: Int) {
 }
 
 fn lift_from_hall(edit world: World) -> Outline {
-  world.lift_stone(vec2(136, 102)) else panic("the hall has no boulder")
+  world.lift_stone(vec2(136, 102))?.outline else panic("the hall has no boulder")
 }
 
 // Counts the fish that are inside the outlines, once a second.
@@ -94,7 +94,7 @@ test "fresh ghosts of every kind hold at most a third as many fish as open water
   kind = each(Stones.all)
   var rng = random.new(u16(each(0..2) * Stones.all.size + Int(kind)))
   var world = World(u16(rng.below(65536)))
-  var outlines = world.boulders.map(stone => stone.outline)
+  var outlines = world.boulders.map(stone => stone.shape.outline)
   outlines.retain(outline => (outline.radius < 5) == (kind == :small))
   var open_water = copy world
   lift_all(edit open_water, outlines)
@@ -102,8 +102,8 @@ test "fresh ghosts of every kind hold at most a third as many fish as open water
     run(edit open_water, if kind == :dropped { 30 } else { 150 })
     world = copy open_water
     for edit outline in outlines {
-      if kind == :dropped { outline = world.pick_stone(outline.center) }
-      world.drop_stone(outline)
+      if kind == :dropped { outline = world.pick_stone(outline.center).outline }
+      world.drop_stone(Shape(outline))
     }
   }
 

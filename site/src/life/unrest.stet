@@ -2,7 +2,7 @@
 // boulders.
 import random { Rng }
 import shading { Vec2 }
-import ./boulder { Boulder, Outline }
+import ./boulder { Boulder }
 import ./layout
 import ./space
 import ./world { World, leaves_fish_alone }
@@ -43,24 +43,25 @@ pub fn Unrest.advance(edit self, edit world: World, seconds: F32) -> Bool {
 fn Unrest.roll_a_boulder(edit self, edit world: World) -> Bool {
   if world.boulders.is_empty() { return false }
   stone = world.boulders[@rng.below(world.boulders.size)]
-  from = stone.outline
+  from = stone.shape.outline
 
   // It's lifted by its center, so that mustn't be another stone's, or have been carved away.
   if not stone.has_cell(space.nearest_cell(from.center)) { return false }
-  to = space.somewhere_within(edit @rng, longest_roll, from.center)
+  rolled = stone.shape.moved_to(space.somewhere_within(edit @rng, longest_roll, from.center))
+  to = rolled.outline.center
   if not is_open_water(world, to, from.radius + 3) or not can_roll(stone, to, world) {
     return false
   }
 
-  lifted = world.lift_stone(from.center) else panic("the boulder has rock at its center")
-  world.drop_stone(Outline { ..lifted, center: to })
+  _ = world.lift_stone(from.center) else panic("the boulder has rock at its center")
+  world.drop_stone(rolled)
   true
 }
 
 // Whether there's no rock but the boulder's own on a line from its center.
 fn can_roll(stone: Boulder, to: Vec2, world: World) -> Bool {
   for k in 0..=longest_roll {
-    near = space.cells_within(1.5, stone.outline.center.mix(to, F32(k) / F32(longest_roll)))
+    near = space.cells_within(1.5, stone.shape.outline.center.mix(to, F32(k) / F32(longest_roll)))
     if near.any(cell => world.habitat.cave.is_rock(cell) and not stone.has_cell(cell)) {
       return false
     }

@@ -1,9 +1,10 @@
 import shading { vec2 }
+import ./shape { Outline, Shape }
 
 test "a cave that's left alone drips food and moves a boulder, but a busy one doesn't" {
   is_busy = each(false, true)
   var world = World(1), unrest = Unrest(1), tremors = 0
-  before = world.boulders.map(stone => stone.outline)
+  before = world.boulders.map(stone => stone.shape.outline)
   for _ in 0..600 {
     if is_busy { unrest.postpone() }
     if unrest.advance(edit world, 0.1) { tremors += 1 }
@@ -12,7 +13,7 @@ test "a cave that's left alone drips food and moves a boulder, but a busy one do
   expect tremors == (if is_busy { 0 } else { 1 })
   expect world.food.crumbs.is_empty() == is_busy
   expect world.boulders.size == before.size
-  expect world.boulders.count(stone => not before.has(stone.outline)) == tremors
+  expect world.boulders.count(stone => not before.has(stone.shape.outline)) == tremors
 }
 
 fn let_sink(edit world: World) {
@@ -22,7 +23,7 @@ fn let_sink(edit world: World) {
 // Waits for a tremor, and returns the boulder that it has moved.
 fn shake(edit unrest: Unrest, edit world: World) -> Outline {
   while not unrest.advance(edit world, 60) {}
-  world.boulders[world.boulders.size - 1].outline
+  world.boulders[world.boulders.size - 1].shape.outline
 }
 
 fn has_room(world: World, stone: Outline) -> Bool {
@@ -32,8 +33,8 @@ fn has_room(world: World, stone: Outline) -> Bool {
 
 test "a tremor doesn't roll a large boulder to a spot that only has room for a small one on it" {
   var start = World(1)
-  large = start.boulders[0].outline
-  start.drop_stone(Outline { center: large.center + vec2(6, 0), radius: 4.5, lumps: 0 })
+  large = start.boulders[0].shape.outline
+  start.drop_stone(Shape(Outline { center: large.center + vec2(6, 0), radius: 4.5, lumps: 0 }))
   let_sink(edit start)
   for seed in 0..100 {
     var world = copy start, unrest = Unrest(u16(seed))
@@ -45,8 +46,8 @@ test "a tremor doesn't roll a large boulder to a spot that only has room for a s
 test "a tremor doesn't roll a boulder into a sealed grotto" {
   var start = World(1)
   grotto = layout.grottoes[0]
-  for stone in copy start.boulders { _ = start.lift_stone(stone.outline.center) }
-  start.drop_stone(Outline { center: grotto.center + vec2(0, 42), radius: 4.5, lumps: 0 })
+  for stone in copy start.boulders { _ = start.lift_stone(stone.shape.outline.center) }
+  start.drop_stone(Shape(Outline { center: grotto.center + vec2(0, 42), radius: 4.5, lumps: 0 }))
   let_sink(edit start)
   for seed in 0..300 {
     var world = copy start, unrest = Unrest(u16(seed))
@@ -58,14 +59,16 @@ test "each tremor rolls one boulder, through water, to where it has room" {
   seed = u16(each(0..6))
   var world = World(seed), unrest = Unrest(seed), rng = random.new(seed)
   for stone in copy world.boulders {
-    world.drop_stone(world.pick_stone(space.somewhere_within(edit rng, 9, stone.outline.center)))
+    world.drop_stone(
+      world.pick_stone(space.somewhere_within(edit rng, 9, stone.shape.outline.center))
+    )
   }
 
   for _ in 0..20 {
     let_sink(edit world)
-    before = world.boulders.map(stone => stone.outline)
+    before = world.boulders.map(stone => stone.shape.outline)
     moved = shake(edit unrest, edit world)
-    [was] = before.filter(one => not world.boulders.any(stone => stone.outline == one)) else {
+    [was] = before.filter(one => not world.boulders.any(stone => stone.shape.outline == one)) else {
       panic("a tremor has to move just one boulder")
     }
 

@@ -6,10 +6,11 @@ import shading { Vec2, direction }
 import ../rules/fish { can_swim, has_come_from, has_only_swum, is_clear_stride }
 import ../rules/grid { Cell }
 import ../rules/habitat { Habitat }
-import ./boulder { Boulder, Outline }
+import ./boulder { Boulder }
 import ./food { Food }
 import ./layout { Chamber }
 import ./school { School, heeds_rightly, remembers_rightly, step_seconds }
+import ./shape { Outline, Shape }
 import ./space
 
 part proofs/world
@@ -61,8 +62,9 @@ fn World.furnish(edit self, room: Chamber) {
   if room.radius < 25 { return }
   side = direction(space.between(edit @rng, 0, tau)) * room.radius
   for (offset, size) in [(F32(0.08), F32(0.25)), (-0.62, 0.13)] {
-    outline = Outline { ..@pick_stone(room.center + side * offset), radius: room.radius * size }
-    var stone = Boulder(outline, @habitat.cave, @boulders)
+    picked = @pick_stone(room.center + side * offset).outline
+    var stone =
+      Boulder(Shape(Outline { ..picked, radius: room.radius * size }), @habitat.cave, @boulders)
     stone.place(edit @habitat)
     @boulders.push(stone)
   }
@@ -132,22 +134,20 @@ pub fn World.carve(edit self, from: Vec2, to: Vec2) {
   claim leaves_fish_alone(old self, self)
 
   strokes = ((to - from).length() / 2).to_int_clamped(1, 1000)
-  for k in 0..=strokes {
-    for cell in space.cells_within(chisel_radius, from.mix(to, F32(k) / F32(strokes))) {
+  path = List.filled_by(strokes + 1, k => from.mix(to, F32(k) / F32(strokes)))
+  for at in path {
+    for cell in space.cells_within(chisel_radius, at) {
       if layout.can_dig(cell) { @habitat.carve(cell) }
     }
   }
 
-  for edit stone in @boulders { stone.shed_carved(@habitat) }
+  for edit stone in @boulders { stone.shed_carved(path, chisel_radius, @habitat) }
 }
 
 // A new stone, which isn't in the water yet.
-pub fn World.pick_stone(edit self, center: Vec2) -> Outline {
-  Outline {
-    center,
-    radius: space.between(edit @rng, 4.5, 8),
-    lumps: space.between(edit @rng, 0, tau),
-  }
+pub fn World.pick_stone(edit self, center: Vec2) -> Shape {
+  radius = space.between(edit @rng, 4.5, 8)
+  Shape(Outline { center, radius, lumps: space.between(edit @rng, 0, tau) })
 }
 
 // The position in `boulders` of the one that's at this point, or else of one that's just beside it.
@@ -157,19 +157,19 @@ pub fn World.find_stone(self, at: Vec2) -> Size? {
 }
 
 // Takes the boulder that's here out of the water, if there is one.
-pub fn World.lift_stone(edit self, at: Vec2) -> Outline? {
+pub fn World.lift_stone(edit self, at: Vec2) -> Shape? {
   stone = @boulders.remove(try @find_stone(at))
   stone.lift(edit @habitat)
-  stone.outline
+  stone.shape
 }
 
-pub fn World.has_room_for(self, outline: Outline) -> Bool {
-  Boulder(outline, @habitat.cave, @boulders).has_room()
+pub fn World.has_room_for(self, shape: Shape) -> Bool {
+  Boulder(shape, @habitat.cave, @boulders).has_room()
 }
 
-pub fn World.drop_stone(edit self, outline: Outline) {
-  @boulders.push(Boulder(outline, @habitat.cave, @boulders))
-  @splash(outline.center, outline.radius * 5)
+pub fn World.drop_stone(edit self, shape: Shape) {
+  @boulders.push(Boulder(shape, @habitat.cave, @boulders))
+  @splash(shape.outline.center, shape.outline.radius * 5)
 }
 
 pub fn World.drop_food(edit self, at: Vec2, crumbs: Int) {

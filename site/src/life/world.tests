@@ -22,7 +22,7 @@ test "a stone that's dropped on a crowd drives it off, and can be lifted out aga
 
   (before, spot) = (copy world.habitat.cave, vec2(122, 31))
   expect fish_within(world.habitat, 6, spot) > 10
-  world.drop_stone(Outline { ..stone, center: spot })
+  world.drop_stone(stone.moved_to(spot))
   run(edit world, 2)
   expect space.cells_within(6, spot).all(cell => world.habitat.cave.is_rock(cell))
 
@@ -42,7 +42,7 @@ test "lifting a stone that leans on a wall leaves the wall whole" {
 
 test "of two stones that touch, the one that's pressed is the one that's lifted" {
   var world = World(1)
-  older = world.boulders[0].outline
+  older = world.boulders[0].shape.outline
   var spot = copy older.center
   while is_rock(world, spot) { spot.x += 0.25 }
   before = copy world.habitat.cave
@@ -53,7 +53,7 @@ test "of two stones that touch, the one that's pressed is the one that's lifted"
   expect world.lift_stone(spot) == newer and world.habitat.cave == before
 
   // A press just beside a stone still finds it.
-  expect world.lift_stone(spot) == older
+  expect world.lift_stone(spot)?.outline == older
 }
 
 test "carving opens a passage that no fish knows of yet, and leaves the cave's rim" {
@@ -67,7 +67,7 @@ test "carving opens a passage that no fish knows of yet, and leaves the cave's r
 test "a boulder that's carved away is gone" {
   var world = World(1)
   count = world.boulders.size
-  center = world.boulders[1].outline.center
+  center = world.boulders[1].shape.outline.center
   for y in [F32(-2), 2] { world.carve(center + vec2(-3, y), center + vec2(3, y)) }
   world.step()
   expect world.boulders.size == count - 1
@@ -99,7 +99,7 @@ test "cruising fish keep out of a boulder's ghost, until they've learned that it
   set_time_limit(5m)
   var world = World(1)
   run(edit world, 90)
-  stone = world.lift_stone(hall) else panic("the hall has no boulder")
+  stone = world.lift_stone(hall)?.outline else panic("the hall has no boulder")
   at_first = count_cruisers(edit world, stone)
   run(edit world, 90)
   expect count_cruisers(edit world, stone) > at_first * 2

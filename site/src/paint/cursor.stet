@@ -3,7 +3,7 @@ import gpu
 import graphics { RenderPass }
 import shading { Quad, Rgba, Vec2, black, mix, rgb, saturate, smoothstep, vec2 }
 import ../hand { Hand, Tool }
-import ../life/boulder { Outline }
+import ../life/shape { Outline }
 import ../rules/fish { sensing_range }
 import ../life/world { World, chisel_radius }
 import ./patterns { shard_at }
@@ -19,11 +19,11 @@ pub fn draw(edit pass: RenderPass, hand: Hand, tool: Tool, world: World, scene: 
 
   at = hand.at else return
   if hand.carried is some(carried) {
-    draw_lifted(edit pass, carried, scene)
+    draw_lifted(edit pass, carried.outline, scene)
   } else if tool == :carve {
     draw_ring(edit pass, at, chisel_radius, scene)
   } else if tool == :stone and world.find_stone(at) is some(index) {
-    draw_outline(edit pass, world.boulders[index].outline, scene)
+    draw_outline(edit pass, world.boulders[index].shape.outline, scene)
   }
 }
 

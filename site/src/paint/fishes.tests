@@ -1,7 +1,7 @@
 test "bow waves are shown for fish that inspect or check, or else for the followed one alone" {
   var world = World(1)
   for _ in 0..5 * 60 { world.step() }
-  _ = world.lift_stone(world.boulders[0].outline.center)
+  _ = world.lift_stone(world.boulders[0].shape.outline.center)
   for _ in 0..60 { world.step() }
   minds = world.school.minds
   expect minds.any(mind => mind.curiosity > 0.5) and minds.any(mind => mind.doubt > 0)
