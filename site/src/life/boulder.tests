@@ -157,3 +157,42 @@ test "a stone leaves a small sealed pool to the fish that's in it, and fills it 
   run(edit stone, edit habitat, edit school, 6)
   expect not stone.is_sinking() and habitat.cave == expected
 }
+
+test "a stone that plugs a long crevice waits for the fish to leave, and isn't lost" {
+  var habitat = pool.dig(), school = School(u16(each(0..4)))
+  mouth = middle + vec2(pool.radius + 0.5, 0.5)
+
+  // It's a cell wide, winds up and down, and is nearly too long to be a crevice.
+  var end = copy mouth
+  for k in 0..96 {
+    way = [vec2(1, 0), vec2(0, 1), vec2(1, 0), vec2(0, -1)][k / 2 % 4]
+    habitat.carve(space.nearest_cell(end))
+    end += way
+  }
+
+  habitat.carve(space.nearest_cell(end))
+  school.release(edit habitat, 30, end, 0)
+  var stone = dropped(mouth + vec2(4, 0), 4, habitat)
+  run(edit stone, edit habitat, edit school, 6)
+  expect not stone.is_sinking() and not stone.is_gone() and least_room(habitat) >= 100
+}
+
+test "a thin ring isn't lost while a stone that's sinking in its hollow drives fish under it" {
+  set_time_limit(5m)
+  var habitat = pool.dig(), school = School(u16(each(0..3))), no_food = Food()
+  school.release(edit habitat, 150, middle, 12)
+  var ring = Shape(Outline { center: middle, radius: 9, lumps: 0 })
+  ring.cut(each(F32(5), 6, 7, 8, 9), middle)
+  var stones: List<Boulder> = [Boulder(ring, habitat.cave, [])]
+  inner = Shape(Outline { center: middle, radius: each(F32(4.5), 6, 8), lumps: 0 })
+  stones.push(Boulder(inner, habitat.cave, stones))
+  for _ in 0..12 * 60 {
+    school.step(edit habitat, edit no_food)
+    for edit stone in stones {
+      if stone.is_sinking() { stone.sink(edit habitat, edit school) }
+    }
+  }
+
+  expect least_room(habitat) >= 100 and not stones[0].is_sinking()
+  expect Set.of(stones[0].cells).same_as(Set.of(ring.cells()))
+}
