@@ -555,6 +555,27 @@ test "a boulder is outlined while it can be picked up, and a new stone is a trac
   expect felt.count(is_wall) > 20 and not felt.any(is_water)
 }
 
+test "a carved boulder is outlined and carried in its carved shape" {
+  set_time_limit(12m)
+  tab = open()
+  tab.click("Carve")
+  drag(tab, hall - vec2(0, 20), hall + vec2(0, 20))
+  tab.click("Stone")
+
+  // The slot runs from 131 to 141, and takes the whole of the boulder's middle.
+  right = hall + vec2(5, 0)
+  point_at(tab, right + vec2(2, 0))
+  watch(tab, 0s)
+  expect colors_along(tab, right - vec2(2, 0), right).any(is_chalk)
+  expect not colors_along(tab, hall - vec2(0, 14), hall + vec2(0, 14)).any(is_chalk)
+
+  tab.pointer_down()
+  point_at(tab, bedrock + vec2(7, 0))
+  watch(tab, 0s)
+  expect colors_within(tab, 1.5, bedrock + vec2(7, 0)).count(is_wall) > 15
+  expect not colors_within(tab, 4, bedrock).any(is_wall)
+}
+
 fn slide_finger(tab: BrowserTab, from: Vec2, to: Vec2) {
   (start, end) = (on_screen(from), on_screen(to))
   tab.finger_down(css("canvas"), start.0, start.1)
