@@ -16,6 +16,9 @@ pub fn Outline.reach(self, at: Vec2) -> F32 {
 // No part of it is further than this from the center.
 pub fn Outline.extent(self) -> F32 { @radius * 1.3 }
 
+// The same, in whole cells.
+pub fn Outline.span(self) -> Int { @extent().to_int_clamped() + 1 }
+
 // One cell of a shape, counted from the cell that has the outline's center.
 pub data Block { across: Int, down: Int }
 
@@ -31,7 +34,7 @@ pub type Shape {
 }
 
 pub fn Shape.new(outline: Outline) -> Shape {
-  span = outline.extent().to_int_clamped() + 1
+  span = outline.span()
   var blocks = List<Block>()
   for down in -span..=span {
     for across in -span..=span {

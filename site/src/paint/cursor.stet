@@ -8,6 +8,7 @@ import ../rules/fish { sensing_range }
 import ../life/world { World, chisel_radius }
 import ./patterns { shard_at }
 import ./scene { Scene }
+import ./stencil { Stencil }
 
 const chalk = rgb(0.9, 0.82, 0.62)
 const dry_stone = rgb(0.5, 0.3, 0.16)
@@ -19,11 +20,11 @@ pub fn draw(edit pass: RenderPass, hand: Hand, tool: Tool, world: World, scene: 
 
   at = hand.at else return
   if hand.carried is some(carried) {
-    draw_lifted(edit pass, carried.outline, scene)
+    draw_lifted(edit pass, Stencil(carried), scene)
   } else if tool == :carve {
     draw_ring(edit pass, at, chisel_radius, scene)
   } else if tool == :stone and world.find_stone(at) is some(index) {
-    draw_outline(edit pass, world.boulders[index].shape.outline, scene)
+    draw_outline(edit pass, Stencil(world.boulders[index].shape), scene)
   }
 }
 
@@ -36,14 +37,14 @@ fn draw_ring(edit pass: RenderPass, at: Vec2, radius: F32, scene: Scene) {
   )
 }
 
-fn draw_outline(edit pass: RenderPass, outline: Outline, scene: Scene) {
-  pass.draw_quads(gpu.Buffer.of([outline]), :alpha, quad_around, (pixel, stone) => {
-    line((stone.reach(pixel.position_2d()) - 1) * stone.radius - 0.7, scene)
+fn draw_outline(edit pass: RenderPass, stone: Stencil, scene: Scene) {
+  pass.draw_quads(gpu.Buffer.of([stone.outline]), :alpha, quad_around, (pixel, _) => {
+    line((stone.reach(pixel.position_2d()) - 1) * stone.outline.radius - 0.7, scene)
   })
 }
 
-fn draw_lifted(edit pass: RenderPass, outline: Outline, scene: Scene) {
-  pass.draw_quads(gpu.Buffer.of([outline]), :alpha, quad_around, (pixel, stone) => {
+fn draw_lifted(edit pass: RenderPass, stone: Stencil, scene: Scene) {
+  pass.draw_quads(gpu.Buffer.of([stone.outline]), :alpha, quad_around, (pixel, _) => {
     lifted(pixel.position_2d(), stone, scene)
   })
 }
@@ -55,12 +56,12 @@ fn line(distance: F32, scene: Scene) -> Rgba {
 }
 
 // A stone that's held above the water, with its shadow below it.
-fn lifted(at: Vec2, stone: Outline, scene: Scene) -> Rgba {
-  shard = shard_at(at - stone.center)
-  facing = saturate(0.6 - shard.center.dot(vec2(0.3, 0.45)) / stone.radius)
+fn lifted(at: Vec2, stone: Stencil, scene: Scene) -> Rgba {
+  shard = shard_at(at - stone.outline.center)
+  facing = saturate(0.6 - shard.center.dot(vec2(0.3, 0.45)) / stone.outline.radius)
   crack = smoothstep(0.02, 0.14 + scene.pixel, shard.inset)
   color = dry_stone * ((0.12 + facing) * mix(0.7, 1.1, shard.luck.x) * mix(0.25, 1, crack))
-  cover = smoothstep(0, scene.pixel, (1 - stone.reach(at)) * stone.radius)
+  cover = smoothstep(0, scene.pixel, (1 - stone.reach(at)) * stone.outline.radius)
   shadow = smoothstep(1.3, 0.8, stone.reach(at - vec2(1.4, 2.2))) * 0.8
   black.mix(color, cover).with_alpha(max(cover, shadow))
 }
