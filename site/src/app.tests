@@ -729,3 +729,34 @@ test "a followed fish pushes a bow wave, over a patchwork that has a seam every 
 
   expect has_pair
 }
+
+// How many pixels right of the window's middle the chisel's ring is centered, and how wide it is.
+fn measure_ring(tab: BrowserTab) -> (Int, Int) {
+  watch(tab, 1s)
+  chalk = List
+    .filled_by(240, k => Int(k) - 70)
+    .filter(x => is_chalk(pixel_at(tab, vec2(480 + F32(x), 300))))
+  (left, right) = (chalk.first() else panic("there's no ring"), chalk[chalk.size - 1])
+  ((left + right) / 2, right - left)
+}
+
+test "after Zoom in an arrow pans by a tenth of the window, and after Carve 0 shows it all" {
+  set_time_limit(12m)
+  tab = open()
+  tab.press("2")
+  wait(200ms)
+  for _ in 0..2 { tab.click("Zoom in") }
+
+  // The ring stays where it is in the cave, until the pointer moves.
+  tab.point_at(css("canvas"), 480, 300)
+  tab.press("left")
+  (shift, width) = measure_ring(tab)
+  expect (shift - 96).abs() <= 2 and (width - 107).abs() <= 3
+
+  tab.click("Carve")
+  tab.press("0")
+  wait(1s)
+  tab.point_at(css("canvas"), 480, 300)
+  expect (measure_ring(tab).1 - 27).abs() <= 3
+  expect tab.attribute("Carve", "aria-pressed") == "true"
+}
