@@ -1,7 +1,7 @@
 // These open the page in a browser that has a GPU, and look at the picture. Positions are in cells.
 import math
 import shading { Vec2 }
-import test_tabs { BrowserTab, css, open_blank_tab, wait }
+import test_tabs { BrowserTab, becomes_true, css, open_blank_tab, wait }
 import ./hand { Tool }
 import ./life/layout { chambers, grottoes }
 
@@ -759,4 +759,66 @@ test "after Zoom in an arrow pans by a tenth of the window, and after Carve 0 sh
   tab.point_at(css("canvas"), 480, 300)
   expect (measure_ring(tab).1 - 27).abs() <= 3
   expect tab.attribute("Carve", "aria-pressed") == "true"
+}
+
+// How many presses of a key take the zoom as far as that button can.
+fn presses_to_limit(tab: BrowserTab, key: Str, button: Str) -> Int {
+  for presses in 0..20 {
+    if tab.is_disabled(button) { return presses }
+    tab.press(key)
+  }
+
+  panic("{key} doesn't zoom")
+}
+
+// Uses each of the keys that zoom, and ends with the whole cave showing.
+fn try_zoom_keys(tab: BrowserTab) -> (Int, Int) {
+  tab.press("+")
+  tab.press("0")
+  expect tab.is_disabled("Zoom out")
+  (presses_to_limit(tab, "+", "Zoom in"), presses_to_limit(tab, "-", "Zoom out"))
+}
+
+test "each of the camera's keys acts once, whichever button has the focus" {
+  set_time_limit(20m)
+  tab = open()
+  wait(200ms)
+  unfocused = try_zoom_keys(tab)
+  expect unfocused.0 > 2 and unfocused.1 > 2
+  buttons = ["Zoom in", "Zoom out", "Show all", "Stone", "Carve", "Food", "Follow"]
+  expect tab.count(css("button")) == buttons.size
+  for button in buttons {
+    tab.press("+")
+    tab.click(button)
+    expect try_zoom_keys(tab) == unfocused
+
+    for key in ["2", "+", "+"] { tab.press(key) }
+    tab.focus(button)
+    wait(1s)
+    tab.point_at(css("canvas"), 480, 300)
+    for key in ["left", "up", "left", "down", "right"] { tab.press(key) }
+    expect tab.is_focused(button) and (measure_ring(tab).0 - 96).abs() <= 2
+    tab.press("0")
+  }
+
+  expect becomes_true(60s, () => tab.is_visible("A tremor has moved a boulder."))
+  tab.focus(css(".toast button"))
+  expect try_zoom_keys(tab) == unfocused
+}
+
+test "Tab, Enter and Space work the buttons" {
+  set_time_limit(5m)
+  tab = open()
+  wait(200ms)
+  tab.click("Stone")
+  for (key, button) in [("enter", "Carve"), ("space", "Food")] {
+    tab.press("tab")
+    tab.press(key)
+    expect tab.attribute(button, "aria-pressed") == "true"
+  }
+
+  tab.press_in("Zoom in", "enter")
+  expect tab.is_enabled("Zoom out")
+  tab.press_in("Zoom out", "space")
+  expect tab.is_disabled("Zoom out")
 }
