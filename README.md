@@ -63,7 +63,7 @@ A fish moves in *strides*, each of which is under a cell across and under a cell
 - What the chisel passes over inside a boulder's outline is gone from it for good, whether it's then pressed, dragged, put back or rolled. A part that only lay over other rock comes along. The pieces move as one, by whole cells. A press well inside a cut is a press on water, and a hollow of under 100 cells is a crevice like any other.
 - A tremor rolls one boulder, through water, to where it has room. It passes over one whose center is cut out.
 - Past 400 crumbs, each new one replaces the oldest, and every scent still leads to the crumb that gave it.
-- Carving, food, the camera and the tools, by pointer and by keyboard. The cave keeps still while a tool is held.
+- Carving, food, the camera and the tools, by pointer and by keyboard. The camera's keys act once, whichever button has the focus. The cave keeps still while a tool is held.
 - If the GPU is lost, the world waits, and comes back with its ghosts whole. Meanwhile you can let go of a tool or a fish, but can't start any work.
 - The picture. Tests look in it for fish, water, walls, ghosts, lifted stones, food, splashes, trails, crystals, the lantern, a bow wave, a patchwork's seams, a new stone's tracing, the outline of a boulder under the pointer and a carved one's shape, there and in the hand, and read the page's text.
 - The key to the colors is whole and uncovered in windows from 320 to 1,280 pixels wide, and has light words on a solid, dark backing.

@@ -17,8 +17,10 @@ var has_keyboard = false
 pub fn press_key(event: KeyEvent) {
   @has_keyboard = true
   if @listener.press(event, commands) is some(tool) { controls.choose(tool) }
-  window = controls.wanted.window
-  if gestures.key(event, window.x, window.y) is some(motion) { controls.move_camera(motion) }
+
+  // No button has a use for the camera's keys, so they're the page's wherever the focus is.
+  (key, window) = (KeyEvent { ..event, target_is_self: true }, controls.wanted.window)
+  if gestures.key(key, window.x, window.y) is some(motion) { controls.move_camera(motion) }
   if event.ctrl or event.meta or event.alt { return }
   match event.key.lower_ascii() {
     "w" => controls.nudge(vec2(0, -1))
