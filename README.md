@@ -66,7 +66,7 @@ A fish moves in *strides*, each of which is under a cell across and under a cell
 - Carving, food, the camera and the tools, by pointer and by keyboard. The camera's keys act once, whichever button has the focus. The cave keeps still while a tool is held.
 - If the GPU is lost, the world waits, and comes back with its ghosts whole. Meanwhile you can let go of a tool or a fish, but can't start any work.
 - The picture. Tests look in it for fish, water, walls, ghosts, lifted stones, food, splashes, trails, crystals, the lantern, a bow wave, a patchwork's seams, a new stone's tracing, the outline of a boulder under the pointer and a carved one's shape, there and in the hand, and read the page's text.
-- The key to the colors is whole and uncovered in windows from 320 to 1,280 pixels wide, and has light words on a solid, dark backing.
+- The key to the colors is whole and uncovered in windows from 320 to 1,280 pixels wide, and has light words on a solid, dark backing. So have the subtitle, the report, the hint and the line about the keys. All stand out by 7 to 1 or more, going by the style sheet's colors, and let the pointer through.
 
 A fish that finds rock gone stops short and edges back as it inspects, and keeps clear of that spot for 12 to 35 seconds before it goes back and ventures in. It noses up to a new stone, and then keeps clear for 50. The smell of food overcomes both. Other fish feel only the water that it moves.
 

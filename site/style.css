@@ -16,7 +16,8 @@ header p, .legend { margin: 0; font-size: 0.8125rem; }
 .readings { display: grid; gap: 0.4rem; justify-items: end; }
 .report { font-variant-numeric: tabular-nums; }
 
-/* The key has a solid backing, since lit rock or pale fish may be behind it. */
+/* Words have a solid backing, since lit rock or pale fish may be behind them. */
+.caption { padding: 0.15em 0.5em; -webkit-box-decoration-break: clone; box-decoration-break: clone; border-radius: 0.5em; background: #0a101e; color: #dfe6ef; text-shadow: none; }
 .legend { display: flex; flex-wrap: wrap; gap: 0 0.9rem; padding: 0.2rem 0.7rem; list-style: none; border: 1px solid #ffffff1c; border-radius: 0.9rem; background: #0a101e; color: #dfe6ef; text-shadow: none; }
 .legend li::before { content: ""; display: inline-block; width: 0.5em; height: 0.5em; margin: 0 0.45em 0.1em 0; border-radius: 50%; background: var(--dot); box-shadow: 0 0 6px var(--dot); }
 .violet { --dot: #a981f0; }

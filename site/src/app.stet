@@ -8,6 +8,7 @@ import extra/zoomable/buttons
 import widgets/toasts
 import widgets/tooltips
 import ./camera { closest_zoom }
+import ./caption { Caption }
 import ./controls
 import ./game { Game }
 import ./paint/picture
@@ -98,10 +99,10 @@ view Heading() {
   <header>
     <hgroup>
       <h1>"The Remembered Cave"</h1>
-      <p>"The fish are blind. You see what they remember."</p>
+      <p><Caption text="The fish are blind. You see what they remember."/></p>
     </hgroup>
     <div class="readings">
-      <p class="report">{@status}</p>
+      <p class="report"><Caption text={@status}/></p>
       <ul class="legend">
         <li class="violet">"ghost of a rock"</li>
         <li class="gold">"inspecting a change"</li>

@@ -95,3 +95,27 @@ test "every line of words over the cave stands out as well as the key does" with
   expect lines.size == 4 and tab.texts(css("p > .caption")) == lines
   expect contrast_of("caption") >= contrast_of("legend")
 }
+
+test "the words hide little more than they need, and a press on them reaches the cave"
+    with test_tabs {
+  set_time_limit(5m)
+  (width, height) = each((960, 600), (390, 780))
+  tab = open(width, height)
+  tab.press("1")
+  for index, box in tab.bounding_boxes(css(".caption")) {
+    // A letter needs some 7 pixels by 20. On a phone, a caption may take two lines.
+    letters = F64(tab.texts(css(".caption"))[index].char_count())
+    expect box.width <= letters * 7.5 + 16 and box.height <= (if width < 560 { 44 } else { 24 })
+
+    // This fails if anything but the canvas would take the pointer.
+    tab.point_at(css("canvas"), box.x + box.width / 2, box.y + box.height / 2)
+  }
+
+  tab.press("4")
+  hint = tab.bounding_box(css(".hint"))
+  tab.point_at(css("canvas"), hint.x + hint.width / 2, hint.y + hint.height / 2)
+  tab.pointer_down()
+  tab.pointer_up()
+  wait(500ms)
+  expect tab.has_text(css(".report"), "This fish")
+}

@@ -3,6 +3,7 @@ import icons { Icon }
 import shading { vec2 }
 import extra/gestures
 import widgets/shortcuts { Command }
+import ./caption { Caption }
 import ./controls
 import ./hand { Tool }
 
@@ -45,9 +46,9 @@ table icon_of(tool: Tool) -> icons.Drawing {
 
 pub view Toolbar() {
   <footer>
-    <p class="hint">{controls.tool.hint}</p>
+    <p class="hint"><Caption text={controls.tool.hint}/></p>
     if @has_keyboard {
-      <p class="keys">"W, A, S and D move the lantern. Hold E to use the tool."</p>
+      <p class="keys"><Caption text="W, A, S and D move the lantern. Hold E to use the tool."/></p>
     }
     <div class="tools" role="group" aria-label="Tools">
       for tool in Tool.all {
