@@ -53,7 +53,8 @@ A fish moves in *strides*, each of which is under a cell across and under a cell
 - While one stone sinks, no fish moves more than two thirds of a cell in a step.
 - Fish swerve well ahead of a remembered rock, swim faster in water that they know, and inspect changes.
 - No fish stays pinned against rock, in pools of drawn rubble. Very rarely, one dithers in a corner for a minute.
-- A fresh ghost is a hole in the shoal. If its boulder stood for 30 seconds or more, then over its first ten seconds it holds, on average, at most a third as many fish as open water, unless there's food in or beside it. It then fills, and dissolves unaided within some five minutes. By then under a fifth of the votes for it are left, for the hall's boulder and for a pillar in a pool. A small boulder's can be slower: of 144 ghosts that were measured by hand, two still had 23% and 30%.
+- A fresh ghost is a hole in the shoal. If its boulder stood for 30 seconds or more, then over its first ten seconds it holds, on average, at most a third as many fish as open water, unless there's food in or beside it. It then fills, and dissolves unaided within some five minutes. By then under a fifth of the votes for it are left, for the hall's boulder and for a pillar in a pool.
+- Every ghost dissolves. That of each boulder that a cave begins with, however small, has under a fifth of its votes left ten minutes after it's lifted. That's tested for all twelve in two caves.
 - A lone fish swims just as if the rock still stood, until it senses that it has gone.
 - The chambers are joined and the grottoes sealed, in a sample of 24 caves. A run by hand found the same of all 65,536, though 3% also have a stray pocket of sealed water.
 - A grotto's crystals show only while the memory that's painted, the shoal's or the followed fish's, holds some of the water that the grotto began with. Until then its lining is plain rock, even beside a passage that you've carved.

@@ -2,6 +2,7 @@
 // the viewer sees them all.
 import random
 import shading { vec2 }
+import ../rules/grid { Cell }
 import ./shape { Outline, Shape }
 import ./space
 import ./world { World }
@@ -29,11 +30,11 @@ fn count_fish(edit world: World, outlines: [Outline], seconds: Int) -> List<Int>
   counts
 }
 
-fn rock_votes(world: World, outline: Outline) -> Int {
-  space.cells_within(outline.radius * 1.3, outline.center)
-    .filter(cell => outline.reach(space.center(cell)) <= 1)
-    .sum(cell => Int(world.habitat.tally.rock_votes(cell)))
+fn votes_in(world: World, cells: [Cell]) -> Int {
+  cells.sum(cell => Int(world.habitat.tally.rock_votes(cell)))
 }
+
+fn rock_votes(world: World, outline: Outline) -> Int { votes_in(world, Shape(outline).cells()) }
 
 fn inspectors_at_rim(world: World, outline: Outline) -> Int {
   var count = 0
@@ -70,6 +71,21 @@ test "an old boulder's ghost is a hole with inspectors at its rim, and fills as 
   run(edit world, 270)
   expect rock_votes(world, ghost) * 5 < believed
   expect count_fish(edit world, [ghost], 20).sum() >= 20 * 20
+}
+
+test "the ghost of every boulder that a cave begins with is under a fifth after ten minutes" {
+  set_time_limit(30m)
+  var world = World(each(2, 6))
+  run(edit world, 120)
+
+  // An outline can take in some of a wall, which is no ghost.
+  ghosts = world.boulders.map(stone => stone.shape.cells().filter(cell => stone.has_cell(cell)))
+  believed = ghosts.map(cells => votes_in(world, cells))
+  lift_all(edit world, world.boulders.map(stone => stone.shape.outline))
+  expect ghosts.size == 12 and world.boulders.is_empty()
+
+  run(edit world, 600)
+  for index, cells in ghosts { expect votes_in(world, cells) * 5 < believed[index] }
 }
 
 test "a boulder that no fish has felt leaves no hole" {
