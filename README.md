@@ -4,14 +4,7 @@ Some 2,300 blind fish learn a flooded cave by the pressure of their own swimming
 
     stet run     # serves it at http://127.0.0.1:8080, for a browser that has WebGPU
     stet prove
-    stet test    # takes about a quarter of an hour, as the page's tests draw with a software GPU
-
-## Questions for the owner
-
-The spec doesn't settle these.
-
-- **Should rock block a fish's sense?** Today a fish learns every cell within 4, even behind a thin wall, and the claims require that. So a passage can light up before it's cut through.
-- **Should the cave be saved?** Today a reload starts a new one, and nothing can be undone.
+    stet test    # takes about twenty minutes, as the page's tests draw with a software GPU
 
 ## What you can do
 
@@ -30,10 +23,12 @@ The cave is 320 cells by 200, and a *place* is a square of 5 by 5.
 
 A fish moves in *strides*, each of which is under a cell across and under a cell down. The world takes 60 steps a second.
 
+Nothing is saved, so a reload starts a new cave.
+
 **Proved,** however the fish are steered and whatever you do:
 
 - **No fish is ever in real rock, or swims through it,** even across a corner, and rock is never put on a fish. A fish counts as one point, just behind its nose, so its drawn tail may overlap a wall.
-- **A fish corrects its memory only within 4 cells.** It senses at one step in eight, and learns the truth about every cell that near. Swimming, carving, stones and other fish change nothing in its memory.
+- **A fish corrects its memory only within 4 cells.** It senses at one step in eight, and learns the truth about every cell that near. It feels through a thin wall, so a passage can light up before it's cut through. Swimming, carving, stones and other fish change nothing in its memory.
 - **A memory answers for 144 places at most,** and the count that's worked out for a followed fish is exact.
 - **A fish forgets only to make room.** Places that are a multiple of 60 cells apart, both across and down, share a slot, and sensing one pushes out the other. Every other belief stays. So a fish forgets nothing within 50 cells, nothing at all if it knew every cell in its range, and never ends up with fewer places.
 - **A fish never enters a cell that it remembers as rock,** so it has to check again first. A stride is made just when neither real nor remembered rock is in the way, and it stays on the grid.
@@ -59,15 +54,15 @@ A fish moves in *strides*, each of which is under a cell across and under a cell
 - The chambers are joined and the grottoes sealed, in a sample of 24 caves. A run by hand found the same of all 65,536, though 3% also have a stray pocket of sealed water.
 - A grotto's crystals show only while the memory that's painted, the shoal's or the followed fish's, holds some of the water that the grotto began with. Until then its lining is plain rock, even beside a passage that you've carved.
 - A dropped stone drives the fish out, even from a blind tunnel, and fills its shape. Lifting it gives back just the water that it took. Of two stones that touch, a press takes the one that it's on.
-- A stone can dam fish in, but never into less than 100 cells of water. If they're already shut in with no such room to go to, it leaves their water alone, and if that leaves it nothing to fill, it's gone.
-- Only letting go of a boulder, or carving it away, gets rid of it, apart from that. After a second finger or a canceled touch, it sinks back where it was lifted from, and a new stone isn't placed. Carving and food stay. If a press ends in any other way, as when you leave the window with `E` held, the stone drops where it is, but a boulder that would be lost goes back. No stone takes the place of an earlier one that's in the hand or still sinking.
+- A stone of any shape may dam fish into 100 cells of water or more, but never into less. If they're already shut in with no such room to go to, it leaves their water alone, and if that leaves it nothing to fill, it's gone. It waits five seconds at most for fish to get clear.
+- Otherwise, only letting go of a boulder, or carving it away, gets rid of it. After a second finger or a canceled touch, it sinks back where it was lifted from, and a new stone isn't placed. Carving and food stay. If a press ends in any other way, as when you leave the window with `E` held, the stone drops where it is, but a boulder that would be lost goes back. No stone takes the place of an earlier one that's in the hand or still sinking.
 - What the chisel passes over inside a boulder's outline is gone from it for good, whether it's then pressed, dragged, put back or rolled. A part that only lay over other rock comes along. The pieces move as one, by whole cells. A press well inside a cut is a press on water, and a hollow of under 100 cells is a crevice like any other.
 - A tremor rolls one boulder, through water, to where it has room. It passes over one whose center is cut out.
 - Past 400 crumbs, each new one replaces the oldest, and every scent still leads to the crumb that gave it.
 - Carving, food, the camera and the tools, by pointer and by keyboard. The camera's keys act once, whichever button has the focus. The cave keeps still while a tool is held.
 - If the GPU is lost, the world waits, and comes back with its ghosts whole. Meanwhile you can let go of a tool or a fish, but can't start any work.
 - The picture. Tests look in it for fish, water, walls, ghosts, lifted stones, food, splashes, trails, crystals, the lantern, a bow wave, a patchwork's seams, a new stone's tracing, the outline of a boulder under the pointer and a carved one's shape, there and in the hand, and read the page's text.
-- The key to the colors is whole and uncovered in windows from 320 to 1,280 pixels wide, and has light words on a solid, dark backing. So have the subtitle, the report, the hint and the line about the keys. All stand out by 7 to 1 or more, going by the style sheet's colors, and let the pointer through.
+- The key to the colors is whole and uncovered in windows from 320 to 1,280 pixels wide, and has light words on a solid, dark backing. The subtitle, the report, the hint and the line about the keys have the same backing, a line at a time. All stand out by 7 to 1 or more, going by the style sheet's colors, and let the pointer through.
 
 A fish that finds rock gone stops short and edges back as it inspects, and keeps clear of that spot for 12 to 35 seconds before it goes back and ventures in. It noses up to a new stone, and then keeps clear for 50. The smell of food overcomes both. Other fish feel only the water that it moves.
 
@@ -80,7 +75,7 @@ The painting isn't the bare tally. Votes for rock count for more than those for 
 It's in site/src. Start with rules/habitat.stet.
 
 - rules/ has the cave, memories and moves, in whole numbers, and the claims about them.
-- life/ has what the fish want, and the stones and food. It can only change the rules' state through a `Habitat`. The claims about a whole step are on `World.step`, and those about the tools and tremors are on `Hand.apply` and `Unrest.advance`.
+- life/ has what the fish want, and the stones and food. A stone's `Shape` goes with it wherever it's moved, and a `Boulder` is one that's in the water. It can only change the rules' state through a `Habitat`. The claims about a whole step are on `World.step`, and those about the tools and tremors are on `Hand.apply` and `Unrest.advance`.
 - Each proofs/ folder has what only the prover needs.
 - paint/ has the shaders, starting from picture.stet. The world runs on the CPU, so it survives the loss of the GPU.
 - The rest is the page and its controls.
