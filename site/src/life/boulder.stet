@@ -131,5 +131,7 @@ pub fn Boulder.lift(self, edit habitat: Habitat) {
 // sink. `path` has the middle of each cut.
 pub fn Boulder.shed_carved(edit self, path: [Vec2], radius: F32, habitat: Habitat) {
   for at in path { @shape.cut(radius, at) }
+
+  // Another boulder may come to fill these.
   @cells.retain(cell => habitat.cave.is_rock(cell))
 }
