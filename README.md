@@ -17,13 +17,25 @@ Some 2,300 blind fish learn a flooded cave by the pressure of their own swimming
 
 The pointer is a dim lantern, which shows the real cave around it. `W`, `A`, `S` and `D` move it too, and holding `E` uses the tool. Zoom with the wheel, a pinch, or `+`, `-` and `0`. Pan with the right button, two fingers or the arrow keys. Left alone, the cave drips food, and tremors roll its boulders.
 
+## Keeping a cave
+
+The page keeps the cave in this browser: every ten seconds while it runs, a second after a press of Stone, Carve or Food ends, and when the tab is hidden. So **a crash can lose the last ten seconds,** but only the last two of work that you've finished. A reload can lose as much, since a browser may not wait for the last write.
+
+Opening the page brings back the whole world as it was last kept, and no time passes meanwhile. The camera and the tool start afresh, and no fish is followed. A boulder in the hand is kept as if its drag had been interrupted, and a new stone in the hand isn't kept.
+
+The **Cave** button can *Save to a file*, *Open a file* or start a *New cave*. The last two ask first, and while they ask the world waits and the keys do nothing. The replacement is kept at once.
+
+- **A bad file** is refused before the question. That's one that's damaged, isn't a cave, or breaks a rule below.
+- **If the browser is full,** or refuses, the cave that was kept before stays whole, and a line says that this one isn't being kept until keeping works again.
+- **If the kept cave is damaged,** a new one starts, and the page says so.
+- **If the browser won't hand it over,** a new one starts, which isn't kept. Only Replace writes over the old one.
+- **Only the tab that was opened last keeps its cave.** An older one says so, and takes over if you press *Keep this one* or Replace.
+
 ## The rules
 
 The cave is 320 cells by 200, and a *place* is a square of 5 by 5.
 
 A fish moves in *strides*, each of which is under a cell across and under a cell down. The world takes 60 steps a second.
-
-Nothing is saved, so a reload starts a new cave.
 
 **Proved,** however the fish are steered and whatever you do:
 
