@@ -1,8 +1,10 @@
 // The world, together with the two things that change it: the viewer's hand, and the cave's own
 // unrest.
+import bytes { Bytes }
 import shading { Vec2 }
 import ./hand { Hand, Touch }
 import ./life/school { step_seconds }
+import ./life/shape { Shape }
 import ./life/unrest { Unrest }
 import ./life/world { World, leaves_fish_alone }
 import ./report
@@ -19,6 +21,21 @@ pub type Game {
   claim if @hand.followed is some(index) { 0 <= index < @world.habitat.fish.size }
 
 pub fn Game.new(seed: u16) -> Game { Game { world: World(seed), unrest: Unrest(seed) } }
+
+// One moment of a game. All that it has of the hand is the boulder that was `lifted`, as that lay.
+pub data Snapshot { world: World, unrest: Unrest, unspent: F32, lifted: Shape? }
+pub Snapshot is Bytes
+
+pub fn Game.snapshot(self) -> Snapshot {
+  Snapshot { world: @world, unrest: @unrest, unspent: @unspent, lifted: @hand.lifted }
+}
+
+// The game goes on with an empty hand, as if any drag had been interrupted.
+pub fn Game.resume(take snapshot: Snapshot) -> Game {
+  var Snapshot { world, unrest, unspent, lifted } = take snapshot
+  if lifted is some(stone) { world.drop_stone(stone) }
+  Game { world, unrest, unspent }
+}
 
 // Returns true if there was a tremor.
 pub fn Game.advance(edit self, touches: [Touch], seconds: F32) -> Bool {

@@ -22,7 +22,7 @@ pub type Hand {
   pub readonly carried: Shape? = none,
   pub readonly followed: Int? = none,
   using: Tool? = none,
-  lifted: Shape? = none,
+  pub readonly lifted: Shape? = none,
   grip: Vec2 = Vec2.zero(),
   last_sprinkle: Vec2 = Vec2.zero(),
 }

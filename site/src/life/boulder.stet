@@ -1,4 +1,5 @@
 // A boulder, which can be dropped into the water and lifted out again.
+import bytes { Bytes }
 import shading { Vec2, vec2 }
 import ../rules/cave { Cave }
 import ../rules/fish { has_only_swum }
@@ -41,6 +42,8 @@ pub type Boulder {
   age: F32 = 0,
   has_settled: Bool = false,
 }
+
+pub Boulder is Bytes
 
 // Its bed is the water that it's dropped on, less what others are still sinking into. So it never
 // takes another's place, even if that one is lifted and has to be put back.

@@ -1,5 +1,6 @@
 // Crumbs of food, and their scent. The scent spreads through the real water, so it can lure fish
 // down a passage that they don't know, or up to a wall that's no longer there.
+import bytes { Bytes }
 import shading { Vec2 }
 import ../rules/cave { Cave }
 import ../rules/grid { Cell }
@@ -21,6 +22,8 @@ fn Crumb.is_finished(self, cave: Cave) -> Bool {
 // of, or `no_scent`. Finished crumbs stay until the scent is spread again, or their room is needed.
 pub type Food { pub readonly crumbs: List<Crumb> = [], scent: List<i32>, until_spread: F32 = 0 }
   claim @crumbs.size <= 400
+
+pub Food is Bytes
 
 const no_scent: i32 = -1
 

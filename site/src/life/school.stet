@@ -1,4 +1,5 @@
 // All of the fish. Each mind proposes a move, and the habitat decides whether it can be made.
+import bytes { Bytes }
 import random { Rng }
 import shading { Vec2, vec2 }
 import ../rules/cave { Cave }
@@ -28,6 +29,8 @@ pub type School {
   rng: Rng,
   pub readonly turn: Turn = 0,
 }
+
+pub School is Bytes
 
 pub fn School.new(seed: u16) -> School { School { rng: random.new(seed) } }
 

@@ -1,4 +1,5 @@
 // The shape of a stone, wherever it is: in the water, over rock or in the hand.
+import bytes { Bytes }
 import shading { Vec2, floor, round, sin, vec2 }
 import ../rules/grid { Cell, Column, Row }
 
@@ -32,6 +33,8 @@ pub type Shape {
   pub readonly blocks: List<Block>,
   pub readonly is_carved: Bool = false,
 }
+
+pub Shape is Bytes
 
 pub fn Shape.new(outline: Outline) -> Shape {
   span = outline.span()

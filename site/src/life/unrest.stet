@@ -1,5 +1,6 @@
 // What the cave does when it's left alone. Food drips from the roof, and tremors shift the
 // boulders.
+import bytes { Bytes }
 import random { Rng }
 import shading { Vec2 }
 import ./boulder { Boulder }
@@ -14,6 +15,8 @@ const seconds_per_tremor: F32 = 50
 const longest_roll = 45
 
 pub type Unrest { rng: Rng, until_drip: F32 = 14, until_tremor: F32 = 30 }
+
+pub Unrest is Bytes
 
 pub fn Unrest.new(seed: u16) -> Unrest { Unrest { rng: random.stream(seed, 2) } }
 

@@ -1,5 +1,6 @@
 // The water that the fish have stirred. They feel each other only through this, and by falling in
 // with it they form streams, which part around whatever they remember.
+import bytes { Bytes }
 import shading { Vec2, vec2 }
 import ../rules/grid
 
@@ -12,6 +13,8 @@ const down = grid.rows / spacing
 data Square { push: Vec2 = Vec2.zero(), crowd: F32 = 0 }
 
 pub type Wake { squares: List<Square> }
+
+pub Wake is Bytes
 
 pub fn Wake.new() -> Wake { Wake { squares: List.filled(across * down, Square {}) } }
 

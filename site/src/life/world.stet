@@ -1,5 +1,6 @@
 // The whole simulation, and all that the viewer can do to it. It has no pictures and no page, so a
 // test can run it quickly.
+import bytes { Bytes }
 import math { tau }
 import random { Rng }
 import shading { Vec2, direction }
@@ -38,6 +39,8 @@ pub type World {
 }
   // Each fish has a mind.
   claim @school.minds.size == @habitat.fish.size
+
+pub World is Bytes
 
 // The fish start huddled in the middle of each chamber, knowing nothing.
 pub fn World.new(seed: u16) -> World {

@@ -1,9 +1,12 @@
 // The real cave, which no fish sees more than a few cells of.
+import bytes { Bytes }
 import ./grid { Cell }
 
 // `solid` has 1 for rock and 0 for water, since numbers are much quicker than Bools to send to a
 // GPU.
 pub type Cave { pub readonly solid: List<u32> } where solid.size == grid.cell_count
+
+pub Cave is Bytes
 
 // A cave starts as unbroken rock.
 pub fn Cave.new() -> Cave {

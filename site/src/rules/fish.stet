@@ -1,5 +1,6 @@
 // What a fish can do: sense the cells around it, and swim. Where it wants to go is decided
 // elsewhere, but these two methods are the only way to change it.
+import bytes { Bytes }
 import ./cave { Cave }
 import ./grid { Cell, Point, Stride }
 import ./memory { Memory, are_further_than, are_rivals, votes_of_others }
@@ -14,6 +15,8 @@ pub const sensing_range = 4
 const retained_range = 50
 
 pub type Fish { pub readonly at: Point, pub readonly memory: Memory }
+
+pub Fish is Bytes
 
 pub fn Fish.new(at: Point) -> Fish { Fish { at, memory: Memory() } }
 

@@ -28,6 +28,23 @@ pub fn Habitat.new(take cave: Cave) -> Habitat {
   Habitat { cave, fish: [], tally: Tally() }
 }
 
+// A file has no tally, so it can't have a wrong one. The votes are counted again.
+pub data SavedHabitat { cave: Cave, fish: List<Fish>, carved: List<u32> }
+
+pub Habitat is StandIn {
+  fn stand_in(self) -> SavedHabitat { SavedHabitat { cave: @cave, fish: @fish, carved: @carved } }
+
+  fn from_stand_in(take saved: SavedHabitat) -> Habitat? { Habitat.restore(saved) }
+}
+
+fn Habitat.restore(take saved: SavedHabitat) -> Habitat? {
+  SavedHabitat { cave, fish, carved } = take saved
+  if carved.size != grid.cell_count or fish.any(one => cave.is_rock(one.at.cell())) { return none }
+  var tally = Tally()
+  for one in fish { one.memory.add_votes(edit tally) }
+  Habitat { cave, fish, tally, carved }
+}
+
 // Adds a fish that knows nothing, unless there's rock at that point.
 pub fn Habitat.release(edit self, at: Point) -> Bool {
   claim result == not @cave.is_rock(at.cell())

@@ -3,6 +3,7 @@
 // The patchwork wraps around the cave like a repeating tile, so each place has just one slot that
 // it can go in. Recalling a cell needs no search, and a new place only ever displaces a distant
 // one.
+import bytes { Bytes }
 import ./grid { Cell }
 import ./tally { Belief, Tally }
 
@@ -30,6 +31,8 @@ pub type Memory { places: [PlaceId; capacity], known: [u32; capacity], rock: [u3
   claim every slot in 0..capacity {
     @known[slot] == 0 or (slot_for(@places[slot]) == slot and @known[slot] < 1 << cells_per_place)
   }
+
+pub Memory is Bytes
 
 pub fn Memory.new() -> Memory {
   claim every cell: Cell { result.recall(cell) == :unknown }
@@ -91,26 +94,38 @@ pub fn Memory.tally(self) -> Tally {
   claim every cell: Cell { votes_of_others(self, result, cell) == (0, 0) }
 
   var votes = Tally()
+  @add_votes(edit votes)
+  votes
+}
+
+// Adds this memory to a tally that doesn't have it yet.
+pub fn Memory.add_votes(self, edit votes: Tally) {
+  claim every cell: Cell {
+    votes_of_others(self, votes, cell) == votes_at(old votes, cell)
+  }
+
   for slot, id in @places {
-    invariant is_counted_up_to(slot, 0, self, votes)
+    invariant is_counted_up_to(slot, 0, self, old votes, votes)
 
     if @known[slot] == 0 { continue }
     for spot in 0..cells_per_place {
-      invariant is_counted_up_to(slot, spot, self, votes)
+      invariant is_counted_up_to(slot, spot, self, old votes, votes)
 
       votes.move_vote(cell_at(id, spot), :unknown, @recall(cell_at(id, spot)))
     }
   }
-
-  votes
 }
 
-spec fn is_counted_up_to(slot: Int, spot: Int, memory: Memory, votes: Tally) -> Bool {
+spec fn votes_at(tally: Tally, cell: Cell) -> (Int, Int) {
+  (tally.rock_votes(cell), tally.water_votes(cell))
+}
+
+spec fn is_counted_up_to(slot: Int, spot: Int, memory: Memory, start: Tally, votes: Tally) -> Bool {
   every cell: Cell {
     if slot_of(cell) < slot or (slot_of(cell) == slot and spot_of(cell) < spot) {
-      votes_of_others(memory, votes, cell) == (0, 0)
+      votes_of_others(memory, votes, cell) == votes_at(start, cell)
     } else {
-      votes.rock_votes(cell) == 0 and votes.water_votes(cell) == 0
+      votes_at(votes, cell) == votes_at(start, cell)
     }
   }
 }
