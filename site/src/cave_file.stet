@@ -18,5 +18,6 @@ pub fn write(snapshot: Snapshot) -> List<u8> {
 pub fn read(file: [u8]) -> Game? {
   end = file.size - checksum_size
   if end < 0 or file.le32(end) != crc.crc32(0, file[..end]) { return none }
-  Game.resume(try bytes.try_decode<Snapshot>(try file[..end].strip_prefix(signature)))
+  snapshot = try bytes.try_decode<Snapshot>(try file[..end].strip_prefix(signature))
+  if snapshot.is_sound() { Game.resume(snapshot) } else { none }
 }

@@ -1,5 +1,9 @@
+import bytes { Tree }
+import random
 import shading { Vec2, vec2 }
+import ./forgery { forge, parts_of, with_part, with_size }
 import ./hand { Tool, Touch }
+import ./life/space
 
 const hall = vec2(136, 102)
 const alcove = vec2(122, 31)
@@ -74,4 +78,89 @@ test "a file that's empty, is text, is cut short or has a byte changed is refuse
     changed[at] ^= 1
     expect read(changed) is none
   }
+}
+
+const minds = "world.school.minds"
+const fish = "world.habitat.fish"
+
+// A moment that has some of everything: food, a splash, a boulder in the hand and a carved one
+// that's sinking. It has only a few fish, so that it's quick to forge.
+fn sample() -> Tree {
+  var game = Game(1)
+  drag(edit game, :carve, vec2(136, 92), vec2(136, 118))
+  drag(edit game, :food, alcove, alcove)
+  drag(edit game, :stone, vec2(129, 98), vec2(154, 98))
+  _ = game.advance([:press(:stone, game.world.boulders[0].shape.outline.center)], 0.35)
+  with_size(with_size(parts_of(file_of(game)), fish, 3), minds, 3)
+}
+
+fn is_refused(tree: Tree) -> Bool { read(forge(tree)) is none }
+
+test "a file that's sound but for one broken rule is refused" {
+  set_time_limit(2m)
+  tree = sample()
+  expect not is_refused(tree) and not is_refused(with_size(tree, "world.food.crumbs", 400))
+  expect is_refused(with_size(tree, "world.food.crumbs", 401))
+
+  // These are a fish in rock, one with no mind, and one whose heading isn't a number.
+  expect is_refused(with_part(tree, "{fish}.0.at.y", :int(2 * 256)))
+  expect is_refused(with_size(tree, minds, 2))
+  expect is_refused(with_part(tree, "{minds}.0.heading.x", :f32(F32.nan())))
+
+  // This memory has a 145th place, and the next has a place in the wrong slot.
+  expect is_refused(with_size(tree, "{fish}.0.memory.known", 145))
+  expect is_refused(with_part(tree, "{fish}.0.memory.known.143", :int(1)))
+
+  // One boulder would grow back, one has a cell outside its shape, and two have the same cells.
+  expect is_refused(with_part(tree, "world.boulders.10.shape.is_carved", :int(0)))
+  expect is_refused(with_size(tree, "world.boulders.10.shape.blocks", 1))
+  expect is_refused(with_size(tree, "world.boulders", 12))
+}
+
+test "whatever extreme a part of a file has, it's refused, or else plays on and can be saved" {
+  set_time_limit(10m)
+  tree = sample()
+  var opened = 0, refused = 0
+  for (path, value) in forgery.extremes(tree, "") {
+    var game = read(forge(with_part(tree, path, value))) else {
+      refused += 1
+      continue
+    }
+
+    opened += 1
+    _ = play(edit game, 2)
+    drag(edit game, :stone, vec2(154, 98), alcove)
+    drag(edit game, :follow, hall, hall)
+    _ = play(edit game, 1)
+    expect game.status() != "" and game.snapshot().is_sound()
+  }
+
+  expect opened > 50 and refused > 150
+}
+
+test "however a cave is played with, each moment of it is one that opens" {
+  set_time_limit(5m)
+  seed = u16(each(0..3))
+  var game = Game(seed), rng = random.new(seed)
+  for turn in 0..120 {
+    // Most touches are on boulders, and some are far outside the cave.
+    stones = game.world.boulders.map(stone => stone.shape.outline.center)
+    at = space.somewhere_within(
+      edit rng,
+      if turn % 7 == 0 { 400 } else { 9 },
+      rng.choice(stones) else hall,
+    )
+    touches: [Touch] = [
+      :press(:stone, at),
+      :press(Tool.all[rng.below(4)], at),
+      :move(at),
+      :release,
+      :lapse,
+    ]
+    _ = game.advance([touches[rng.below(5)]], F32(rng.below(3)) * 0.05)
+    expect game.snapshot().is_sound()
+  }
+
+  _ = game.advance([:interrupt], 0)
+  expect are_alike(reopened(game), game)
 }

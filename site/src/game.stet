@@ -26,6 +26,13 @@ pub fn Game.new(seed: u16) -> Game { Game { world: World(seed), unrest: Unrest(s
 pub data Snapshot { world: World, unrest: Unrest, unspent: F32, lifted: Shape? }
 pub Snapshot is Bytes
 
+pub fn Snapshot.is_sound(self) -> Bool {
+  @world.is_sound()
+    and @unrest.is_sound()
+    and 0 <= @unspent < step_seconds
+    and (@lifted?.is_sound() else true)
+}
+
 pub fn Game.snapshot(self) -> Snapshot {
   Snapshot { world: @world, unrest: @unrest, unspent: @unspent, lifted: @hand.lifted }
 }

@@ -6,6 +6,7 @@ import ../rules/fish { has_only_swum }
 import ../rules/grid { Cell, Point }
 import ../rules/habitat { Habitat, have_swum_up_to }
 import ./escape { Escape }
+import ./layout
 import ./school { School, keeps_interests, step_seconds }
 import ./shape { Shape }
 import ./space
@@ -54,6 +55,25 @@ pub fn Boulder.new(take shape: Shape, cave: Cave, others: [Boulder]) -> Boulder 
   }
 
   Boulder { shape, bed }
+}
+
+// Each boulder is sound, and no two have filled the same cell, or are sinking into the same one.
+pub fn are_sound(boulders: [Boulder], cave: Cave) -> Bool {
+  if not boulders.all(stone => stone.is_sound(cave)) { return false }
+  filled = boulders.flat_map(stone => copy stone.cells)
+  awaited = boulders.flat_map(stone => if stone.is_sinking() { stone.bed.keys() } else { [] })
+  Set.of(filled).size == filled.size and Set.of(awaited).size == awaited.size
+}
+
+// Its bed still has the cells that have been cut out of its shape.
+fn Boulder.is_sound(self, cave: Cave) -> Bool {
+  if not @shape.is_sound() or not (0 <= @age < F32.infinity()) { return false }
+  (covered, outline) = (Set.of(@shape.cells()), @shape.outline)
+  @cells.all(cell => covered.has(cell) and @bed.has(cell) and cave.is_rock(cell))
+    and @bed.keys().all(
+      cell => layout.can_dig(cell)
+        and (space.center(cell) - outline.center).max_abs_component() < outline.extent() + 2
+    )
 }
 
 pub fn Boulder.has_room(self) -> Bool { not @bed.is_empty() }

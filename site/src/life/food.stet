@@ -14,6 +14,10 @@ const seconds_per_spread: F32 = 0.5
 
 pub data Crumb { at: Vec2, bites: i32 = bites_per_crumb, age: F32 = 0 }
 
+fn Crumb.is_sound(self) -> Bool {
+  space.is_near_cave(@at) and 0 <= @bites <= bites_per_crumb and 0 <= @age < F32.infinity()
+}
+
 fn Crumb.is_finished(self, cave: Cave) -> Bool {
   @bites <= 0 or @age >= seconds_to_rot or cave.is_rock(space.nearest_cell(@at))
 }
@@ -28,6 +32,13 @@ pub Food is Bytes
 const no_scent: i32 = -1
 
 pub fn Food.new() -> Food { Food { scent: List.filled(grid.cell_count, no_scent) } }
+
+pub fn Food.is_sound(self) -> Bool {
+  @crumbs.all(crumb => crumb.is_sound())
+    and @scent.size == grid.cell_count
+    and @scent.all(source => no_scent <= source < @crumbs.size)
+    and 0 <= @until_spread <= seconds_per_spread
+}
 
 // Past the limit, a new crumb replaces the oldest.
 pub fn Food.add_crumb(edit self, at: Vec2, cave: Cave) {

@@ -65,6 +65,31 @@ pub fn can_dig(cell: Cell) -> Bool {
   rim <= cell.x < grid.columns - rim and rim <= cell.y < grid.rows - rim
 }
 
+// Whether a cave has nothing but rock and water, and still has its rim.
+pub fn is_sound(cave: Cave) -> Bool {
+  for y in 0..grid.rows {
+    for x in 0..grid.columns {
+      cell = Cell { x, y }
+      is_water = cave.solid[cell.index()] == 0 and can_dig(cell)
+      if not is_water and not cave.is_rock(cell) { return false }
+    }
+  }
+
+  true
+}
+
+// Whether these could be the cells that were dug for each grotto.
+pub fn are_grotto_waters(waters: [List<Cell>]) -> Bool {
+  if waters.size != grottoes.size { return false }
+  for k, grotto in grottoes {
+    is_near =
+      waters[k].all(cell => (space.center(cell) - grotto.center).length() < grotto.radius * 2)
+    if not is_near or Set.of(waters[k]).size < waters[k].size { return false }
+  }
+
+  true
+}
+
 // Roughly how far it is to the nearest water. It's negative in the water.
 fn depth_in_rock(at: Vec2, shift: Vec2) -> F32 {
   bent = bend(at, shift)

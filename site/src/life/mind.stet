@@ -55,6 +55,18 @@ pub fn Mind.new(edit rng: Rng, home: Vec2, heading: Vec2) -> Mind {
   }
 }
 
+// A mind that's within these bounds stays within them.
+pub fn Mind.is_sound(self) -> Bool {
+  [@character, @curiosity, @fullness].all(share => 0 <= share <= 1)
+    and [@heading, @wanted_heading].all(way => 0.99 < way.length() < 1.01)
+    and [@home, @interest, @errand else @home, @craving else @home].all(space.is_near_cave)
+    and @speed.abs() <= fleeing_speed
+    and @wanted_speed.abs() <= cruising_speed * 1.5
+    and @stroke.abs() < tau + 1
+    and 0 <= @doubt < F32.infinity()
+    and 0 <= @wariness <= stone_wariness_seconds
+}
+
 // One fish in twenty is a scout, which seeks out strange water and never settles.
 fn Mind.is_scout(self) -> Bool { @character < 0.05 }
 

@@ -34,6 +34,8 @@ pub School is Bytes
 
 pub fn School.new(seed: u16) -> School { School { rng: random.new(seed) } }
 
+pub fn School.is_sound(self) -> Bool { @minds.all(mind => mind.is_sound()) and @wake.is_sound() }
+
 // Sets fish milling around a center, leaving out any that would land in rock.
 pub fn School.release(edit self, edit habitat: Habitat, count: Int, center: Vec2, radius: F32) {
   claim @minds.size - old @minds.size == habitat.fish.size - old habitat.fish.size

@@ -3,6 +3,9 @@ import bytes { Bytes }
 import shading { Vec2, floor, round, sin, vec2 }
 import ../rules/grid { Cell, Column, Row }
 
+// The hall's boulder is the largest stone, and has a radius of 9.
+const largest_radius: F32 = 10
+
 // A lumpy circle. `lumps` is any number, and chooses the shape.
 pub data Outline { center: Vec2, radius: F32, lumps: F32 }
 
@@ -47,6 +50,19 @@ pub fn Shape.new(outline: Outline) -> Shape {
   }
 
   Shape { outline, blocks }
+}
+
+// A shape that isn't carved has to be whole, or a move would make it grow.
+pub fn Shape.is_sound(self) -> Bool {
+  Outline { center, radius, lumps } = @outline
+  if not [center.x, center.y, lumps].all(F32.is_finite) or not (1 <= radius <= largest_radius) {
+    return false
+  }
+
+  if not @is_carved { return @blocks == Shape(@outline).blocks }
+  span = @outline.span()
+  @blocks.all(block => -span <= block.across <= span and -span <= block.down <= span)
+    and Set.of(@blocks).size == @blocks.size
 }
 
 pub fn Shape.middles(self) -> List<Vec2> { @blocks.map(block => @outline.middle_of(block)) }

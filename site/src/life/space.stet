@@ -17,6 +17,11 @@ pub fn nearest_cell(at: Vec2) -> Cell {
   Cell { x: at.x.to_int_clamped(0, columns - 1), y: at.y.to_int_clamped(0, rows - 1) }
 }
 
+// Whether a position is in the cave or not far outside it. One that isn't a number is neither.
+pub fn is_near_cave(at: Vec2) -> Bool {
+  -100 < at.x < cave_size.x + 100 and -100 < at.y < cave_size.y + 100
+}
+
 pub fn stride(cells: F32) -> Stride {
   (cells * F32(grains_per_cell)).round().to_int_clamped(1 - grains_per_cell, grains_per_cell - 1)
 }

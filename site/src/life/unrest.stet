@@ -20,6 +20,11 @@ pub Unrest is Bytes
 
 pub fn Unrest.new(seed: u16) -> Unrest { Unrest { rng: random.stream(seed, 2) } }
 
+// A tremor is overdue for as long as no boulder can roll.
+pub fn Unrest.is_sound(self) -> Bool {
+  0 < @until_drip <= seconds_per_drip and -F32.infinity() < @until_tremor <= seconds_per_tremor
+}
+
 // The cave keeps still while the viewer is at work in it.
 pub fn Unrest.postpone(edit self) {
   (@until_drip, @until_tremor) = (seconds_per_drip, seconds_per_tremor)

@@ -12,11 +12,17 @@ const down = grid.rows / spacing
 // `push` is the sum of the courses of fish that were here lately, and `crowd` is their number.
 data Square { push: Vec2 = Vec2.zero(), crowd: F32 = 0 }
 
-pub type Wake { squares: List<Square> }
+pub type Wake { squares: List<Square> } where squares.size == across * down
 
 pub Wake is Bytes
 
 pub fn Wake.new() -> Wake { Wake { squares: List.filled(across * down, Square {}) } }
+
+pub fn Wake.is_sound(self) -> Bool {
+  @squares.all(
+    one => one.push.x.is_finite() and one.push.y.is_finite() and 0 <= one.crowd < F32.infinity()
+  )
+}
 
 fn index_of(at: Vec2) -> Int {
   (at.y / spacing).to_int_clamped(0, down - 1) * across

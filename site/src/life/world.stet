@@ -19,12 +19,18 @@ part proofs/world
 // How many fish a chamber starts with, for each square of its radius.
 const crowding: F32 = 0.42
 
+fn head_count(room: Chamber) -> Int { (room.radius * room.radius * crowding).to_int_clamped() }
+
 pub const chisel_radius: F32 = 5
 
 pub const splash_seconds: F32 = 2
 
 // `reach` is how far its rings will spread.
 pub data Splash { at: Vec2, reach: F32, age: F32 = 0 }
+
+fn Splash.is_sound(self) -> Bool {
+  space.is_near_cave(@at) and 0 <= @reach < space.cave_size.y and 0 <= @age < splash_seconds
+}
 
 // `grotto_waters` is in the same order as the layout's grottoes.
 pub type World {
@@ -53,11 +59,26 @@ pub fn World.new(seed: u16) -> World {
 
   for room in layout.chambers { world.furnish(room) }
   for room in layout.chambers {
-    count = (room.radius * room.radius * crowding).to_int_clamped()
-    world.school.release(edit world.habitat, count, room.center, room.radius * 0.55)
+    world.school.release(edit world.habitat, head_count(room), room.center, room.radius * 0.55)
   }
 
   world
+}
+
+// A world that's read from a file meets the claims on its types, or it isn't read at all. This is
+// the rest of what the code takes for granted, which is true of any world that was played into
+// being.
+pub fn World.is_sound(self) -> Bool {
+  layout.is_sound(@habitat.cave)
+    and layout.are_grotto_waters(@grotto_waters)
+    and @habitat.carved.all(mark => mark <= 1)
+    and @habitat.fish.size <= layout.chambers.sum(head_count)
+    and @habitat.fish.all(one => one.memory.recall(one.at.cell()) != :rock)
+    and @school.is_sound()
+    and boulder.are_sound(@boulders, @habitat.cave)
+    and @food.is_sound()
+    and @splashes.all(splash => splash.is_sound())
+    and 0 <= @seconds <= 1e15
 }
 
 // A large chamber has a big boulder near its middle, and a smaller one off to the other side.
