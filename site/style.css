@@ -38,6 +38,7 @@ footer { inset: auto 0 0; padding: 1.5rem 0.5rem 0.9rem; background: linear-grad
 }
 
 .toasts { --toasts-inset: 5.25rem 1rem auto auto; }
+.toast { background: #0a101e; color: #dfe6ef; }
 
 .no-gpu { position: fixed; inset: 45% 1rem auto; text-align: center; color: #ecd9bd; }
 

@@ -10,8 +10,9 @@ import widgets/tooltips
 import ./camera { closest_zoom }
 import ./caption { Caption }
 import ./controls
-import ./game { Game }
+import ./keeper
 import ./paint/picture
+import ./schedule { Schedule }
 import ./toolbar { Toolbar }
 
 // A hidden tab gets no frames, and a slow machine gets few. The world slows down to suit them.
@@ -38,25 +39,46 @@ task find_gpu {
 task play {
   run while @screen is some(canvas)
 
-  var game = Game(u16(Random.below(65536)))
+  var game = await keeper.bring_back()
+  game.wait(controls.take_touches())
   var last_frame = await Window.next_frame(), last_status = -1000.0
+  var schedule = Schedule(last_frame.to_int_clamped())
   controls.open_camera(size_of(canvas))
   loop {
-    now = await Window.next_frame()
-    seconds = min(F32(now - last_frame) / 1000, longest_frame_seconds)
-    last_frame = now
+    frame = await next_frame_unless_hidden()
     touches = controls.take_touches()
-    if @has_gpu != true {
-      game.wait(touches)
+    if @has_gpu == true { game.apply(touches) } else { game.wait(touches) }
+    now = frame else {
+      keeper.keep_at_once(game)
       continue
     }
 
-    if game.advance(touches, seconds) { toasts.show("A tremor has moved a boulder.") }
+    if schedule.advance(now.to_int_clamped(), game.hand.finished_presses) {
+      keeper.keep_smoothly(game)
+    }
+
+    seconds = min(F32(now - last_frame) / 1000, longest_frame_seconds)
+    last_frame = now
+    if @has_gpu != true { continue }
+    if game.advance([], seconds) { toasts.show("A tremor has moved a boulder.") }
     if now - last_status > 400 { (@status, last_status) = (game.status(), now) }
     controls.advance_camera(size_of(canvas), game.followed_position(), seconds)
     graphics.resize_to_display(canvas, most_pixels: 3_000_000)
     picture.draw(canvas, game.world, game.hand, controls.tool, controls.shown.rectangle(), seconds)
   }
+}
+
+// Gives the next frame's time, or none if the tab is hidden first.
+fn next_frame_unless_hidden() -> F64? {
+  await race(
+    () => some(await Window.next_frame()),
+    () => {
+      loop {
+        await Window.wait_for(["visibilitychange"])
+        if not Window.is_visible() { return none }
+      }
+    },
+  )
 }
 
 fn size_of(canvas: HTMLCanvasElement) -> Vec2 {

@@ -21,3 +21,7 @@ pub fn read(file: [u8]) -> Game? {
   snapshot = try bytes.try_decode<Snapshot>(try file[..end].strip_prefix(signature))
   if snapshot.is_sound() { Game.resume(snapshot) } else { none }
 }
+
+pub fn named(contents: [u8]) -> File {
+  Files.from_bytes("remembered.cave", "application/octet-stream", contents)
+}

@@ -1,5 +1,5 @@
-// Takes a cave's file apart, and puts it together again with a true checksum. That makes files which
-// the page would never write. A path is like "world.food.crumbs.0.age".
+// Takes a cave's file apart, and puts it together again with a true checksum. That makes files
+// which the page would never write. A path is like "world.food.crumbs.0.age".
 import bytes { Tree }
 import crc
 
@@ -26,7 +26,11 @@ fn put_number(kind: Int, number: u64, edit file: List<u8>) {
 
 fn put(tree: Tree, edit file: List<u8>) {
   match tree {
-    :int(n) => if n < 0 { put_number(32, u64(-1 - n), edit file) } else { put_number(0, u64(n), edit file) }
+    :int(n) => if n < 0 {
+      put_number(32, u64(-1 - n), edit file)
+    } else {
+      put_number(0, u64(n), edit file)
+    }
     :large(n) => put_number(0, n, edit file)
     :f32(x) => file.extend(concat([[225], x.bits().le_bytes()]))
     :f64(x) => file.extend(concat([[226], x.bits().le_bytes()]))

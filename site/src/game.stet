@@ -44,15 +44,20 @@ pub fn Game.resume(take snapshot: Snapshot) -> Game {
   Game { world, unrest, unspent }
 }
 
-// Returns true if there was a tremor.
-pub fn Game.advance(edit self, touches: [Touch], seconds: F32) -> Bool {
-  claim @world.habitat.fish.size == old @world.habitat.fish.size
+pub fn Game.apply(edit self, touches: [Touch]) {
+  claim leaves_fish_alone(old @world, @world)
 
   for touch in touches {
     @hand.apply(touch, edit @world)
     if touch is :press(_, _) { @unrest.postpone() }
   }
+}
 
+// Returns true if there was a tremor.
+pub fn Game.advance(edit self, touches: [Touch], seconds: F32) -> Bool {
+  claim @world.habitat.fish.size == old @world.habitat.fish.size
+
+  @apply(touches)
   if @hand.is_working() { @unrest.postpone() }
 
   @unspent += seconds

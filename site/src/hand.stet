@@ -17,10 +17,12 @@ pub type Touch = press(Tool, Vec2) | move(Vec2) | release | interrupt | lapse | 
 
 // `using` is the tool that's held down. `grip` reaches from the hand to the center of the stone
 // that it carries. `lifted` is that stone as it lay, unless it's a new one.
+// `finished_presses` counts those of the tools that change the cave.
 pub type Hand {
   pub readonly at: Vec2? = none,
   pub readonly carried: Shape? = none,
   pub readonly followed: Int? = none,
+  pub readonly finished_presses: Int = 0,
   using: Tool? = none,
   pub readonly lifted: Shape? = none,
   grip: Vec2 = Vec2.zero(),
@@ -81,5 +83,6 @@ fn Hand.lapse(edit self, edit world: World) {
 
 fn Hand.end_press(edit self, take dropped: Shape?, edit world: World) {
   if dropped is some(stone) { world.drop_stone(stone) }
+  if @is_working() and @using != :follow { @finished_presses += 1 }
   (@using, @carried, @lifted) = (none, none, none)
 }

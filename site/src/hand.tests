@@ -109,3 +109,13 @@ test "a boulder that's put back still has its place, though a larger stone has s
   expect whereabouts(world, small.lumps) == small.center
   expect world.lift_stone(small.center)?.outline == small
 }
+
+test "a press is counted once it has ended, however it ends, unless it only follows a fish" {
+  var world = World(1), hand = Hand()
+  tool = each(Tool.all)
+  hand.apply(:press(tool, alcove), edit world)
+  expect hand.finished_presses == 0
+  hand.apply(each(Touch.release, Touch.interrupt, Touch.lapse), edit world)
+  hand.apply(:release, edit world)
+  expect hand.finished_presses == (if tool == :follow { 0 } else { 1 })
+}

@@ -1,0 +1,62 @@
+// What the tests of keeping and saving do to the page. Positions are in cells.
+import shading { Vec2, vec2 }
+import test_tabs { BrowserTab, css, open_blank_tab, wait }
+import ./cave_file
+import ./game { Game }
+import ./life/space
+
+pub const hall: Vec2 = vec2(136, 102)
+
+// Every cave has rock at both of these.
+pub const bedrock: Vec2 = vec2(222, 12)
+pub const far_bedrock: Vec2 = vec2(12, 100)
+
+// Few frames, which aren't drawn, make a long wait brief.
+pub fn open() -> BrowserTab {
+  tab = open_blank_tab()
+  tab.add_gpu()
+  tab.resize(960, 600)
+  tab.visit("/")
+  slow_down(tab)
+  tab
+}
+
+pub fn reload(tab: BrowserTab) {
+  tab.reload()
+  slow_down(tab)
+}
+
+fn slow_down(tab: BrowserTab) {
+  tab.set_frame_rate(5)
+  tab.set_gpu_drawing(false)
+  wait(400ms)
+}
+
+// The window shows 225 rows, and has (160, 106) in its middle.
+pub fn point_at(tab: BrowserTab, at: Vec2) {
+  tab.point_at(css("canvas"), 480 + F64(at.x - 160) * 600 / 225, 300 + F64(at.y - 106) * 600 / 225)
+}
+
+pub fn carve(tab: BrowserTab, at: Vec2) {
+  tab.click("Carve")
+  point_at(tab, at)
+  tab.pointer_down()
+  tab.pointer_up()
+}
+
+pub fn kept_file(tab: BrowserTab) -> List<u8>? { tab.stored_file("cave")?.body }
+
+pub fn kept_cave(tab: BrowserTab) -> Game {
+  cave_file.read(kept_file(tab) else panic("nothing is kept")) else panic("it's damaged")
+}
+
+// The cave that the page shows, which it keeps when it's hidden.
+pub fn shown_cave(tab: BrowserTab) -> Game {
+  tab.hide()
+  tab.show()
+  kept_cave(tab)
+}
+
+pub fn is_carved(game: Game, at: Vec2) -> Bool {
+  not game.world.habitat.cave.is_rock(space.nearest_cell(at))
+}
