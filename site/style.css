@@ -25,17 +25,21 @@ header p, .legend { margin: 0; font-size: 0.8125rem; }
 .green { --dot: #9cf04e; }
 
 footer { inset: auto 0 0; padding: 1.5rem 0.5rem 0.9rem; background: linear-gradient(transparent, #04060fd0); display: grid; gap: 0.5rem; justify-items: center; text-align: center; }
-.hint, .keys { margin: 0; font-size: 0.875rem; }
+.hint, .keys, .notice p { margin: 0; font-size: 0.875rem; }
 
 .tools { display: flex; gap: 2px; padding: 4px; pointer-events: auto; border: 1px solid #ffffff1c; border-radius: 1.4rem; background: #0a101ed9; text-shadow: none; }
 .tools button { border-radius: 1.15rem; color: inherit; }
 .tools button[aria-pressed="true"] { background: #e0a25c2e; color: #ffd9a6; }
 
+main { --above-hint: 7.5rem; }
+main:has(.keys) { --above-hint: 10.75rem; }
+
 .zoom { position: fixed; right: 0.4rem; bottom: 0.5rem; }
 @media (max-width: 860px) {
-  .zoom { bottom: 7.5rem; }
-  footer:has(.keys) ~ .zoom { bottom: 10.75rem; }
+  .zoom { bottom: var(--above-hint); }
 }
+
+.notice { position: fixed; inset: auto 7.5rem var(--above-hint); display: flex; flex-wrap: wrap; gap: 0.4rem; justify-content: center; align-items: center; text-align: center; pointer-events: none; user-select: none; }
 
 .toasts { --toasts-inset: 5.25rem 1rem auto auto; }
 .toast { background: #0a101e; color: #dfe6ef; }
@@ -50,4 +54,5 @@ footer { inset: auto 0 0; padding: 1.5rem 0.5rem 0.9rem; background: linear-grad
 
 @media (max-width: 560px) {
   .tools button { flex-direction: column; gap: 2px; height: auto; padding: 0.4rem 0.65rem; font-size: 0.75rem; }
+  .notice { inset: auto 0.5rem calc(var(--above-hint) + 3rem); }
 }

@@ -15,6 +15,8 @@ import ./paint/picture
 import ./schedule { Schedule }
 import ./toolbar { Toolbar }
 
+with keeper.KeptCave = keeper.InBrowser {}
+
 // A hidden tab gets no frames, and a slow machine gets few. The world slows down to suit them.
 const longest_frame_seconds: F32 = 1.0 / 15.0
 
@@ -112,6 +114,7 @@ view Page() {
         />
       </div>
     }
+    <keeper.Notice/>
     <toasts.ToastList/>
     <tooltips.Tooltips/>
   </main>

@@ -1,11 +1,14 @@
 import test_tabs { wait }
 import ./visitor {
-  bedrock, carve, hall, is_carved, kept_cave, kept_file, open, point_at, reload, shown_cave,
+  bedrock, carve, far_bedrock, hall, is_carved, kept_cave, kept_file, open, point_at, reload,
+  shown_cave,
 }
 
 with test_tabs
 
 const remembered = "The fish remember this cave."
+const unreadable = "The kept cave couldn't be read, so this is a new one."
+const not_kept = "This cave isn't being kept. Save it to a file."
 
 test "a cave is kept every ten seconds, after a press and when it's hidden, and comes back" {
   set_time_limit(5m)
@@ -53,4 +56,61 @@ test "a boulder that's held over rock is kept where it lay, until it's let go" {
   back = shown_cave(tab).world
   expect back.boulders.size == (if is_let_go { 11 } else { 12 })
   expect (back.habitat.cave == start.world.habitat.cave) == not is_let_go
+}
+
+test "a kept cave that's cut in half gives way to a new one" {
+  set_time_limit(5m)
+  tab = open()
+  carve(tab, bedrock)
+  wait(2s)
+  file = kept_file(tab) else panic("nothing is kept")
+  tab.store_file("cave", file[..file.size / 2])
+  reload(tab)
+  expect tab.is_visible(unreadable) and not tab.is_visible(remembered)
+  expect not is_carved(shown_cave(tab), bedrock) and not tab.is_visible(not_kept)
+}
+
+test "while the browser is full the page says so, and the cave that was kept stays whole" {
+  set_time_limit(5m)
+  is_room_made = each(false, true)
+  tab = open()
+  carve(tab, bedrock)
+  wait(3s)
+  expect not tab.is_visible(not_kept)
+  tab.set_storage_full(true)
+  carve(tab, far_bedrock)
+  wait(3s)
+  expect tab.is_visible(not_kept)
+  if is_room_made {
+    tab.set_storage_full(false)
+    wait(11s)
+    expect not tab.is_visible(not_kept)
+  }
+
+  reload(tab)
+  expect tab.is_visible(remembered)
+  tab.set_storage_full(false)
+  back = shown_cave(tab)
+  expect is_carved(back, bedrock) and is_carved(back, far_bedrock) == is_room_made
+}
+
+data Withholding { is_silent: Bool }
+
+Withholding is KeptCave {
+  fn fetch(self) -> KeptCave.fetch {
+    if @is_silent { :timed_out } else { :withheld }
+  }
+}
+
+test "a cave that the browser never hands over isn't written over"
+    with KeptCave = Withholding { is_silent: true } {
+  set_time_limit(5m)
+  tab = open()
+  wait(10s)
+  expect tab.is_visible(not_kept) and not tab.is_visible(unreadable)
+  carve(tab, bedrock)
+  wait(11s)
+  tab.hide()
+  tab.show()
+  expect kept_file(tab) is none and tab.is_visible(not_kept)
 }
