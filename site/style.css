@@ -40,6 +40,7 @@ main:has(.keys) { --above-hint: 10.75rem; }
 }
 
 .notice { position: fixed; inset: auto 7.5rem var(--above-hint); display: flex; flex-wrap: wrap; gap: 0.4rem; justify-content: center; align-items: center; text-align: center; pointer-events: none; user-select: none; }
+.notice button { pointer-events: auto; border: 1px solid #ffffff5c; background: #0a101e; color: #dfe6ef; }
 
 .toasts { --toasts-inset: 5.25rem 1rem auto auto; }
 .toast { background: #0a101e; color: #dfe6ef; }

@@ -50,11 +50,8 @@ task play {
     frame = await next_frame_unless_hidden()
     touches = controls.take_touches()
     if @has_gpu == true { game.apply(touches) } else { game.wait(touches) }
-    now = frame else {
-      keeper.keep_at_once(game)
-      continue
-    }
-
+    if keeper.take_request() or frame is none { keeper.keep_at_once(game) }
+    now = frame else continue
     if schedule.advance(now.to_int_clamped(), game.hand.finished_presses) {
       keeper.keep_smoothly(game)
     }

@@ -1,4 +1,5 @@
 // Keeps the cave in this browser, and brings it back.
+import storage
 import worker
 import widgets/toasts
 import ./caption { Caption }
@@ -6,6 +7,7 @@ import ./cave_file
 import ./game { Game, Snapshot }
 
 const cave_key = "cave"
+const ticket_key = "keeper"
 
 // This is a port so that a test can have the browser withhold the cave.
 pub port KeptCave {
@@ -30,14 +32,37 @@ var is_withheld = false
 // The browser didn't store the cave, the last time that it was asked to.
 var was_refused = false
 
-live is_failing = @is_withheld or @was_refused
+// Of all the tabs, the one with the highest ticket keeps its cave. That ticket is in storage.
+var ticket = 0
+var is_outranked = false
+live other_tabs = storage.watch(ticket_key, on.outside_change: _ = compare_tickets())
 
-fn may_keep() -> Bool { not @is_withheld }
+// A tab that can't store its ticket yet is still outranked by any that's opened later, since a
+// ticket is the time. It's in microseconds, whose last digits are random to settle a tie.
+fn take_ticket() {
+  @ticket = max(highest_ticket() + 1, Clock.now().ms() * 1000 + Random.below(1000))
+  @is_outranked = false
+  _ = compare_tickets()
+}
 
-pub fn new_cave() -> Game { Game(u16(Random.below(65536))) }
+fn highest_ticket() -> Int { Storage.get(:local, ticket_key)?.to_int() else 0 }
+
+// Returns true if this tab's ticket is the one in storage.
+fn compare_tickets() -> Bool {
+  highest = highest_ticket()
+  if highest > @ticket { @is_outranked = true }
+  if @is_outranked { return false }
+  if highest == @ticket or Storage.set(:local, ticket_key, "{@ticket}") { return true }
+  @was_refused = true
+  false
+}
+
+fn may_keep() -> Bool { not @is_withheld and compare_tickets() }
 
 // The cave that a visit starts with.
 pub fn bring_back() -> Game {
+  seed = u16(Random.below(65536))
+  take_ticket()
   match await KeptCave.fetch() {
     :found(contents) => {
       if cave_file.read(contents) is some(game) {
@@ -51,7 +76,7 @@ pub fn bring_back() -> Game {
     else => @is_withheld = true
   }
 
-  new_cave()
+  Game(seed)
 }
 
 // A tab that's opened in the background has no frames until it's looked at.
@@ -85,12 +110,28 @@ pub fn keep_at_once(game: Game) {
 action store(contents: List<u8>) {
   overlap if running
 
-  @was_refused = not await Storage.set_file(cave_key, cave_file.named(contents))
+  // Another tab may have been opened while the file was being written.
+  if may_keep() {
+    @was_refused = not await Storage.set_file(cave_key, cave_file.named(contents))
+  }
+}
+
+// The next frame keeps the cave if this is set.
+var is_wanted_now = false
+
+pub fn take_request() -> Bool { replace(edit @is_wanted_now, false) }
+
+fn take_over() {
+  take_ticket()
+  @is_wanted_now = true
 }
 
 pub view Notice() {
   <div class="notice" role="status">
-    if @is_failing {
+    if @is_outranked and not @is_withheld {
+      <p><Caption text="Another tab is keeping its cave."/></p>
+      <button class="small" on.click={take_over()}>"Keep this one"</button>
+    } else if @is_withheld or @was_refused {
       <p><Caption text="This cave isn't being kept. Save it to a file."/></p>
     }
   </div>

@@ -1,4 +1,5 @@
-import test_tabs { wait }
+import shading { vec2 }
+import test_tabs { open_blank_tab, open_tab, wait }
 import ./visitor {
   bedrock, carve, far_bedrock, hall, is_carved, kept_cave, kept_file, open, point_at, reload,
   shown_cave,
@@ -8,6 +9,7 @@ with test_tabs
 
 const remembered = "The fish remember this cave."
 const unreadable = "The kept cave couldn't be read, so this is a new one."
+const other_tab = "Another tab is keeping its cave."
 const not_kept = "This cave isn't being kept. Save it to a file."
 
 test "a cave is kept every ten seconds, after a press and when it's hidden, and comes back" {
@@ -113,4 +115,48 @@ test "a cave that the browser never hands over isn't written over"
   tab.hide()
   tab.show()
   expect kept_file(tab) is none and tab.is_visible(not_kept)
+}
+
+test "only the tab that was opened last keeps its cave, until another takes over" {
+  set_time_limit(5m)
+  first = open()
+  carve(first, far_bedrock)
+  second = open()
+  carve(second, bedrock)
+  wait(2s)
+  expect first.is_visible(other_tab) and not second.is_visible(other_tab)
+
+  // The second has no frames now, so only the first could write.
+  second.hide()
+  carve(first, far_bedrock + vec2(0, 20))
+  wait(11s)
+  first.hide()
+  first.show()
+  expect not is_carved(kept_cave(first), far_bedrock + vec2(0, 20))
+  second.show()
+  reload(second)
+  expect is_carved(shown_cave(second), bedrock)
+
+  first.click("Keep this one")
+  wait(400ms)
+  expect second.is_visible(other_tab) and not first.is_visible(other_tab)
+  expect not is_carved(kept_cave(first), bedrock)
+  second.hide()
+  reload(first)
+  back = shown_cave(first)
+  expect not is_carved(back, bedrock) and is_carved(back, far_bedrock)
+}
+
+test "a tab that's opened while the browser is full gives way to one that's opened later" {
+  set_time_limit(5m)
+  first = open_blank_tab()
+  first.set_storage_full(true)
+  first.visit("/")
+  wait(100ms)
+  expect first.is_visible(not_kept)
+  first.set_storage_full(false)
+  second = open_tab("/")
+  wait(11s)
+  expect first.is_visible(other_tab) and not first.is_visible(not_kept)
+  expect not second.is_visible(other_tab) and kept_file(second) is not none
 }
