@@ -40,7 +40,17 @@ main:has(.keys) { --above-hint: 10.75rem; }
 }
 
 .notice { position: fixed; inset: auto 7.5rem var(--above-hint); display: flex; flex-wrap: wrap; gap: 0.4rem; justify-content: center; align-items: center; text-align: center; pointer-events: none; user-select: none; }
-.notice button { pointer-events: auto; border: 1px solid #ffffff5c; background: #0a101e; color: #dfe6ef; }
+.notice button { pointer-events: auto; }
+
+.cave-menu { position: fixed; left: 0.9rem; bottom: 0.9rem; }
+.cave-menu [role="dialog"] { width: auto; padding: 0.4rem; background: #0a101e; }
+.choices { display: grid; gap: 0.3rem; }
+.confirm { background: #0a101e; color: #dfe6ef; }
+:is(.notice, .cave-menu, .confirm-buttons) button { border: 1px solid #ffffff5c; background: #0a101e; color: #dfe6ef; }
+:is(.notice, .cave-menu, .confirm-buttons) button:is(:hover, .danger) { border-color: #e0a25c; }
+
+/* A press that closes the choices mustn't also use the tool. */
+main:has(.choices) canvas { pointer-events: none; }
 
 .toasts { --toasts-inset: 5.25rem 1rem auto auto; }
 .toast { background: #0a101e; color: #dfe6ef; }
@@ -56,4 +66,8 @@ main:has(.keys) { --above-hint: 10.75rem; }
 @media (max-width: 560px) {
   .tools button { flex-direction: column; gap: 2px; height: auto; padding: 0.4rem 0.65rem; font-size: 0.75rem; }
   .notice { inset: auto 0.5rem calc(var(--above-hint) + 3rem); }
+}
+
+@media (max-width: 420px) {
+  .cave-menu { bottom: calc(var(--above-hint) + 0.5rem); }
 }

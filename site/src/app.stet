@@ -9,7 +9,9 @@ import widgets/toasts
 import widgets/tooltips
 import ./camera { closest_zoom }
 import ./caption { Caption }
+import ./cave_menu { CaveMenu }
 import ./controls
+import ./game { Game }
 import ./keeper
 import ./paint/picture
 import ./schedule { Schedule }
@@ -43,27 +45,49 @@ task play {
 
   var game = await keeper.bring_back()
   game.wait(controls.take_touches())
-  var last_frame = await Window.next_frame(), last_status = -1000.0
+  loop {
+    game = await play_until_replaced(canvas, game)
+    keeper.replace_kept(game)
+    controls.start_afresh()
+    @status = ""
+  }
+}
+
+// Returns the replacement.
+fn play_until_replaced(canvas: HTMLCanvasElement, take game: Game) -> Game {
+  var last_frame = await Window.next_frame(), last_status = -1000.0, has_drawn = false
   var schedule = Schedule(last_frame.to_int_clamped())
   controls.open_camera(size_of(canvas))
   loop {
     frame = await next_frame_unless_hidden()
+    if cave_menu.take_replacement() is some(replacement) { return replacement }
+    is_running = @has_gpu == true and not cave_menu.is_asking
     touches = controls.take_touches()
-    if @has_gpu == true { game.apply(touches) } else { game.wait(touches) }
+    if is_running { game.apply(touches) } else { game.wait(touches) }
+    cave_menu.save_if_wanted(game)
     if keeper.take_request() or frame is none { keeper.keep_at_once(game) }
     now = frame else continue
     if schedule.advance(now.to_int_clamped(), game.hand.finished_presses) {
       keeper.keep_smoothly(game)
     }
 
-    seconds = min(F32(now - last_frame) / 1000, longest_frame_seconds)
+    seconds = if is_running { min(F32(now - last_frame) / 1000, longest_frame_seconds) } else { 0 }
     last_frame = now
     if @has_gpu != true { continue }
-    if game.advance([], seconds) { toasts.show("A tremor has moved a boulder.") }
+    if is_running and game.advance([], seconds) { toasts.show("A tremor has moved a boulder.") }
     if now - last_status > 400 { (@status, last_status) = (game.status(), now) }
     controls.advance_camera(size_of(canvas), game.followed_position(), seconds)
     graphics.resize_to_display(canvas, most_pixels: 3_000_000)
-    picture.draw(canvas, game.world, game.hand, controls.tool, controls.shown.rectangle(), seconds)
+    picture.draw(
+      canvas,
+      game.world,
+      game.hand,
+      controls.tool,
+      controls.shown.rectangle(),
+      seconds,
+      has_drawn,
+    )
+    has_drawn = true
   }
 }
 
@@ -111,6 +135,7 @@ view Page() {
         />
       </div>
     }
+    <CaveMenu/>
     <keeper.Notice/>
     <toasts.ToastList/>
     <tooltips.Tooltips/>

@@ -785,11 +785,12 @@ test "each of the camera's keys acts once, whichever button has the focus" {
   wait(200ms)
   unfocused = try_zoom_keys(tab)
   expect unfocused.0 > 2 and unfocused.1 > 2
-  buttons = ["Zoom in", "Zoom out", "Show all", "Stone", "Carve", "Food", "Follow"]
+  buttons = ["Zoom in", "Zoom out", "Show all", "Stone", "Carve", "Food", "Follow", "Cave"]
   expect tab.count(css("button")) == buttons.size
   for button in buttons {
     tab.press("+")
     tab.click(button)
+    if button == "Cave" { tab.press("escape") }
     expect try_zoom_keys(tab) == unfocused
 
     for key in ["2", "+", "+"] { tab.press(key) }

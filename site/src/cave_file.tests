@@ -84,14 +84,14 @@ const minds = "world.school.minds"
 const fish = "world.habitat.fish"
 
 // A moment that has some of everything: food, a splash, a boulder in the hand and a carved one
-// that's sinking. It has only a few fish, so that it's quick to forge.
+// that's sinking.
 fn sample() -> Tree {
   var game = Game(1)
   drag(edit game, :carve, vec2(136, 92), vec2(136, 118))
   drag(edit game, :food, alcove, alcove)
   drag(edit game, :stone, vec2(129, 98), vec2(154, 98))
   _ = game.advance([:press(:stone, game.world.boulders[0].shape.outline.center)], 0.35)
-  with_size(with_size(parts_of(file_of(game)), fish, 3), minds, 3)
+  forgery.with_few_fish(parts_of(file_of(game)))
 }
 
 fn is_refused(tree: Tree) -> Bool { read(forge(tree)) is none }

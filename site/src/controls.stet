@@ -31,6 +31,9 @@ pub fn choose(chosen: Tool) {
 
 pub fn take_touches() -> List<Touch> { replace(edit @touches, []) }
 
+// Nothing that was asked of one cave is done to the next.
+pub fn start_afresh() { (@tool, @touches, @aim) = (:stone, [], none) }
+
 pub fn open_camera(window: Vec2) { (@wanted, @shown) = (Camera(window), Camera(window)) }
 
 pub fn advance_camera(window: Vec2, followed: Vec2?, seconds: F32) {

@@ -113,3 +113,8 @@ pub fn extremes(tree: Tree, path: Str) -> List<(Text, Tree)> {
 
   found
 }
+
+// A cave that has only three fish is quick to forge.
+pub fn with_few_fish(take tree: Tree) -> Tree {
+  with_size(with_size(tree, "world.habitat.fish", 3), "world.school.minds", 3)
+}

@@ -126,11 +126,18 @@ fn take_over() {
   @is_wanted_now = true
 }
 
+// The viewer has agreed to lose the kept cave, even one that was withheld.
+pub fn replace_kept(game: Game) {
+  @is_withheld = false
+  take_ticket()
+  keep_at_once(game)
+}
+
 pub view Notice() {
   <div class="notice" role="status">
     if @is_outranked and not @is_withheld {
       <p><Caption text="Another tab is keeping its cave."/></p>
-      <button class="small" on.click={take_over()}>"Keep this one"</button>
+      <button on.click={take_over()}>"Keep this one"</button>
     } else if @is_withheld or @was_refused {
       <p><Caption text="This cave isn't being kept. Save it to a file."/></p>
     }

@@ -1,8 +1,8 @@
 import shading { vec2 }
 import test_tabs { open_blank_tab, open_tab, wait }
 import ./visitor {
-  bedrock, carve, far_bedrock, hall, is_carved, kept_cave, kept_file, open, point_at, reload,
-  shown_cave,
+  answer, bedrock, carve, choose, saved_file, far_bedrock, hall, is_carved, kept_cave, kept_file,
+  open, point_at, reload, shown_cave,
 }
 
 with test_tabs
@@ -83,6 +83,7 @@ test "while the browser is full the page says so, and the cave that was kept sta
   carve(tab, far_bedrock)
   wait(3s)
   expect tab.is_visible(not_kept)
+  expect cave_file.read(saved_file(tab)) is some(saved) and is_carved(saved, far_bedrock)
   if is_room_made {
     tab.set_storage_full(false)
     wait(11s)
@@ -104,7 +105,7 @@ Withholding is KeptCave {
   }
 }
 
-test "a cave that the browser never hands over isn't written over"
+test "a cave that the browser never hands over is only written over by Replace"
     with KeptCave = Withholding { is_silent: true } {
   set_time_limit(5m)
   tab = open()
@@ -115,6 +116,13 @@ test "a cave that the browser never hands over isn't written over"
   tab.hide()
   tab.show()
   expect kept_file(tab) is none and tab.is_visible(not_kept)
+
+  // Nor does it offer to take over from another tab.
+  tab.store(:local, "keeper", "{Clock.now().ms() * 1000 + 1_000_000}")
+  expect tab.is_visible(not_kept) and not tab.is_visible("Keep this one")
+  choose(tab, "New cave")
+  answer(tab, "Replace")
+  expect kept_file(tab) is not none and not tab.is_visible(not_kept)
 }
 
 test "only the tab that was opened last keeps its cave, until another takes over" {
@@ -145,6 +153,13 @@ test "only the tab that was opened last keeps its cave, until another takes over
   reload(first)
   back = shown_cave(first)
   expect not is_carved(back, bedrock) and is_carved(back, far_bedrock)
+
+  second.show()
+  expect cave_file.read(saved_file(second)) is some(saved) and is_carved(saved, bedrock)
+  choose(second, "New cave")
+  answer(second, "Replace")
+  expect first.is_visible(other_tab) and not second.is_visible(other_tab)
+  expect not is_carved(kept_cave(second), far_bedrock)
 }
 
 test "a tab that's opened while the browser is full gives way to one that's opened later" {

@@ -4,6 +4,7 @@ import shading { vec2 }
 import extra/gestures
 import widgets/shortcuts { Command }
 import ./caption { Caption }
+import ./cave_menu
 import ./controls
 import ./hand { Tool }
 
@@ -16,6 +17,7 @@ var listener = shortcuts.Listener()
 var has_keyboard = false
 
 pub fn press_key(event: KeyEvent) {
+  if cave_menu.is_asking { return }
   @has_keyboard = true
   if @listener.press(event, commands) is some(tool) { controls.choose(tool) }
 

@@ -16,6 +16,7 @@ pub fn open() -> BrowserTab {
   tab = open_blank_tab()
   tab.add_gpu()
   tab.resize(960, 600)
+  tab.set_gpu_drawing(false)
   tab.visit("/")
   slow_down(tab)
   tab
@@ -28,7 +29,6 @@ pub fn reload(tab: BrowserTab) {
 
 fn slow_down(tab: BrowserTab) {
   tab.set_frame_rate(5)
-  tab.set_gpu_drawing(false)
   wait(400ms)
 }
 
@@ -59,4 +59,27 @@ pub fn shown_cave(tab: BrowserTab) -> Game {
 
 pub fn is_carved(game: Game, at: Vec2) -> Bool {
   not game.world.habitat.cave.is_rock(space.nearest_cell(at))
+}
+
+pub fn choose(tab: BrowserTab, choice: Str) {
+  tab.click("Cave")
+  tab.click(choice)
+  wait(400ms)
+}
+
+pub fn saved_file(tab: BrowserTab) -> List<u8> {
+  count = tab.downloads().size
+  choose(tab, "Save to a file")
+  tab.downloads()[count].body
+}
+
+pub fn open_file(tab: BrowserTab, name: Str) {
+  choose(tab, "Open a file")
+  tab.type(css("input[type=file]"), name)
+  wait(400ms)
+}
+
+pub fn answer(tab: BrowserTab, button: Str) {
+  tab.click(button)
+  wait(600ms)
 }

@@ -19,7 +19,8 @@ import ./trails
 // A lone fish's memory is painted as brightly as if this many fish shared it.
 const lone_weight: F32 = 60
 
-// `seconds` is the time since the last frame.
+// `seconds` is the time since the last frame, and `is_same_world` says whether that showed this
+// world.
 pub fn draw(
   canvas: HTMLCanvasElement,
   world: World,
@@ -27,6 +28,7 @@ pub fn draw(
   tool: Tool,
   camera: Camera2d,
   seconds: F32,
+  is_same_world: Bool,
 ) {
   // The GPU can be lost at any time, so it carries nothing from frame to frame but the trails.
   claim Frame.render_to_persistent_texture.calls.size <= 1
@@ -45,7 +47,7 @@ pub fn draw(
 
   map = Chart(edit frame, tally, if scene.is_one_memory { lone_weight } else { 1 }, world.habitat)
   figures = gpu.Buffer.of(fishes.figures(world, hand.followed))
-  streaks = trails.extend(edit frame, figures, seconds)
+  streaks = trails.extend(edit frame, figures, seconds, is_same_world)
   frame.render_to_screen(black, (edit pass) => {
     pass.camera = camera
     pass.fill(pixel => {
