@@ -47,7 +47,7 @@ task play {
   game.wait(controls.take_touches())
   loop {
     game = await play_until_replaced(canvas, game)
-    keeper.replace_kept(game)
+    keeper.replace_kept()
     controls.start_afresh()
     @status = ""
   }
@@ -64,13 +64,8 @@ fn play_until_replaced(canvas: HTMLCanvasElement, take game: Game) -> Game {
     is_running = @has_gpu == true and not cave_menu.is_asking
     touches = controls.take_touches()
     if is_running { game.apply(touches) } else { game.wait(touches) }
-    cave_menu.save_if_wanted(game)
-    if keeper.take_request() or frame is none { keeper.keep_at_once(game) }
+    save_and_keep(game, frame, edit schedule)
     now = frame else continue
-    if schedule.advance(now.to_int_clamped(), game.hand.finished_presses) {
-      keeper.keep_smoothly(game)
-    }
-
     seconds = if is_running { min(F32(now - last_frame) / 1000, longest_frame_seconds) } else { 0 }
     last_frame = now
     if @has_gpu != true { continue }
@@ -88,6 +83,17 @@ fn play_until_replaced(canvas: HTMLCanvasElement, take game: Game) -> Game {
       has_drawn,
     )
     has_drawn = true
+  }
+}
+
+// `frame` is none if the tab has just been hidden.
+fn save_and_keep(game: Game, frame: F64?, edit schedule: Schedule) {
+  // Such a moment has no file, so whatever is wanted waits for a later one.
+  if game.world.is_overrun() { return }
+  cave_menu.save_if_wanted(game)
+  if keeper.take_request() or frame is none { keeper.keep_at_once(game) }
+  if frame is some(now) and schedule.advance(now.to_int_clamped(), game.hand.finished_presses) {
+    keeper.keep_smoothly(game)
   }
 }
 

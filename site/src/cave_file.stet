@@ -7,19 +7,33 @@ import ./game { Game, Snapshot }
 const signature = "The Remembered Cave\n"
 const checksum_size = 4
 
-pub fn write(snapshot: Snapshot) -> List<u8> {
+// A cave takes under 5 MB, and this leaves room for thousands of boulders more.
+const most_bytes = 10_000_000
+
+// A file that could hang the page is never read, so there's none for a snapshot that would need
+// one.
+pub fn write(snapshot: Snapshot) -> List<u8>? {
+  if snapshot.world.is_overrun() { return none }
   var file = List<u8>()
   file.extend(signature)
   bytes.encode_to(snapshot, edit file)
   file.put_le32(crc.crc32(0, file))
-  file
+  if file.size <= most_bytes { file } else { none }
 }
 
 pub fn read(file: [u8]) -> Game? {
   end = file.size - checksum_size
-  if end < 0 or file.le32(end) != crc.crc32(0, file[..end]) { return none }
+  if end < 0 or file.size > most_bytes or file.le32(end) != crc.crc32(0, file[..end]) {
+    return none
+  }
+
   snapshot = try bytes.try_decode<Snapshot>(try file[..end].strip_prefix(signature))
-  if snapshot.is_sound() { Game.resume(snapshot) } else { none }
+  if snapshot.is_sound() and not snapshot.world.is_overrun() { Game.resume(snapshot) } else { none }
+}
+
+// Of a file that's too large, this gives just enough to show that it is.
+pub fn contents_of(file: File) -> List<u8>? {
+  await Files.read_bytes(Files.slice(file, 0, most_bytes + 1))
 }
 
 pub fn named(contents: [u8]) -> File {

@@ -1,7 +1,7 @@
 import bytes { Tree }
 import random
 import shading { Vec2, vec2 }
-import ./forgery { forge, parts_of, with_part, with_size }
+import ./forgery { forge, parts_of, with_few_fish, with_part, with_size }
 import ./hand { Tool, Touch }
 import ./life/space
 
@@ -23,7 +23,7 @@ fn drag(edit game: Game, tool: Tool, from: Vec2, to: Vec2) {
   _ = game.advance([:press(tool, from), :move(to), :release], 0)
 }
 
-fn file_of(game: Game) -> List<u8> { write(game.snapshot()) }
+fn file_of(game: Game) -> List<u8> { write(game.snapshot()) else panic("it has no file") }
 
 fn reopened(game: Game) -> Game { read(file_of(game)) else panic("a saved file has to open") }
 
@@ -91,7 +91,7 @@ fn sample() -> Tree {
   drag(edit game, :food, alcove, alcove)
   drag(edit game, :stone, vec2(129, 98), vec2(154, 98))
   _ = game.advance([:press(:stone, game.world.boulders[0].shape.outline.center)], 0.35)
-  forgery.with_few_fish(parts_of(file_of(game)))
+  with_few_fish(parts_of(file_of(game)))
 }
 
 fn is_refused(tree: Tree) -> Bool { read(forge(tree)) is none }
@@ -163,4 +163,42 @@ test "however a cave is played with, each moment of it is one that opens" {
 
   _ = game.advance([:interrupt], 0)
   expect are_alike(reopened(game), game)
+}
+
+test "a cave that could hang the page is neither read nor written, until its stones have sunk" {
+  set_time_limit(5m)
+  tree = sample()
+  expect not is_refused(with_size(tree, "world.splashes", 2000))
+  expect is_refused(with_size(tree, "world.splashes", 2001))
+  expect is_refused(with_size(with_size(tree, fish, 2879), minds, 2879))
+
+  // These stones are on rock, where there are no fish.
+  var game = Game(1)
+  for _ in 0..50 { drag(edit game, :stone, vec2(-50, -50), vec2(-50, -50)) }
+  fifty = with_few_fish(parts_of(file_of(game)))
+  expect not is_refused(fifty) and is_refused(with_size(fifty, "world.boulders", 63))
+  drag(edit game, :stone, bedrock, bedrock)
+  expect write(game.snapshot()) is none
+  _ = play(edit game, 1)
+  expect are_alike(reopened(game), game)
+
+  // These would all startle the same 300 fish.
+  crowd = with_size(with_size(fifty, fish, 300), minds, 300)
+  at = game.world.fish_position(2)
+  var near = with_part(crowd, "world.boulders.12.shape.is_carved", :int(1))
+  near = with_part(near, "world.boulders.12.shape.outline.center.x", :f32(at.x))
+  near = with_part(near, "world.boulders.12.shape.outline.center.y", :f32(at.y))
+  near = with_size(near, "world.boulders", 13)
+  expect not is_refused(with_size(near, "world.boulders", 12 + 30))
+  expect is_refused(with_size(near, "world.boulders", 12 + 40))
+}
+
+test "a file of over 10 MB is refused, though it's sound" {
+  set_time_limit(5m)
+  var game = Game(1)
+  drag(edit game, :stone, hall, vec2(-50, -50))
+  tree = with_part(with_few_fish(parts_of(file_of(game))), "world.boulders.11.has_settled", :int(1))
+  expect not is_refused(with_size(tree, "world.boulders", 100))
+  huge = forge(with_size(tree, "world.boulders", 5500))
+  expect huge.size > 10_000_000 and read(huge) is none
 }

@@ -12,9 +12,10 @@ var replacement: Game? = none
 pub var is_asking = false
 
 pub fn save_if_wanted(game: Game) {
-  if replace(edit @is_save_wanted, false) {
-    Files.download(cave_file.named(cave_file.write(game.snapshot())))
-  }
+  if not replace(edit @is_save_wanted, false) { return }
+  contents = cave_file.write(game.snapshot())
+    else return toasts.show("This cave has too many stones to be saved.")
+  Files.download(cave_file.named(contents))
 }
 
 pub fn take_replacement() -> Game? { @replacement.take() }
@@ -44,7 +45,7 @@ action offer(file: File?) {
   }
 }
 
-fn read(file: File) -> Game? { cave_file.read(try await Files.read_bytes(file)) }
+fn read(file: File) -> Game? { cave_file.read(try await cave_file.contents_of(file)) }
 
 // A toast could cover the question, or outlast its cave. Only its own button takes it away.
 fn dismiss_toasts() {

@@ -19,7 +19,7 @@ pub data InBrowser {}
 pub InBrowser is KeptCave {
   fn fetch(self) -> KeptCave.fetch {
     match await Storage.get_file(cave_key) {
-      :found(file) => :found(await Files.read_bytes(file) else return :withheld)
+      :found(file) => :found(await cave_file.contents_of(file) else return :withheld)
       :missing => :missing
       :failed(_) => :withheld
     }
@@ -107,13 +107,13 @@ pub fn keep_at_once(game: Game) {
   if may_keep() { store(cave_file.write(game.snapshot())) }
 }
 
-action store(contents: List<u8>) {
+action store(written: List<u8>?) {
   overlap if running
 
   // Another tab may have been opened while the file was being written.
-  if may_keep() {
-    @was_refused = not await Storage.set_file(cave_key, cave_file.named(contents))
-  }
+  if not may_keep() { return }
+  @was_refused =
+    not (written is some(contents) and await Storage.set_file(cave_key, cave_file.named(contents)))
 }
 
 // The next frame keeps the cave if this is set.
@@ -127,10 +127,9 @@ fn take_over() {
 }
 
 // The viewer has agreed to lose the kept cave, even one that was withheld.
-pub fn replace_kept(game: Game) {
+pub fn replace_kept() {
   @is_withheld = false
-  take_ticket()
-  keep_at_once(game)
+  take_over()
 }
 
 pub view Notice() {

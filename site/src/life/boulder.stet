@@ -21,17 +21,21 @@ fn water_under(shape: Shape, cave: Cave) -> List<Cell> {
   shape.cells().filter(cell => not cave.is_rock(cell))
 }
 
+fn is_near(shape: Shape, at: Vec2) -> Bool {
+  (at - shape.outline.center).length() <= shape.outline.extent() + 3
+}
+
 // Which way a sinking stone sweeps a fish, if it does. Those that are safe but near are kept off.
-fn current_at(point: Point, shape: Shape, escape: Escape, cave: Cave) -> Vec2? {
+fn current_at(point: Point, shape: Shape, middles: [Vec2], escape: Escape, cave: Cave) -> Vec2? {
   at = space.position(point)
   offset = at - shape.outline.center
   outward = offset.normalize() else vec2(1, 0)
   if escape.way_out(point.cell(), outward, cave) is some(way) { return way }
-  if offset.length() > shape.outline.extent() + 3 { return none }
+  if not is_near(shape, at) { return none }
   if not shape.is_carved { return outward }
 
   // From inside a cut, outward may lead straight back under the stone.
-  away = at - try shape.middles().min_by(middle => (at - middle).length())
+  away = at - try middles.min_by(middle => (at - middle).length())
   if away.length() <= 3 { away.normalize() } else { none }
 }
 
@@ -83,6 +87,10 @@ pub fn Boulder.is_sinking(self) -> Bool { not @has_settled }
 // It's gone if it has all been carved away, or if it was dropped where it had no room.
 pub fn Boulder.is_gone(self) -> Bool { @cells.is_empty() and not @is_sinking() }
 
+pub fn Boulder.fish_near(self, habitat: Habitat) -> Int {
+  habitat.fish.count(one => is_near(@shape, space.position(one.at)))
+}
+
 pub fn Boulder.has_cell(self, cell: Cell) -> Bool { @cells.has(cell) }
 
 pub fn Boulder.is_under(self, at: Vec2) -> Bool {
@@ -110,11 +118,11 @@ pub fn Boulder.sink(edit self, edit habitat: Habitat, edit school: School) {
 
   @age += step_seconds
   covered = water_under(@shape, habitat.cave)
-  escape = Escape(covered, habitat.cave)
+  (escape, middles) = (Escape(covered, habitat.cave), @shape.middles())
   for index in 0..habitat.fish.size {
     invariant have_swum_up_to(index, old habitat, habitat)
 
-    away = current_at(habitat.fish[index].at, @shape, escape, habitat.cave) else continue
+    away = current_at(habitat.fish[index].at, @shape, middles, escape, habitat.cave) else continue
     school.startle(edit habitat, index, away)
   }
 

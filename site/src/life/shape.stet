@@ -3,8 +3,8 @@ import bytes { Bytes }
 import shading { Vec2, floor, round, sin, vec2 }
 import ../rules/grid { Cell, Column, Row }
 
-// The hall's boulder is the largest stone, and has a radius of 9.
-const largest_radius: F32 = 10
+// No stone is larger than the hall's boulder.
+const largest_radius: F32 = 9
 
 // A lumpy circle. `lumps` is any number, and chooses the shape.
 pub data Outline { center: Vec2, radius: F32, lumps: F32 }

@@ -81,6 +81,15 @@ pub fn World.is_sound(self) -> Bool {
     and 0 <= @seconds <= 1e15
 }
 
+// Whether so much is falling at once that a step or a frame would take far too long. Each limit is
+// well beyond what a hand can do, and it's over within five seconds.
+pub fn World.is_overrun(self) -> Bool {
+  @boulders.count(stone => stone.is_sinking()) > 50
+    or @boulders.sum(stone => if stone.is_sinking() { stone.fish_near(@habitat) } else { 0 })
+      > 10_000
+    or @splashes.size > 2000
+}
+
 // A large chamber has a big boulder near its middle, and a smaller one off to the other side.
 fn World.furnish(edit self, room: Chamber) {
   if room.radius < 25 { return }
