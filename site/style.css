@@ -46,8 +46,8 @@ main:has(.keys) { --above-hint: 10.75rem; }
 .cave-menu [role="dialog"] { width: auto; padding: 0.4rem; background: #0a101e; }
 .choices { display: grid; gap: 0.3rem; }
 .confirm { background: #0a101e; color: #dfe6ef; }
-:is(.notice, .cave-menu, .confirm-buttons) button { border: 1px solid #ffffff5c; background: #0a101e; color: #dfe6ef; }
-:is(.notice, .cave-menu, .confirm-buttons) button:is(:hover, .danger) { border-color: #e0a25c; }
+.cave-menu button, .notice button, .confirm-buttons button { border: 1px solid #ffffff5c; background: #0a101e; color: #dfe6ef; }
+:is(.cave-menu, .notice, .confirm-buttons) button:is(:hover, .danger) { border-color: #e0a25c; }
 
 /* A press that closes the choices mustn't also use the tool. */
 main:has(.choices) canvas { pointer-events: none; }
@@ -65,7 +65,7 @@ main:has(.choices) canvas { pointer-events: none; }
 
 @media (max-width: 560px) {
   .tools button { flex-direction: column; gap: 2px; height: auto; padding: 0.4rem 0.65rem; font-size: 0.75rem; }
-  .notice { inset: auto 0.5rem calc(var(--above-hint) + 3rem); }
+  .notice { inset: auto 0.5rem calc(var(--above-hint) + 3.6rem); }
 }
 
 @media (max-width: 420px) {

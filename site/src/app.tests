@@ -4,6 +4,7 @@ import shading { Vec2 }
 import test_tabs { BrowserTab, becomes_true, css, open_blank_tab, wait }
 import ./hand { Tool }
 import ./life/layout { chambers, grottoes }
+import ./visitor
 
 with test_tabs
 
@@ -470,7 +471,7 @@ test "each grotto's lining is plain rock, however well it's lit, until its water
   (center, radius) = (grottoes[index].center, grottoes[index].radius)
   (one_side, other_side) = [(1, 7), (1, 6), (5, 4)][index]
 
-  // Each visit has a new cave.
+  // Each visit has a new cave, since none lasts long enough to be kept.
   tab = open()
   for _ in 0..=index { tab.reload() }
   tab.set_gpu_drawing(false)
@@ -822,4 +823,43 @@ test "Tab, Enter and Space work the buttons" {
   expect tab.is_enabled("Zoom out")
   tab.press_in("Zoom out", "space")
   expect tab.is_disabled("Zoom out")
+}
+
+test "a ghost, a passage and its crystals are as they were left after a reload" {
+  set_time_limit(12m)
+  tab = open()
+  wait(10s)
+  drag(tab, hall, bedrock)
+  tab.click("Carve")
+  drag(tab, vec2(190, 70), grotto)
+  tab.click("Food")
+  for y in [F32(64), 42, 24] { drag(tab, vec2(190, y), vec2(190, y)) }
+  wait(22s)
+  tab.reload()
+  tab.set_frame_rate(15)
+  watch(tab, 200ms)
+  expect tab.is_visible("The fish remember this cave.")
+  expect tab.attribute("Stone", "aria-pressed") == "true"
+  expect colors_within(tab, 8, hall).count(is_ghost) > 5
+  expect colors_within(tab, 4, vec2(190, 42)).count(is_water) > 10
+  expect tinted_linings(tab) == [true, false, false]
+  expect visitor.shown_cave(tab).world.boulders.size == 11
+}
+
+test "a new cave shows none of the old one's trails" {
+  set_time_limit(12m)
+  tab = open()
+  wait(3s)
+  draw_every_frame(tab, 500ms)
+  tab.click("Cave")
+  tab.click("New cave")
+
+  // A click would leave the lantern here.
+  tab.set_gpu_drawing(true)
+  tab.press_in("Replace", "enter")
+  watch(tab, 0s)
+
+  // The new fish start within 20 cells of the hall's middle, and feel 4 further.
+  expect colors_within(tab, 18, hall).any(is_pale)
+  expect colors_along(tab, hall + vec2(-28, -12), hall + vec2(-28, 12)).all(is_dark)
 }

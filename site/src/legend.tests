@@ -17,7 +17,8 @@ fn open(width: Int, height: Int) -> BrowserTab {
 fn expect_whole_key(tab: BrowserTab) {
   expect tab.texts(css(".legend li")) == ["ghost of a rock", "inspecting a change", "just fed"]
   window = tab.bounding_box(css("canvas"))
-  others = tab.bounding_boxes(css("hgroup, .report, .hint, .keys, .tools, .zoom, .toast"))
+  others =
+    tab.bounding_boxes(css("hgroup, .report, .hint, .keys, .tools, .zoom, .toast, .cave-menu"))
   for entry in tab.bounding_boxes(css(".legend li")) {
     expect 0 <= entry.x <= window.width - entry.width
     expect 0 <= entry.y <= window.height - entry.height
@@ -118,4 +119,66 @@ test "the words hide little more than they need, and a press on them reaches the
   tab.pointer_up()
   wait(500ms)
   expect tab.has_text(css(".report"), "This fish")
+}
+
+fn expect_in_window(tab: BrowserTab, target: Str) {
+  window = tab.bounding_box(css("canvas"))
+  for box in tab.bounding_boxes(target) {
+    expect 0 <= box.x <= window.width - box.width and 0 <= box.y <= window.height - box.height
+  }
+
+  expect not tab.overflows_horizontally(target)
+}
+
+// No two controls or lines of words overlap.
+fn expect_all_apart(tab: BrowserTab) {
+  boxes = tab.bounding_boxes(
+    css("h1, .legend, .tools, .zoom, .toast, .hint > *, .keys > *, .readings p, hgroup p")
+  )
+  added = tab.bounding_boxes(css(".cave-menu, .notice > *"))
+  for index, box in added {
+    expect not (boxes + added[..index]).any(other => other.overlaps(box))
+  }
+
+  expect_in_window(tab, css(".cave-menu, .notice > *"))
+}
+
+test "the Cave button, its choices, its question and the keeper's lines are whole, and cover nothing"
+    with test_tabs {
+  set_time_limit(5m)
+  tab = open_blank_tab()
+  tab.add_gpu()
+  if each(false, true) { tab.add_touch_screen() }
+  tab.set_gpu_drawing(false)
+  tab.set_storage_full(true)
+  tab.visit("/")
+  tab.set_frame_rate(5)
+  wait(600ms)
+  expect tab.is_visible("This cave isn't being kept. Save it to a file.")
+  for (width, height) in [(320, 640), (1280, 800)] {
+    tab.resize(width, height)
+    expect_all_apart(tab)
+    tab.click("Cave")
+    expect tab.texts(css(".choices button")) == ["Save to a file", "Open a file", "New cave"]
+    expect_in_window(tab, css(".choices button"))
+    tab.tap("New cave")
+    expect_in_window(tab, css(".confirm, .confirm button"))
+    tab.tap("Cancel")
+    wait(600ms)
+  }
+
+  // The line about the keys, the longest hint and the other tab's button take the most room.
+  tab.press("4")
+  tab.store(:local, "keeper", "{Int.max_value()}")
+  expect tab.is_visible("Keep this one")
+  for width in 320..=1280 by 20 {
+    tab.resize(width + 1, 640)
+    expect_all_apart(tab)
+  }
+}
+
+test "the words about keeping and saving stand out as well as the hint does" {
+  for class in ["toast", "confirm", "cave-menu button, .notice button, .confirm-buttons button"] {
+    expect contrast_of(class) >= contrast_of("caption")
+  }
 }
