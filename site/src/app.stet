@@ -19,6 +19,8 @@ import ./toolbar { Toolbar }
 
 with keeper.KeptCave = keeper.InBrowser {}
 
+claim never uses Storage.set_file except [keeper.store_if_keeper]
+
 // A hidden tab gets no frames, and a slow machine gets few. The world slows down to suit them.
 const longest_frame_seconds: F32 = 1.0 / 15.0
 

@@ -22,13 +22,28 @@ pub fn write(snapshot: Snapshot) -> List<u8>? {
 }
 
 pub fn read(file: [u8]) -> Game? {
+  claim result is none or has_true_checksum(file)
+
+  if file.size > most_bytes or not has_true_checksum(file) { return none }
+  body = try file[..file.size - checksum_size].strip_prefix(signature)
+  snapshot = try bytes.try_decode<Snapshot>(body)
+  if snapshot.is_sound() and not snapshot.world.is_overrun() { Game.resume(snapshot) } else { none }
+}
+
+fn has_true_checksum(file: [u8]) -> Bool {
   end = file.size - checksum_size
-  if end < 0 or file.size > most_bytes or file.le32(end) != crc.crc32(0, file[..end]) {
-    return none
+  end >= 0 and file.le32(end) == crc.crc32(0, file[..end])
+}
+
+// If a file opens, it no longer does once any one of its bytes has changed.
+pub proof fn refuses_a_changed_byte(file: [u8], at: Int, byte: u8) {
+  require 0 <= at < file.size, byte != file[at]
+  claim if read(file) returns some(_) {
+    if read(file.with_item_at(at, byte)) returns changed { changed is none }
   }
 
-  snapshot = try bytes.try_decode<Snapshot>(try file[..end].strip_prefix(signature))
-  if snapshot.is_sound() and not snapshot.world.is_overrun() { Game.resume(snapshot) } else { none }
+  end = file.size - checksum_size
+  if at < end { crc.crc32_shows_change(0, file[..end], at, byte) }
 }
 
 // Of a file that's too large, this gives just enough to show that it is.

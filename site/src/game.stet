@@ -34,11 +34,19 @@ pub fn Snapshot.is_sound(self) -> Bool {
 }
 
 pub fn Game.snapshot(self) -> Snapshot {
+  claim identical(result.world, @world) and identical(result.unrest, @unrest)
+
   Snapshot { world: @world, unrest: @unrest, unspent: @unspent, lifted: @hand.lifted }
 }
 
 // The game goes on with an empty hand, as if any drag had been interrupted.
 pub fn Game.resume(take snapshot: Snapshot) -> Game {
+  claim leaves_fish_alone(old snapshot.world, result.world)
+  claim old snapshot.lifted is not none or identical(result.world, old snapshot.world)
+  claim identical(result.unrest, old snapshot.unrest)
+    and identical(result.unspent, old snapshot.unspent)
+  claim result.hand.carried is none and result.hand.followed is none
+
   var Snapshot { world, unrest, unspent, lifted } = take snapshot
   if lifted is some(stone) { world.drop_stone(stone) }
   Game { world, unrest, unspent }

@@ -57,7 +57,11 @@ fn compare_tickets() -> Bool {
   false
 }
 
-fn may_keep() -> Bool { not @is_withheld and compare_tickets() }
+fn may_keep() -> Bool {
+  claim not (result and old @is_withheld)
+
+  not @is_withheld and compare_tickets()
+}
 
 // The cave that a visit starts with.
 pub fn bring_back() -> Game {
@@ -109,6 +113,13 @@ pub fn keep_at_once(game: Game) {
 
 action store(written: List<u8>?) {
   overlap if running
+
+  await store_if_keeper(written)
+}
+
+// This is the only way to write over the kept cave.
+pub fn store_if_keeper(written: List<u8>?) {
+  claim before Storage.set_file(_, _) { last may_keep() returned true }
 
   // Another tab may have been opened while the file was being written.
   if not may_keep() { return }

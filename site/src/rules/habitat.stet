@@ -38,6 +38,16 @@ pub Habitat is StandIn {
 }
 
 fn Habitat.restore(take saved: SavedHabitat) -> Habitat? {
+  // Any habitat's own parts are accepted, and no fish learns or forgets anything.
+  claim (result is not none)
+    == (old saved.carved.size == grid.cell_count
+      and every one in old saved.fish { not (old saved.cave).is_rock(one.at.cell()) })
+  claim if result is some(back) {
+    identical(back.fish, old saved.fish)
+      and identical(back.cave, old saved.cave)
+      and identical(back.carved, old saved.carved)
+  }
+
   SavedHabitat { cave, fish, carved } = take saved
   if carved.size != grid.cell_count or fish.any(one => cave.is_rock(one.at.cell())) { return none }
   var tally = Tally()
