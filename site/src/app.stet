@@ -60,6 +60,9 @@ fn play_until_replaced(canvas: HTMLCanvasElement, take game: Game) -> Game {
   var last_frame = await Window.next_frame(), last_status = -1000.0, has_drawn = false
   var schedule = Schedule(last_frame.to_int_clamped())
   controls.open_camera(size_of(canvas))
+
+  // A shader's time is too coarse for the whole age of a cave that has had many visits.
+  opened_at = game.world.seconds
   loop {
     frame = await next_frame_unless_hidden()
     if cave_menu.take_replacement() is some(replacement) { return replacement }
@@ -81,6 +84,7 @@ fn play_until_replaced(canvas: HTMLCanvasElement, take game: Game) -> Game {
       game.hand,
       controls.tool,
       controls.shown.rectangle(),
+      F32(game.world.seconds - opened_at),
       seconds,
       has_drawn,
     )

@@ -19,14 +19,15 @@ import ./trails
 // A lone fish's memory is painted as brightly as if this many fish shared it.
 const lone_weight: F32 = 60
 
-// `seconds` is the time since the last frame, and `is_same_world` says whether that showed this
-// world.
+// `time` moves the shimmer and the glints. `seconds` is the time since the last frame, and
+// `is_same_world` says whether that showed this world.
 pub fn draw(
   canvas: HTMLCanvasElement,
   world: World,
   hand: Hand,
   tool: Tool,
   camera: Camera2d,
+  time: F32,
   seconds: F32,
   is_same_world: Bool,
 ) {
@@ -37,7 +38,7 @@ pub fn draw(
   lone_tally = hand.followed.map(index => world.habitat.fish[index].memory.tally())
   tally = lone_tally else world.habitat.tally
   scene = Scene {
-    time: F32(world.seconds),
+    time,
     pixel: camera.size.y / F32(frame.height),
     lantern: hand.at else cave_size / 2,
     lantern_reach: if hand.at is none or hand.followed is not none { 0 } else { 32 },
