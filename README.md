@@ -4,7 +4,7 @@ Some 2,300 blind fish learn a flooded cave by the pressure of their own swimming
 
     stet run     # serves it at http://127.0.0.1:8080, for a browser that has WebGPU
     stet prove
-    stet test    # takes about twenty minutes, as the page's tests draw with a software GPU
+    stet test    # takes about 25 minutes, as the page's tests draw with a software GPU
 
 ## What you can do
 
@@ -19,17 +19,18 @@ The pointer is a dim lantern, which shows the real cave around it. `W`, `A`, `S`
 
 ## Keeping a cave
 
-The page keeps the cave in this browser: every ten seconds while it runs, a second after a press of Stone, Carve or Food ends, and when the tab is hidden. So **a crash can lose the last ten seconds,** but only the last two of work that you've finished. A reload can lose as much, since a browser may not wait for the last write.
+The page keeps the cave in this browser: every ten seconds while it runs, a second after a press of Stone, Carve or Food ends, and when the tab is hidden. So **a crash can lose about the last ten seconds,** but no press that ended more than two seconds before. A reload can lose as much, since a browser may not wait for the last write.
 
-Opening the page brings back the whole world as it was last kept, and no time passes meanwhile. The camera and the tool start afresh, and no fish is followed. A boulder in the hand is kept as if its drag had been interrupted, and a new stone in the hand isn't kept.
+Opening the page brings back the whole world as it was last kept, and no time passes meanwhile. The camera and the tool start afresh, as they do after Replace, and no fish is followed. A boulder in the hand is kept as if its drag had been interrupted, and a new stone in the hand isn't kept.
 
-The **Cave** button can *Save to a file*, *Open a file* or start a *New cave*. The last two ask first, and while they ask the world waits and the keys do nothing. The replacement is kept at once.
+The **Cave** button can *Save to a file*, *Open a file* or start a *New cave*. The last two ask first, and while they ask the world waits and the keys do nothing. The replacement is kept at once. The question clears any toasts, and a press that closes the choices doesn't use the tool.
 
-- **A bad file** is refused before the question. That's one that's damaged, isn't a cave, or breaks a rule below.
+- **A bad file** is refused before the question. That's one that's damaged, isn't a cave, breaks a proved rule, or has what play can't make, such as water in the cave's rim or more fish than a cave starts with.
+- **A file that could hang the page** is refused too, and is never written. That's one of over 10 MB, which takes thousands of boulders, and the page then says that it can't keep or save the cave. It's also one with over 50 stones sinking, over 10,000 fish near them when they're counted for each stone, or over 2,000 splashes. If play ever gets there, keeping and saving wait until that has passed. A file that's forged to be just inside these limits can take three seconds to open, and run at a frame a second until its stones have sunk.
 - **If the browser is full,** or refuses, the cave that was kept before stays whole, and a line says that this one isn't being kept until keeping works again.
 - **If the kept cave is damaged,** a new one starts, and the page says so.
-- **If the browser won't hand it over,** a new one starts, which isn't kept. Only Replace writes over the old one.
-- **Only the tab that was opened last keeps its cave.** An older one says so, and takes over if you press *Keep this one* or Replace.
+- **If the browser won't hand it over,** or hasn't after ten seconds, a new one starts, which isn't kept. Only Replace writes over the old one, so this tab never offers *Keep this one*.
+- **Only the tab that was opened last keeps its cave.** An older one says so, and takes over if you press *Keep this one* or Replace. It doesn't take over by itself, even once the other has closed.
 
 ## The rules
 
@@ -51,6 +52,9 @@ A fish moves in *strides*, each of which is under a cell across and under a cell
 - **The tally that the cave is painted from is exact.** For each cell, it has the number of fish that remember rock, and the number that remember water. So is the tally of a followed fish.
 - **A carved boulder's shape never grows.** A cut only takes cells from it, a move keeps just the cells that are left, and a sinking stone fills no cell outside its shape. That the hand and the tremors drop the shape that they lifted is only tested.
 - **There are 400 crumbs at most.** One that lands on water is always added, and one that lands on rock replaces nothing. Which one makes room is only tested.
+- **A cave that's brought back obeys these rules too, whatever the file held.** A file has no tally, so the votes are counted afresh from the fish's memories, and that changes no fish. That a stone's shape in a file is one that can't grow back is only tested.
+- **A file that opens is refused once any one byte of it has changed.**
+- **The kept cave is only written over after a check that this tab may keep,** and that check fails while the old cave is withheld. That it picks the right tab is only tested.
 
 **Where the proofs stop.** They'd allow a fish that never chose to move. Where it steers, which cells a stone or the chisel picks, how many steps a frame takes, and all that's drawn or shown are only tested. They don't rule out a panic: an index or a sum that isn't proved safe is checked as the page runs.
 
@@ -75,6 +79,11 @@ A fish moves in *strides*, each of which is under a cell across and under a cell
 - If the GPU is lost, the world waits, and comes back with its ghosts whole. Meanwhile you can let go of a tool or a fish, but can't start any work.
 - The picture. Tests look in it for fish, water, walls, ghosts, lifted stones, food, splashes, trails, crystals, the lantern, a bow wave, a patchwork's seams, a new stone's tracing, the outline of a boulder under the pointer and a carved one's shape, there and in the hand, and read the page's text.
 - The key to the colors is whole and uncovered in windows from 320 to 1,280 pixels wide, and has light words on a solid, dark backing. The subtitle, the report, the hint and the line about the keys have the same backing, a line at a time. All stand out by 7 to 1 or more, going by the style sheet's colors, and let the pointer through.
+- A file holds the whole cave, in under 5 MB. One that's saved while a carved boulder sinks, and is opened, goes on exactly as the original does for a minute of drips and tremors.
+- Each moment of random play is one that a file may hold. With an extreme value in any one of its parts, a file is refused, or else plays on and can be saved again.
+- All else in "Keeping a cave". Its words have the hint's colors. The Cave button and the two lines cover nothing in windows from 320 to 1,280 pixels wide, and 640 high.
+
+Measured by hand in Chromium, keeping takes some 10 ms from each of two frames, and a worker does the rest. Saving, Replace and *Keep this one* take some 60 ms at once.
 
 A fish that finds rock gone stops short and edges back as it inspects, and keeps clear of that spot for 12 to 35 seconds before it goes back and ventures in. It noses up to a new stone, and then keeps clear for 50. The smell of food overcomes both. Other fish feel only the water that it moves.
 
@@ -90,6 +99,7 @@ It's in site/src. Start with rules/habitat.stet.
 - life/ has what the fish want, and the stones and food. A stone's `Shape` goes with it wherever it's moved, and a `Boulder` is one that's in the water. It can only change the rules' state through a `Habitat`. The claims about a whole step are on `World.step`, and those about the tools and tremors are on `Hand.apply` and `Unrest.advance`.
 - Each proofs/ folder has what only the prover needs.
 - paint/ has the shaders, starting from picture.stet. The world runs on the CPU, so it survives the loss of the GPU.
+- cave_file.stet writes and reads a cave, and each part's `is_sound` says what a file may hold. The types in a file are recorded in saved/, so run `stet accept` after changing one. keeper.stet keeps the cave in the browser.
 - The rest is the page and its controls.
 
-The page uses Stet's look, icons, tooltips, toasts, shortcuts, gestures and zoom buttons. It leaves out extra/zoomable's frame, because that pans by the same drag that the tools need, and enlarges a finished picture where this one is drawn afresh.
+The page uses Stet's look, icons, tooltips, toasts, dialog, popover, shortcuts, gestures and zoom buttons. It leaves out extra/zoomable's frame, because that pans by the same drag that the tools need, and enlarges a finished picture where this one is drawn afresh. The Cave button opens a popover and not a menu, which would take the camera's arrow keys, and skip its items at a Tab. It leaves out the file button in uploads, which would close with the popover before a file had been chosen.
