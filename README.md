@@ -4,7 +4,7 @@ Some 2,300 blind fish learn a flooded cave by the pressure of their own swimming
 
     stet run     # serves it at http://127.0.0.1:8080, for a browser that has WebGPU
     stet prove
-    stet test    # takes about 25 minutes, as the page's tests draw with a software GPU
+    stet test    # takes about twenty minutes, as the page's tests draw with a software GPU
 
 ## What you can do
 
@@ -79,8 +79,8 @@ A fish moves in *strides*, each of which is under a cell across and under a cell
 - If the GPU is lost, the world waits, and comes back with its ghosts whole. Meanwhile you can let go of a tool or a fish, but can't start any work.
 - The picture. Tests look in it for fish, water, walls, ghosts, lifted stones, food, splashes, trails, crystals, the lantern, a bow wave, a patchwork's seams, a new stone's tracing, the outline of a boulder under the pointer and a carved one's shape, there and in the hand, and read the page's text.
 - The key to the colors is whole and uncovered in windows from 320 to 1,280 pixels wide, and has light words on a solid, dark backing. The subtitle, the report, the hint and the line about the keys have the same backing, a line at a time. All stand out by 7 to 1 or more, going by the style sheet's colors, and let the pointer through.
-- A file holds the whole cave, in under 5 MB. One that's saved while a carved boulder sinks, and is opened, goes on exactly as the original does for a minute of drips and tremors.
-- Each moment of random play is one that a file may hold. With an extreme value in any one of its parts, a file is refused, or else plays on and can be saved again.
+- A file holds the whole cave, which usually takes under 5 MB. One that's saved while a carved boulder sinks, and is opened, goes on exactly as the original does for a minute of drips and tremors.
+- Each moment of random play is one that a file may hold. With an extreme value in any one of its parts, a file is refused, or else plays on and is still one that a file may hold.
 - All else in "Keeping a cave". Its words have the hint's colors. The Cave button and the two lines cover nothing in windows from 320 to 1,280 pixels wide, and 640 high.
 
 Measured by hand in Chromium, keeping takes some 10 ms from each of two frames, and a worker does the rest. Saving, Replace and *Keep this one* take some 60 ms at once.
