@@ -17,9 +17,20 @@ Some 2,300 blind fish learn a flooded cave by the pressure of their own swimming
 
 The pointer is a dim lantern, which shows the real cave around it. `W`, `A`, `S` and `D` move it too, and holding `E` uses the tool. Zoom with the wheel, a pinch, or `+`, `-` and `0`. Pan with the right button, two fingers or the arrow keys. Left alone, the cave drips food, and tremors roll its boulders.
 
+## Undoing a cut
+
+A *cut* is one press of Carve, however it ends, that turned some of the cave's own wall into water. **Undo cut** makes the wall whole again where the newest cut was, and so does `Z`, with or without Ctrl or Cmd. Pressing again undoes the cut before, back to the last ten. There's no redo, so Ctrl or Cmd with Shift and `Z` does nothing, and holding `Z` or Enter undoes one cut only.
+
+- **Only the cave's own wall comes back.** What the chisel took from a boulder stays gone. A boulder that's in the cut keeps its cells, and leaves water there when it's lifted. Crumbs are buried, as under a stone.
+- **The wall sweeps the fish out, and closes behind them,** which takes longer in a long passage. It may seal fish into 100 cells of water or more, such as a grotto or an older cut, but never into less.
+- **Fish that have no way out keep their water.** That part of the wall waits, even across a reload, and closes once you give them a way out.
+- **The wall waits while a stone is sinking or a boulder is in the hand,** so a stone that's dropped before it has closed keeps its cells too. To the chisel, a wall that has yet to close is wall already: what it passes over stays open, as part of the new cut.
+- **Undo does nothing while a tool is held down or the world is waiting.** It leaves the tool and the camera as they are. For keeping, drips and tremors it counts as a press of Carve, unless it did nothing.
+- **The list of cuts starts empty after a reload or Replace,** and the button is disabled while it's empty. A wall that's closing is kept and saved with its cave, and goes on closing.
+
 ## Keeping a cave
 
-The page keeps the cave in this browser: every ten seconds while it runs, a second after a press of Stone, Carve or Food ends, and when the tab is hidden. So **a crash can lose about the last ten seconds,** but no press that ended more than two seconds before. A reload can lose as much, since a browser may not wait for the last write.
+The page keeps the cave in this browser: every ten seconds while it runs, a second after an undo or the end of a press of Stone, Carve or Food, and when the tab is hidden. So **a crash can lose about the last ten seconds,** but no press that ended more than two seconds before. A reload can lose as much, since a browser may not wait for the last write.
 
 Opening the page brings back the whole world as it was last kept, and no time passes meanwhile. The camera and the tool start afresh, as they do after Replace, and no fish is followed. A boulder in the hand is kept as if its drag had been interrupted, and a new stone in the hand isn't kept.
 
