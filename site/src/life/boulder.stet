@@ -43,7 +43,7 @@ fn current_at(point: Point, shape: Shape, middles: [Vec2], escape: Escape, cave:
 pub type Boulder {
   pub readonly shape: Shape,
   bed: Set<Cell>,
-  cells: List<Cell> = [],
+  pub readonly cells: List<Cell> = [],
   age: F32 = 0,
   has_settled: Bool = false,
 }

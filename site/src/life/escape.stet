@@ -1,4 +1,4 @@
-// The ways out from under a sinking stone, and from any crevice that it would close off.
+// The ways out from under a sinking stone or a closing wall, and from any crevice that it would close off.
 import shading { Vec2 }
 import ../rules/cave { Cave }
 import ../rules/grid { Cell }
@@ -53,6 +53,9 @@ fn room_at(start: Cell, stone: Set<Cell>, cave: Cave) -> Set<Cell> {
 
 fn Escape.depth(self, cell: Cell) -> Int { @depths.get(cell) else 0 }
 
+// Whether a fish in this cell has yet to get out, and can.
+pub fn Escape.leads_out(self, cell: Cell) -> Bool { @depths.has(cell) }
+
 // Which way leads out from a cell, or none if it's safe or has no way out. Of equally short ways,
 // it leans toward `outward`.
 pub fn Escape.way_out(self, cell: Cell, outward: Vec2, cave: Cave) -> Vec2? {
@@ -76,4 +79,19 @@ pub fn Escape.left_behind(self, cells: [Cell], occupied: [Cell]) -> List<Cell> {
   } else {
     @depth(cell) > deepest
   })
+}
+
+// The water that has to stay open, given the cells that have a fish. That's each fish's shortest
+// ways out, or all of its water if it has none.
+pub fn Escape.needed_by(self, occupied: [Cell], cave: Cave) -> Set<Cell> {
+  var needed = Set<Cell>()
+  var waiting = occupied.filter(cell => @leads_out(cell) or @dead_ends.has(cell))
+  while waiting.pop() is some(cell) {
+    if not needed.add(cell) { continue }
+    for next in space.water_beside(cell, cave) {
+      if @dead_ends.has(next) or 0 < @depth(next) < @depth(cell) { waiting.push(next) }
+    }
+  }
+
+  needed
 }

@@ -10,6 +10,7 @@ import ../rules/habitat { Habitat }
 import ./boulder { Boulder }
 import ./food { Food }
 import ./layout { Chamber }
+import ./mend { Mend }
 import ./school { School, heeds_rightly, remembers_rightly, step_seconds }
 import ./shape { Outline, Shape }
 import ./space
@@ -38,6 +39,7 @@ pub type World {
   pub readonly school: School,
   pub readonly grotto_waters: List<List<Cell>>,
   pub readonly boulders: List<Boulder> = [],
+  pub readonly mend: Mend = Mend(),
   pub readonly food: Food = Food(),
   pub readonly splashes: List<Splash> = [],
   pub readonly seconds: F64 = 0.0,
@@ -76,6 +78,7 @@ pub fn World.is_sound(self) -> Bool {
     and @habitat.fish.all(one => one.memory.recall(one.at.cell()) != :rock)
     and @school.is_sound()
     and boulder.are_sound(@boulders, @habitat.cave)
+    and @mend.is_sound(@habitat.cave)
     and @food.is_sound()
     and @splashes.all(splash => splash.is_sound())
     and 0 <= @seconds <= 1e15
@@ -105,6 +108,11 @@ fn World.furnish(edit self, room: Chamber) {
 
 spec fn sinking_count(stones: [Boulder]) -> Int { stones.count(stone => stone.is_sinking()) }
 
+// How many things may startle a fish in a step: each sinking stone, or else a closing wall.
+spec fn sweep_count(world: World) -> Int {
+  max(sinking_count(world.boulders), Int(world.mend.is_closing()))
+}
+
 // Each fish is joined to where it was by this many strides, which cross nothing that was rock or
 // that it now remembers as rock.
 spec fn have_swum(strides: Int, before: Habitat, after: Habitat) -> Bool {
@@ -114,9 +122,9 @@ spec fn have_swum(strides: Int, before: Habitat, after: Habitat) -> Bool {
 }
 
 pub fn World.step(edit self) {
-  // The fish are the same ones. Each swims a stride at most, and one more for each stone that may
+  // The fish are the same ones. Each swims a stride at most, and one more for each thing that may
   // startle it.
-  claim have_swum(1 + sinking_count(old @boulders), old @habitat, @habitat)
+  claim have_swum(1 + sweep_count(old self), old @habitat, @habitat)
 
   // They take turns to sense, and nothing else reaches a memory or tells a mind of a change.
   claim @school.turn == (old @school.turn + 1) % 8
@@ -126,14 +134,15 @@ pub fn World.step(edit self) {
       and heeds_rightly(has_turn, was, cave, old @school.minds[index], @school.minds[index])
   }
 
-  // Only a sinking stone changes the cave, and it only adds rock.
+  // Only a sinking stone or a closing wall changes the cave, and it only adds rock.
   claim @habitat.cave.has_all_rock_of(old @habitat.cave)
-  claim sinking_count(old @boulders) > 0 or identical(@habitat.cave, old @habitat.cave)
+  claim sweep_count(old self) > 0 or identical(@habitat.cave, old @habitat.cave)
 
   @seconds += step_seconds
   @food.step(@habitat.cave, step_seconds)
   @school.step(edit @habitat, edit @food)
   proof first_stride(old @habitat, @habitat)
+  is_any_sinking = @boulders.any(stone => stone.is_sinking())
   for position, edit stone in @boulders {
     // Each stone that sinks may add a stride to a fish's path.
     invariant have_swum(1 + sinking_count((old @boulders)[..position]), old @habitat, @habitat)
@@ -152,6 +161,13 @@ pub fn World.step(edit self) {
     )
   }
 
+  // The wall waits for the stones, or each could drive fish into the other.
+  if is_any_sinking {
+    @mend.give_way_to_stones(@habitat.cave)
+  } else if @mend.is_closing() {
+    @mend.close(edit @habitat, edit @school)
+  }
+
   @boulders.retain(stone => not stone.is_gone())
   for edit splash in @splashes { splash.age += step_seconds }
   @splashes.retain(splash => splash.age < splash_seconds)
@@ -162,20 +178,34 @@ pub spec fn leaves_fish_alone(before: World, after: World) -> Bool {
   identical(after.habitat.fish, before.habitat.fish) and identical(after.school, before.school)
 }
 
-// Cuts a passage along a line, through walls and boulders alike.
-pub fn World.carve(edit self, from: Vec2, to: Vec2) {
+// Cuts a passage along a line, through walls and boulders alike. Returns the cells that it took
+// from the cave's own wall, which include any that had yet to close.
+pub fn World.carve(edit self, from: Vec2, to: Vec2) -> ignorable List<Cell> {
   claim leaves_fish_alone(old self, self)
 
   strokes = ((to - from).length() / 2).to_int_clamped(1, 1000)
   path = List.filled_by(strokes + 1, k => from.mix(to, F32(k) / F32(strokes)))
+  var taken = Set<Cell>()
   for at in path {
     for cell in space.cells_within(chisel_radius, at) {
-      if layout.can_dig(cell) { @habitat.carve(cell) }
+      if not layout.can_dig(cell) { continue }
+      if @habitat.cave.is_rock(cell) or @mend.give_up(cell) { taken.add(cell) }
+      @habitat.carve(cell)
     }
   }
 
-  for edit stone in @boulders { stone.shed_carved(path, chisel_radius, @habitat) }
+  for edit stone in @boulders {
+    for cell in stone.cells { taken.swap_remove(cell) }
+    stone.shed_carved(path, chisel_radius, @habitat)
+  }
+
+  // This may be a way out for fish that were shut in.
+  @mend.resume()
+  taken.keys()
 }
+
+// Has the wall come back where `carve` took it from.
+pub fn World.restore_wall(edit self, cut: [Cell]) { @mend.add(cut, @habitat.cave) }
 
 // A new stone, which isn't in the water yet.
 pub fn World.pick_stone(edit self, center: Vec2) -> Shape {
@@ -193,6 +223,9 @@ pub fn World.find_stone(self, at: Vec2) -> Size? {
 pub fn World.lift_stone(edit self, at: Vec2) -> Shape? {
   stone = @boulders.remove(try @find_stone(at))
   stone.lift(edit @habitat)
+
+  // A closing wall could shut fish into its place, and then it couldn't be put back.
+  @mend.pause()
   stone.shape
 }
 
@@ -202,6 +235,7 @@ pub fn World.has_room_for(self, shape: Shape) -> Bool {
 
 pub fn World.drop_stone(edit self, shape: Shape) {
   @boulders.push(Boulder(shape, @habitat.cave, @boulders))
+  @mend.resume()
   @splash(shape.outline.center, shape.outline.radius * 5)
 }
 

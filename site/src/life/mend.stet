@@ -1,0 +1,59 @@
+// The wall that's coming back where cuts have been undone.
+import bytes { Bytes }
+import ../rules/cave { Cave }
+import ../rules/grid { Cell }
+import ../rules/habitat { Habitat, have_swum_up_to }
+import ./escape { Escape }
+import ./school { School, keeps_interests }
+
+// `cells` has the water that's still to be turned to wall. Cuts that are undone in quick succession
+// close as one, so a fish can leave one of them through another.
+pub type Mend { pub readonly cells: Set<Cell> = Set(), is_paused: Bool = false }
+
+pub Mend is Bytes
+
+pub fn Mend.new() -> Mend { Mend {} }
+
+pub fn Mend.is_sound(self, cave: Cave) -> Bool { not @cells.any(cell => cave.is_rock(cell)) }
+
+pub fn Mend.is_closing(self) -> Bool { not @cells.is_empty() and not @is_paused }
+
+pub fn Mend.pause(edit self) { @is_paused = true }
+
+pub fn Mend.resume(edit self) { @is_paused = false }
+
+pub fn Mend.add(edit self, cut: [Cell], cave: Cave) {
+  @cells.extend(cut)
+  @give_way_to_stones(cave)
+  @resume()
+}
+
+// A cell that a stone has filled is the stone's, and is water once that's lifted.
+pub fn Mend.give_way_to_stones(edit self, cave: Cave) {
+  @cells.retain(cell => not cave.is_rock(cell))
+}
+
+// Leaves a cell open after all. Returns true if it was to be closed.
+pub fn Mend.give_up(edit self, cell: Cell) -> Bool { @cells.swap_remove(cell) }
+
+// Sweeps the fish toward open water, and fills every cell that none of them needs to get there. A
+// stone only fills behind the last fish, but a long wall would always have one at its edge.
+pub fn Mend.close(edit self, edit habitat: Habitat, edit school: School) {
+  escape = Escape(@cells.keys(), habitat.cave)
+  for index in 0..habitat.fish.size {
+    (cell, heading) = (habitat.fish[index].at.cell(), school.minds[index].heading)
+    away = escape.way_out(cell, heading, habitat.cave) else continue
+    school.startle(edit habitat, index, away)
+  }
+
+  occupied = habitat.fish.map(one => one.at.cell())
+  needed = escape.needed_by(occupied, habitat.cave)
+  for cell in @cells {
+    if not needed.has(cell) { _ = habitat.fill(cell) }
+  }
+
+  @cells.retain(cell => needed.has(cell))
+
+  // Any fish that are left are shut in, until something else changes the cave.
+  if not occupied.any(cell => escape.leads_out(cell)) { @pause() }
+}
