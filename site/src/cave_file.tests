@@ -53,6 +53,20 @@ test "a cave that's saved while a carved boulder sinks goes on just as it would 
   expect twin.world.habitat.fish.size == 2295 and are_alike(twin, game)
 }
 
+test "a cave that's saved while a wall sweeps fish out goes on just as it would have" {
+  set_time_limit(5m)
+  var game = Game(1)
+  drag(edit game, :carve, vec2(100, 40), vec2(145, 40))
+  _ = play(edit game, 40)
+  _ = game.advance([:undo], 0.05)
+  expect game.world.mend.is_closing()
+
+  var twin = reopened(game)
+  _ = play(edit game, 20)
+  _ = play(edit twin, 20)
+  expect are_alike(twin, game) and twin.world.mend.cells.is_empty() and not twin.hand.has_cuts()
+}
+
 test "whatever the hand holds, a cave comes back as if the drag had been interrupted" {
   (tool, from) =
     each((Tool.stone, hall), (Tool.stone, alcove), (Tool.carve, hall), (Tool.follow, hall))
@@ -83,14 +97,15 @@ test "a file that's empty, is text, is cut short or has a byte changed is refuse
 const minds = "world.school.minds"
 const fish = "world.habitat.fish"
 
-// A moment that has some of everything: food, a splash, a boulder in the hand and a carved one
-// that's sinking.
+// A moment that has some of everything: food, a splash, a wall that has yet to close, a boulder in
+// the hand and a carved one that's sinking.
 fn sample() -> Tree {
   var game = Game(1)
   drag(edit game, :carve, vec2(136, 92), vec2(136, 118))
   drag(edit game, :food, alcove, alcove)
   drag(edit game, :stone, vec2(129, 98), vec2(154, 98))
-  _ = game.advance([:press(:stone, game.world.boulders[0].shape.outline.center)], 0.35)
+  drag(edit game, :carve, bedrock, bedrock)
+  _ = game.advance([:undo, :press(:stone, game.world.boulders[0].shape.outline.center)], 0.35)
   with_few_fish(parts_of(file_of(game)))
 }
 
@@ -115,6 +130,9 @@ test "a file that's sound but for one broken rule is refused" {
   expect is_refused(with_part(tree, "world.boulders.10.shape.is_carved", :int(0)))
   expect is_refused(with_size(tree, "world.boulders.10.shape.blocks", 1))
   expect is_refused(with_size(tree, "world.boulders", 12))
+
+  // This wall would close on rock.
+  expect is_refused(with_part(tree, "world.mend.cells.0.y", :int(2)))
 }
 
 test "whatever extreme a part of a file has, it's refused, or else plays on and can be saved" {

@@ -56,8 +56,8 @@ pub fn Game.apply(edit self, touches: [Touch]) {
   claim leaves_fish_alone(old @world, @world)
 
   for touch in touches {
+    if touch is :press(_, _) or (touch is :undo and @hand.can_undo()) { @unrest.postpone() }
     @hand.apply(touch, edit @world)
-    if touch is :press(_, _) { @unrest.postpone() }
   }
 }
 
@@ -82,7 +82,7 @@ pub fn Game.wait(edit self, touches: [Touch]) {
   claim leaves_fish_alone(old @world, @world)
 
   for touch in touches {
-    if touch is not (:press(_, _) | :move(_)) { @hand.apply(touch, edit @world) }
+    if touch is not (:press(_, _) | :move(_) | :undo) { @hand.apply(touch, edit @world) }
   }
 }
 

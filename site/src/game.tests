@@ -46,3 +46,14 @@ test "a drag that's interrupted while nothing can be drawn puts its boulder back
   _ = game.advance([], 2)
   expect game.world.habitat.cave == before
 }
+
+test "an undo keeps the cave still as a press does, unless there's nothing to undo" {
+  set_time_limit(5m)
+  var game = Game(1)
+  has_cut = each(false, true)
+  at = if has_cut { vec2(222, 12) } else { vec2(-20, -20) }
+  _ = game.advance([:press(:carve, at), :release], 5)
+  _ = game.advance([:undo], 0)
+  expect game.hand.finished_presses == (if has_cut { 2 } else { 1 })
+  expect is_disturbed(edit game, 18) == not has_cut
+}

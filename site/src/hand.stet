@@ -2,6 +2,7 @@
 import shading { Vec2 }
 import ./life/shape { Shape }
 import ./life/world { World, leaves_fish_alone }
+import ./rules/grid { Cell }
 
 pub table Tool | label: Str | key: Str | hint: Str {
   stone        | "Stone"    | "1"      | "Drag a boulder away to leave its ghost, or press the water to add one."
@@ -13,11 +14,22 @@ pub table Tool | label: Str | key: Str | hint: Str {
 // What the viewer did, and where in the cave. A press ends with a `release` only if the viewer lets
 // go. A second finger or a canceled touch will `interrupt` it, and it will `lapse` if its release
 // can't be heard.
-pub type Touch = press(Tool, Vec2) | move(Vec2) | release | interrupt | lapse | leave | let_fish_go
+pub type Touch =
+  | press(Tool, Vec2)
+  | move(Vec2)
+  | release
+  | interrupt
+  | lapse
+  | leave
+  | let_fish_go
+  | undo
+
+const most_cuts = 10
 
 // `using` is the tool that's held down. `grip` reaches from the hand to the center of the stone
 // that it carries. `lifted` is that stone as it lay, unless it's a new one.
-// `finished_presses` counts those of the tools that change the cave.
+// `finished_presses` counts those of the tools that change the cave, and each undo. `cutting` has
+// the wall that this press has taken so far, and `cuts` what earlier ones took, the oldest first.
 pub type Hand {
   pub readonly at: Vec2? = none,
   pub readonly carried: Shape? = none,
@@ -27,11 +39,17 @@ pub type Hand {
   pub readonly lifted: Shape? = none,
   grip: Vec2 = Vec2.zero(),
   last_sprinkle: Vec2 = Vec2.zero(),
+  cutting: List<Cell> = [],
+  cuts: List<List<Cell>> = [],
 }
 
 pub fn Hand.new() -> Hand { Hand {} }
 
 pub fn Hand.is_working(self) -> Bool { @using is not none }
+
+pub fn Hand.has_cuts(self) -> Bool { not @cuts.is_empty() }
+
+pub fn Hand.can_undo(self) -> Bool { @has_cuts() and not @is_working() }
 
 pub fn Hand.apply(edit self, touch: Touch, edit world: World) {
   claim leaves_fish_alone(old world, world)
@@ -44,6 +62,7 @@ pub fn Hand.apply(edit self, touch: Touch, edit world: World) {
     :lapse => @lapse(edit world)
     :leave => @at = none
     :let_fish_go => @followed = none
+    :undo => @undo(edit world)
   }
 }
 
@@ -57,14 +76,14 @@ fn Hand.press(edit self, tool: Tool, at: Vec2, edit world: World) {
       stone = @lifted else world.pick_stone(at)
       (@carried, @grip) = (stone, stone.outline.center - at)
     }
-    :carve => world.carve(at, at)
+    :carve => @cutting += world.carve(at, at)
     :food => @sprinkle(at, 9, edit world)
     :follow => @followed = world.nearest_fish(at)
   }
 }
 
 fn Hand.move(edit self, to: Vec2, edit world: World) {
-  if @using == :carve { world.carve(@at else to, to) }
+  if @using == :carve { @cutting += world.carve(@at else to, to) }
   if @using == :food and (to - @last_sprinkle).length() > 6 { @sprinkle(to, 2, edit world) }
   if edit @carried is some(stone) { stone = stone.moved_to(to + @grip) }
   @at = to
@@ -85,4 +104,12 @@ fn Hand.end_press(edit self, take dropped: Shape?, edit world: World) {
   if dropped is some(stone) { world.drop_stone(stone) }
   if @is_working() and @using != :follow { @finished_presses += 1 }
   (@using, @carried, @lifted) = (none, none, none)
+  if not @cutting.is_empty() { @cuts.push(replace(edit @cutting, [])) }
+  if @cuts.size > most_cuts { _ = @cuts.remove(0) }
+}
+
+fn Hand.undo(edit self, edit world: World) {
+  if not @can_undo() { return }
+  world.restore_wall(@cuts.remove(@cuts.size - 1))
+  @finished_presses += 1
 }

@@ -1,0 +1,129 @@
+// Which cells an undo turns back to wall. All of this is in cave 1.
+import random
+import shading { Vec2, vec2 }
+import ./game { Game }
+import ./hand { Tool, Touch }
+import ./life/pool { least_room }
+import ./life/space
+import ./rules/grid { Cell }
+
+const hall = vec2(136, 102)
+const bedrock = vec2(222, 12)
+const first_cut: [Touch] = [:press(:carve, vec2(212, 12)), :move(vec2(232, 12)), :release]
+
+fn drag(tool: Tool, from: Vec2, to: Vec2) -> List<Touch> {
+  [:press(tool, from), :move(to), :release]
+}
+
+// Returns how many more cells of water there are, five seconds after these touches.
+fn water_made(edit game: Game, touches: [Touch]) -> Int {
+  before = game.world.habitat.cave.solid.count(cell => cell == 0)
+  _ = game.advance(touches, 5)
+  game.world.habitat.cave.solid.count(cell => cell == 0) - before
+}
+
+test "an undo makes the wall just as it was, and buries the crumbs in the cut" {
+  set_time_limit(5m)
+  var game = Game(1)
+  before = copy game.world.habitat.cave
+  expect not game.hand.has_cuts() and water_made(edit game, [:undo]) == 0
+  expect water_made(edit game, first_cut + drag(:food, bedrock, bedrock)) == 280
+  expect game.world.food.crumbs.size == 9 and game.hand.has_cuts()
+  _ = game.advance([:undo], 5)
+  expect game.world.habitat.cave == before and game.world.food.crumbs.is_empty()
+  expect not game.hand.has_cuts()
+}
+
+test "of two cuts that cross, the newer is undone first, however it ended" {
+  set_time_limit(5m)
+  var game = Game(1)
+  game.apply(first_cut)
+  ending = each(Touch.release, Touch.interrupt, Touch.lapse, Touch.press(:follow, hall))
+  second: [Touch] = [:press(:carve, bedrock), :move(vec2(222, 30)), ending, :release]
+  expect water_made(edit game, second) == 170
+  expect water_made(edit game, [:undo]) == -170 and water_made(edit game, [:undo]) == -280
+}
+
+test "a press that only carves a boulder isn't a cut, and what it took stays gone" {
+  set_time_limit(5m)
+  var game = Game(1)
+  grotto = game.world.grotto_waters[0]
+  expect water_made(edit game, drag(:carve, bedrock, vec2(190, 23))) == 262
+  game.apply(drag(:carve, vec2(136, 92), vec2(136, 118)))
+  expect water_made(edit game, [:undo]) == -262 and not game.hand.has_cuts()
+  expect game.world.boulders[0].cells.size == 76
+
+  cave = game.world.habitat.cave
+  expect grotto.size == 441 and not grotto.any(cell => cave.is_rock(cell))
+  expect grotto.all(cell => space.water_beside(cell, cave).all(next => grotto.has(next)))
+}
+
+test "only the last ten cuts are undone, the newest first" {
+  var game = Game(1)
+  holes = List.filled_by(11, k => vec2(10, F32(76 + k * 11)))
+  for at in holes { game.apply(drag(:carve, at, at)) }
+  for presses in 1..=11 {
+    _ = game.advance([:undo], 0.1)
+    open = holes.map(
+      at => space.cells_within(5, at).count(cell => not game.world.habitat.cave.is_rock(cell))
+    )
+    expect open == List.filled_by(11, k => if k < max(11 - presses, 1) { 80 } else { 0 })
+  }
+}
+
+test "a boulder in the cut keeps its cells, and leaves water when it's lifted" {
+  set_time_limit(5m)
+  var game = Game(1)
+  _ = game.advance(first_cut + drag(:stone, hall, bedrock), 5)
+  expect water_made(edit game, [:undo]) == -130 and game.world.boulders.size == 12
+  expect water_made(edit game, [:press(:stone, bedrock)]) == 150
+}
+
+test "an undo does nothing while any tool is held down, or the world waits" {
+  var game = Game(1)
+  game.apply(first_cut)
+  game.wait([:undo])
+  _ = game.advance([:press(each(Tool.all), vec2(-20, -20)), :undo, :release], 0.2)
+  expect game.hand.has_cuts() and not game.world.habitat.cave.is_rock(space.nearest_cell(bedrock))
+}
+
+// Rock that's no boulder's.
+fn wall_of(game: Game, area: [Cell]) -> Set<Cell> {
+  stones = Set.of(game.world.boulders.flat_map(stone => copy stone.cells))
+  Set.of(area.filter(cell => game.world.habitat.cave.is_rock(cell) and not stones.has(cell)))
+}
+
+test "however fast cuts, stones and undos come, wall returns only where an undone cut took it" {
+  set_time_limit(10m)
+  seed = u16(each(0..4))
+  var game = Game(seed), rng = random.new(seed)
+  area = space.cells_within(50, vec2(122, 31))
+
+  // The model has each cut's cells, and those of undone cuts that aren't rock yet.
+  var cuts = List<Set<Cell>>(), owed = Set<Cell>()
+  for _ in 0..60 {
+    spots = List.filled_by(2, _ => space.somewhere_within(edit rng, 30, vec2(122, 31)))
+    wall = wall_of(game, area)
+    match rng.below(5) {
+      0 | 1 => {
+        game.apply(drag(:carve, spots[0], spots[1]))
+        cut = wall.union(owed).difference(wall_of(game, area)).difference(game.world.mend.cells)
+        owed.remove_all(cut)
+        if not cut.is_empty() { cuts.push(cut) }
+        if cuts.size > 10 { _ = cuts.remove(0) }
+      }
+      2 => game.apply(drag(:stone, spots[0], spots[1]))
+      else => {
+        game.apply([:undo])
+        if cuts.pop() is some(cut) { owed.add_all(cut) }
+      }
+    }
+
+    owed.retain(cell => not game.world.habitat.cave.is_rock(cell))
+    _ = game.advance([], F32(rng.below(3)) * 0.15)
+    expect owed.has_all(wall_of(game, area).difference(wall))
+    owed.retain(cell => not game.world.habitat.cave.is_rock(cell))
+    expect owed.same_as(game.world.mend.cells) and game.hand.has_cuts() == not cuts.is_empty()
+    expect game.snapshot().is_sound() and least_room(game.world.habitat) >= 100
+  }
+}
