@@ -46,8 +46,18 @@ main:has(.keys) { --above-hint: 10.75rem; }
 .cave-menu [role="dialog"] { width: auto; padding: 0.4rem; background: #0a101e; }
 .choices { display: grid; gap: 0.3rem; }
 .confirm { background: #0a101e; color: #dfe6ef; }
-.cave-menu button, .notice button, .confirm-buttons button { border: 1px solid #ffffff5c; background: #0a101e; color: #dfe6ef; }
-:is(.cave-menu, .notice, .confirm-buttons) button:is(:hover, .danger) { border-color: #e0a25c; }
+.cave-menu button, .notice button, .confirm-buttons button, .undo { border: 1px solid #ffffff5c; background: #0a101e; color: #dfe6ef; }
+:is(.cave-menu, .notice, .confirm-buttons) button:is(:hover, .danger), .undo:enabled:hover { border-color: #e0a25c; }
+
+/* It's never under the Cave button's choices, where a double click would undo a cut. */
+.undo { position: fixed; left: 5.6rem; bottom: 0.9rem; }
+.undo:disabled { opacity: 1; border: 1px dashed #ffffff3c; background: #0a101e; color: #9aa6b6; }
+@media (max-width: 860px) {
+  .undo { left: auto; right: 0.9rem; }
+}
+@media (max-width: 640px) {
+  .undo { bottom: calc(var(--above-hint) + 3rem); }
+}
 
 /* A press that closes the choices mustn't also use the tool. */
 main:has(.choices) canvas { pointer-events: none; }
@@ -66,6 +76,7 @@ main:has(.choices) canvas { pointer-events: none; }
 @media (max-width: 560px) {
   .tools button { flex-direction: column; gap: 2px; height: auto; padding: 0.4rem 0.65rem; font-size: 0.75rem; }
   .notice { inset: auto 0.5rem calc(var(--above-hint) + 3.6rem); }
+  .undo { right: 7.75rem; bottom: calc(var(--above-hint) + 0.5rem); }
 }
 
 @media (max-width: 420px) {

@@ -15,7 +15,7 @@ import ./game { Game }
 import ./keeper
 import ./paint/picture
 import ./schedule { Schedule }
-import ./toolbar { Toolbar }
+import ./toolbar { Toolbar, UndoButton }
 
 with keeper.KeptCave = keeper.InBrowser {}
 
@@ -27,6 +27,7 @@ const longest_frame_seconds: F32 = 1.0 / 15.0
 var screen: HTMLCanvasElement? = none
 var has_gpu: Bool? = none
 var status = ""
+var has_cuts = false
 
 // A browser may take its GPU away, as after a long sleep, and then have none for a while.
 task find_gpu {
@@ -51,7 +52,7 @@ task play {
     game = await play_until_replaced(canvas, game)
     keeper.replace_kept()
     controls.start_afresh()
-    @status = ""
+    (@status, @has_cuts) = ("", false)
   }
 }
 
@@ -69,6 +70,7 @@ fn play_until_replaced(canvas: HTMLCanvasElement, take game: Game) -> Game {
     is_running = @has_gpu == true and not cave_menu.is_asking
     touches = controls.take_touches()
     if is_running { game.apply(touches) } else { game.wait(touches) }
+    @has_cuts = game.hand.has_cuts()
     save_and_keep(game, frame, edit schedule)
     now = frame else continue
     seconds = if is_running { min(F32(now - last_frame) / 1000, longest_frame_seconds) } else { 0 }
@@ -139,6 +141,7 @@ view Page() {
       <p class="no-gpu">"This page needs WebGPU."</p>
     } else {
       <Toolbar/>
+      <UndoButton has_cuts={@has_cuts}/>
       <div class="zoom">
         <buttons.Buttons
           can_zoom_in={controls.wanted.zoom < closest_zoom}

@@ -786,8 +786,15 @@ test "each of the camera's keys acts once, whichever button has the focus" {
   wait(200ms)
   unfocused = try_zoom_keys(tab)
   expect unfocused.0 > 2 and unfocused.1 > 2
-  buttons = ["Zoom in", "Zoom out", "Show all", "Stone", "Carve", "Food", "Follow", "Cave"]
+  buttons = [
+    "Zoom in", "Zoom out", "Show all", "Stone", "Carve", "Food", "Follow", "Undo cut", "Cave",
+  ]
   expect tab.count(css("button")) == buttons.size
+
+  // Undo cut is still enabled after it has been clicked.
+  tab.click("Carve")
+  for at in [bedrock, bedrock + vec2(12, 0)] { drag(tab, at, at) }
+  wait(200ms)
   for button in buttons {
     tab.press("+")
     tab.click(button)

@@ -29,6 +29,8 @@ pub fn choose(chosen: Tool) {
   @touches.push(:let_fish_go)
 }
 
+pub fn undo() { @touches.push(:undo) }
+
 pub fn take_touches() -> List<Touch> { replace(edit @touches, []) }
 
 // Nothing that was asked of one cave is done to the next.

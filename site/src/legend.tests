@@ -17,8 +17,9 @@ fn open(width: Int, height: Int) -> BrowserTab {
 fn expect_whole_key(tab: BrowserTab) {
   expect tab.texts(css(".legend li")) == ["ghost of a rock", "inspecting a change", "just fed"]
   window = tab.bounding_box(css("canvas"))
-  others =
-    tab.bounding_boxes(css("hgroup, .report, .hint, .keys, .tools, .zoom, .toast, .cave-menu"))
+  others = tab.bounding_boxes(
+    css("hgroup, .report, .hint, .keys, .tools, .zoom, .toast, .cave-menu, .undo")
+  )
   for entry in tab.bounding_boxes(css(".legend li")) {
     expect 0 <= entry.x <= window.width - entry.width
     expect 0 <= entry.y <= window.height - entry.height
@@ -133,17 +134,17 @@ fn expect_in_window(tab: BrowserTab, target: Str) {
 // No two controls or lines of words overlap.
 fn expect_all_apart(tab: BrowserTab) {
   boxes = tab.bounding_boxes(
-    css("h1, .legend, .tools, .zoom, .toast, .hint > *, .keys > *, .readings p, hgroup p")
+    css("h1, .legend, .tools, .zoom button, .toast, .hint > *, .keys > *, .readings p, hgroup p")
   )
-  added = tab.bounding_boxes(css(".cave-menu, .notice > *"))
+  added = tab.bounding_boxes(css(".cave-menu, .undo, .notice > *"))
   for index, box in added {
     expect not (boxes + added[..index]).any(other => other.overlaps(box))
   }
 
-  expect_in_window(tab, css(".cave-menu, .notice > *"))
+  expect_in_window(tab, css(".cave-menu, .undo, .notice > *"))
 }
 
-test "the Cave button, its choices, its question and the keeper's lines are whole, and cover nothing"
+test "Undo cut, the Cave button, its choices and question, and the keeper's lines are whole and apart"
     with test_tabs {
   set_time_limit(5m)
   tab = open_blank_tab()
@@ -155,12 +156,13 @@ test "the Cave button, its choices, its question and the keeper's lines are whol
   tab.set_frame_rate(5)
   wait(600ms)
   expect tab.is_visible("This cave isn't being kept. Save it to a file.")
-  for (width, height) in [(320, 640), (1280, 800)] {
+  for (width, height) in [(320, 640), (440, 800), (1280, 800)] {
     tab.resize(width, height)
     expect_all_apart(tab)
     tab.click("Cave")
     expect tab.texts(css(".choices button")) == ["Save to a file", "Open a file", "New cave"]
     expect_in_window(tab, css(".choices button"))
+    expect not tab.bounding_box(css(".choices")).overlaps(tab.bounding_box("Undo cut"))
     tab.tap("New cave")
     expect_in_window(tab, css(".confirm, .confirm button"))
     tab.tap("Cancel")
@@ -177,8 +179,9 @@ test "the Cave button, its choices, its question and the keeper's lines are whol
   }
 }
 
-test "the words about keeping and saving stand out as well as the hint does" {
-  for class in ["toast", "confirm", "cave-menu button, .notice button, .confirm-buttons button"] {
-    expect contrast_of(class) >= contrast_of("caption")
-  }
+test "the words about keeping, saving and undoing stand out as well as the hint does" {
+  buttons = "cave-menu button, .notice button, .confirm-buttons button, .undo"
+  for class in ["toast", "confirm", buttons] { expect contrast_of(class) >= contrast_of("caption") }
+
+  expect contrast_of("undo:disabled") >= 7
 }

@@ -24,6 +24,12 @@ pub fn press_key(event: KeyEvent) {
   // No button has a use for the camera's keys, so they're the page's wherever the focus is.
   (key, window) = (KeyEvent { ..event, target_is_self: true }, controls.wanted.window)
   if gestures.key(key, window.x, window.y) is some(motion) { controls.move_camera(motion) }
+  if is_undo(event) {
+    // A browser may have its own use for Cmd and Z, such as reopening a tab.
+    event.prevent_default()
+    if not event.repeat { controls.undo() }
+  }
+
   if event.ctrl or event.meta or event.alt { return }
   match event.key.lower_ascii() {
     "w" => controls.nudge(vec2(0, -1))
@@ -33,6 +39,12 @@ pub fn press_key(event: KeyEvent) {
     "e" => controls.hold_key()
     else => {}
   }
+}
+
+// Elsewhere, adding Shift to Ctrl or Cmd asks for a redo, so it mustn't lose another cut.
+fn is_undo(event: KeyEvent) -> Bool {
+  is_redo = event.shift and (event.ctrl or event.meta)
+  event.key.lower_ascii() == "z" and not is_redo and not event.alt
 }
 
 pub fn lift_key(event: KeyEvent) {
@@ -67,4 +79,18 @@ pub view Toolbar() {
       }
     </div>
   </footer>
+}
+
+pub view UndoButton(has_cuts: Bool) {
+  <button
+    class="undo"
+    disabled={not has_cuts}
+    data-tip="Undo cut"
+    data-tip-keys="z"
+    on.click={controls.undo()}
+    // A held Enter would press it again and again.
+    on.keydown={if event.key == "Enter" and event.repeat { event.prevent_default() }}
+  >
+    "Undo cut"
+  </button>
 }

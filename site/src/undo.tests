@@ -1,10 +1,102 @@
 // Undoing a cut, through the page. Positions are in cells.
 import gzip
-import test_tabs { wait }
+import shading { Vec2, vec2 }
+import test_tabs { BrowserTab, css, wait }
 import ./cave_file
-import ./visitor { answer, bedrock, is_carved, open, open_file, reload, shown_cave }
+import ./visitor {
+  answer, bedrock, carve, choose, is_carved, kept_cave, open, open_file, point_at, reload,
+  shown_cave,
+}
 
 with test_tabs
+
+// Every cave has rock at each of these.
+const holes: List<Vec2> = List.filled_by(8, k => vec2(10, F32(76 + k * 11)))
+
+// How many of the holes are open. Those are always the first ones.
+fn open_holes(tab: BrowserTab) -> Int {
+  wait(400ms)
+  game = shown_cave(tab)
+  count = holes.count(at => is_carved(game, at))
+  expect holes[..count].all(at => is_carved(game, at))
+  count
+}
+
+fn hold(tab: BrowserTab, key: Str) {
+  tab.key_down(key)
+  for _ in 0..3 { tab.key_repeat(key) }
+  tab.key_up(key)
+}
+
+test "the button and its keys each undo one cut, and leave the tool and the camera alone" {
+  set_time_limit(5m)
+  tab = open()
+  expect tab.is_disabled("Undo cut")
+  tab.press("z")
+  for at in holes { carve(tab, at) }
+  for key in ["3", "+", "ctrl+shift+z", "alt+z"] { tab.press(key) }
+  expect open_holes(tab) == 8
+
+  for index, key in ["z", "ctrl+z", "meta+z", "Z"] {
+    tab.press(key)
+    expect open_holes(tab) == 7 - index
+  }
+
+  hold(tab, "z")
+  expect open_holes(tab) == 3
+  tab.click("Undo cut")
+  expect open_holes(tab) == 2
+  tab.tap("Undo cut")
+  expect open_holes(tab) == 1
+  tab.press_in("Undo cut", "space")
+  expect open_holes(tab) == 0 and tab.is_disabled("Undo cut")
+  expect tab.attribute("Food", "aria-pressed") == "true" and tab.is_enabled("Zoom out")
+
+  // The keys still work, though the button that had the focus is disabled.
+  tab.press("0")
+  expect tab.is_disabled("Zoom out")
+}
+
+test "Tab and Enter alone undo a cut, and only one if Enter is held" {
+  set_time_limit(5m)
+  tab = open()
+  for at in holes[..2] { carve(tab, at) }
+  wait(400ms)
+  for _ in 0..10 {
+    if not tab.is_focused("Undo cut") { tab.press("tab") }
+  }
+
+  hold(tab, "enter")
+  expect open_holes(tab) == 1
+}
+
+test "Z does nothing while E is held or the page asks, and an undo is kept but the cuts aren't" {
+  set_time_limit(5m)
+  tab = open()
+  carve(tab, holes[0])
+  tab.press("3")
+  tab.key_down("e")
+  tab.press("z")
+  tab.key_up("e")
+  choose(tab, "New cave")
+  tab.press("z")
+  answer(tab, "Cancel")
+  expect open_holes(tab) == 1 and tab.is_enabled("Undo cut")
+
+  ending = each("undo", "reload", "replace")
+  if ending == "undo" { tab.press("z") }
+  wait(2s)
+  if ending == "replace" {
+    choose(tab, "New cave")
+    answer(tab, "Replace")
+  } else {
+    // This is what a crash would leave, since a reload keeps the cave too.
+    expect is_carved(kept_cave(tab), holes[0]) == (ending == "reload")
+    reload(tab)
+  }
+
+  expect tab.is_disabled("Undo cut") and open_holes(tab) == Int(ending == "reload")
+}
 
 // The program wrote this before it had Undo. It's cave 1 after five seconds, with a cut from
 // (212, 12) to (232, 12), and only three of its fish.
@@ -21,11 +113,14 @@ test "a cave that was saved or kept before there was Undo opens, with its cut, f
   tab.store_file("cave", file)
   reload(tab)
   expect tab.is_visible("The fish remember this cave.")
+  expect tab.is_disabled("Undo cut")
   kept = shown_cave(tab)
 
+  carve(tab, holes[0])
   tab.add_file("old.cave", "", file)
   open_file(tab, "old.cave")
   answer(tab, "Replace")
+  expect tab.is_disabled("Undo cut")
   for game in [kept, shown_cave(tab)] {
     expect is_carved(game, bedrock) and game.world.habitat.fish.size == 3
   }

@@ -1,7 +1,6 @@
 // What a wall that comes back does to the fish and the stones that are in its way.
 import shading { Vec2, vec2 }
 import ./pool { fish_within, least_room }
-import ./space
 import ./world { World }
 
 const hall = vec2(136, 102)
