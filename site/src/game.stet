@@ -80,6 +80,7 @@ pub fn Game.advance(edit self, touches: [Touch], seconds: F32) -> Bool {
 // While nothing can be drawn, the world stands still. The hand can let go, but does no work unseen.
 pub fn Game.wait(edit self, touches: [Touch]) {
   claim leaves_fish_alone(old @world, @world)
+  claim every cell in @world.mend.cells { old @world.mend.cells.has(cell) }
 
   for touch in touches {
     if touch is not (:press(_, _) | :move(_) | :undo) { @hand.apply(touch, edit @world) }

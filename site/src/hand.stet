@@ -42,6 +42,8 @@ pub type Hand {
   cutting: List<Cell> = [],
   cuts: List<List<Cell>> = [],
 }
+  claim @cuts.size <= 10 and every cut in @cuts { not cut.is_empty() }
+  claim @using == :carve or @cutting.is_empty()
 
 pub fn Hand.new() -> Hand { Hand {} }
 
@@ -53,6 +55,44 @@ pub fn Hand.can_undo(self) -> Bool { @has_cuts() and not @is_working() }
 
 pub fn Hand.apply(edit self, touch: Touch, edit world: World) {
   claim leaves_fish_alone(old world, world)
+
+  // An undo asks for the newest cut's water to be wall again, and for nothing else. It does nothing
+  // while a tool is held down.
+  spec is_undone = touch is :undo and old @using is none and old @cuts.size > 0
+  claim if is_undone {
+    newest = old @cuts.size - 1
+    @cuts == (old @cuts)[..newest]
+      and identical(world.habitat, old world.habitat)
+      and identical(world.boulders, old world.boulders)
+      and every cell: Cell {
+        world.mend.cells.has(cell)
+          == (not world.habitat.cave.is_rock(cell)
+            and (old world.mend.cells.has(cell) or (old @cuts)[newest].has(cell)))
+      }
+  } else {
+    every cell in world.mend.cells { old world.mend.cells.has(cell) }
+  }
+
+  claim touch is not :undo
+    or is_undone
+    or (identical(self, old self) and identical(world, old world))
+
+  // A cut has just the cells that were the cave's own wall until this same press took them.
+  spec ends_press = touch is (:press(_, _) | :release | :interrupt | :lapse)
+  claim every cell: Cell {
+    @cutting.has(cell)
+      == ((not ends_press and old @cutting.has(cell))
+        or ((old world).is_wall(cell) and not world.is_wall(cell)))
+  }
+
+  // The list changes only as a cut ends, when it keeps the last ten.
+  claim is_undone
+    or @cuts
+      == if old @cutting.is_empty() or not ends_press {
+        old @cuts
+      } else {
+        (old @cuts)[max(old @cuts.size - 9, 0)..] + [old @cutting]
+      }
 
   match touch {
     :press(tool, at) => @press(tool, at, edit world)

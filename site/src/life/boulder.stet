@@ -93,6 +93,20 @@ pub fn Boulder.fish_near(self, habitat: Habitat) -> Int {
 
 pub fn Boulder.has_cell(self, cell: Cell) -> Bool { @cells.has(cell) }
 
+pub fn Boulder.remove_cells_from(self, edit cells: Set<Cell>) {
+  claim every cell: Cell {
+    cells.has(cell) == (old cells.has(cell) and not @cells.has(cell))
+  }
+
+  for position, own in @cells {
+    invariant every cell: Cell {
+      cells.has(cell) == (old cells.has(cell) and not @cells[..position].has(cell))
+    }
+
+    cells.swap_remove(own)
+  }
+}
+
 pub fn Boulder.is_under(self, at: Vec2) -> Bool {
   @shape.outline.reach(at) < 1.5 and @cells.any(cell => (space.center(cell) - at).length() < 1.5)
 }
@@ -161,6 +175,10 @@ pub fn Boulder.lift(self, edit habitat: Habitat) {
 // What the chisel has passed over is gone for good, even where it lay over other rock or had yet to
 // sink. `path` has the middle of each cut.
 pub fn Boulder.shed_carved(edit self, path: [Vec2], radius: F32, habitat: Habitat) {
+  claim every cell: Cell {
+    @cells.has(cell) == (old @cells.has(cell) and habitat.cave.is_rock(cell))
+  }
+
   for at in path { @shape.cut(radius, at) }
 
   // Another boulder may come to fill these.

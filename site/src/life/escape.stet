@@ -1,4 +1,5 @@
-// The ways out from under a sinking stone or a closing wall, and from any crevice that it would close off.
+// The ways out from under a sinking stone or a closing wall, and from any crevice that it would
+// close off.
 import shading { Vec2 }
 import ../rules/cave { Cave }
 import ../rules/grid { Cell }

@@ -1,6 +1,7 @@
 // The wall that's coming back where cuts have been undone.
 import bytes { Bytes }
 import ../rules/cave { Cave }
+import ../rules/fish { has_only_swum }
 import ../rules/grid { Cell }
 import ../rules/habitat { Habitat, have_swum_up_to }
 import ./escape { Escape }
@@ -36,11 +37,29 @@ pub fn Mend.give_way_to_stones(edit self, cave: Cave) {
 // Leaves a cell open after all. Returns true if it was to be closed.
 pub fn Mend.give_up(edit self, cell: Cell) -> Bool { @cells.swap_remove(cell) }
 
+// There's new rock only where the wall was to close, and no more of it is to close than before.
+pub spec fn has_only_closed(before: Mend, after: Mend, was: Cave, cave: Cave) -> Bool {
+  every cell: Cell {
+    before.cells.has(cell)
+      or (not after.cells.has(cell) and cave.is_rock(cell) == was.is_rock(cell))
+  }
+}
+
 // Sweeps the fish toward open water, and fills every cell that none of them needs to get there. A
 // stone only fills behind the last fish, but a long wall would always have one at its edge.
 pub fn Mend.close(edit self, edit habitat: Habitat, edit school: School) {
+  claim habitat.fish.size == old habitat.fish.size and keeps_interests(old school, school)
+  claim every index, one in old habitat.fish {
+    has_only_swum(one, habitat.fish[index], old habitat.cave)
+  }
+
+  claim habitat.cave.has_all_rock_of(old habitat.cave)
+  claim has_only_closed(old self, self, old habitat.cave, habitat.cave)
+
   escape = Escape(@cells.keys(), habitat.cave)
   for index in 0..habitat.fish.size {
+    invariant have_swum_up_to(index, old habitat, habitat)
+
     (cell, heading) = (habitat.fish[index].at.cell(), school.minds[index].heading)
     away = escape.way_out(cell, heading, habitat.cave) else continue
     school.startle(edit habitat, index, away)

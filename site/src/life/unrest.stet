@@ -33,6 +33,7 @@ pub fn Unrest.postpone(edit self) {
 // Returns true if a tremor has moved a boulder.
 pub fn Unrest.advance(edit self, edit world: World, seconds: F32) -> Bool {
   claim leaves_fish_alone(old world, world)
+  claim identical(world.mend.cells, old world.mend.cells)
 
   @until_drip -= seconds
   if @until_drip <= 0 {

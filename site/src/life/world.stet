@@ -4,13 +4,14 @@ import bytes { Bytes }
 import math { tau }
 import random { Rng }
 import shading { Vec2, direction }
+import ../rules/cave { Cave }
 import ../rules/fish { can_swim, has_come_from, has_only_swum, is_clear_stride }
 import ../rules/grid { Cell }
 import ../rules/habitat { Habitat }
 import ./boulder { Boulder }
 import ./food { Food }
 import ./layout { Chamber }
-import ./mend { Mend }
+import ./mend { Mend, has_only_closed }
 import ./school { School, heeds_rightly, remembers_rightly, step_seconds }
 import ./shape { Outline, Shape }
 import ./space
@@ -121,6 +122,14 @@ spec fn have_swum(strides: Int, before: Habitat, after: Habitat) -> Bool {
   }
 }
 
+spec fn have_only_sunk(stones: [Boulder], before: Cave, after: Cave) -> Bool {
+  every cell: Cell {
+    if after.is_rock(cell) and not before.is_rock(cell) {
+      any stone in stones { stone.is_sinking() and stone.shape.cells().has(cell) }
+    }
+  }
+}
+
 pub fn World.step(edit self) {
   // The fish are the same ones. Each swims a stride at most, and one more for each thing that may
   // startle it.
@@ -137,6 +146,15 @@ pub fn World.step(edit self) {
   // Only a sinking stone or a closing wall changes the cave, and it only adds rock.
   claim @habitat.cave.has_all_rock_of(old @habitat.cave)
   claim sweep_count(old self) > 0 or identical(@habitat.cave, old @habitat.cave)
+
+  // New rock is in the shape of a sinking stone, or else where a wall was to close.
+  claim if sinking_count(old @boulders) > 0 {
+    have_only_sunk(old @boulders, old @habitat.cave, @habitat.cave)
+  } else {
+    has_only_closed(old @mend, @mend, old @habitat.cave, @habitat.cave)
+  }
+
+  claim every cell in @mend.cells { old @mend.cells.has(cell) }
 
   @seconds += step_seconds
   @food.step(@habitat.cave, step_seconds)
@@ -165,7 +183,9 @@ pub fn World.step(edit self) {
   if is_any_sinking {
     @mend.give_way_to_stones(@habitat.cave)
   } else if @mend.is_closing() {
+    spec before = @habitat
     @mend.close(edit @habitat, edit @school)
+    proof next_stride(1, old @habitat, before, @habitat)
   }
 
   @boulders.retain(stone => not stone.is_gone())
@@ -178,26 +198,48 @@ pub spec fn leaves_fish_alone(before: World, after: World) -> Bool {
   identical(after.habitat.fish, before.habitat.fish) and identical(after.school, before.school)
 }
 
+// The cave's own wall is the rock that's no boulder's, and what an undo has yet to close.
+pub spec fn World.is_wall(self, cell: Cell) -> Bool {
+  (@habitat.cave.is_rock(cell) or @mend.cells.has(cell))
+    and every stone in @boulders { not stone.cells.has(cell) }
+}
+
 // Cuts a passage along a line, through walls and boulders alike. Returns the cells that it took
 // from the cave's own wall, which include any that had yet to close.
 pub fn World.carve(edit self, from: Vec2, to: Vec2) -> ignorable List<Cell> {
   claim leaves_fish_alone(old self, self)
+  claim every cell: Cell {
+    result.has(cell) == ((old self).is_wall(cell) and not @is_wall(cell))
+  }
+
+  claim every cell in @mend.cells { old @mend.cells.has(cell) }
 
   strokes = ((to - from).length() / 2).to_int_clamped(1, 1000)
   path = List.filled_by(strokes + 1, k => from.mix(to, F32(k) / F32(strokes)))
   var taken = Set<Cell>()
   for at in path {
+    invariant has_taken(taken, old self, self)
+
     for cell in space.cells_within(chisel_radius, at) {
+      invariant has_taken(taken, old self, self)
+
       if not layout.can_dig(cell) { continue }
-      if @habitat.cave.is_rock(cell) or @mend.give_up(cell) { taken.add(cell) }
+      if @mend.give_up(cell) or @habitat.cave.is_rock(cell) { taken.add(cell) }
       @habitat.carve(cell)
     }
   }
 
-  for edit stone in @boulders {
-    for cell in stone.cells { taken.swap_remove(cell) }
-    stone.shed_carved(path, chisel_radius, @habitat)
+  spec opened = taken
+  for position, stone in @boulders {
+    invariant every cell: Cell {
+      taken.has(cell)
+        == (opened.has(cell) and every k in 0..position { not @boulders[k].cells.has(cell) })
+    }
+
+    stone.remove_cells_from(edit taken)
   }
+
+  for edit stone in @boulders { stone.shed_carved(path, chisel_radius, @habitat) }
 
   // This may be a way out for fish that were shut in.
   @mend.resume()

@@ -19,3 +19,13 @@ proof fn next_stride(strides: Int, start: Habitat, before: Habitat, after: Habit
     is_clear_stride(was.at, after.fish[index].at, was.memory, start.cave)
   }
 }
+
+// The chisel has opened just these cells, each of which was rock or about to be.
+spec fn has_taken(taken: Set<Cell>, before: World, after: World) -> Bool {
+  every cell: Cell {
+    (was_rock, was_closing) = (before.habitat.cave.is_rock(cell), before.mend.cells.has(cell))
+    (not taken.has(cell) or was_rock or was_closing)
+      and after.habitat.cave.is_rock(cell) == (was_rock and not taken.has(cell))
+      and after.mend.cells.has(cell) == (was_closing and not taken.has(cell))
+  }
+}
