@@ -98,13 +98,7 @@ pub fn Boulder.remove_cells_from(self, edit cells: Set<Cell>) {
     cells.has(cell) == (old cells.has(cell) and not @cells.has(cell))
   }
 
-  for position, own in @cells {
-    invariant every cell: Cell {
-      cells.has(cell) == (old cells.has(cell) and not @cells[..position].has(cell))
-    }
-
-    cells.swap_remove(own)
-  }
+  for own in @cells { cells.swap_remove(own) }
 }
 
 pub fn Boulder.is_under(self, at: Vec2) -> Bool {

@@ -179,10 +179,15 @@ pub fn World.step(edit self) {
     )
   }
 
+  // With none sinking, the loop has done nothing.
+  prove is_any_sinking == (sinking_count(old @boulders) > 0)
+
   // The wall waits for the stones, or each could drive fish into the other.
   if is_any_sinking {
     @mend.give_way_to_stones(@habitat.cave)
   } else if @mend.is_closing() {
+    // No stone has changed the cave, so all of its new rock is the wall's.
+    prove sinking_count(old @boulders) == 0 and identical(@habitat.cave, old @habitat.cave)
     spec before = @habitat
     @mend.close(edit @habitat, edit @school)
     proof next_stride(1, old @habitat, before, @habitat)
