@@ -870,3 +870,18 @@ test "a new cave shows none of the old one's trails" {
   expect colors_within(tab, 18, hall).any(is_pale)
   expect colors_along(tab, hall + vec2(-28, -12), hall + vec2(-28, 12)).all(is_dark)
 }
+
+test "the lantern shows no water where a cut has been undone, but only once the GPU is back" {
+  set_time_limit(12m)
+  tab = open()
+  tab.click("Carve")
+  drag(tab, bedrock, bedrock)
+  during_outage(tab, () => tab.press("z"))
+  point_at(tab, bedrock)
+  watch(tab, 0s)
+  expect is_water(color_at(tab, bedrock + vec2(0, 3)))
+
+  tab.press("z")
+  watch(tab, 200ms)
+  expect not is_water(color_at(tab, bedrock + vec2(0, 3)))
+}

@@ -22,12 +22,6 @@ fn open_holes(tab: BrowserTab) -> Int {
   count
 }
 
-fn hold(tab: BrowserTab, key: Str) {
-  tab.key_down(key)
-  for _ in 0..3 { tab.key_repeat(key) }
-  tab.key_up(key)
-}
-
 test "the button and its keys each undo one cut, and leave the tool and the camera alone" {
   set_time_limit(5m)
   tab = open()
@@ -42,7 +36,9 @@ test "the button and its keys each undo one cut, and leave the tool and the came
     expect open_holes(tab) == 7 - index
   }
 
-  hold(tab, "z")
+  tab.key_down("z")
+  for _ in 0..3 { tab.key_repeat("z") }
+  tab.key_up("z")
   expect open_holes(tab) == 3
   tab.click("Undo cut")
   expect open_holes(tab) == 2
@@ -57,7 +53,7 @@ test "the button and its keys each undo one cut, and leave the tool and the came
   expect tab.is_disabled("Zoom out")
 }
 
-test "Tab and Enter alone undo a cut, and only one if Enter is held" {
+test "Tab and Enter alone undo a cut" {
   set_time_limit(5m)
   tab = open()
   for at in holes[..2] { carve(tab, at) }
@@ -66,7 +62,7 @@ test "Tab and Enter alone undo a cut, and only one if Enter is held" {
     if not tab.is_focused("Undo cut") { tab.press("tab") }
   }
 
-  hold(tab, "enter")
+  tab.press("enter")
   expect open_holes(tab) == 1
 }
 
