@@ -11,7 +11,7 @@ Some 2,300 blind fish learn a flooded cave by the pressure of their own swimming
 | Key | Tool | |
 |-|-|-|
 | 1 | Stone | Drag a boulder, or press the water to add one. Drop it on the rock to be rid of it. |
-| 2 | Carve | Cut a passage. Three sealed grottoes are lined with crystals, which show once a fish has found their water. |
+| 2 | Carve | Cut a passage, or press `Z` to undo a cut. Three sealed grottoes are lined with crystals, which show once a fish has found their water. |
 | 3 | Food | Scatter crumbs. Fish follow the scent, glow green when fed, and settle where they ate. |
 | 4 | Follow | Press a fish to see its own patchwork of places. Choose any tool to let it go. |
 
@@ -37,7 +37,7 @@ Opening the page brings back the whole world as it was last kept, and no time pa
 The **Cave** button can *Save to a file*, *Open a file* or start a *New cave*. The last two ask first, and while they ask the world waits and the keys do nothing. The replacement is kept at once. The question clears any toasts, and a press that closes the choices doesn't use the tool.
 
 - **A bad file** is refused before the question. That's one that's damaged, isn't a cave, breaks a proved rule, or has what play can't make, such as water in the cave's rim or more fish than a cave starts with.
-- **A file that could hang the page** is refused too, and is never written. That's one of over 10 MB, which takes thousands of boulders, and the page then says that it can't keep or save the cave. It's also one with over 50 stones sinking, over 10,000 fish near them when they're counted for each stone, or over 2,000 splashes. If play ever gets there, keeping and saving wait until that has passed. A file that's forged to be just inside these limits can take three seconds to open, and run at a frame a second until its stones have sunk.
+- **A file that could hang the page** is refused too, and is never written. That's one of over 10 MB, which takes thousands of boulders, and the page then says that it can't keep or save the cave. It's also one with over 50 stones sinking, over 10,000 fish near them when they're counted for each stone, or over 2,000 splashes. If play ever gets there, keeping and saving wait until that has passed. A file that's forged to be just inside these limits can take three seconds to open, and run at a frame a second until its stones have sunk and its wall has closed.
 - **If the browser is full,** or refuses, the cave that was kept before stays whole, and a line says that this one isn't being kept until keeping works again.
 - **If the kept cave is damaged,** a new one starts, and the page says so.
 - **If the browser won't hand it over,** or hasn't after ten seconds, a new one starts, which isn't kept. Only Replace writes over the old one, so this tab never offers *Keep this one*.
@@ -56,12 +56,14 @@ A fish moves in *strides*, each of which is under a cell across and under a cell
 - **A memory answers for 144 places at most,** and the count that's worked out for a followed fish is exact.
 - **A fish forgets only to make room.** Places that are a multiple of 60 cells apart, both across and down, share a slot, and sensing one pushes out the other. Every other belief stays. So a fish forgets nothing within 50 cells, nothing at all if it knew every cell in its range, and never ends up with fewer places.
 - **A fish never enters a cell that it remembers as rock,** so it has to check again first. A stride is made just when neither real nor remembered rock is in the way, and it stays on the grid.
-- **A step keeps the same fish, each with a mind of its own.** It moves each by one stride at most, and one more for each stone that's sinking. It changes the cave only while a stone sinks, and then only adds rock.
+- **A step keeps the same fish, each with a mind of its own.** It moves each by one stride at most, and one more for each stone that's sinking, or else for a wall that's closing. It changes the cave only while a stone sinks or a wall closes, and then only adds rock.
 - **A fish takes up only the changes that it senses for itself.** Its news is exactly the cells that it corrected. Unless it's already inspecting, it starts to, and knows truly whether any rock has gone. Nothing else makes it curious or wary, or changes the spot that it inspects. That it picks the right spot is only tested.
-- **No tool, drip or tremor adds, loses or moves a fish,** or touches its memory or its mind. A fish that's followed is always one of the world's.
+- **No tool, undo, drip or tremor adds, loses or moves a fish,** or touches its memory or its mind. A fish that's followed is always one of the world's.
 - **Carving or filling a cell changes no other.** Releasing a fish leaves the cave and the other fish as they were, and the new one knows nothing.
 - **The tally that the cave is painted from is exact.** For each cell, it has the number of fish that remember rock, and the number that remember water. So is the tally of a followed fish.
 - **A carved boulder's shape never grows.** A cut only takes cells from it, a move keeps just the cells that are left, and a sinking stone fills no cell outside its shape. That the hand and the tremors drop the shape that they lifted is only tested.
+- **Undo adds rock only where its cut took the cave's own wall away.** A cut has just the cells that its press took from the wall, and none that were a boulder's. An undo marks those of the newest cut that are water, and no other tool, drip, tremor or step marks any. A step adds rock only in a marked cell, or in the shape of a sinking stone. That the marked cells do all close is only tested.
+- **The list has the last ten cuts,** and an undo takes off the newest. It changes nothing while a tool is held down or the list is empty, and marks nothing while the world waits.
 - **There are 400 crumbs at most.** One that lands on water is always added, and one that lands on rock replaces nothing. Which one makes room is only tested.
 - **A cave that's brought back obeys these rules too, whatever the file held.** A file has no tally, so the votes are counted afresh from the fish's memories, and that changes no fish. That a stone's shape in a file is one that can't grow back is only tested.
 - **A file that opens is refused once any one byte of it has changed.**
@@ -84,6 +86,9 @@ A fish moves in *strides*, each of which is under a cell across and under a cell
 - A stone of any shape may dam fish into 100 cells of water or more, but never into less. If they're already shut in with no such room to go to, it leaves their water alone, and if that leaves it nothing to fill, it's gone. It waits five seconds at most for fish to get clear.
 - Otherwise, only letting go of a boulder, or carving it away, gets rid of it. After a second finger or a canceled touch, it sinks back where it was lifted from, and a new stone isn't placed. Carving and food stay. If a press ends in any other way, as when you leave the window with `E` held, the stone drops where it is, but a boulder that would be lost goes back. No stone takes the place of an earlier one that's in the hand or still sinking.
 - What the chisel passes over inside a boulder's outline is gone from it for good, whether it's then pressed, dragged, put back or rolled. A part that only lay over other rock comes along. The pieces move as one, by whole cells. A press well inside a cut is a press on water, and a hollow of under 100 cells is a crevice like any other.
+- A wall that's undone is whole within five seconds, with a crowd feeding in a passage of some 40 cells, or with 10,000 cells cut from the middle of the cave. In random play with cuts, stones and undos, it shuts no fish into under 100 cells.
+- All else in "Undoing a cut", except that holding Enter undoes only one was tried by hand in Chromium. The button has the Cave button's colors, and its dimmer words still stand out by 7 to 1 when it's disabled. It covers nothing in windows from 320 to 1,280 pixels wide, and 640 high.
+- A cave from before there was Undo opens, whether it was saved or kept. That's tested with one that the older program wrote, in site/samples.
 - A tremor rolls one boulder, through water, to where it has room. It passes over one whose center is cut out.
 - Past 400 crumbs, each new one replaces the oldest, and every scent still leads to the crumb that gave it.
 - Carving, food, the camera and the tools, by pointer and by keyboard. The camera's keys act once, whichever button has the focus. The cave keeps still while a tool is held.
@@ -94,7 +99,7 @@ A fish moves in *strides*, each of which is under a cell across and under a cell
 - Each moment of random play is one that a file may hold. With an extreme value in any one of its parts, a file is refused, or else plays on and is still one that a file may hold.
 - All else in "Keeping a cave". Its words have the hint's colors. The Cave button and the two lines cover nothing in windows from 320 to 1,280 pixels wide, and 640 high.
 
-Measured by hand in Chromium, keeping takes some 10 ms from each of two frames, and a worker does the rest. Saving, Replace and *Keep this one* take some 60 ms at once.
+Measured by hand in Chromium, keeping takes some 10 ms from each of two frames, and a worker does the rest. Saving, Replace and *Keep this one* take some 60 ms at once. Measured in Node, undoing a passage takes some 20 ms at once, and undoing a cut of all the cave's rock takes half a second.
 
 A fish that finds rock gone stops short and edges back as it inspects, and keeps clear of that spot for 12 to 35 seconds before it goes back and ventures in. It noses up to a new stone, and then keeps clear for 50. The smell of food overcomes both. Other fish feel only the water that it moves.
 
@@ -107,10 +112,10 @@ The painting isn't the bare tally. Votes for rock count for more than those for 
 It's in site/src. Start with rules/habitat.stet.
 
 - rules/ has the cave, memories and moves, in whole numbers, and the claims about them.
-- life/ has what the fish want, and the stones and food. A stone's `Shape` goes with it wherever it's moved, and a `Boulder` is one that's in the water. It can only change the rules' state through a `Habitat`. The claims about a whole step are on `World.step`, and those about the tools and tremors are on `Hand.apply` and `Unrest.advance`.
+- life/ has what the fish want, and the stones and food. A stone's `Shape` goes with it wherever it's moved, and a `Boulder` is one that's in the water. A `Mend` is the wall that has yet to close after an undo. All of this can only change the rules' state through a `Habitat`. The claims about a whole step are on `World.step`, and those about the tools, undoing and tremors are on `Hand.apply`, `World.carve` and `Unrest.advance`.
 - Each proofs/ folder has what only the prover needs.
 - paint/ has the shaders, starting from picture.stet. The world runs on the CPU, so it survives the loss of the GPU.
 - cave_file.stet writes and reads a cave, and each part's `is_sound` says what a file may hold. The types in a file are recorded in saved/, so run `stet accept` after changing one. keeper.stet keeps the cave in the browser.
 - The rest is the page and its controls.
 
-The page uses Stet's look, icons, tooltips, toasts, dialog, popover, shortcuts, gestures and zoom buttons. It leaves out extra/zoomable's frame, because that pans by the same drag that the tools need, and enlarges a finished picture where this one is drawn afresh. The Cave button opens a popover and not a menu, which would take the camera's arrow keys, and skip its items at a Tab. It leaves out the file button in uploads, which would close with the popover before a file had been chosen.
+The page uses Stet's look, icons, tooltips, toasts, dialog, popover, shortcuts, gestures and zoom buttons. It leaves out extra/zoomable's frame, because that pans by the same drag that the tools need, and enlarges a finished picture where this one is drawn afresh. The Cave button opens a popover and not a menu, which would take the camera's arrow keys, and skip its items at a Tab. It leaves out the file button in uploads, which would close with the popover before a file had been chosen. It leaves out extra/undo, which goes back to a whole earlier value, where here the fish and the boulders have to carry on.
