@@ -47,7 +47,7 @@ The **Cave** button can *Save to a file*, *Open a file* or start a *New cave*. T
 
 The cave is 320 cells by 200, and a *place* is a square of 5 by 5.
 
-A fish moves in *strides*, each of which is under a cell across and under a cell down. The world takes 60 steps a second.
+A fish moves in *strides*, each of which is under a cell across and under a cell down. The world takes 60 *steps* a second. The cave is painted from a *tally* of what the fish remember.
 
 **Proved,** however the fish are steered and whatever you do:
 
@@ -57,19 +57,19 @@ A fish moves in *strides*, each of which is under a cell across and under a cell
 - **A fish forgets only to make room.** Places that are a multiple of 60 cells apart, both across and down, share a slot, and sensing one pushes out the other. Every other belief stays. So a fish forgets nothing within 50 cells, nothing at all if it knew every cell in its range, and never ends up with fewer places.
 - **A fish never enters a cell that it remembers as rock,** so it has to check again first. A stride is made just when neither real nor remembered rock is in the way, and it stays on the grid.
 - **A step keeps the same fish, each with a mind of its own.** It moves each by one stride at most, and one more for each stone that's sinking, or else for a wall that's closing. It changes the cave only while a stone sinks or a wall closes, and then only adds rock.
-- **A fish takes up only the changes that it senses for itself.** Its news is exactly the cells that it corrected. Unless it's already inspecting, it starts to, and knows truly whether any rock has gone. Nothing else makes it curious or wary, or changes the spot that it inspects. That it picks the right spot is only tested.
-- **No tool, undo, drip or tremor adds, loses or moves a fish,** or touches its memory or its mind. A fish that's followed is always one of the world's.
-- **Carving or filling a cell changes no other.** Releasing a fish leaves the cave and the other fish as they were, and the new one knows nothing.
-- **The tally that the cave is painted from is exact.** For each cell, it has the number of fish that remember rock, and the number that remember water. So is the tally of a followed fish.
-- **A carved boulder's shape never grows.** A cut only takes cells from it, a move keeps just the cells that are left, and a sinking stone fills no cell outside its shape. That the hand and the tremors drop the shape that they lifted is only tested.
-- **Undo adds rock only where its cut took the cave's own wall away.** A cut has just the cells that its press took from the wall, and none that were a boulder's. An undo marks those of the newest cut that are water, and no other tool, drip, tremor or step marks any. A step adds rock only in a marked cell, or in the shape of a sinking stone. That the marked cells do all close is only tested.
-- **The list has the last ten cuts,** and an undo takes off the newest. It changes nothing while a tool is held down or the list is empty, and marks nothing while the world waits.
+- **A fish reacts only to changes that it senses for itself.** When it finds a cell that isn't as it remembered, it starts to inspect, unless it already is, and knows whether any rock has gone. Nothing else makes it curious or wary, or changes the spot that it inspects. That it picks the right spot is only tested.
+- **No tool, undo, drip or tremor adds or loses a fish, or touches its memory.** None moves a fish at once, though a sinking stone or a closing wall then sweeps it aside, a stride at a time. A fish that's followed is always one of the world's.
+- **Carving or filling a cell changes no other.** Each fish that's put into a new cave knows nothing, and leaves the cave and the other fish as they were.
+- **The tally is exact.** For each cell, it has the number of fish that remember rock, and the number that remember water. A followed fish's own tally is exact too.
+- **A carved boulder's shape never grows.** The chisel can only take cells from it, a move keeps just the cells that are left, and a sinking stone fills no cell outside its shape. That the shape loses all that was carved, and that the hand and the tremors drop the shape that they lifted, are only tested.
+- **Undo adds rock only where its cut took the cave's own wall away.** A cut has just the cells that its press took from the wall. An undo starts a wall closing over just those cells, and nothing else in play starts one. A step adds rock only where a wall is closing, or in the shape of a sinking stone. Keeping track of which rock is a boulder's is only tested, and so is that the wall does close.
+- **The last ten cuts are remembered, and an undo takes the newest.** It does nothing while a tool is held down or no cut is left, and starts no wall closing while the world waits. Telling when a tool is held or the world is waiting is only tested.
 - **There are 400 crumbs at most.** One that lands on water is always added, and one that lands on rock replaces nothing. Which one makes room is only tested.
-- **A cave that's brought back obeys these rules too, whatever the file held.** A file has no tally, so the votes are counted afresh from the fish's memories, and that changes no fish. That a stone's shape in a file is one that can't grow back is only tested.
+- **A cave that's brought back obeys these rules from then on, whatever the file held.** Its tally is counted afresh from the fish's memories, and that changes no fish. A wall that the file says is closing is taken on trust. That a stone's shape in a file can't grow back is only tested.
 - **A file that opens is refused once any one byte of it has changed.**
-- **The kept cave is only written over after a check that this tab may keep,** and that check fails while the old cave is withheld. That it picks the right tab is only tested.
+- **The kept cave is only written over after a check that this tab may keep,** and that check fails once the page has noticed that the browser won't hand over the old cave. Noticing that, and picking the right tab, are only tested.
 
-**Where the proofs stop.** They'd allow a fish that never chose to move. Where it steers, which cells a stone or the chisel picks, how many steps a frame takes, and all that's drawn or shown are only tested. They don't rule out a panic: an index or a sum that isn't proved safe is checked as the page runs.
+**Where the proofs stop.** They'd allow a fish that never chose to move. Where it steers, which cells a stone or the chisel picks, what each key and button asks for, how many steps a frame takes, and all that's drawn or shown are only tested. So is that your cave gets kept or saved, and opens again as it was. The proofs don't rule out a panic: an index or a sum that isn't proved safe is checked as the page runs.
 
 **Only tested:**
 
