@@ -3,8 +3,8 @@
 import assert from "node:assert/strict";
 import { spawn } from "node:child_process";
 import { once } from "node:events";
-import { mkdtempSync, readFileSync, rmSync } from "node:fs";
-import { readFile } from "node:fs/promises";
+import { mkdtempSync, readFileSync } from "node:fs";
+import { readFile, rm } from "node:fs/promises";
 import { createServer } from "node:http";
 import { tmpdir } from "node:os";
 import { setTimeout as sleep } from "node:timers/promises";
@@ -71,11 +71,12 @@ export async function visit(steps, { download } = {}) {
     await page.openSample();
     await steps(page);
   } finally {
-    browser.kill();
-    await once(browser, "exit");
+    sessionId = undefined;
+    send("Browser.close");
+    await once(browser, "close");
     server.closeAllConnections();
     server.close();
-    rmSync(profile, { recursive: true, maxRetries: 20 });
+    await rm(profile, { recursive: true, maxRetries: 10 });
   }
 }
 
@@ -93,9 +94,9 @@ class Page {
     return this.send("Emulation.setDeviceMetricsOverride", { width, height, deviceScaleFactor: 1, mobile: false });
   }
 
-  shows(words) {
-    return until(`"${words}" showed`, () => this.run(words => document.body?.innerText.includes(words), words));
-  }
+  says(words) { return this.run(words => document.body?.innerText.includes(words), words); }
+
+  shows(words) { return until(`"${words}" showed`, () => this.says(words)); }
 
   async openSample() {
     await this.shows("fish remember");
