@@ -9,6 +9,11 @@ import ./game { Game, Snapshot }
 const cave_key = "cave"
 const ticket_key = "keeper"
 
+// Keeping starts a second after a press, and has the next second to finish. A worker usually takes
+// under 100 ms of that.
+const longest_keeping = 900ms
+const patience_with_worker = 400ms
+
 // This is a port so that a test can have the browser withhold the cave.
 pub port KeptCave {
   fetch() within 10s -> found(List<u8>) | missing | withheld
@@ -31,6 +36,9 @@ var is_withheld = false
 
 // The browser didn't store the cave, the last time that it was asked to.
 var was_refused = false
+
+// Keeping has taken too long, and still hasn't finished.
+var is_late = false
 
 // Of all the tabs, the one with the highest ticket keeps its cave. That ticket is in storage.
 var ticket = 0
@@ -91,7 +99,7 @@ action greet(words: Text) {
   toasts.show(words)
 }
 
-// Writing a file takes several frames' time, so a worker does it.
+// Writing a file takes several frames' time, so a worker does it, unless that's too slow.
 pub fn keep_smoothly(game: Game) {
   if may_keep() { write_in_worker(game.snapshot()) }
 }
@@ -101,7 +109,27 @@ action write_in_worker(snapshot: Snapshot) {
 
   // Copying the snapshot to the worker takes as long as making it did, so it gets another frame.
   await sleep(20ms)
-  store(await worker.run(() => cave_file.write(snapshot)) else cave_file.write(snapshot))
+  written = await race(
+    () => await worker.run(() => cave_file.write(snapshot)),
+    () => {
+      await sleep(patience_with_worker)
+      none
+    },
+  )
+  store(written else cave_file.write(snapshot))
+}
+
+// Giving up on a worker also ends the download of its script, so a slow one would never finish.
+// This one is left to take as long as it needs.
+task fetch_worker { _ = await worker.run(() => true) }
+
+task watch_for_delay {
+  run while write_in_worker.running or store.running
+
+  await sleep(longest_keeping)
+  @is_late = true
+  on_exit(() => @is_late = false)
+  await sleep(forever)
 }
 
 // This is for a tab that may be about to close.
@@ -148,7 +176,7 @@ pub view Notice() {
     if @is_outranked and not @is_withheld {
       <p><Caption text="Another tab is keeping its cave."/></p>
       <button on.click={take_over()}>"Keep this one"</button>
-    } else if @is_withheld or @was_refused {
+    } else if @is_withheld or @was_refused or @is_late {
       <p><Caption text="This cave isn't being kept. Save it to a file."/></p>
     }
   </div>
