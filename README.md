@@ -37,7 +37,7 @@ Opening the page brings back the whole world as it was last kept, and no time pa
 The **Cave** button can *Save to a file*, *Open a file* or start a *New cave*. The last two ask first, and while they ask the world waits and the keys do nothing. The replacement is kept at once. The question clears any toasts, and a press that closes the choices doesn't use the tool.
 
 - **A bad file** is refused before the question. That's one that's damaged, isn't a cave, breaks a proved rule, or has what play can't make, such as water in the cave's rim or more fish than a cave starts with.
-- **A file that could hang the page** is refused too, and is never written. That's one of over 10 MB, which takes thousands of boulders, and the page then says that it can't keep or save the cave. It's also one with over 50 stones sinking, over 10,000 fish near them when they're counted for each stone, or over 2,000 splashes. If play ever gets there, keeping and saving wait until that has passed. A file that's forged to be just inside these limits can take three seconds to open, and run at a frame a second until its stones have sunk and its wall has closed.
+- **A file that could hang the page** is refused too, and is never written. That's one of over 10 MB, which takes thousands of boulders, and the page then says that it can't keep or save the cave. It's also one with over 50 stones sinking, over 10,000 fish near them when they're counted for each stone, or over 2,000 splashes. If play ever gets there, keeping and saving wait until that has passed, and the page says that it isn't keeping the cave. A file that's forged to be just inside these limits can take three seconds to open, and run at a frame a second until its stones have sunk and its wall has closed.
 - **If the browser is full,** or refuses, the cave that was kept before stays whole, and a line says that this one isn't being kept until keeping works again.
 - **If a download stalls,** the cave is still kept on time. If keeping ever takes over 0.9 seconds, as when the browser's storage is busy, the same line shows until it has finished.
 - **If the kept cave is damaged,** a new one starts, and the page says so.

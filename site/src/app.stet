@@ -97,7 +97,7 @@ fn play_until_replaced(canvas: HTMLCanvasElement, take game: Game) -> Game {
 // `frame` is none if the tab has just been hidden.
 fn save_and_keep(game: Game, frame: F64?, edit schedule: Schedule) {
   // Such a moment has no file, so whatever is wanted waits for a later one.
-  if game.world.is_overrun() { return }
+  if game.world.is_overrun() { return keeper.put_off() }
   cave_menu.save_if_wanted(game)
   if keeper.take_request() or frame is none { keeper.keep_at_once(game) }
   if frame is some(now) and schedule.advance(now.to_int_clamped(), game.hand.finished_presses) {

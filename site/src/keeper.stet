@@ -34,7 +34,7 @@ pub InBrowser is KeptCave {
 // The browser wouldn't hand over the kept cave. That may be whole, so it isn't written over.
 var is_withheld = false
 
-// The browser didn't store the cave, the last time that it was asked to.
+// The cave couldn't be stored, the last time that was tried.
 var was_refused = false
 
 // Keeping has taken too long, and still hasn't finished.
@@ -159,6 +159,9 @@ pub fn store_if_keeper(written: List<u8>?) {
 var is_wanted_now = false
 
 pub fn take_request() -> Bool { replace(edit @is_wanted_now, false) }
+
+// This moment has no file, so the next one that has is kept.
+pub fn put_off() { (@was_refused, @is_wanted_now) = (true, true) }
 
 fn take_over() {
   take_ticket()

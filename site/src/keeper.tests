@@ -1,5 +1,5 @@
 import shading { vec2 }
-import test_tabs { open_blank_tab, open_tab, wait }
+import test_tabs { becomes_true, open_blank_tab, open_tab, wait }
 import ./visitor {
   answer, bedrock, carve, choose, saved_file, far_bedrock, hall, is_carved, kept_cave, kept_file,
   open, point_at, reload, shown_cave,
@@ -174,4 +174,14 @@ test "a tab that's opened while the browser is full gives way to one that's open
   wait(11s)
   expect first.is_visible(other_tab) and not first.is_visible(not_kept)
   expect not second.is_visible(other_tab) and kept_file(second) is not none
+}
+
+test "while too many stones are sinking for a file, the page says that it isn't keeping the cave" {
+  set_time_limit(5m)
+  tab = open()
+  point_at(tab, vec2(122, 31))
+  for _ in 0..51 { tab.press("e") }
+  expect becomes_true(1s, () => tab.is_visible(not_kept))
+  expect becomes_true(2s, () => not tab.is_visible(not_kept))
+  expect kept_cave(tab).world.boulders.size > 12
 }
