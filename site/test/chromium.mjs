@@ -123,6 +123,17 @@ class Page {
     return [...rock.keys()].filter(k => rock[k] != before[k]).map(k => [k % 320, Math.floor(k / 320)]);
   }
 
+  // The same for the cave that the page shows, which it keeps when it's hidden.
+  async shownChanges() {
+    await this.run(async () => {
+      Object.defineProperty(document, "hidden", { value: true, configurable: true });
+      document.dispatchEvent(new Event("visibilitychange", { bubbles: true }));
+      for (let k = 0; k < 6; k++) await new Promise(requestAnimationFrame);
+      delete document.hidden;
+    });
+    return this.keptChanges();
+  }
+
   async press(key) {
     for (const type of ["keyDown", "keyUp"]) await this.send("Input.dispatchKeyEvent", { type, key });
   }
