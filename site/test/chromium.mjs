@@ -25,6 +25,7 @@ const rockOf = file => file.subarray(file.indexOf(Buffer.alloc(320, 1))).subarra
 function prepare() {
   GPURenderPassEncoder.prototype.draw = GPURenderPassEncoder.prototype.drawIndexed = () => {};
   window.button = label => [...document.querySelectorAll("button")].find(one => one.textContent == label);
+  window.afterFrames = async () => { for (let k = 0; k < 6; k++) await new Promise(requestAnimationFrame); };
   window.done = request => new Promise(resolve => (request.onsuccess = () => resolve(request.result)));
   window.files = async mode => (await done(indexedDB.open("stet-files/"))).transaction("files", mode).objectStore("files");
 }
@@ -107,7 +108,7 @@ class Page {
       input.dispatchEvent(new Event("change", { bubbles: true }));
     }, sample.toString("base64"));
     await this.shows("Replace");
-    await this.run(() => button("Replace").click());
+    await this.run(() => (button("Replace").click(), afterFrames()));
     await this.shows("3 fish remember");
     await until("the sample was kept", async () => (await this.keptChanges())?.length == 0);
   }
@@ -128,14 +129,16 @@ class Page {
     await this.run(async () => {
       Object.defineProperty(document, "hidden", { value: true, configurable: true });
       document.dispatchEvent(new Event("visibilitychange", { bubbles: true }));
-      for (let k = 0; k < 6; k++) await new Promise(requestAnimationFrame);
+      await afterFrames();
       delete document.hidden;
     });
     return this.keptChanges();
   }
 
+  key(type, key, code) { return this.send("Input.dispatchKeyEvent", { type, key, code }); }
+
   async press(key) {
-    for (const type of ["keyDown", "keyUp"]) await this.send("Input.dispatchKeyEvent", { type, key });
+    for (const type of ["keyDown", "keyUp"]) await this.key(type, key);
   }
 
   // Moves the mouse to a cell. If a button is named, it's pressed there, or let go if it was down.
