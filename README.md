@@ -17,6 +17,8 @@ Some 2,300 blind fish learn a flooded cave by the pressure of their own swimming
 
 The pointer is a dim lantern, which shows the real cave around it. `W`, `A`, `S` and `D` move it too, and holding `E` uses the tool. Zoom with the wheel, a pinch, or `+`, `-` and `0`. Pan with the right button, two fingers or the arrow keys. Left alone, the cave drips food, and tremors roll its boulders.
 
+- **A press ends when and where its own button is let go,** whatever others are down. A right button that's still down then pans.
+
 ## Undoing a cut
 
 A *cut* is one press of Carve, however it ends, that turned some of the cave's own wall into water. **Undo cut** makes the wall whole again where the newest cut was, and so does `Z`, with or without Ctrl or Cmd. Pressing again undoes the cut before, back to the last ten. There's no redo, so Ctrl or Cmd with Shift and `Z` does nothing, and holding `Z` or Enter undoes one cut only.

@@ -1,4 +1,5 @@
 // What the viewer has asked for. Handlers note it here, and the next frame acts on it.
+import browser
 import shading { Vec2 }
 import extra/gestures { Motion }
 import ./camera { Camera }
@@ -8,10 +9,14 @@ import ./hand { Tool, Touch }
 // start of a pinch.
 type Drag = undecided | working | moving_camera
 
+// What's holding the tool down. Letting go of anything else doesn't end its press.
+type Holder = pointer(id: Int) | key
+
 pub var tool = Tool.stone
 var touches: List<Touch> = []
 var pointers = gestures.Pointers()
 var drag = Drag.undecided
+var holder: Holder? = none
 
 // Where in the cave the lantern last was, which is where the keys go on from.
 var aim: Vec2? = none
@@ -53,30 +58,60 @@ pub fn zoom_by(scale: F64) {
   move_camera(Motion { x: @wanted.window.x / 2, y: @wanted.window.y / 2, scale })
 }
 
+fn start_press(by: Holder, at: Vec2) {
+  @holder = by
+  @touches.push(:press(@tool, at))
+}
+
+fn end_press(by: Holder, ending: Touch) {
+  if @holder != by { return }
+  @holder = none
+  @touches.push(ending)
+}
+
 pub fn press(event: PointerEvent) {
   @pointers.press(event)
   if @pointers.count() > 1 or event.button != 0 {
-    @touches.push(if @pointers.count() > 1 { :interrupt } else { :lapse })
+    if @holder is some(by) {
+      end_press(by, if @pointers.count() > 1 { :interrupt } else { :lapse })
+    }
+
     @drag = :moving_camera
   } else if event.touch {
     @drag = :undecided
   } else {
-    start_work(event.x, event.y)
+    start_work(event.id, event.x, event.y)
   }
 }
 
-fn start_work(x: F64, y: F64) {
-  @touches.push(:press(@tool, @shown.cave_point(x, y)))
+fn start_work(id: Int, x: F64, y: F64) {
+  start_press(:pointer(id), @shown.cave_point(x, y))
   @drag = :working
 }
 
 pub fn move(event: PointerEvent) {
   if @pointers.move(event) is some(motion) {
-    if @drag == :undecided { start_work(motion.x - motion.dx, motion.y - motion.dy) }
+    if @drag == :undecided {
+      start_work(event.id, motion.x - motion.dx, motion.y - motion.dy)
+    }
+
     if @drag == :moving_camera { move_camera(motion) }
   }
 
+  // A button that's let go while another is down is only reported by a move, which names it. If
+  // this one doesn't, its release went unheard, somewhere before here.
+  has_let_go = @holder == :pointer(event.id) and not is_main_button_down(event)
+  if has_let_go and event.button != 0 { end_press(:pointer(event.id), :lapse) }
   move_hand(@shown.cave_point(event.x, event.y))
+  if has_let_go and event.button == 0 {
+    end_press(:pointer(event.id), :release)
+    @drag = :moving_camera
+  }
+}
+
+fn is_main_button_down(event: PointerEvent) -> Bool {
+  mouse = browser.event_of(event.handle)?.as<MouseEvent>() else panic("a handler has its event")
+  (mouse.buttons & 1) == 1
 }
 
 fn move_hand(to: Vec2) {
@@ -86,13 +121,13 @@ fn move_hand(to: Vec2) {
 
 pub fn release(event: PointerEvent) {
   is_tap = @pointers.lift(event)
-  if is_tap and @drag == :undecided { start_work(event.x, event.y) }
-  @touches.push(:release)
+  if is_tap and @drag == :undecided { start_work(event.id, event.x, event.y) }
+  end_press(:pointer(event.id), :release)
 }
 
 pub fn cancel(event: PointerEvent) {
   @pointers.cancel(event)
-  @touches.push(:interrupt)
+  end_press(:pointer(event.id), :interrupt)
 }
 
 pub fn leave() { @touches.push(:leave) }
@@ -109,13 +144,13 @@ pub fn nudge(way: Vec2) { move_hand(aim_toward(way)) }
 pub fn hold_key() {
   if @is_key_held { return }
   @is_key_held = true
-  @touches.push(:press(@tool, aim_toward(Vec2.zero())))
+  start_press(:key, aim_toward(Vec2.zero()))
 }
 
 pub fn release_key() { end_key(:release) }
 
 fn end_key(ending: Touch) {
-  if @is_key_held { @touches.push(ending) }
+  end_press(:key, ending)
   @is_key_held = false
 }
 

@@ -47,8 +47,9 @@ fn is_undo(event: KeyEvent) -> Bool {
   event.key.lower_ascii() == "z" and not is_redo and not event.alt
 }
 
+// If AltGr has been pressed meanwhile, the key has another name.
 pub fn lift_key(event: KeyEvent) {
-  if event.key.lower_ascii() == "e" { controls.release_key() }
+  if event.key.lower_ascii() == "e" or event.code == "KeyE" { controls.release_key() }
 }
 
 table icon_of(tool: Tool) -> icons.Drawing {
