@@ -22,6 +22,13 @@ pub fn open() -> BrowserTab {
   tab
 }
 
+pub fn open_cave_one() -> BrowserTab {
+  tab = open()
+  tab.store_file("cave", cave_file.write(Game(1).snapshot()) else panic("it has no file"))
+  reload(tab)
+  tab
+}
+
 pub fn reload(tab: BrowserTab) {
   tab.reload()
   slow_down(tab)
@@ -60,6 +67,14 @@ pub fn shown_cave(tab: BrowserTab) -> Game {
 pub fn is_carved(game: Game, at: Vec2) -> Bool {
   not game.world.habitat.cave.is_rock(space.nearest_cell(at))
 }
+
+// How many more cells of water the page's cave has than cave 1 began with.
+pub fn water_made(tab: BrowserTab) -> Int {
+  wait(400ms)
+  water_in(shown_cave(tab)) - water_in(Game(1))
+}
+
+fn water_in(game: Game) -> Int { game.world.habitat.cave.solid.count(cell => cell == 0) }
 
 pub fn choose(tab: BrowserTab, choice: Str) {
   tab.click("Cave")
