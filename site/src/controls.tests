@@ -1,7 +1,9 @@
 // A tool only acts where and when it's asked to. Positions are in cells, in cave 1.
 import shading { vec2 }
 import test_tabs { css, wait }
-import ./visitor { hall, is_carved, open_cave_one, point_at, shown_cave, water_made }
+import ./visitor {
+  bedrock, hall, is_carved, on_screen, open_cave_one, point_at, shown_cave, water_made,
+}
 
 with test_tabs
 
@@ -21,4 +23,26 @@ test "a nudge of the mouse leaves a cut by keyboard alone, but E cuts along the 
   point_at(tab, vec2(10, 100))
   tab.key_up("e")
   expect water_made(tab) == 80 + 320
+}
+
+test "wherever the mouse goes, it doesn't drag a tool that something else has aimed and holds" {
+  set_time_limit(5m)
+  tab = open_cave_one()
+  tab.press("2")
+
+  // Until it's moved, the lantern is in open water.
+  (held, cells) = each(("E", 0), ("W and E", 80), ("finger", 320))
+  if held == "finger" {
+    (start, end) = (on_screen(vec2(10, 76)), on_screen(vec2(10, 100)))
+    tab.finger_down(css("canvas"), start.0, start.1)
+    tab.finger_move(css("canvas"), end.0, end.1)
+  } else {
+    for _ in 0..(if held == "E" { 0 } else { 30 }) { tab.press("w") }
+    tab.key_down("e")
+  }
+
+  point_at(tab, bedrock)
+  tab.hover("Food")
+  for at in [hall, vec2(300, 180)] { point_at(tab, at) }
+  expect water_made(tab) == cells
 }

@@ -40,8 +40,13 @@ fn slow_down(tab: BrowserTab) {
 }
 
 // The window shows 225 rows, and has (160, 106) in its middle.
+pub fn on_screen(at: Vec2) -> (F64, F64) {
+  (480 + F64(at.x - 160) * 600 / 225, 300 + F64(at.y - 106) * 600 / 225)
+}
+
 pub fn point_at(tab: BrowserTab, at: Vec2) {
-  tab.point_at(css("canvas"), 480 + F64(at.x - 160) * 600 / 225, 300 + F64(at.y - 106) * 600 / 225)
+  (x, y) = on_screen(at)
+  tab.point_at(css("canvas"), x, y)
 }
 
 pub fn carve(tab: BrowserTab, at: Vec2) {
