@@ -18,6 +18,7 @@ Some 2,300 blind fish learn a flooded cave by the pressure of their own swimming
 The pointer is a dim lantern, which shows the real cave around it. `W`, `A`, `S` and `D` move it too, and holding `E` uses the tool. Zoom with the wheel, a pinch, or `+`, `-` and `0`. Pan with the right button, two fingers or the arrow keys. Left alone, the cave drips food, and tremors roll its boulders.
 
 - **A press ends when and where its own button is let go,** whatever others are down. A right button that's still down then pans.
+- **While `E` is held, the pointer only moves the lantern if it was the last to move it.** Nor does the mouse move it while a finger holds the tool.
 
 ## Undoing a cut
 

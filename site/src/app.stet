@@ -132,7 +132,7 @@ view Page() {
       on.pointermove={controls.move(event)}
       on.pointerup={controls.release(event)}
       on.pointercancel={controls.cancel(event)}
-      on.pointerleave={controls.leave()}
+      on.pointerleave={controls.leave(event)}
       on.wheel.prevent={controls.move_camera(gestures.wheel(event, always_zooms: true))}
       on.contextmenu={event.prevent_default()}
     ></canvas>

@@ -22,6 +22,9 @@ var holder: Holder? = none
 var aim: Vec2? = none
 var is_key_held = false
 
+// A pointer was the last to move the lantern, and not the keys.
+var is_pointer_aiming = false
+
 // A key moves the lantern across the window's shorter side in this many presses.
 const presses_per_window: F32 = 75
 
@@ -39,7 +42,9 @@ pub fn undo() { @touches.push(:undo) }
 pub fn take_touches() -> List<Touch> { replace(edit @touches, []) }
 
 // Nothing that was asked of one cave is done to the next.
-pub fn start_afresh() { (@tool, @touches, @aim) = (:stone, [], none) }
+pub fn start_afresh() {
+  (@tool, @touches, @aim, @is_pointer_aiming) = (:stone, [], none, false)
+}
 
 pub fn open_camera(window: Vec2) { (@wanted, @shown) = (Camera(window), Camera(window)) }
 
@@ -59,7 +64,7 @@ pub fn zoom_by(scale: F64) {
 }
 
 fn start_press(by: Holder, at: Vec2) {
-  @holder = by
+  (@holder, @aim) = (by, at)
   @touches.push(:press(@tool, at))
 }
 
@@ -86,7 +91,7 @@ pub fn press(event: PointerEvent) {
 
 fn start_work(id: Int, x: F64, y: F64) {
   start_press(:pointer(id), @shown.cave_point(x, y))
-  @drag = :working
+  (@drag, @is_pointer_aiming) = (:working, true)
 }
 
 pub fn move(event: PointerEvent) {
@@ -98,14 +103,25 @@ pub fn move(event: PointerEvent) {
     if @drag == :moving_camera { move_camera(motion) }
   }
 
+  if not may_aim(event) { return }
+
   // A button that's let go while another is down is only reported by a move, which names it. If
   // this one doesn't, its release went unheard, somewhere before here.
   has_let_go = @holder == :pointer(event.id) and not is_main_button_down(event)
   if has_let_go and event.button != 0 { end_press(:pointer(event.id), :lapse) }
-  move_hand(@shown.cave_point(event.x, event.y))
+  move_hand(@shown.cave_point(event.x, event.y), is_pointer: true)
   if has_let_go and event.button == 0 {
     end_press(:pointer(event.id), :release)
     @drag = :moving_camera
+  }
+}
+
+// A tool that's at work would be dragged all the way to a pointer that's somewhere else.
+fn may_aim(event: PointerEvent) -> Bool {
+  if @holder is some(:pointer(id)) {
+    id == event.id
+  } else {
+    @is_pointer_aiming or not @is_key_held
   }
 }
 
@@ -114,8 +130,8 @@ fn is_main_button_down(event: PointerEvent) -> Bool {
   (mouse.buttons & 1) == 1
 }
 
-fn move_hand(to: Vec2) {
-  @aim = to
+fn move_hand(to: Vec2, is_pointer: Bool = false) {
+  (@aim, @is_pointer_aiming) = (to, is_pointer)
   @touches.push(:move(to))
 }
 
@@ -130,7 +146,9 @@ pub fn cancel(event: PointerEvent) {
   end_press(:pointer(event.id), :interrupt)
 }
 
-pub fn leave() { @touches.push(:leave) }
+pub fn leave(event: PointerEvent) {
+  if may_aim(event) { @touches.push(:leave) }
+}
 
 // Where the lantern would be after a press in this direction. It stays in the window.
 fn aim_toward(way: Vec2) -> Vec2 {
