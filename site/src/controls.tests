@@ -1,8 +1,9 @@
 // A tool only acts where and when it's asked to. Positions are in cells, in cave 1.
-import shading { vec2 }
-import test_tabs { css, wait }
+import shading { Vec2, vec2 }
+import test_tabs { BrowserTab, css, wait }
 import ./visitor {
-  bedrock, hall, is_carved, on_screen, open_cave_one, point_at, shown_cave, water_made,
+  bedrock, hall, is_carved, on_screen, open_cave_one, open_file, point_at, saved_file, shown_cave,
+  water_made,
 }
 
 with test_tabs
@@ -45,4 +46,30 @@ test "wherever the mouse goes, it doesn't drag a tool that something else has ai
   tab.hover("Food")
   for at in [hall, vec2(300, 180)] { point_at(tab, at) }
   expect water_made(tab) == cells
+}
+
+fn press_at(tab: BrowserTab, at: Vec2) {
+  point_at(tab, at)
+  tab.pointer_down()
+  tab.pointer_up()
+}
+
+test "the second click of a double click on Cancel or Replace doesn't use the tool" {
+  set_time_limit(5m)
+  tab = open_cave_one()
+  tab.add_file("1.cave", "", saved_file(tab))
+  tab.click("Carve")
+  for button in ["Cancel", "Replace"] {
+    open_file(tab, "1.cave")
+    tab.click(button)
+    wait(120ms)
+    tab.pointer_down()
+    tab.pointer_up()
+    expect water_made(tab) == 0 and shown_cave(tab).world.boulders.size == 12
+  }
+
+  wait(200ms)
+  press_at(tab, vec2(122, 31))
+  wait(400ms)
+  expect shown_cave(tab).world.boulders.size == 13
 }
