@@ -48,10 +48,15 @@ test "wherever the mouse goes, it doesn't drag a tool that something else has ai
   expect water_made(tab) == cells
 }
 
-fn press_at(tab: BrowserTab, at: Vec2) {
-  point_at(tab, at)
-  tab.pointer_down()
-  tab.pointer_up()
+fn press_at(tab: BrowserTab, at: Vec2, is_finger: Bool = false) {
+  if is_finger {
+    tab.finger_down(css("canvas"), on_screen(at).0, on_screen(at).1)
+    tab.finger_up()
+  } else {
+    point_at(tab, at)
+    tab.pointer_down()
+    tab.pointer_up()
+  }
 }
 
 test "the second click of a double click on Cancel or Replace doesn't use the tool" {
@@ -72,4 +77,29 @@ test "the second click of a double click on Cancel or Replace doesn't use the to
   press_at(tab, vec2(122, 31))
   wait(400ms)
   expect shown_cave(tab).world.boulders.size == 13
+}
+
+test "each button that goes when it's clicked or tapped keeps the tool off for just half a second" {
+  set_time_limit(5m)
+  tab = visitor.open()
+  way = each("click", "tap", "key")
+  for index, button in ["Save to a file", "Open a file", "New cave", "Cancel", "Replace"] {
+    if index < 3 { tab.click("Cave") } else { visitor.choose(tab, "New cave") }
+    wait(600ms)
+    match way {
+      "click" => tab.click(button)
+      "tap" => tab.tap(button)
+      else => tab.press_in(button, "enter")
+    }
+
+    if button == "New cave" { tab.press("escape") }
+    wait(450ms)
+    tab.press("2")
+    (early, late) = (vec2(10, F32(76 + index * 16)), vec2(10, F32(84 + index * 16)))
+    press_at(tab, early, is_finger: way == "tap")
+    wait(100ms)
+    press_at(tab, late, is_finger: way == "tap")
+    cave = shown_cave(tab)
+    expect is_carved(cave, early) == (way == "key") and is_carved(cave, late)
+  }
 }
