@@ -37,7 +37,7 @@ The page keeps the cave in this browser: every ten seconds while it runs, a seco
 
 Opening the page brings back the whole world as it was last kept, and no time passes meanwhile. The camera and the tool start afresh, as they do after Replace, and no fish is followed. A boulder in the hand is kept as if its drag had been interrupted, and a new stone in the hand isn't kept.
 
-The **Cave** button can *Save to a file*, *Open a file* or start a *New cave*. The last two ask first, and while they ask the world waits and the keys do nothing. The replacement is kept at once. The question clears any toasts, and a press that closes the choices doesn't use the tool.
+The **Cave** button can *Save to a file*, *Open a file* or start a *New cave*. The last two ask first, and while they ask the world waits and the keys do nothing. The replacement is kept at once. The question clears any toasts, and a press that closes the choices doesn't use the tool. Nor does one that starts within half a second of a click or a tap on the choices or the question.
 
 - **A bad file** is refused before the question. That's one that's damaged, isn't a cave, breaks a proved rule, or has what play can't make, such as water in the cave's rim or more fish than a cave starts with.
 - **A file that could hang the page** is refused too, and is never written. That's one of over 10 MB, which takes thousands of boulders, and the page then says that it can't keep or save the cave. It's also one with over 50 stones sinking, over 10,000 fish near them when they're counted for each stone, or over 2,000 splashes. If play ever gets there, keeping and saving wait until that has passed, and the page says that it isn't keeping the cave. A file that's forged to be just inside these limits can take three seconds to open, and run at a frame a second until its stones have sunk and its wall has closed.

@@ -5,6 +5,7 @@ import widgets/floating { Placement }
 import widgets/menus
 import widgets/toasts
 import ./cave_file
+import ./controls
 import ./game { Game }
 
 var is_save_wanted = false
@@ -68,7 +69,7 @@ pub view CaveMenu() {
   <div class="cave-menu">
     <menus.Popover popup_label="Cave" placement={Placement { side: :top }}>
       view label() { "Cave" }
-      <div class="choices">
+      <div class="choices" on.pointerup={controls.note_uncovering(event)}>
         <Choice label="Save to a file" on.pick={@is_save_wanted = true}/>
         <Choice label="Open a file" on.pick={choose_file()}/>
         <Choice label="New cave" on.pick={offer(none)}/>
@@ -83,7 +84,8 @@ pub view CaveMenu() {
       on.change={for file in event.files { offer(file) }}
     />
   </div>
-  <dialog.ConfirmDialog/>
+  // A click doesn't leave the question, but the release that makes one does.
+  <div on.pointerup={controls.note_uncovering(event)}><dialog.ConfirmDialog/></div>
 }
 
 view Choice(label: Str, on.pick) {

@@ -7,7 +7,7 @@ import ./hand { Tool, Touch }
 
 // What the pointers that are down are doing. A finger is `undecided` at first, since it may be the
 // start of a pinch.
-type Drag = undecided | working | moving_camera
+type Drag = undecided | working | moving_camera | ignored
 
 // What's holding the tool down. Letting go of anything else doesn't end its press.
 type Holder = pointer(id: Int) | key
@@ -25,6 +25,11 @@ var is_key_held = false
 // A pointer was the last to move the lantern, and not the keys.
 var is_pointer_aiming = false
 
+// When a button was last clicked that then went from over the cave. The second click of a double
+// click falls on the cave, and may come this much later. Both are in milliseconds.
+var uncovered_at: F64? = none
+const double_click_time = 500.0
+
 // A key moves the lantern across the window's shorter side in this many presses.
 const presses_per_window: F32 = 75
 
@@ -38,6 +43,8 @@ pub fn choose(chosen: Tool) {
 }
 
 pub fn undo() { @touches.push(:undo) }
+
+pub fn note_uncovering(event: PointerEvent) { @uncovered_at = event.time_stamp }
 
 pub fn take_touches() -> List<Touch> { replace(edit @touches, []) }
 
@@ -82,6 +89,8 @@ pub fn press(event: PointerEvent) {
     }
 
     @drag = :moving_camera
+  } else if @uncovered_at is some(time) and event.time_stamp - time <= double_click_time {
+    @drag = :ignored
   } else if event.touch {
     @drag = :undecided
   } else {
