@@ -1,11 +1,11 @@
 // Undoing a cut, through the page. Positions are in cells.
 import gzip
 import shading { Vec2, vec2 }
-import test_tabs { BrowserTab, css, wait }
+import test_tabs { BrowserTab, becomes_true, css, wait }
 import ./cave_file
 import ./visitor {
-  answer, bedrock, carve, choose, is_carved, kept_cave, open, open_file, point_at, reload,
-  shown_cave,
+  answer, bedrock, carve, choose, is_carved, kept_cave, open, open_cave_one, open_file, point_at,
+  reload, shown_cave, water_made,
 }
 
 with test_tabs
@@ -92,6 +92,43 @@ test "Z does nothing while E is held or the page asks, and an undo is kept but t
   }
 
   expect tab.is_disabled("Undo cut") and open_holes(tab) == Int(ending == "reload")
+}
+
+const waiting = "The wall is waiting for trapped fish. Give them a way out."
+
+fn drag(tab: BrowserTab, key: Str, from: Vec2, to: Vec2) {
+  tab.press(key)
+  point_at(tab, from)
+  tab.pointer_down()
+  point_at(tab, to)
+  tab.pointer_up()
+}
+
+test "a line says that the wall is waiting for trapped fish, for as long as it is" {
+  set_time_limit(10m)
+  tab = open_cave_one()
+  tab.set_frame_rate(15)
+  drag(tab, "2", vec2(212, 12), vec2(232, 12))
+  drag(tab, "2", vec2(232, 12), vec2(262, 36))
+  for at in [vec2(250, 27), vec2(238, 17), bedrock] { drag(tab, "3", at, at) }
+  wait(15s)
+  tab.press("z")
+  expect not becomes_true(5s, () => tab.is_visible(waiting))
+  tab.press("z")
+  expect becomes_true(5s, () => tab.is_visible(waiting)) and water_made(tab) == 280
+
+  reload(tab)
+  tab.store(:local, "keeper", "{Int.max_value()}")
+  expect becomes_true(5s, () => tab.is_visible(waiting))
+  expect tab.texts(css(".notice .caption")) == [waiting, "Another tab is keeping its cave."]
+  if each(false, true) {
+    choose(tab, "New cave")
+    answer(tab, "Replace")
+  } else {
+    drag(tab, "2", vec2(232, 12), vec2(262, 36))
+  }
+
+  expect becomes_true(5s, () => not tab.is_visible(waiting))
 }
 
 // The program wrote this before it had Undo. It's cave 1 after five seconds, with a cut from

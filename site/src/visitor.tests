@@ -26,6 +26,7 @@ pub fn open_cave_one() -> BrowserTab {
   tab = open()
   tab.store_file("cave", cave_file.write(Game(1).snapshot()) else panic("it has no file"))
   reload(tab)
+  tab.click("Dismiss")
   tab
 }
 
