@@ -127,3 +127,56 @@ test "however fast cuts, stones and undos come, wall returns only where an undon
     expect game.snapshot().is_sound() and least_room(game.world.habitat) >= 100
   }
 }
+
+// The water that's joined to a cell, without crossing any that's `shut`.
+fn water_joined(game: Game, start: Cell, shut: Set<Cell>) -> Set<Cell> {
+  var water = Set<Cell>(), waiting: List<Cell> = [start]
+  while waiting.pop() is some(cell) {
+    if not shut.has(cell) and water.add(cell) {
+      waiting += space.water_beside(cell, game.world.habitat.cave)
+    }
+  }
+
+  water
+}
+
+// Some fish's water has wall to close, and would then have no 100 cells left in one piece.
+fn are_fish_trapped(game: Game) -> Bool {
+  closing = game.world.mend.cells
+  var seen = Set<Cell>()
+  for fish in game.world.habitat.fish {
+    if seen.has(fish.at.cell()) { continue }
+    water = water_joined(game, fish.at.cell(), Set()).keys()
+    seen.extend(water)
+    has_room = water.any(cell => water_joined(game, cell, closing).size >= 100)
+    if not has_room and water.any(cell => closing.has(cell)) { return true }
+  }
+
+  false
+}
+
+test "the wall is said to wait for fish just while they're trapped, whatever the hand is doing" {
+  set_time_limit(10m)
+  var game = Game(1), rng = random.new(each(0..3)), answers = Set<Bool>()
+  (plug, chamber) = (vec2(243, 21), vec2(262, 36))
+  game.apply(first_cut + drag(:carve, vec2(232, 12), chamber))
+  for at in [vec2(250, 27), vec2(238, 17), bedrock] { game.apply(drag(:food, at, at)) }
+  _ = game.advance([], 15)
+  _ = game.advance(drag(:stone, hall, plug), 2)
+  moves: List<List<Touch>> = [
+    [:undo],
+    [:undo],
+    [:interrupt],
+    [:press(:stone, plug)],
+    [:press(:stone, game.world.boulders[0].shape.outline.center)],
+    drag(:stone, plug, plug),
+  ]
+
+  for _ in 0..25 {
+    _ = game.advance(moves[rng.below(moves.size)], F32(rng.below(3)) * 0.3)
+    expect game.is_wall_waiting_for_fish() == are_fish_trapped(game)
+    answers.add(game.is_wall_waiting_for_fish())
+  }
+
+  expect answers.size == 2
+}

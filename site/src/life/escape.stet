@@ -57,6 +57,9 @@ fn Escape.depth(self, cell: Cell) -> Int { @depths.get(cell) else 0 }
 // Whether a fish in this cell has yet to get out, and can.
 pub fn Escape.leads_out(self, cell: Cell) -> Bool { @depths.has(cell) }
 
+// Whether a fish in this cell has yet to get out, and can't.
+pub fn Escape.traps(self, cell: Cell) -> Bool { @dead_ends.has(cell) }
+
 // Which way leads out from a cell, or none if it's safe or has no way out. Of equally short ways,
 // it leans toward `outward`.
 pub fn Escape.way_out(self, cell: Cell, outward: Vec2, cave: Cave) -> Vec2? {

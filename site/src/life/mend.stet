@@ -19,6 +19,11 @@ pub fn Mend.is_sound(self, cave: Cave) -> Bool { not @cells.any(cell => cave.is_
 
 pub fn Mend.is_closing(self) -> Bool { not @cells.is_empty() and not @is_paused }
 
+pub fn Mend.has_trapped_fish(self, habitat: Habitat) -> Bool {
+  escape = Escape(@cells.keys(), habitat.cave)
+  habitat.fish.any(one => escape.traps(one.at.cell()))
+}
+
 pub fn Mend.pause(edit self) { @is_paused = true }
 
 pub fn Mend.resume(edit self) { @is_paused = false }
