@@ -26,7 +26,7 @@ A *cut* is one press of Carve, however it ends, that turned some of the cave's o
 
 - **Only the cave's own wall comes back.** What the chisel took from a boulder stays gone. A boulder that's in the cut keeps its cells, and leaves water there when it's lifted. Crumbs are buried, as under a stone.
 - **The wall sweeps the fish out, and closes behind them,** which takes longer in a long passage. It may seal fish into 100 cells of water or more, such as a grotto or an older cut, but never into less.
-- **Fish that have no way out keep their water.** That part of the wall waits, even across a reload, and closes once you give them a way out.
+- **Fish that have no way out keep their water.** That part of the wall waits, even across a reload, and closes once you give them a way out. Within five seconds a line says so, above any line about keeping, and it goes as quickly once they're free.
 - **The wall waits while a stone is sinking or a boulder is in the hand,** so a stone that's dropped before it has closed keeps its cells too. To the chisel, a wall that has yet to close is wall already: what it passes over stays open, as part of the new cut.
 - **Undo does nothing while a tool is held down or the world is waiting.** It leaves the tool and the camera as they are. For keeping, drips and tremors it counts as a press of Carve, unless it did nothing.
 - **The list of cuts starts empty after a reload or Replace,** and the button is disabled while it's empty. A wall that's closing is kept and saved with its cave, and goes on closing.

@@ -41,6 +41,7 @@ main:has(.keys) { --above-hint: 10.75rem; }
 
 .notice { position: fixed; inset: auto 7.5rem var(--above-hint); display: flex; flex-wrap: wrap; gap: 0.4rem; justify-content: center; align-items: center; text-align: center; pointer-events: none; user-select: none; }
 .notice button { pointer-events: auto; }
+.wall { width: 100%; }
 
 .cave-menu { position: fixed; left: 0.9rem; bottom: 0.9rem; }
 .cave-menu [role="dialog"] { width: auto; padding: 0.4rem; background: #0a101e; }

@@ -28,6 +28,7 @@ var screen: HTMLCanvasElement? = none
 var has_gpu: Bool? = none
 var status = ""
 var has_cuts = false
+var is_wall_waiting = false
 
 // A browser may take its GPU away, as after a long sleep, and then have none for a while.
 task find_gpu {
@@ -52,7 +53,7 @@ task play {
     game = await play_until_replaced(canvas, game)
     keeper.replace_kept()
     controls.start_afresh()
-    (@status, @has_cuts) = ("", false)
+    (@status, @has_cuts, @is_wall_waiting) = ("", false, false)
   }
 }
 
@@ -77,7 +78,11 @@ fn play_until_replaced(canvas: HTMLCanvasElement, take game: Game) -> Game {
     last_frame = now
     if @has_gpu != true { continue }
     if is_running and game.advance([], seconds) { toasts.show("A tremor has moved a boulder.") }
-    if now - last_status > 400 { (@status, last_status) = (game.status(), now) }
+    if now - last_status > 400 {
+      (@status, last_status) = (game.status(), now)
+      @is_wall_waiting = game.is_wall_waiting_for_fish()
+    }
+
     controls.advance_camera(size_of(canvas), game.followed_position(), seconds)
     graphics.resize_to_display(canvas, most_pixels: 3_000_000)
     picture.draw(
@@ -151,7 +156,12 @@ view Page() {
       </div>
     }
     <CaveMenu/>
-    <keeper.Notice/>
+    <div class="notice" role="status">
+      if @is_wall_waiting {
+        <p class="wall"><Caption text="The wall is waiting for trapped fish. Give them a way out."/></p>
+      }
+      <keeper.Notice/>
+    </div>
     <toasts.ToastList/>
     <tooltips.Tooltips/>
   </main>

@@ -175,12 +175,10 @@ pub fn replace_kept() {
 }
 
 pub view Notice() {
-  <div class="notice" role="status">
-    if @is_outranked and not @is_withheld {
-      <p><Caption text="Another tab is keeping its cave."/></p>
-      <button on.click={take_over()}>"Keep this one"</button>
-    } else if @is_withheld or @was_refused or @is_late {
-      <p><Caption text="This cave isn't being kept. Save it to a file."/></p>
-    }
-  </div>
+  if @is_outranked and not @is_withheld {
+    <p><Caption text="Another tab is keeping its cave."/></p>
+    <button on.click={take_over()}>"Keep this one"</button>
+  } else if @is_withheld or @was_refused or @is_late {
+    <p><Caption text="This cave isn't being kept. Save it to a file."/></p>
+  }
 }

@@ -118,7 +118,7 @@ test "a line says that the wall is waiting for trapped fish, for as long as it i
   expect becomes_true(5s, () => tab.is_visible(waiting)) and water_made(tab) == 280
 
   reload(tab)
-  tab.store(:local, "keeper", "{Int.max_value()}")
+  tab.store(:local, "keeper", "{Clock.now().ms() * 1000 + 1_000_000}")
   expect becomes_true(5s, () => tab.is_visible(waiting))
   expect tab.texts(css(".notice .caption")) == [waiting, "Another tab is keeping its cave."]
   if each(false, true) {
