@@ -19,6 +19,7 @@ The pointer is a dim lantern, which shows the real cave around it. `W`, `A`, `S`
 
 - **A press ends when and where its own button is let go,** whatever others are down. A right button that's still down then pans.
 - **While `E` is held, the pointer only moves the lantern if it was the last to move it.** Nor does the mouse move it while a finger holds the tool.
+- **Every button and line is whole, and covers no other,** with fonts of 16 to 24 pixels, in windows from 320 wide and 640 high. Where room is short, the title and the subtitle are left out, and beside a line about the wall or keeping, so are the hint and the line about the keys. Toasts, tooltips and the open choices may lie over things.
 
 ## Undoing a cut
 

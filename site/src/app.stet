@@ -142,26 +142,9 @@ view Page() {
       on.contextmenu={event.prevent_default()}
     ></canvas>
     <Heading/>
-    if @has_gpu == false {
-      <p class="no-gpu">"This page needs WebGPU."</p>
-    } else {
-      <Toolbar/>
-      <UndoButton has_cuts={@has_cuts}/>
-      <div class="zoom">
-        <buttons.Buttons
-          can_zoom_in={controls.wanted.zoom < closest_zoom}
-          can_zoom_out={controls.wanted.zoom > 1}
-          on.zoom={controls.zoom_by(value)}
-        />
-      </div>
-    }
-    <CaveMenu/>
-    <div class="notice" role="status">
-      if @is_wall_waiting {
-        <p class="wall"><Caption text="The wall is waiting for trapped fish. Give them a way out."/></p>
-      }
-      <keeper.Notice/>
-    </div>
+    if @has_gpu == false { <p class="no-gpu">"This page needs WebGPU."</p> }
+    <Footer/>
+    <cave_menu.Question/>
     <toasts.ToastList/>
     <tooltips.Tooltips/>
   </main>
@@ -182,4 +165,29 @@ view Heading() {
       </ul>
     </div>
   </header>
+}
+
+view Footer() {
+  <footer>
+    if @has_gpu != false {
+      <Toolbar/>
+      <UndoButton has_cuts={@has_cuts}/>
+      <div class="zoom">
+        <buttons.Buttons
+          can_zoom_in={controls.wanted.zoom < closest_zoom}
+          can_zoom_out={controls.wanted.zoom > 1}
+          on.zoom={controls.zoom_by(value)}
+        />
+      </div>
+    }
+    <CaveMenu/>
+    <div class="notice" role="status">
+      if @is_wall_waiting {
+        <p class="wall">
+          <Caption text="The wall is waiting for trapped fish. Give them a way out."/>
+        </p>
+      }
+      <keeper.Notice/>
+    </div>
+  </footer>
 }

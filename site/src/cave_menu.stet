@@ -84,6 +84,9 @@ pub view CaveMenu() {
       on.change={for file in event.files { offer(file) }}
     />
   </div>
+}
+
+pub view Question() {
   // A click doesn't leave the question, but the release that makes one does.
   <div on.pointerup={controls.note_uncovering(event)}><dialog.ConfirmDialog/></div>
 }

@@ -60,26 +60,26 @@ table icon_of(tool: Tool) -> icons.Drawing {
 }
 
 pub view Toolbar() {
-  <footer>
+  <div class="words">
     <p class="hint"><Caption text={controls.tool.hint}/></p>
     if @has_keyboard {
       <p class="keys"><Caption text="W, A, S and D move the lantern. Hold E to use the tool."/></p>
     }
-    <div class="tools" role="group" aria-label="Tools">
-      for tool in Tool.all {
-        <button
-          class="ghost"
-          aria-pressed={tool == controls.tool}
-          data-tip={tool.label}
-          data-tip-keys={tool.key}
-          on.click={controls.choose(tool)}
-        >
-          <Icon name={icon_of(tool)}/>
-          {tool.label}
-        </button>
-      }
-    </div>
-  </footer>
+  </div>
+  <div class="tools" role="group" aria-label="Tools">
+    for tool in Tool.all {
+      <button
+        class="ghost"
+        aria-pressed={tool == controls.tool}
+        data-tip={tool.label}
+        data-tip-keys={tool.key}
+        on.click={controls.choose(tool)}
+      >
+        <Icon name={icon_of(tool)}/>
+        {tool.label}
+      </button>
+    }
+  </div>
 }
 
 pub view UndoButton(has_cuts: Bool) {
