@@ -5,6 +5,7 @@ Some 2,300 blind fish learn a flooded cave by the pressure of their own swimming
     stet run     # serves it at http://127.0.0.1:8080, for a browser that has WebGPU
     stet prove
     stet test    # takes about twenty minutes, as the page's tests draw with a software GPU
+    stet test --scripts    # also drives the built page in Chromium, from site/test
 
 ## What you can do
 
@@ -47,6 +48,15 @@ The **Cave** button can *Save to a file*, *Open a file* or start a *New cave*. T
 - **If the kept cave is damaged,** a new one starts, and the page says so.
 - **If the browser won't hand it over,** or hasn't after ten seconds, a new one starts, which isn't kept. Only Replace writes over the old one, so this tab never offers *Keep this one*.
 - **Only the tab that was opened last keeps its cave.** An older one says so, and takes over if you press *Keep this one* or Replace. It doesn't take over by itself, even once the other has closed.
+
+## Limits
+
+- *Keep this one* doesn't ask before it writes over the other tab's cave, and a kept cave that's damaged is written over by the new one.
+- A boulder that's dropped where trapped fish leave it nothing to fill is gone.
+- An undone passage stays lit for as long as fish remember it.
+- A click ends a press of `E`, so `Z` then works though `E` is still held.
+- The letter keys need a Latin layout.
+- Things may overlap in a window under 640 pixels high.
 
 ## The rules
 
@@ -97,14 +107,17 @@ A fish moves in *strides*, each of which is under a cell across and under a cell
 - A tremor rolls one boulder, through water, to where it has room. It passes over one whose center is cut out.
 - Past 400 crumbs, each new one replaces the oldest, and every scent still leads to the crumb that gave it.
 - Carving, food, the camera and the tools, by pointer and by keyboard. The camera's keys act once, whichever button has the focus. The cave keeps still while a tool is held.
+- A press ends with its own button. That's tested for the left button with the right, the middle and `E`, and for the right with `E`, in every order. The mouse doesn't drag a tool that the keys or a finger aim.
+- The wall's line shows just while fish are trapped, going by a slow model in random play, also with a boulder in the hand.
+- The layout, at five fonts in 42 windows, with the longest lines. The wall's line is put into the page by hand for that.
 - If the GPU is lost, the world waits, and comes back with its ghosts whole. Meanwhile you can let go of a tool or a fish, but can't start any work.
 - The picture. Tests look in it for fish, water, walls, ghosts, lifted stones, food, splashes, trails, crystals, the lantern, a bow wave, a patchwork's seams, a new stone's tracing, the outline of a boulder under the pointer and a carved one's shape, there and in the hand, and read the page's text.
 - The key to the colors is whole and uncovered in windows from 320 to 1,280 pixels wide, and has light words on a solid, dark backing. The subtitle, the report, the hint and the line about the keys have the same backing, a line at a time. All stand out by 7 to 1 or more, going by the style sheet's colors, and let the pointer through.
 - A file holds the whole cave, which usually takes under 5 MB. One that's saved while a carved boulder sinks, and is opened, goes on exactly as the original does for a minute of drips and tremors.
 - Each moment of random play is one that a file may hold. With an extreme value in any one of its parts, a file is refused, or else plays on and is still one that a file may hold.
-- All else in "Keeping a cave". Its words have the hint's colors. The Cave button and the two lines cover nothing in windows from 320 to 1,280 pixels wide, and 640 high.
+- All else in "Keeping a cave", with a download and the browser's storage really stalled in Chromium. Its words have the hint's colors. The Cave button and the two lines cover nothing in windows from 320 to 1,280 pixels wide, and 640 high.
 
-Measured by hand in Chromium, keeping takes some 10 ms from each of two frames, and a worker does the rest. Saving, Replace and *Keep this one* take some 60 ms at once. Measured in Node, undoing a passage takes some 20 ms at once, and undoing a cut of all the cave's rock takes half a second.
+Measured by hand in Chromium, keeping takes some 10 ms from each of two frames, and a worker does the rest. If that hasn't answered in 400 ms, the page does it. That, saving, Replace and *Keep this one* take some 60 ms at once. Measured in Node, undoing a passage takes some 20 ms at once, and undoing a cut of all the cave's rock takes half a second.
 
 A fish that finds rock gone stops short and edges back as it inspects, and keeps clear of that spot for 12 to 35 seconds before it goes back and ventures in. It noses up to a new stone, and then keeps clear for 50. The smell of food overcomes both. Other fish feel only the water that it moves.
 
