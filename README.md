@@ -57,6 +57,7 @@ The **Cave** button can *Save to a file*, *Open a file* or start a *New cave*. T
 - A click ends a press of `E`, so `Z` then works though `E` is still held.
 - The letter keys need a Latin layout.
 - Things may overlap in a window under 640 pixels high.
+- A page that the browser has frozen can neither keep nor warn, so that time is added to the two seconds.
 
 ## The rules
 

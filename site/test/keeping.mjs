@@ -13,6 +13,15 @@ await visit(async page => {
     await sleep(2000);
   }
 
+  // On a busy machine, the software GPU freezes the whole page for a second at a time as it starts.
+  await until("the frames were steady", () => page.run(async () => {
+    for (let k = 0, last = performance.now(); k < 60; k++, last = performance.now()) {
+      await new Promise(requestAnimationFrame);
+      if (performance.now() - last > 200) return false;
+    }
+    return true;
+  }));
+
   // The worker's script hasn't come, and when it does, it brings no older cave back.
   await page.press("2");
   await carve([10, 76], [10, 100]);
