@@ -52,9 +52,12 @@ The **Cave** button can *Save to a file*, *Open a file* or start a *New cave*. T
 ## Limits
 
 - *Keep this one* doesn't ask before it writes over the other tab's cave, and a kept cave that's damaged is written over by the new one.
+- In a narrow window, *Keep this one* can lie under a choice, so a double click could press it. At 320 by 640 it's partly under *Save to a file*.
+- Undoing every cut can leave one open, if an earlier undo has sealed fish into it.
 - A boulder that's dropped where trapped fish leave it nothing to fill is gone.
 - An undone passage stays lit for as long as fish remember it.
 - A click ends a press of `E`, so `Z` then works though `E` is still held.
+- A system that doesn't report letting go of `E` while Cmd is down would leave the tool held. That hasn't been tried.
 - The letter keys need a Latin layout.
 - Things may overlap in a window under 640 pixels high.
 - A page that the browser has frozen can neither keep nor warn, so that time is added to the two seconds.
@@ -122,7 +125,7 @@ Measured by hand in Chromium, keeping takes some 10 ms from each of two frames, 
 
 A fish that finds rock gone stops short and edges back as it inspects, and keeps clear of that spot for 12 to 35 seconds before it goes back and ventures in. It noses up to a new stone, and then keeps clear for 50. The smell of food overcomes both. Other fish feel only the water that it moves.
 
-Nothing has been run on a real GPU.
+Nothing has been run on a real GPU, on a real touch screen or in any browser but Chromium.
 
 The painting isn't the bare tally. Votes for rock count for more than those for water, the real shoreline sharpens remembered walls, and the middle of a boulder or a ghost, which no fish can feel, is filled in from its rim.
 
