@@ -2,15 +2,11 @@
 import random { Rng }
 import shading { Vec2, vec2 }
 import ./hand { Hand, Tool }
-import ./life/pool { least_room }
 import ./life/space
 import ./life/unrest { Unrest }
 import ./life/world { World }
 import ./rules/grid { Cell }
-
-fn run(edit world: World, seconds: Int) {
-  for _ in 0..seconds * 60 { world.step() }
-}
+import ./testing/worlds { least_room, let_sink, run }
 
 fn drag(edit world: World, tool: Tool, from: Vec2, to: Vec2) {
   var hand = Hand()
@@ -37,7 +33,7 @@ test "a boulder with a slot cut through it stays so when it's pressed, and moves
   set_time_limit(5m)
   var world = World(1)
   (grip, way) = (vec2(129, 98), vec2(25, 0))
-  run(edit world, 20)
+  run(edit world, 20s)
   whole = cells_of(world, grip)
   drag(edit world, :carve, vec2(136, 92), vec2(136, 118))
   pieces = cells_of(world, grip)
@@ -45,11 +41,11 @@ test "a boulder with a slot cut through it stays so when it's pressed, and moves
   expect pieces.any(cell => cell.x < 136) and pieces.any(cell => cell.x > 136)
 
   drag(edit world, :stone, grip, grip)
-  run(edit world, 5)
+  run(edit world, 5s)
   expect cells_of(world, grip) == pieces
 
   drag(edit world, :stone, grip, grip + way)
-  run(edit world, 5)
+  run(edit world, 5s)
   expect cells_of(world, grip + way) == shifted(pieces, way) and is_water(world, whole)
   expect is_water(world, shifted(whole.filter(cell => not pieces.has(cell)), way))
 }
@@ -58,7 +54,7 @@ test "a ring that's dropped on a crowd keeps its hollow, and has no fish in it" 
   set_time_limit(5m)
   var world = World(1)
   (grip, way) = (vec2(129, 98), vec2(-14, -74))
-  run(edit world, 20)
+  run(edit world, 20s)
   whole = cells_of(world, grip)
   drag(edit world, :carve, vec2(136, 105), vec2(136, 105))
   ring = cells_of(world, grip)
@@ -67,7 +63,7 @@ test "a ring that's dropped on a crowd keeps its hollow, and has no fish in it" 
   expect world.habitat.fish.count(fish => hollow.has(fish.at.cell())) >= 5
 
   drag(edit world, :stone, grip, grip + way)
-  run(edit world, 6)
+  run(edit world, 6s)
   expect cells_of(world, grip + way) == shifted(ring, way) and is_water(world, hollow)
   expect not world.habitat.fish.any(fish => hollow.has(fish.at.cell()))
 }
@@ -78,7 +74,7 @@ test "a press well inside a cut adds a new stone, and leaves the boulder alone" 
   drag(edit world, :carve, hollow, hollow)
   ring = cells_of(world, grip)
   drag(edit world, :stone, hollow, hollow)
-  run(edit world, 2)
+  run(edit world, 2s)
   expect world.boulders.size == 13 and cells_of(world, grip) == ring
   expect world.find_stone(hollow) == 12
 }
@@ -90,13 +86,9 @@ test "a tremor rolls a notched boulder, and the notch stays" {
   drag(edit world, :carve, vec2(129, 98), vec2(129, 98))
   notched = cells_of(world, from)
   while not unrest.advance(edit world, 60) {}
-  run(edit world, 2)
+  run(edit world, 2s)
   to = world.boulders[0].shape.outline.center
   expect to != from and notched.size < 230 and cells_of(world, to) == shifted(notched, to - from)
-}
-
-fn let_sink(edit world: World) {
-  while world.boulders.any(stone => stone.is_sinking()) { world.step() }
 }
 
 type Move = press | drag | put_back | tremor
@@ -115,7 +107,7 @@ fn make_move(edit world: World, move: Move, grip: Vec2, edit rng: Rng) {
       var hand = Hand()
       hand.apply(:press(:stone, grip), edit world)
       hand.apply(:move(to), edit world)
-      run(edit world, 1)
+      run(edit world, 1s)
       hand.apply(:interrupt, edit world)
     }
     :tremor => {
@@ -131,7 +123,7 @@ test "a boulder is just its uncut cells, however it's carved and moved, and shut
   set_time_limit(20m)
   seed = u16(each(0..6))
   var start = World(seed), rng = random.new(seed), moves = 0
-  run(edit start, 10)
+  run(edit start, 10s)
   for _ in 0..8 {
     // One cave has just one large boulder. The other has none, but is carved in the same places.
     var world = copy start, bare = copy start

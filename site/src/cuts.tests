@@ -3,9 +3,9 @@ import random
 import shading { Vec2, vec2 }
 import ./game { Game }
 import ./hand { Tool, Touch }
-import ./life/pool { least_room }
 import ./life/space
 import ./rules/grid { Cell }
+import ./testing/worlds { least_room }
 
 const hall = vec2(136, 102)
 const bedrock = vec2(222, 12)

@@ -1,19 +1,14 @@
 import random
 import shading { vec2 }
-import ./life/space
-
-const hall = vec2(136, 102)
-const alcove = vec2(122, 31)
-const bedrock = vec2(222, 12)
+import ./testing/landmarks { alcove, bedrock, grotto, hall }
+import ./testing/worlds { is_rock, run }
 
 fn after(touches: [Touch]) -> World {
   var world = World(1), hand = Hand()
   for touch in touches { hand.apply(touch, edit world) }
-  for _ in 0..120 { world.step() }
+  run(edit world, 2s)
   world
 }
-
-fn is_rock(world: World, at: Vec2) -> Bool { world.habitat.cave.is_rock(space.nearest_cell(at)) }
 
 test "dragging a boulder moves it, and pressing the water adds one" {
   count = World(1).boulders.size
@@ -34,27 +29,22 @@ test "the chisel cuts all along a quick drag, and only while it's pressed" {
   expect not is_rock(world, vec2(210, 24)) and is_rock(world, vec2(230, 8))
 }
 
-fn run(edit world: World, steps: Int) {
-  for _ in 0..steps { world.step() }
-}
-
 test "an interrupted drag leaves the cave as it was, whether it held a boulder or a new stone" {
   (from, to) = each((hall, bedrock), (hall, alcove), (alcove, alcove + vec2(4.5, 0)))
   var world = World(1), hand = Hand()
   before = copy world
   hand.apply(:press(:stone, from), edit world)
   hand.apply(:move(to), edit world)
-  run(edit world, 120)
+  run(edit world, 2s)
   hand.apply(:interrupt, edit world)
   hand.apply(:release, edit world)
-  run(edit world, 5 * 60)
+  run(edit world, 5s)
   expect world.habitat.cave == before.habitat.cave and world.boulders.size == before.boulders.size
 }
 
 test "carving and food stay when they're interrupted, and go no further" {
   carved = after([:press(:carve, bedrock), :interrupt, :move(bedrock + vec2(12, 0))])
   expect not is_rock(carved, bedrock) and is_rock(carved, bedrock + vec2(12, 0))
-  grotto = vec2(190, 23)
   fed = after([:press(:food, grotto), :interrupt, :move(grotto + vec2(7, 0))])
   expect fed.food.crumbs.size == 9
 }
@@ -77,7 +67,7 @@ test "however drags end, and however fast they come, no boulder is lost unless i
     hand.apply(:press(:stone, spots[rng.below(spots.size)]), edit world)
     held = hand.carried?.outline else panic("the Stone tool always takes a stone")
     hand.apply(:move(spots[rng.below(spots.size)]), edit world)
-    run(edit world, rng.below(2) * 30)
+    run(edit world, 500ms * rng.below(2))
     ending: Touch = [Touch.release, :interrupt, :lapse, :press(:follow, hall)][rng.below(4)]
     hand.apply(ending, edit world)
     if ending == :release { let_go.push(held.lumps) }
@@ -85,10 +75,10 @@ test "however drags end, and however fast they come, no boulder is lost unless i
       expect whereabouts(world, held.lumps) == (if known.has(held) { held.center } else { none })
     }
 
-    run(edit world, rng.below(2) * 30)
+    run(edit world, 500ms * rng.below(2))
   }
 
-  run(edit world, 5 * 60)
+  run(edit world, 5s)
   for one in first {
     expect let_go.has(one.lumps) or whereabouts(world, one.lumps) is not none
   }
@@ -103,9 +93,9 @@ test "a boulder that's put back still has its place, though a larger stone has s
     hand.apply(touch, edit world)
   }
 
-  run(edit world, 120)
+  run(edit world, 2s)
   hand.apply(:interrupt, edit world)
-  run(edit world, 120)
+  run(edit world, 2s)
   expect whereabouts(world, small.lumps) == small.center
   expect world.lift_stone(small.center)?.outline == small
 }

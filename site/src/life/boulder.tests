@@ -1,8 +1,10 @@
 // What a dropped stone does to the cave, and to the fish that are in its way.
 import random
+import ../testing/landmarks { hall }
+import ../testing/pool { middle }
+import ../testing/worlds { fish_within, least_room, run, steps_in }
 import ./food { Food }
 import ./layout
-import ./pool { least_room, middle }
 import ./shape { Outline }
 import ./world { World }
 
@@ -20,9 +22,14 @@ fn dropped(center: Vec2, radius: F32, habitat: Habitat) -> Boulder {
   Boulder(Shape(Outline { center, radius, lumps: 0 }), habitat.cave, [])
 }
 
-fn run(edit stone: Boulder, edit habitat: Habitat, edit school: School, seconds: Int) {
+fn sink_among_fish(
+  edit stone: Boulder,
+  edit habitat: Habitat,
+  edit school: School,
+  time: Duration,
+) {
   var no_food = Food()
-  for _ in 0..seconds * 60 {
+  for _ in 0..steps_in(time) {
     school.step(edit habitat, edit no_food)
     if stone.is_sinking() { stone.sink(edit habitat, edit school) }
   }
@@ -38,8 +45,8 @@ test "a stone that's dropped over a blind tunnel drives the fish out, and fills 
   before = copy habitat.cave
 
   var stone = dropped(mouth - vec2(2, 0), 9, habitat)
-  run(edit stone, edit habitat, edit school, 3)
-  expect pool.fish_within(habitat, pool.radius, middle) == 1
+  sink_among_fish(edit stone, edit habitat, edit school, 3s)
+  expect fish_within(habitat, pool.radius, middle) == 1
   expect not stone.is_sinking() and habitat.cave == with_stone(before, stone.shape.outline)
 
   stone.lift(edit habitat)
@@ -53,7 +60,7 @@ test "a boulder isn't lost by being dropped on a fish at the end of a passage" {
   school.release(edit habitat, 1, mouth + vec2(11, 0), 0)
 
   var stone = dropped(mouth + vec2(11, 0), 6, habitat)
-  run(edit stone, edit habitat, edit school, 3)
+  sink_among_fish(edit stone, edit habitat, edit school, 3s)
   expect not stone.is_sinking() and not stone.is_gone()
 }
 
@@ -61,12 +68,12 @@ test "a stone fills its whole outline against a wall, if there's no fish in the 
   var habitat = pool.dig(), school = School(1)
   before = copy habitat.cave
   var stone = dropped(middle + vec2(pool.radius - 2, 0), 9, habitat)
-  run(edit stone, edit habitat, edit school, 1)
+  sink_among_fish(edit stone, edit habitat, edit school, 1s)
   expect not stone.is_sinking() and habitat.cave == with_stone(before, stone.shape.outline)
 }
 
 // Steps the world until its newest stone has sunk, and returns the longest move of any fish.
-fn let_sink(edit world: World) -> F32 {
+fn longest_move_as_it_sinks(edit world: World) -> F32 {
   var longest: F32 = 0
   for _ in 0..5 * 60 {
     starts = world.habitat.fish.map(fish => space.position(fish.at))
@@ -85,8 +92,8 @@ test "wherever a boulder is dropped, it fills its outline and shuts no fish into
   set_time_limit(10m)
   seed: u16 = each(1, 7, 300)
   var start = World(seed), rng = random.new(seed), in_open_water = 0, beside_rock = 0
-  for _ in 0..20 * 60 { start.step() }
-  lifted = start.lift_stone(vec2(136, 102)) else panic("the hall has no boulder")
+  run(edit start, 20s)
+  lifted = start.lift_stone(hall) else panic("the hall has no boulder")
   before = start.habitat.cave
   for drop in 0..30 {
     // They land in turn right on a fish, anywhere in a chamber, and in the hall's open middle.
@@ -100,7 +107,7 @@ test "wherever a boulder is dropped, it fills its outline and shuts no fish into
     if before.is_rock(space.nearest_cell(spot)) { continue }
     var world = copy start
     world.drop_stone(lifted.moved_to(spot))
-    expect let_sink(edit world) < 0.65
+    expect longest_move_as_it_sinks(edit world) < 0.65
     stone = world.boulders[start.boulders.size]
     expect not stone.is_sinking() and least_room(world.habitat) >= 100
     expect world.habitat.cave == with_stone(before, stone.shape.outline)
@@ -154,7 +161,7 @@ test "a stone leaves a small sealed pool to the fish that's in it, and fills it 
   var stone = dropped(middle + vec2(pool.radius + 2, 0), 9, habitat)
   var expected = with_stone(habitat.cave, stone.shape.outline)
   for cell in pocket { expected.set_rock(cell, not has_fish) }
-  run(edit stone, edit habitat, edit school, 6)
+  sink_among_fish(edit stone, edit habitat, edit school, 6s)
   expect not stone.is_sinking() and habitat.cave == expected
 }
 
@@ -173,7 +180,7 @@ test "a stone that plugs a long crevice waits for the fish to leave, and isn't l
   habitat.carve(space.nearest_cell(end))
   school.release(edit habitat, 30, end, 0)
   var stone = dropped(mouth + vec2(4, 0), 4, habitat)
-  run(edit stone, edit habitat, edit school, 6)
+  sink_among_fish(edit stone, edit habitat, edit school, 6s)
   expect not stone.is_sinking() and not stone.is_gone() and least_room(habitat) >= 100
 }
 

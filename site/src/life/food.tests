@@ -1,6 +1,6 @@
 import random
 import shading { vec2 }
-import ./pool { middle }
+import ../testing/pool { middle }
 
 test "scent spreads through water and not through rock, and goes with the last bite" {
   var habitat = pool.dig(), food = Food()

@@ -1,27 +1,23 @@
 // What the whole shoal does when a boulder is lifted. Every fish counts, whatever it's doing, since
 // the viewer sees them all.
 import random
-import shading { vec2 }
-import ../rules/grid { Cell }
+import ../testing/landmarks { hall }
+import ../testing/worlds { rock_votes, run }
 import ./shape { Outline, Shape }
 import ./space
 import ./world { World }
 
 const caves: [u16; _] = [1, 7, 300]
 
-fn run(edit world: World, seconds: Int) {
-  for _ in 0..seconds * 60 { world.step() }
-}
-
 fn lift_from_hall(edit world: World) -> Outline {
-  world.lift_stone(vec2(136, 102))?.outline else panic("the hall has no boulder")
+  world.lift_stone(hall)?.outline else panic("the hall has no boulder")
 }
 
 // Counts the fish that are inside the outlines, once a second.
 fn count_fish(edit world: World, outlines: [Outline], seconds: Int) -> List<Int> {
   var counts = List<Int>()
   for _ in 0..seconds {
-    run(edit world, 1)
+    run(edit world, 1s)
     counts.push(
       world.habitat.fish.count(fish => outlines.any(one => one.reach(space.position(fish.at)) <= 1))
     )
@@ -30,11 +26,9 @@ fn count_fish(edit world: World, outlines: [Outline], seconds: Int) -> List<Int>
   counts
 }
 
-fn votes_in(world: World, cells: [Cell]) -> Int {
-  cells.sum(cell => Int(world.habitat.tally.rock_votes(cell)))
+fn votes_for(world: World, ghost: Outline) -> Int {
+  rock_votes(world.habitat, Shape(ghost).cells())
 }
-
-fn rock_votes(world: World, outline: Outline) -> Int { votes_in(world, Shape(outline).cells()) }
 
 fn inspectors_at_rim(world: World, outline: Outline) -> Int {
   var count = 0
@@ -48,7 +42,7 @@ fn inspectors_at_rim(world: World, outline: Outline) -> Int {
 test "the ghost of a boulder that has stood for 30 seconds is a hole in the shoal" {
   set_time_limit(5m)
   var world = World(each(caves))
-  run(edit world, 30)
+  run(edit world, 30s)
   ghost = lift_from_hall(edit world)
   counts = count_fish(edit world, [ghost], 10)
   expect counts.sum() <= 12 * 10 and counts.all(count => count <= 20)
@@ -57,42 +51,44 @@ test "the ghost of a boulder that has stood for 30 seconds is a hole in the shoa
 test "an old boulder's ghost is a hole with inspectors at its rim, and fills as they wear it away" {
   set_time_limit(20m)
   var world = World(each(caves))
-  run(edit world, 120)
+  run(edit world, 120s)
   ghost = lift_from_hall(edit world)
-  believed = rock_votes(world, ghost)
+  believed = votes_for(world, ghost)
   var counts = count_fish(edit world, [ghost], 5)
   expect inspectors_at_rim(world, ghost) >= 5
   counts += count_fish(edit world, [ghost], 5)
   expect counts.sum() <= 12 * 10 and counts.all(count => count <= 20)
 
-  run(edit world, 20)
-  expect rock_votes(world, ghost) * 2 >= believed
+  run(edit world, 20s)
+  expect votes_for(world, ghost) * 2 >= believed
 
-  run(edit world, 270)
-  expect rock_votes(world, ghost) * 5 < believed
+  run(edit world, 270s)
+  expect votes_for(world, ghost) * 5 < believed
   expect count_fish(edit world, [ghost], 20).sum() >= 20 * 20
 }
 
 test "the ghost of every boulder that a cave begins with is under a fifth after ten minutes" {
   set_time_limit(30m)
   var world = World(each(2, 6))
-  run(edit world, 120)
+  run(edit world, 120s)
 
   // An outline can take in some of a wall, which is no ghost.
   ghosts = world.boulders.map(stone => stone.shape.cells().filter(cell => stone.has_cell(cell)))
-  believed = ghosts.map(cells => votes_in(world, cells))
+  believed = ghosts.map(cells => rock_votes(world.habitat, cells))
   lift_all(edit world, world.boulders.map(stone => stone.shape.outline))
   expect ghosts.size == 12 and world.boulders.is_empty()
 
-  run(edit world, 600)
-  for index, cells in ghosts { expect votes_in(world, cells) * 5 < believed[index] }
+  run(edit world, 600s)
+  for index, cells in ghosts {
+    expect rock_votes(world.habitat, cells) * 5 < believed[index]
+  }
 }
 
 test "a boulder that no fish has felt leaves no hole" {
   set_time_limit(10m)
   var world = World(each(caves))
   patch = lift_from_hall(edit world)
-  run(edit world, 120)
+  run(edit world, 120s)
   expect count_fish(edit world, [patch], 10).sum() >= 20 * 10
 }
 
@@ -115,7 +111,7 @@ test "fresh ghosts of every kind hold at most a third as many fish as open water
   var open_water = copy world
   lift_all(edit open_water, outlines)
   if kind is :dropped | :put_back {
-    run(edit open_water, if kind == :dropped { 30 } else { 150 })
+    run(edit open_water, if kind == :dropped { 30s } else { 150s })
     world = copy open_water
     for edit outline in outlines {
       if kind == :dropped { outline = world.pick_stone(outline.center).outline }
@@ -123,9 +119,9 @@ test "fresh ghosts of every kind hold at most a third as many fish as open water
     }
   }
 
-  standing_seconds = 30 + rng.below(10)
-  run(edit world, standing_seconds)
-  run(edit open_water, standing_seconds)
+  standing = 30s + 1s * rng.below(10)
+  run(edit world, standing)
+  run(edit open_water, standing)
   lift_all(edit world, outlines)
   in_ghosts = count_fish(edit world, outlines, 10).sum()
   in_open_water = count_fish(edit open_water, outlines, 10).sum()

@@ -1,21 +1,11 @@
-// Fills in all the water that can be reached from a cell.
-fn flood(edit cave: Cave, start: Cell) {
-  var waiting: List<Cell> = [start]
-  while waiting.pop() is some(cell) {
-    if cave.is_rock(cell) { continue }
-    cave.set_rock(cell, true)
-    for (dx, dy) in [(1, 0), (-1, 0), (0, 1), (0, -1)] {
-      if cell.offset(dx, dy) is some(next) { waiting.push(next) }
-    }
-  }
-}
+import ../testing/worlds { fill_in }
 
 test "the chambers are all joined, and the grottoes are sealed" {
   seed = u16(each(0..24) * 2731)
   var cave = dig(seed)
   expect chambers.all(room => not cave.is_rock(space.nearest_cell(room.center)))
 
-  flood(edit cave, space.nearest_cell(chambers[0].center))
+  fill_in(edit cave, space.nearest_cell(chambers[0].center))
   expect chambers.all(room => cave.is_rock(space.nearest_cell(room.center)))
   expect grottoes.all(room => not cave.is_rock(space.nearest_cell(room.center)))
 

@@ -1,7 +1,7 @@
 import shading { direction, vec2 }
 import ../rules/grid { Cell }
 import ../rules/habitat { Habitat }
-import ./pool { middle }
+import ../testing/pool { middle }
 import ./school { glide, step_seconds }
 
 // Leads the fish to a goal, sensing as it goes.

@@ -2,8 +2,8 @@
 import random
 import ../rules/grid { Cell }
 import ../rules/habitat { Habitat }
+import ../testing/pool { middle }
 import ./food { Food }
-import ./pool { middle }
 import ./school { School }
 
 // Lets the fish swim, and counts those that never get two cells from where they began.

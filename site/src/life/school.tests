@@ -1,11 +1,7 @@
-import ./pool { middle }
+import ../testing/pool { middle, swim }
+import ../testing/worlds { fish_within, rock_votes }
 
 const pillar_radius: F32 = 7
-
-fn run(edit school: School, edit habitat: Habitat, seconds: Int) {
-  var no_food = Food()
-  for _ in 0..seconds * 60 { school.step(edit habitat, edit no_food) }
-}
 
 // 150 fish that have had a minute to learn their pool.
 fn settled(has_pillar: Bool, seed: u16 = 1) -> (School, Habitat) {
@@ -15,12 +11,8 @@ fn settled(has_pillar: Bool, seed: u16 = 1) -> (School, Habitat) {
   }
 
   school.release(edit habitat, 150, middle, pool.radius)
-  run(edit school, edit habitat, 60)
+  swim(edit school, edit habitat, 60s)
   (school, habitat)
-}
-
-fn rock_votes(habitat: Habitat, cells: [Cell]) -> Int {
-  cells.sum(cell => Int(habitat.tally.rock_votes(cell)))
 }
 
 // Of the first 60 seeds, 26 has the ghost that goes soonest, and 47 and 50 those that last longest.
@@ -31,23 +23,23 @@ test "the memory of a pillar lingers after it has gone, and dissolves within fiv
   believed = rock_votes(habitat, pillar)
   for cell in pillar { habitat.carve(cell) }
 
-  run(edit school, edit habitat, 8)
+  swim(edit school, edit habitat, 8s)
   expect rock_votes(habitat, pillar) > believed * 9 / 10
 
-  run(edit school, edit habitat, 22)
+  swim(edit school, edit habitat, 22s)
   expect rock_votes(habitat, pillar) > believed * 2 / 3
 
-  run(edit school, edit habitat, 150)
+  swim(edit school, edit habitat, 150s)
   expect believed / 10 < rock_votes(habitat, pillar) < believed / 3
 
-  run(edit school, edit habitat, 120)
+  swim(edit school, edit habitat, 120s)
   expect rock_votes(habitat, pillar) < believed / 7
 }
 
 test "fish cruise faster once they know the water" {
   var habitat = pool.dig(), newcomers = School(1)
   newcomers.release(edit habitat, 150, middle, pool.radius)
-  run(edit newcomers, edit habitat, 2)
+  swim(edit newcomers, edit habitat, 2s)
   (residents, _) = settled(false)
   expect residents.minds.sum(mind => mind.speed) > newcomers.minds.sum(mind => mind.speed) * 1.3
 }
@@ -57,7 +49,7 @@ test "a fish stops to inspect a change that it senses, and nothing else makes it
   expect school.minds.all(mind => mind.curiosity == 0)
 
   for cell in space.cells_within(3, middle + 9) { _ = habitat.fill(cell) }
-  run(edit school, edit habitat, 1)
+  swim(edit school, edit habitat, 1s)
   inspectors = school.minds.filter(mind => mind.curiosity > 0.8)
   expect not inspectors.is_empty()
   expect inspectors.all(mind => mind.wanted_speed < 3 and (mind.interest - middle - 9).length() < 3)
@@ -68,7 +60,7 @@ test "a fish swims just as if a pillar still stood, until it senses for itself t
   pillar = space.cells_within(pillar_radius, middle)
   for cell in pillar { _ = habitat.fill(cell) }
   school.release(edit habitat, 1, middle + 12, 1)
-  run(edit school, edit habitat, 60)
+  swim(edit school, edit habitat, 60s)
 
   var changed = copy habitat, twin = copy school
   for cell in pillar { changed.carve(cell) }
@@ -78,5 +70,5 @@ test "a fish swims just as if a pillar still stood, until it senses for itself t
     twin.step(edit changed, edit no_food)
   }
 
-  expect pool.fish_within(changed, pillar_radius + 5, middle) == 1
+  expect fish_within(changed, pillar_radius + 5, middle) == 1
 }

@@ -1,4 +1,5 @@
 import shading { vec2 }
+import ../testing/worlds { let_sink }
 import ./shape { Outline, Shape }
 
 test "a cave that's left alone drips food and moves a boulder, but a busy one doesn't" {
@@ -14,10 +15,6 @@ test "a cave that's left alone drips food and moves a boulder, but a busy one do
   expect world.food.crumbs.is_empty() == is_busy
   expect world.boulders.size == before.size
   expect world.boulders.count(stone => not before.has(stone.shape.outline)) == tremors
-}
-
-fn let_sink(edit world: World) {
-  while world.boulders.any(stone => stone.is_sinking()) { world.step() }
 }
 
 // Waits for a tremor, and returns the boulder that it has moved.

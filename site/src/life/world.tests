@@ -1,13 +1,6 @@
 import shading { vec2 }
-import ./pool { fish_within }
-
-const hall = vec2(136, 102)
-
-fn run(edit world: World, seconds: Int) {
-  for _ in 0..seconds * 60 { world.step() }
-}
-
-fn is_rock(world: World, at: Vec2) -> Bool { world.habitat.cave.is_rock(space.nearest_cell(at)) }
+import ../testing/landmarks { alcove, bedrock, grotto, hall }
+import ../testing/worlds { fish_within, is_rock, run }
 
 test "a new world has thousands of fish, and a boulder in the middle of its hall" {
   world = World(each(0, 7, 65535))
@@ -20,10 +13,10 @@ test "a stone that's dropped on a crowd drives it off, and can be lifted out aga
   stone = world.lift_stone(hall) else panic("the hall has no boulder")
   expect not is_rock(world, hall) and world.lift_stone(hall) is none
 
-  (before, spot) = (copy world.habitat.cave, vec2(122, 31))
+  (before, spot) = (copy world.habitat.cave, alcove)
   expect fish_within(world.habitat, 6, spot) > 10
   world.drop_stone(stone.moved_to(spot))
-  run(edit world, 2)
+  run(edit world, 2s)
   expect space.cells_within(6, spot).all(cell => world.habitat.cave.is_rock(cell))
 
   expect world.lift_stone(spot) is not none
@@ -35,7 +28,7 @@ test "lifting a stone that leans on a wall leaves the wall whole" {
   while not is_rock(world, spot + vec2(0, 2)) { spot.y += 1 }
   before = copy world.habitat.cave
   world.drop_stone(world.pick_stone(spot))
-  run(edit world, 3)
+  run(edit world, 3s)
   expect world.lift_stone(spot) is not none
   expect world.habitat.cave == before
 }
@@ -48,7 +41,7 @@ test "of two stones that touch, the one that's pressed is the one that's lifted"
   before = copy world.habitat.cave
   newer = world.pick_stone(spot)
   world.drop_stone(newer)
-  run(edit world, 3)
+  run(edit world, 3s)
   expect is_rock(world, spot)
   expect world.lift_stone(spot) == newer and world.habitat.cave == before
 
@@ -77,9 +70,9 @@ test "food lures fish down a new passage, and each bite feeds one of them" {
   var world = World(1)
   (mouth, end) = (vec2(192, 86), vec2(192, 46))
   world.carve(mouth, end)
-  run(edit world, 5)
+  run(edit world, 5s)
   world.drop_food(end, 2)
-  run(edit world, 18)
+  run(edit world, 18s)
   expect world.food.crumbs.is_empty()
   expect world.school.minds.count(mind => mind.fullness > 0) == 28
 }
@@ -87,21 +80,20 @@ test "food lures fish down a new passage, and each bite feeds one of them" {
 test "food lures settled fish all the way into a grotto" {
   set_time_limit(5m)
   var world = World(1)
-  grotto = vec2(190, 23)
-  run(edit world, 60)
+  run(edit world, 60s)
   world.carve(vec2(190, 80), grotto)
   for y in [F32(64), 42, 24] { world.drop_food(vec2(190, y), 9) }
-  run(edit world, 40)
+  run(edit world, 40s)
   expect fish_within(world.habitat, 10, grotto) > 0
 }
 
 test "cruising fish keep out of a boulder's ghost, until they've learned that it's water" {
   set_time_limit(5m)
   var world = World(1)
-  run(edit world, 90)
+  run(edit world, 90s)
   stone = world.lift_stone(hall)?.outline else panic("the hall has no boulder")
   at_first = count_cruisers(edit world, stone)
-  run(edit world, 90)
+  run(edit world, 90s)
   expect count_cruisers(edit world, stone) > at_first * 2
 }
 
@@ -109,7 +101,7 @@ test "cruising fish keep out of a boulder's ghost, until they've learned that it
 fn count_cruisers(edit world: World, outline: Outline) -> Int {
   var count = 0
   for _ in 0..10 {
-    run(edit world, 1)
+    run(edit world, 1s)
     for index, mind in world.school.minds {
       is_cruising = mind.manner() == :cruising and mind.curiosity == 0
       if is_cruising and outline.reach(world.fish_position(index)) < 0.8 { count += 1 }
@@ -122,9 +114,9 @@ fn count_cruisers(edit world: World, outline: Outline) -> Int {
 test "food that's dropped in the hall feeds its fish, however much lies in a sealed grotto" {
   set_time_limit(5m)
   var world = World(1)
-  (grotto, spot, bedrock) = (vec2(190, 23), vec2(160, 102), vec2(222, 12))
+  spot = vec2(160, 102)
   for _ in 0..50 { world.drop_food(grotto, 9) }
-  run(edit world, 1)
+  run(edit world, 1s)
   crumbs = copy world.food.crumbs
   world.drop_food(bedrock, 9)
   expect world.food.crumbs == crumbs and crumbs.size == 400
@@ -132,6 +124,6 @@ test "food that's dropped in the hall feeds its fish, however much lies in a sea
   world.drop_food(spot, 9)
   expect world.food.crumbs.size == 400
   expect world.food.crumbs.count(crumb => (crumb.at - spot).length() < 5) == 9
-  run(edit world, 5)
+  run(edit world, 5s)
   expect world.school.minds.any(mind => mind.fullness > 0 and (mind.home - spot).length() < 10)
 }

@@ -1,8 +1,10 @@
+import ../testing/worlds { run }
+
 test "bow waves are shown for fish that inspect or check, or else for the followed one alone" {
   var world = World(1)
-  for _ in 0..5 * 60 { world.step() }
+  run(edit world, 5s)
   _ = world.lift_stone(world.boulders[0].shape.outline.center)
-  for _ in 0..60 { world.step() }
+  run(edit world, 1s)
   minds = world.school.minds
   expect minds.any(mind => mind.curiosity > 0.5) and minds.any(mind => mind.doubt > 0)
   for index, figure in figures(world, none) {
