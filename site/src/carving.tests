@@ -1,19 +1,13 @@
 // What's carved out of a boulder stays out, whatever is done with it afterward.
 import random { Rng }
 import shading { Vec2, vec2 }
-import ./hand { Hand, Tool }
+import ./hand { Hand }
 import ./life/space
 import ./life/unrest { Unrest }
 import ./life/world { World }
 import ./rules/grid { Cell }
+import ./testing/games { apply, drag }
 import ./testing/worlds { least_room, let_sink, run }
-
-fn drag(edit world: World, tool: Tool, from: Vec2, to: Vec2) {
-  var hand = Hand()
-  hand.apply(:press(tool, from), edit world)
-  hand.apply(:move(to), edit world)
-  hand.apply(:release, edit world)
-}
 
 // The cells of the boulder that a press here would take, row by row.
 fn cells_of(world: World, at: Vec2) -> List<Cell> {
@@ -35,16 +29,16 @@ test "a boulder with a slot cut through it stays so when it's pressed, and moves
   (grip, way) = (vec2(129, 98), vec2(25, 0))
   run(edit world, 20s)
   whole = cells_of(world, grip)
-  drag(edit world, :carve, vec2(136, 92), vec2(136, 118))
+  apply(edit world, drag(:carve, vec2(136, 92), vec2(136, 118)))
   pieces = cells_of(world, grip)
   expect whole.size == 256 and pieces.size == 76
   expect pieces.any(cell => cell.x < 136) and pieces.any(cell => cell.x > 136)
 
-  drag(edit world, :stone, grip, grip)
+  apply(edit world, drag(:stone, grip, grip))
   run(edit world, 5s)
   expect cells_of(world, grip) == pieces
 
-  drag(edit world, :stone, grip, grip + way)
+  apply(edit world, drag(:stone, grip, grip + way))
   run(edit world, 5s)
   expect cells_of(world, grip + way) == shifted(pieces, way) and is_water(world, whole)
   expect is_water(world, shifted(whole.filter(cell => not pieces.has(cell)), way))
@@ -56,13 +50,13 @@ test "a ring that's dropped on a crowd keeps its hollow, and has no fish in it" 
   (grip, way) = (vec2(129, 98), vec2(-14, -74))
   run(edit world, 20s)
   whole = cells_of(world, grip)
-  drag(edit world, :carve, vec2(136, 105), vec2(136, 105))
+  apply(edit world, drag(:carve, vec2(136, 105), vec2(136, 105)))
   ring = cells_of(world, grip)
   hollow = shifted(whole.filter(cell => not ring.has(cell)), way)
   expect ring.size == 176 and hollow.size == 80
   expect world.habitat.fish.count(fish => hollow.has(fish.at.cell())) >= 5
 
-  drag(edit world, :stone, grip, grip + way)
+  apply(edit world, drag(:stone, grip, grip + way))
   run(edit world, 6s)
   expect cells_of(world, grip + way) == shifted(ring, way) and is_water(world, hollow)
   expect not world.habitat.fish.any(fish => hollow.has(fish.at.cell()))
@@ -71,9 +65,9 @@ test "a ring that's dropped on a crowd keeps its hollow, and has no fish in it" 
 test "a press well inside a cut adds a new stone, and leaves the boulder alone" {
   var world = World(1)
   (grip, hollow) = (vec2(129, 98), vec2(136, 105))
-  drag(edit world, :carve, hollow, hollow)
+  apply(edit world, drag(:carve, hollow, hollow))
   ring = cells_of(world, grip)
-  drag(edit world, :stone, hollow, hollow)
+  apply(edit world, drag(:stone, hollow, hollow))
   run(edit world, 2s)
   expect world.boulders.size == 13 and cells_of(world, grip) == ring
   expect world.find_stone(hollow) == 12
@@ -83,7 +77,7 @@ test "a tremor rolls a notched boulder, and the notch stays" {
   var world = World(1), unrest = Unrest(1)
   for stone in copy world.boulders[1..] { _ = world.lift_stone(stone.shape.outline.center) }
   from = world.boulders[0].shape.outline.center
-  drag(edit world, :carve, vec2(129, 98), vec2(129, 98))
+  apply(edit world, drag(:carve, vec2(129, 98), vec2(129, 98)))
   notched = cells_of(world, from)
   while not unrest.advance(edit world, 60) {}
   run(edit world, 2s)
@@ -97,10 +91,10 @@ type Move = press | drag | put_back | tremor
 fn make_move(edit world: World, move: Move, grip: Vec2, edit rng: Rng) {
   to = world.fish_position(rng.below(world.habitat.fish.size))
   match move {
-    :press => drag(edit world, :stone, grip, grip)
+    :press => apply(edit world, drag(:stone, grip, grip))
     :drag => {
       goal = world.boulders[0].shape.outline.center + (to - grip)
-      drag(edit world, :stone, grip, to)
+      apply(edit world, drag(:stone, grip, to))
       expect (world.boulders[0].shape.outline.center - goal).max_abs_component() < 0.501
     }
     :put_back => {
@@ -140,7 +134,7 @@ test "a boulder is just its uncut cells, however it's carved and moved, and shut
       from = world.boulders[0].shape.outline.center
       if turn == 0 or rng.chance(0.5) {
         cut = space.somewhere_within(edit rng, kept.radius, from)
-        drag(edit world, :carve, cut, cut)
+        apply(edit world, drag(:carve, cut, cut))
         bare.carve(cut, cut)
         body.retain(at => (at - cut).length() >= 5)
       }

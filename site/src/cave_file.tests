@@ -1,16 +1,14 @@
 import bytes { Tree }
 import random
-import shading { Vec2, vec2 }
-import ./forgery { forge, parts_of, with_few_fish, with_part, with_size }
+import shading { vec2 }
 import ./hand { Tool, Touch }
 import ./life/space
-
-const hall = vec2(136, 102)
-const alcove = vec2(122, 31)
-const bedrock = vec2(222, 12)
+import ./testing/forgery { forge, parts_of, with_few_fish, with_part, with_size }
+import ./testing/games { drag, file_of, play }
+import ./testing/landmarks { alcove, bedrock, hall }
 
 // Plays at 10 frames a second, and returns the number of tremors.
-fn play(edit game: Game, frames: Int) -> Int {
+fn play_frames(edit game: Game, frames: Int) -> ignorable Int {
   var tremors = 0
   for _ in 0..frames {
     if game.advance([], 0.1) { tremors += 1 }
@@ -18,12 +16,6 @@ fn play(edit game: Game, frames: Int) -> Int {
 
   tremors
 }
-
-fn drag(edit game: Game, tool: Tool, from: Vec2, to: Vec2) {
-  _ = game.advance([:press(tool, from), :move(to), :release], 0)
-}
-
-fn file_of(game: Game) -> List<u8> { write(game.snapshot()) else panic("it has no file") }
 
 fn reopened(game: Game) -> Game { read(file_of(game)) else panic("a saved file has to open") }
 
@@ -39,31 +31,31 @@ fn are_alike(a: Game, b: Game) -> Bool {
 test "a cave that's saved while a carved boulder sinks goes on just as it would have" {
   set_time_limit(5m)
   var game = Game(1)
-  _ = play(edit game, 200)
-  drag(edit game, :carve, vec2(136, 92), vec2(136, 118))
-  drag(edit game, :food, vec2(160, 102), vec2(160, 102))
-  drag(edit game, :stone, vec2(129, 98), vec2(154, 98))
-  _ = play(edit game, 1)
+  play_frames(edit game, 200)
+  game.apply(drag(:carve, vec2(136, 92), vec2(136, 118)))
+  game.apply(drag(:food, vec2(160, 102), vec2(160, 102)))
+  game.apply(drag(:stone, vec2(129, 98), vec2(154, 98)))
+  play_frames(edit game, 1)
   expect game.world.boulders.any(stone => stone.is_sinking() and stone.shape.blocks.size == 76)
   expect file_of(game).size < 5_000_000
 
   var twin = reopened(game)
   expect are_alike(twin, game)
-  expect play(edit game, 600) == 1 and play(edit twin, 600) == 1
+  expect play_frames(edit game, 600) == 1 and play_frames(edit twin, 600) == 1
   expect twin.world.habitat.fish.size == 2295 and are_alike(twin, game)
 }
 
 test "a cave that's saved while a wall sweeps fish out goes on just as it would have" {
   set_time_limit(5m)
   var game = Game(1)
-  drag(edit game, :carve, vec2(100, 40), vec2(145, 40))
-  _ = play(edit game, 40)
-  _ = game.advance([:undo], 0.05)
+  game.apply(drag(:carve, vec2(100, 40), vec2(145, 40)))
+  play_frames(edit game, 40)
+  play(edit game, [:undo], 50ms)
   expect game.world.mend.is_closing()
 
   var twin = reopened(game)
-  _ = play(edit game, 20)
-  _ = play(edit twin, 20)
+  play_frames(edit game, 20)
+  play_frames(edit twin, 20)
   expect are_alike(twin, game) and twin.world.mend.cells.is_empty() and not twin.hand.has_cuts()
 }
 
@@ -71,13 +63,13 @@ test "whatever the hand holds, a cave comes back as if the drag had been interru
   (tool, from) =
     each((Tool.stone, hall), (Tool.stone, alcove), (Tool.carve, hall), (Tool.follow, hall))
   var game = Game(1)
-  _ = game.advance([:press(tool, from), :move(bedrock)], 0.5)
+  play(edit game, [:press(tool, from), :move(bedrock)], 500ms)
   var twin = reopened(game)
   expect twin.hand.carried is none and twin.hand.followed is none and not twin.hand.is_working()
 
-  _ = game.advance([:interrupt], 0)
+  game.apply([:interrupt])
   expect are_alike(twin, game)
-  _ = play(edit twin, 20)
+  play_frames(edit twin, 20)
   expect twin.world.boulders.size == 12
   if tool == :stone { expect twin.world.habitat.cave == Game(1).world.habitat.cave }
 }
@@ -101,11 +93,11 @@ const fish = "world.habitat.fish"
 // the hand and a carved one that's sinking.
 fn sample() -> Tree {
   var game = Game(1)
-  drag(edit game, :carve, vec2(136, 92), vec2(136, 118))
-  drag(edit game, :food, alcove, alcove)
-  drag(edit game, :stone, vec2(129, 98), vec2(154, 98))
-  drag(edit game, :carve, bedrock, bedrock)
-  _ = game.advance([:undo, :press(:stone, game.world.boulders[0].shape.outline.center)], 0.35)
+  game.apply(drag(:carve, vec2(136, 92), vec2(136, 118)))
+  game.apply(drag(:food, alcove, alcove))
+  game.apply(drag(:stone, vec2(129, 98), vec2(154, 98)))
+  game.apply(drag(:carve, bedrock, bedrock))
+  play(edit game, [:undo, :press(:stone, game.world.boulders[0].shape.outline.center)], 350ms)
   with_few_fish(parts_of(file_of(game)))
 }
 
@@ -146,10 +138,10 @@ test "whatever extreme a part of a file has, it's refused, or else plays on and 
     }
 
     opened += 1
-    _ = play(edit game, 2)
-    drag(edit game, :stone, vec2(154, 98), alcove)
-    drag(edit game, :follow, hall, hall)
-    _ = play(edit game, 1)
+    play_frames(edit game, 2)
+    game.apply(drag(:stone, vec2(154, 98), alcove))
+    game.apply(drag(:follow, hall, hall))
+    play_frames(edit game, 1)
     expect game.status() != "" and game.snapshot().is_sound()
   }
 
@@ -175,11 +167,11 @@ test "however a cave is played with, each moment of it is one that opens" {
       :release,
       :lapse,
     ]
-    _ = game.advance([touches[rng.below(5)]], F32(rng.below(3)) * 0.05)
+    play(edit game, [touches[rng.below(5)]], 50ms * rng.below(3))
     expect game.snapshot().is_sound()
   }
 
-  _ = game.advance([:interrupt], 0)
+  game.apply([:interrupt])
   expect are_alike(reopened(game), game)
 }
 
@@ -192,12 +184,12 @@ test "a cave that could hang the page is neither read nor written, until its sto
 
   // These stones are on rock, where there are no fish.
   var game = Game(1)
-  for _ in 0..50 { drag(edit game, :stone, vec2(-50, -50), vec2(-50, -50)) }
+  for _ in 0..50 { game.apply(drag(:stone, vec2(-50, -50), vec2(-50, -50))) }
   fifty = with_few_fish(parts_of(file_of(game)))
   expect not is_refused(fifty) and is_refused(with_size(fifty, "world.boulders", 63))
-  drag(edit game, :stone, bedrock, bedrock)
+  game.apply(drag(:stone, bedrock, bedrock))
   expect write(game.snapshot()) is none
-  _ = play(edit game, 1)
+  play_frames(edit game, 1)
   expect are_alike(reopened(game), game)
 
   // These would all startle the same 300 fish.
@@ -214,7 +206,7 @@ test "a cave that could hang the page is neither read nor written, until its sto
 test "a file of over 10 MB is refused, though it's sound" {
   set_time_limit(5m)
   var game = Game(1)
-  drag(edit game, :stone, hall, vec2(-50, -50))
+  game.apply(drag(:stone, hall, vec2(-50, -50)))
   tree = with_part(with_few_fish(parts_of(file_of(game))), "world.boulders.11.has_settled", :int(1))
   expect not is_refused(with_size(tree, "world.boulders", 100))
   huge = forge(with_size(tree, "world.boulders", 5500))

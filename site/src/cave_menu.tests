@@ -1,5 +1,5 @@
 import test_tabs { css, wait }
-import ./forgery { forge, parts_of, with_part }
+import ./testing/forgery { forge, parts_of, with_part }
 import ./visitor {
   answer, bedrock, carve, choose, far_bedrock, is_carved, kept_cave, open, open_file, point_at,
   reload, saved_file, shown_cave,

@@ -1,25 +1,21 @@
 // Which cells an undo turns back to wall. All of this is in cave 1.
 import random
-import shading { Vec2, vec2 }
+import shading { vec2 }
 import ./game { Game }
 import ./hand { Tool, Touch }
 import ./life/space
 import ./rules/grid { Cell }
-import ./testing/worlds { least_room }
+import ./testing/games { drag, play }
+import ./testing/landmarks { alcove, bedrock, grotto, hall }
+import ./testing/worlds { is_rock, least_room, water_in }
 
-const hall = vec2(136, 102)
-const bedrock = vec2(222, 12)
-const first_cut: [Touch] = [:press(:carve, vec2(212, 12)), :move(vec2(232, 12)), :release]
-
-fn drag(tool: Tool, from: Vec2, to: Vec2) -> List<Touch> {
-  [:press(tool, from), :move(to), :release]
-}
+const first_cut: List<Touch> = drag(:carve, vec2(212, 12), vec2(232, 12))
 
 // Returns how many more cells of water there are, five seconds after these touches.
 fn water_made(edit game: Game, touches: [Touch]) -> Int {
-  before = game.world.habitat.cave.solid.count(cell => cell == 0)
-  _ = game.advance(touches, 5)
-  game.world.habitat.cave.solid.count(cell => cell == 0) - before
+  before = water_in(game.world)
+  play(edit game, touches, 5s)
+  water_in(game.world) - before
 }
 
 test "an undo makes the wall just as it was, and buries the crumbs in the cut" {
@@ -29,7 +25,7 @@ test "an undo makes the wall just as it was, and buries the crumbs in the cut" {
   expect not game.hand.has_cuts() and water_made(edit game, [:undo]) == 0
   expect water_made(edit game, first_cut + drag(:food, bedrock, bedrock)) == 280
   expect game.world.food.crumbs.size == 9 and game.hand.has_cuts()
-  _ = game.advance([:undo], 5)
+  play(edit game, [:undo], 5s)
   expect game.world.habitat.cave == before and game.world.food.crumbs.is_empty()
   expect not game.hand.has_cuts()
 }
@@ -47,15 +43,15 @@ test "of two cuts that cross, the newer is undone first, however it ended" {
 test "a press that only carves a boulder isn't a cut, and what it took stays gone" {
   set_time_limit(5m)
   var game = Game(1)
-  grotto = game.world.grotto_waters[0]
-  expect water_made(edit game, drag(:carve, bedrock, vec2(190, 23))) == 262
+  sealed = game.world.grotto_waters[0]
+  expect water_made(edit game, drag(:carve, bedrock, grotto)) == 262
   game.apply(drag(:carve, vec2(136, 92), vec2(136, 118)))
   expect water_made(edit game, [:undo]) == -262 and not game.hand.has_cuts()
   expect game.world.boulders[0].cells.size == 76
 
   cave = game.world.habitat.cave
-  expect grotto.size == 441 and not grotto.any(cell => cave.is_rock(cell))
-  expect grotto.all(cell => space.water_beside(cell, cave).all(next => grotto.has(next)))
+  expect sealed.size == 441 and not sealed.any(cell => cave.is_rock(cell))
+  expect sealed.all(cell => space.water_beside(cell, cave).all(next => sealed.has(next)))
 }
 
 test "only the last ten cuts are undone, the newest first" {
@@ -63,7 +59,7 @@ test "only the last ten cuts are undone, the newest first" {
   holes = List.filled_by(11, k => vec2(10, F32(76 + k * 11)))
   for at in holes { game.apply(drag(:carve, at, at)) }
   for presses in 1..=11 {
-    _ = game.advance([:undo], 0.1)
+    play(edit game, [:undo], 100ms)
     open = holes.map(
       at => space.cells_within(5, at).count(cell => not game.world.habitat.cave.is_rock(cell))
     )
@@ -74,7 +70,7 @@ test "only the last ten cuts are undone, the newest first" {
 test "a boulder in the cut keeps its cells, and leaves water when it's lifted" {
   set_time_limit(5m)
   var game = Game(1)
-  _ = game.advance(first_cut + drag(:stone, hall, bedrock), 5)
+  play(edit game, first_cut + drag(:stone, hall, bedrock), 5s)
   expect water_made(edit game, [:undo]) == -130 and game.world.boulders.size == 12
   expect water_made(edit game, [:press(:stone, bedrock)]) == 150
 }
@@ -83,8 +79,8 @@ test "an undo does nothing while any tool is held down, or the world waits" {
   var game = Game(1)
   game.apply(first_cut)
   game.wait([:undo])
-  _ = game.advance([:press(each(Tool.all), vec2(-20, -20)), :undo, :release], 0.2)
-  expect game.hand.has_cuts() and not game.world.habitat.cave.is_rock(space.nearest_cell(bedrock))
+  play(edit game, [:press(each(Tool.all), vec2(-20, -20)), :undo, :release], 200ms)
+  expect game.hand.has_cuts() and not is_rock(game.world, bedrock)
 }
 
 // Rock that's no boulder's.
@@ -97,12 +93,12 @@ test "however fast cuts, stones and undos come, wall returns only where an undon
   set_time_limit(10m)
   seed = u16(each(0..4))
   var game = Game(seed), rng = random.new(seed)
-  area = space.cells_within(50, vec2(122, 31))
+  area = space.cells_within(50, alcove)
 
   // The model has each cut's cells, and those of undone cuts that aren't rock yet.
   var cuts = List<Set<Cell>>(), owed = Set<Cell>()
   for _ in 0..60 {
-    spots = List.filled_by(2, _ => space.somewhere_within(edit rng, 30, vec2(122, 31)))
+    spots = List.filled_by(2, _ => space.somewhere_within(edit rng, 30, alcove))
     wall = wall_of(game, area)
     match rng.below(5) {
       0 | 1 => {
@@ -120,7 +116,7 @@ test "however fast cuts, stones and undos come, wall returns only where an undon
     }
 
     owed.retain(cell => not game.world.habitat.cave.is_rock(cell))
-    _ = game.advance([], F32(rng.below(3)) * 0.15)
+    play(edit game, [], 150ms * rng.below(3))
     expect owed.has_all(wall_of(game, area).difference(wall))
     owed.retain(cell => not game.world.habitat.cave.is_rock(cell))
     expect owed.same_as(game.world.mend.cells) and game.hand.has_cuts() == not cuts.is_empty()
@@ -161,8 +157,8 @@ test "the wall is said to wait for fish just while they're trapped, whatever the
   (plug, chamber) = (vec2(243, 21), vec2(262, 36))
   game.apply(first_cut + drag(:carve, vec2(232, 12), chamber))
   for at in [vec2(250, 27), vec2(238, 17), bedrock] { game.apply(drag(:food, at, at)) }
-  _ = game.advance([], 15)
-  _ = game.advance(drag(:stone, hall, plug), 2)
+  play(edit game, [], 15s)
+  play(edit game, drag(:stone, hall, plug), 2s)
   moves: List<List<Touch>> = [
     [:undo],
     [:undo],
@@ -173,7 +169,7 @@ test "the wall is said to wait for fish just while they're trapped, whatever the
   ]
 
   for _ in 0..25 {
-    _ = game.advance(moves[rng.below(moves.size)], F32(rng.below(3)) * 0.3)
+    play(edit game, moves[rng.below(moves.size)], 300ms * rng.below(3))
     expect game.is_wall_waiting_for_fish() == are_fish_trapped(game)
     answers.add(game.is_wall_waiting_for_fish())
   }

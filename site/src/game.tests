@@ -1,7 +1,7 @@
 import shading { vec2 }
 import ./hand { Tool }
-
-const hall = vec2(136, 102)
+import ./testing/games { play }
+import ./testing/landmarks { bedrock, hall }
 
 // Plays at 15 frames a second, and returns whether there was any tremor or splash.
 fn is_disturbed(edit game: Game, seconds: Int) -> Bool {
@@ -15,7 +15,7 @@ fn is_disturbed(edit game: Game, seconds: Int) -> Bool {
 test "the cave keeps still during a long drag of the chisel" {
   set_time_limit(5m)
   var game = Game(1)
-  _ = game.advance([:press(:carve, vec2(210, 8)), :move(vec2(210, 40))], 0)
+  game.apply([:press(:carve, vec2(210, 8)), :move(vec2(210, 40))])
   expect not is_disturbed(edit game, 25)
 }
 
@@ -24,9 +24,9 @@ test "whatever tool is held down, the cave keeps still until 19 seconds after it
   var game = Game(1)
 
   // The press is on bare rock, so that it makes no splash of its own.
-  _ = game.advance([:press(each(Tool.all), vec2(2, 2))], 0)
+  game.apply([:press(each(Tool.all), vec2(2, 2))])
   expect not is_disturbed(edit game, 55)
-  _ = game.advance([:release], 0)
+  game.apply([:release])
   expect not is_disturbed(edit game, 18)
   expect is_disturbed(edit game, 40)
 }
@@ -41,9 +41,9 @@ test "the world takes 60 steps a second, at any frame rate" {
 test "a drag that's interrupted while nothing can be drawn puts its boulder back" {
   var game = Game(1)
   before = copy game.world.habitat.cave
-  _ = game.advance([:press(:stone, hall), :move(vec2(222, 12))], 0)
+  game.apply([:press(:stone, hall), :move(bedrock)])
   game.wait([each(Touch.interrupt, Touch.lapse), :release])
-  _ = game.advance([], 2)
+  play(edit game, [], 2s)
   expect game.world.habitat.cave == before
 }
 
@@ -51,9 +51,9 @@ test "an undo keeps the cave still as a press does, unless there's nothing to un
   set_time_limit(5m)
   var game = Game(1)
   has_cut = each(false, true)
-  at = if has_cut { vec2(222, 12) } else { vec2(-20, -20) }
-  _ = game.advance([:press(:carve, at), :release], 5)
-  _ = game.advance([:undo], 0)
+  at = if has_cut { bedrock } else { vec2(-20, -20) }
+  play(edit game, [:press(:carve, at), :release], 5s)
+  game.apply([:undo])
   expect game.hand.finished_presses == (if has_cut { 2 } else { 1 })
   expect is_disturbed(edit game, 18) == not has_cut
 }

@@ -1,18 +1,19 @@
 import random
 import shading { vec2 }
+import ./testing/games { apply, drag }
 import ./testing/landmarks { alcove, bedrock, grotto, hall }
 import ./testing/worlds { is_rock, run }
 
 fn after(touches: [Touch]) -> World {
-  var world = World(1), hand = Hand()
-  for touch in touches { hand.apply(touch, edit world) }
+  var world = World(1)
+  apply(edit world, touches)
   run(edit world, 2s)
   world
 }
 
 test "dragging a boulder moves it, and pressing the water adds one" {
   count = World(1).boulders.size
-  moved = after([:press(:stone, hall), :move(alcove), :release])
+  moved = after(drag(:stone, hall, alcove))
   expect not is_rock(moved, hall) and is_rock(moved, alcove) and moved.boulders.size == count
 
   added = after([:press(:stone, alcove), :release])
@@ -20,7 +21,7 @@ test "dragging a boulder moves it, and pressing the water adds one" {
 }
 
 test "a boulder that's dropped on rock, or outside the cave, is gone" {
-  world = after([:press(:stone, hall), :move(each(vec2(225, 10), vec2(-500, 900))), :release])
+  world = after(drag(:stone, hall, each(vec2(225, 10), vec2(-500, 900))))
   expect world.boulders.size == World(1).boulders.size - 1
 }
 
@@ -88,7 +89,7 @@ test "a boulder that's put back still has its place, though a larger stone has s
   var world = World(1), hand = Hand()
   (large, small) = (world.boulders[0].shape.outline, world.boulders[1].shape.outline)
   lift_small: [Touch] = [:press(:stone, small.center), :move(bedrock)]
-  drop_large: [Touch] = [:press(:stone, large.center), :move(small.center), :release]
+  drop_large = drag(:stone, large.center, small.center)
   for touch in each(drop_large + lift_small, lift_small + [:interrupt] + drop_large) {
     hand.apply(touch, edit world)
   }
