@@ -4,7 +4,7 @@ import shading { Vec2 }
 import test_tabs { BrowserTab, becomes_true, css, open_blank_tab, wait }
 import ./hand { Tool }
 import ./life/layout { chambers, grottoes }
-import ./visitor
+import ./testing/visitor
 
 with test_tabs
 

@@ -1,8 +1,9 @@
 import test_tabs { css, wait }
 import ./testing/forgery { forge, parts_of, with_part }
-import ./visitor {
-  answer, bedrock, carve, choose, far_bedrock, is_carved, kept_cave, open, open_file, point_at,
-  reload, saved_file, shown_cave,
+import ./testing/landmarks { bedrock, far_bedrock }
+import ./testing/visitor {
+  answer, carve, choose, is_carved, kept_cave, open, open_file, point_at, reload, saved_file,
+  shown_cave, tab_to,
 }
 
 with test_tabs
@@ -91,11 +92,7 @@ test "Tab and Enter alone save to a file" {
   set_time_limit(5m)
   tab = open()
   for button in ["Cave", "Save to a file"] {
-    for _ in 0..10 {
-      if not tab.is_focused(button) { tab.press("tab") }
-    }
-
-    expect tab.is_focused(button)
+    tab_to(tab, button)
     tab.press("enter")
   }
 

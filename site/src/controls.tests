@@ -1,9 +1,10 @@
-// A tool only acts where and when it's asked to. Positions are in cells, in cave 1.
-import shading { Vec2, vec2 }
-import test_tabs { BrowserTab, css, wait }
-import ./visitor {
-  bedrock, hall, is_carved, on_screen, open_cave_one, open_file, point_at, saved_file, shown_cave,
-  water_made,
+// A tool only acts where and when it's asked to.
+import shading { vec2 }
+import test_tabs { wait }
+import ./testing/landmarks { alcove, bedrock, hall }
+import ./testing/visitor {
+  click_at, is_carved, open, open_cave_one, open_file, point_at, saved_file, shown_cave,
+  slide_finger, tap_at, walk, water_made,
 }
 
 with test_tabs
@@ -13,7 +14,7 @@ test "a nudge of the mouse leaves a cut by keyboard alone, but E cuts along the 
   tab = open_cave_one()
   tab.press("2")
   point_at(tab, hall)
-  for _ in 0..30 { tab.press("w") }
+  walk(tab, "w", 30)
   tab.key_down("e")
   point_at(tab, hall + vec2(0.375, 0))
   tab.key_up("e")
@@ -34,11 +35,9 @@ test "wherever the mouse goes, it doesn't drag a tool that something else has ai
   // Until it's moved, the lantern is in open water.
   (held, cells) = each(("E", 0), ("W and E", 80), ("finger", 320))
   if held == "finger" {
-    (start, end) = (on_screen(vec2(10, 76)), on_screen(vec2(10, 100)))
-    tab.finger_down(css("canvas"), start.0, start.1)
-    tab.finger_move(css("canvas"), end.0, end.1)
+    slide_finger(tab, vec2(10, 76), vec2(10, 100))
   } else {
-    for _ in 0..(if held == "E" { 0 } else { 30 }) { tab.press("w") }
+    walk(tab, "w", if held == "E" { 0 } else { 30 })
     tab.key_down("e")
   }
 
@@ -46,17 +45,6 @@ test "wherever the mouse goes, it doesn't drag a tool that something else has ai
   tab.hover("Food")
   for at in [hall, vec2(300, 180)] { point_at(tab, at) }
   expect water_made(tab) == cells
-}
-
-fn press_at(tab: BrowserTab, at: Vec2, is_finger: Bool = false) {
-  if is_finger {
-    tab.finger_down(css("canvas"), on_screen(at).0, on_screen(at).1)
-    tab.finger_up()
-  } else {
-    point_at(tab, at)
-    tab.pointer_down()
-    tab.pointer_up()
-  }
 }
 
 test "the second click of a double click on Cancel or Replace doesn't use the tool" {
@@ -74,14 +62,14 @@ test "the second click of a double click on Cancel or Replace doesn't use the to
   }
 
   wait(200ms)
-  press_at(tab, vec2(122, 31))
+  click_at(tab, alcove)
   wait(400ms)
   expect shown_cave(tab).world.boulders.size == 13
 }
 
 test "each button that goes when it's clicked or tapped keeps the tool off for just half a second" {
   set_time_limit(5m)
-  tab = visitor.open()
+  tab = open()
   way = each("click", "tap", "key")
   for index, button in ["Save to a file", "Open a file", "New cave", "Cancel", "Replace"] {
     if index < 3 { tab.click("Cave") } else { visitor.choose(tab, "New cave") }
@@ -96,9 +84,9 @@ test "each button that goes when it's clicked or tapped keeps the tool off for j
     wait(450ms)
     tab.press("2")
     (early, late) = (vec2(10, F32(76 + index * 16)), vec2(10, F32(84 + index * 16)))
-    press_at(tab, early, is_finger: way == "tap")
+    if way == "tap" { tap_at(tab, early) } else { click_at(tab, early) }
     wait(100ms)
-    press_at(tab, late, is_finger: way == "tap")
+    if way == "tap" { tap_at(tab, late) } else { click_at(tab, late) }
     cave = shown_cave(tab)
     expect is_carved(cave, early) == (way == "key") and is_carved(cave, late)
   }

@@ -1,8 +1,9 @@
 import shading { vec2 }
 import test_tabs { becomes_true, open_blank_tab, open_tab, wait }
-import ./visitor {
-  answer, bedrock, carve, choose, saved_file, far_bedrock, hall, is_carved, kept_cave, kept_file,
-  open, point_at, reload, shown_cave,
+import ./testing/landmarks { alcove, bedrock, far_bedrock, hall }
+import ./testing/visitor {
+  answer, carve, choose, full_speed, is_carved, kept_cave, kept_file, open, point_at, reload,
+  saved_file, shown_cave,
 }
 
 with test_tabs
@@ -53,7 +54,7 @@ test "a boulder that's held over rock is kept where it lay, until it's let go" {
   }
 
   reload(tab)
-  tab.set_frame_rate(15)
+  tab.set_frame_rate(full_speed)
   wait(5s)
   back = shown_cave(tab).world
   expect back.boulders.size == (if is_let_go { 11 } else { 12 })
@@ -179,7 +180,7 @@ test "a tab that's opened while the browser is full gives way to one that's open
 test "while too many stones are sinking for a file, the page says that it isn't keeping the cave" {
   set_time_limit(5m)
   tab = open()
-  point_at(tab, vec2(122, 31))
+  point_at(tab, alcove)
   for _ in 0..51 { tab.press("e") }
   expect becomes_true(1s, () => tab.is_visible(not_kept))
   expect becomes_true(2s, () => not tab.is_visible(not_kept))

@@ -1,11 +1,12 @@
-// Undoing a cut, through the page. Positions are in cells.
+// Undoing a cut, through the page.
 import gzip
 import shading { Vec2, vec2 }
 import test_tabs { BrowserTab, becomes_true, css, wait }
 import ./cave_file
-import ./visitor {
-  answer, bedrock, carve, choose, is_carved, kept_cave, open, open_cave_one, open_file, point_at,
-  reload, shown_cave, water_made,
+import ./testing/landmarks { bedrock }
+import ./testing/visitor {
+  answer, carve, choose, drag, full_speed, is_carved, kept_cave, open, open_cave_one, open_file,
+  reload, shown_cave, tab_to, water_made,
 }
 
 with test_tabs
@@ -58,10 +59,7 @@ test "Tab and Enter alone undo a cut" {
   tab = open()
   for at in holes[..2] { carve(tab, at) }
   wait(400ms)
-  for _ in 0..10 {
-    if not tab.is_focused("Undo cut") { tab.press("tab") }
-  }
-
+  tab_to(tab, "Undo cut")
   tab.press("enter")
   expect open_holes(tab) == 1
 }
@@ -96,21 +94,15 @@ test "Z does nothing while E is held or the page asks, and an undo is kept but t
 
 const waiting = "The wall is waiting for trapped fish. Give them a way out."
 
-fn drag(tab: BrowserTab, key: Str, from: Vec2, to: Vec2) {
-  tab.press(key)
-  point_at(tab, from)
-  tab.pointer_down()
-  point_at(tab, to)
-  tab.pointer_up()
-}
-
 test "a line says that the wall is waiting for trapped fish, for as long as it is" {
   set_time_limit(10m)
   tab = open_cave_one()
-  tab.set_frame_rate(15)
-  drag(tab, "2", vec2(212, 12), vec2(232, 12))
-  drag(tab, "2", vec2(232, 12), vec2(262, 36))
-  for at in [vec2(250, 27), vec2(238, 17), bedrock] { drag(tab, "3", at, at) }
+  tab.set_frame_rate(full_speed)
+  tab.press("2")
+  drag(tab, vec2(212, 12), vec2(232, 12))
+  drag(tab, vec2(232, 12), vec2(262, 36))
+  tab.press("3")
+  for at in [vec2(250, 27), vec2(238, 17), bedrock] { drag(tab, at, at) }
   wait(15s)
   tab.press("z")
   expect not becomes_true(5s, () => tab.is_visible(waiting))
@@ -125,7 +117,8 @@ test "a line says that the wall is waiting for trapped fish, for as long as it i
     choose(tab, "New cave")
     answer(tab, "Replace")
   } else {
-    drag(tab, "2", vec2(232, 12), vec2(262, 36))
+    tab.press("2")
+    drag(tab, vec2(232, 12), vec2(262, 36))
   }
 
   expect becomes_true(5s, () => not tab.is_visible(waiting))

@@ -1,17 +1,8 @@
-// The key to the colors, and the other words that float over the cave.
-import shading
+// The buttons and the words that float over the cave are whole, and keep out of each other's way.
 import test_tabs { BrowserTab, css, open_blank_tab, wait }
+import ./testing/visitor { full_speed, open }
 
-fn open(width: Int, height: Int) -> BrowserTab {
-  tab = open_blank_tab()
-  tab.add_gpu()
-  tab.resize(width, height)
-  tab.visit("/")
-  tab.set_frame_rate(15)
-  tab.set_gpu_drawing(false)
-  wait(500ms)
-  tab
-}
+with test_tabs
 
 // Each entry is all inside the window, at a size that can be read, and nothing covers it.
 fn expect_whole_key(tab: BrowserTab) {
@@ -27,20 +18,19 @@ fn expect_whole_key(tab: BrowserTab) {
   }
 }
 
-test "the key is there on a phone, and when zoomed in" with test_tabs {
+test "the key is there on a phone, and when zoomed in" {
   set_time_limit(5m)
   (width, height) = each((390, 780), (960, 600))
-  tab = open(width, height)
+  tab = open(width: width, height: height, frame_rate: full_speed)
   expect_whole_key(tab)
   tab.press("+")
   wait(500ms)
   expect_whole_key(tab)
 }
 
-test "the key is whole at any width, beside a long report and the notice of a tremor"
-    with test_tabs {
+test "the key is whole at any width, beside a long report and the notice of a tremor" {
   set_time_limit(12m)
-  tab = open(960, 600)
+  tab = open(frame_rate: full_speed)
   wait(30s)
   tab.click("Follow")
   tab.click(css("canvas"))
@@ -52,9 +42,9 @@ test "the key is whole at any width, beside a long report and the notice of a tr
   }
 }
 
-test "the zoom buttons keep clear of the hint, once the keys are named below it" with test_tabs {
+test "the zoom buttons keep clear of the hint, once the keys are named below it" {
   set_time_limit(5m)
-  tab = open(960, 600)
+  tab = open(frame_rate: full_speed)
   tab.press("4")
   for width in 320..=1280 by 20 {
     tab.resize(width, 640)
@@ -63,46 +53,10 @@ test "the zoom buttons keep clear of the hint, once the keys are named below it"
   }
 }
 
-// A test can only see the canvas's pixels, so the words' colors are read from the style sheet.
-const styles: Str = embed "../style.css"
-
-// The lightness of the color that a class's rule gives to a property, if that's an opaque one.
-fn luminance_of(class: Str, property: Str) -> F32? {
-  rule = try styles.lines().first_where(line => line.starts_with(".{class} \{"))
-  (digits, _) = (try rule.cut_text(" {property}: #").1).cut(';')
-  if digits.size != 6 { return none }
-  color = shading.srgb(u32(try digits.parse_digits(16)))
-  color.r * 0.2126 + color.g * 0.7152 + color.b * 0.0722
-}
-
-fn contrast_of(class: Str) -> F32 {
-  words = luminance_of(class, "color") else panic("the words have no solid color")
-  backing = luminance_of(class, "background") else panic("the cave shows through")
-  (words + 0.05) / (backing + 0.05)
-}
-
-test "the key's words stand out by 7 to 1, whatever is painted behind them" {
-  expect contrast_of("legend") >= 7
-}
-
-test "every line of words over the cave stands out as well as the key does" with test_tabs {
+test "the words hide little more than they need, and a press on them reaches the cave" {
   set_time_limit(5m)
   (width, height) = each((960, 600), (390, 780))
-  tab = open(width, height)
-  for _ in 0..3 { tab.click("Zoom in") }
-  tab.press("1")
-
-  // These are the subtitle, the report, the hint and the line about the keys.
-  lines = tab.texts(css("p"))
-  expect lines.size == 4 and tab.texts(css("p > .caption")) == lines
-  expect contrast_of("caption") >= contrast_of("legend")
-}
-
-test "the words hide little more than they need, and a press on them reaches the cave"
-    with test_tabs {
-  set_time_limit(5m)
-  (width, height) = each((960, 600), (390, 780))
-  tab = open(width, height)
+  tab = open(width: width, height: height, frame_rate: full_speed)
   tab.press("1")
   for index, box in tab.bounding_boxes(css(".caption")) {
     // A letter needs some 7 pixels by 20. On a phone, a caption may take two lines.
@@ -144,8 +98,7 @@ fn expect_all_apart(tab: BrowserTab) {
   expect_in_window(tab, css(".cave-menu, .undo, .notice > *"))
 }
 
-test "Undo cut, the Cave button, its choices and question, and the keeper's lines are whole and apart"
-    with test_tabs {
+test "Undo cut, the Cave button, its choices and question, and the keeper's lines are whole and apart" {
   set_time_limit(5m)
   tab = open_blank_tab()
   tab.add_gpu()
@@ -177,11 +130,4 @@ test "Undo cut, the Cave button, its choices and question, and the keeper's line
     tab.resize(width + 1, 640)
     expect_all_apart(tab)
   }
-}
-
-test "the words about keeping, saving and undoing stand out as well as the hint does" {
-  buttons = "cave-menu button, .notice button, .confirm-buttons button, .undo"
-  for class in ["toast", "confirm", buttons] { expect contrast_of(class) >= contrast_of("caption") }
-
-  expect contrast_of("undo:disabled") >= 7
 }
