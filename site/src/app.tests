@@ -1,133 +1,23 @@
 // These open the page in a browser that has a GPU, and look at the picture. Positions are in cells.
 import math
 import shading { Vec2 }
-import test_tabs { BrowserTab, becomes_true, css, open_blank_tab, wait }
+import test_tabs { BrowserTab, becomes_true, css, wait }
 import ./hand { Tool }
 import ./life/layout { chambers, grottoes }
-import ./testing/visitor
+import ./testing/colors {
+  Color, is_chalk, is_crystal, is_dark, is_ghost, is_gold, is_green, is_pale, is_ripple, is_tracing,
+  is_wall, is_water,
+}
+import ./testing/landmarks { alcove, bedrock, grotto, hall }
+import ./testing/sight {
+  color_at, colors_along, colors_within, draw_every_frame, has_boulder, is_seen_around, number_in,
+  open_to_watch, outlined_rays, pixel_at, report_words, tinted_linings, watch,
+}
+import ./testing/visitor {
+  drag, full_speed, on_screen, point_at, shown_cave, slide_finger, tap_at, walk,
+}
 
 with test_tabs
-
-// These are the same in every cave. The alcove is a small chamber with no boulders.
-const hall = vec2(136, 102)
-const alcove = vec2(122, 31)
-const grotto = vec2(190, 23)
-const bedrock = vec2(222, 12)
-
-data Color { r: Int, g: Int, b: Int }
-
-fn is_dark(color: Color) -> Bool { color.r < 12 and color.g < 12 and color.b < 22 }
-
-fn is_water(color: Color) -> Bool {
-  color.g > 20 and color.g > color.r + 8 and color.b > color.r + 15
-}
-
-fn is_wall(color: Color) -> Bool {
-  color.r > 50 and color.r > color.g and color.r * 2 > color.b * 3
-}
-
-fn is_pale(color: Color) -> Bool { color.r > 120 and color.g > 120 and color.b > 120 }
-
-fn is_ghost(color: Color) -> Bool {
-  color.b > 110 and color.b > color.r + 20 and color.r > color.g
-}
-
-fn is_gold(color: Color) -> Bool { color.r > 170 and color.g > 130 and color.r > color.b + 70 }
-
-fn is_green(color: Color) -> Bool {
-  color.g > 130 and color.g > color.r + 20 and color.g > color.b + 30
-}
-
-fn is_ripple(color: Color) -> Bool { color.b > 90 and color.b > color.r + 20 }
-
-// The top grotto's crystals are bluer than the brightest water.
-fn is_crystal(color: Color) -> Bool {
-  color.g > 130 and color.g > color.r + 10 and color.b > color.g + 25
-}
-
-// Plain rock is never this red, and never green or blue, however dimly it's lit.
-fn is_tinted(color: Color) -> Bool {
-  (color.r > 25 and color.r > color.g * 2 and color.b > color.g) or color.g > color.r + 10
-}
-
-fn open() -> BrowserTab {
-  tab = open_blank_tab()
-  tab.add_gpu()
-  tab.resize(960, 600)
-  tab.visit("/")
-  tab.set_frame_rate(15)
-  tab.set_gpu_drawing(false)
-  tab
-}
-
-// The window shows 225 rows, and has (160, 106) in its middle.
-fn on_screen(at: Vec2) -> (F64, F64) {
-  (480 + F64(at.x - 160) * 600 / 225, 300 + F64(at.y - 106) * 600 / 225)
-}
-
-fn point_at(tab: BrowserTab, at: Vec2) {
-  (x, y) = on_screen(at)
-  tab.point_at(css("canvas"), x, y)
-}
-
-fn drag(tab: BrowserTab, from: Vec2, to: Vec2) {
-  point_at(tab, from)
-  tab.pointer_down()
-  point_at(tab, to)
-  tab.pointer_up()
-}
-
-// Lets time pass, and only draws the end of it, as drawing is slow.
-fn watch(tab: BrowserTab, time: Duration) {
-  wait(time)
-  tab.set_gpu_drawing(true)
-  wait(140ms)
-  tab.set_gpu_drawing(false)
-}
-
-// Trails need every frame to be drawn, which is quicker in a small window.
-fn draw_every_frame(tab: BrowserTab, time: Duration) {
-  tab.resize(160, 100)
-  tab.set_gpu_drawing(true)
-  wait(time)
-  tab.set_gpu_drawing(false)
-  tab.resize(960, 600)
-  wait(70ms)
-}
-
-fn color_at(tab: BrowserTab, at: Vec2) -> Color {
-  (x, y) = on_screen(at)
-  seen = tab.color_at(css("canvas"), x, y)
-  Color { r: seen.r, g: seen.g, b: seen.b }
-}
-
-fn colors_along(tab: BrowserTab, from: Vec2, to: Vec2) -> List<Color> {
-  List.filled_by(40, k => color_at(tab, from.mix(to, F32(k) / 39)))
-}
-
-// Forty samples, spread evenly over a circle.
-fn colors_within(tab: BrowserTab, radius: F32, at: Vec2) -> List<Color> {
-  List.filled_by(
-    40,
-    k => color_at(tab, at + shading.direction(F32(k) * 2.4) * ((F32(k) / 40).sqrt() * radius)),
-  )
-}
-
-// Searches a ring, from this radius outward, for something as small as a fish.
-fn is_seen_around(tab: BrowserTab, at: Vec2, radius: F32, is_wanted: fn(Color) -> Bool) -> Bool {
-  for k in 0..600 {
-    if is_wanted(color_at(tab, at + shading.direction(F32(k) * 2.4) * (radius + F32(k) / 150))) {
-      return true
-    }
-  }
-
-  false
-}
-
-// Whether there's any color of crystal in the lining of each grotto.
-fn tinted_linings(tab: BrowserTab) -> List<Bool> {
-  grottoes.map(one => is_seen_around(tab, one.center, one.radius, is_tinted))
-}
 
 // Follows the fish that's nearest to a point, and searches all around it.
 fn is_seen_by_fish(tab: BrowserTab, at: Vec2, is_wanted: fn(Color) -> Bool) -> Bool {
@@ -142,18 +32,9 @@ fn is_seen_by_fish(tab: BrowserTab, at: Vec2, is_wanted: fn(Color) -> Bool) -> B
   false
 }
 
-// The words of the line at the top of the page.
-fn report_words(tab: BrowserTab) -> List<Text> {
-  tab.texts(css(".report"))[0].split(' ').list().map(word => "{word}")
-}
-
-fn number_in(word: Str) -> Int {
-  word.replace(",", "").replace("%", "").to_int() else panic("{word} isn't a number")
-}
-
 test "the fish paint the water and its walls out of the dark" {
   set_time_limit(12m)
-  tab = open()
+  tab = open_to_watch()
   (chamber, beyond_wall) = (alcove, vec2(100, 1))
   watch(tab, 50ms)
   expect colors_within(tab, 12, alcove).any(is_pale)
@@ -182,7 +63,7 @@ test "a browser that has no GPU is told why there's nothing to see" {
 
 test "a boulder that's carried off leaves a ghost, and is painted where it lands once fish find it" {
   set_time_limit(12m)
-  tab = open()
+  tab = open_to_watch()
   watch(tab, 5s)
   expect colors_within(tab, 8, hall).count(is_wall) > 10
   expect not colors_within(tab, 10, hall).any(is_ghost)
@@ -205,7 +86,7 @@ test "a boulder that's carried off leaves a ghost, and is painted where it lands
 
 test "food splashes and glows in the dark, and so do the fish that eat it" {
   set_time_limit(12m)
-  tab = open()
+  tab = open_to_watch()
   tab.click("Food")
   drag(tab, grotto, grotto)
   drag(tab, alcove, alcove)
@@ -222,7 +103,7 @@ test "food splashes and glows in the dark, and so do the fish that eat it" {
 
 test "a tap uses the tool, but a pinch only zooms" {
   set_time_limit(12m)
-  tab = open()
+  tab = open_to_watch()
   tab.press("3")
   watch(tab, 100ms)
   (x, y) = on_screen(grotto)
@@ -240,20 +121,14 @@ test "a tap uses the tool, but a pinch only zooms" {
   expect colors_within(tab, 8, alcove).any(is_water)
   expect not colors_within(tab, 4, grotto).any(is_green)
 
-  tab.finger_down(css("canvas"), x, y)
-  tab.finger_up()
+  tap_at(tab, grotto)
   watch(tab, 400ms)
   expect colors_within(tab, 4, grotto).any(is_green)
 }
 
-// The lantern starts at (160, 106), and each press of a key moves it by 3 cells.
-fn walk(tab: BrowserTab, key: Str, presses: Int) {
-  for _ in 0..presses { tab.press(key) }
-}
-
 test "a boulder can be moved by the keyboard alone" {
   set_time_limit(12m)
-  tab = open()
+  tab = open_to_watch()
   wait(5s)
   walk(tab, "a", 8)
   walk(tab, "w", 1)
@@ -270,7 +145,7 @@ test "a boulder can be moved by the keyboard alone" {
 test "the page names the keys that move the lantern and use each tool, and they work" {
   set_time_limit(12m)
   tool = each(Tool.all)
-  tab = open()
+  tab = open_to_watch()
   wait(200ms)
   tab.press(tool.key)
   walk(tab, "d", 10)
@@ -299,7 +174,7 @@ test "the page names the keys that move the lantern and use each tool, and they 
 
 test "while a fish is followed, only its own memory is painted" {
   set_time_limit(12m)
-  tab = open()
+  tab = open_to_watch()
   wait(2s)
   tab.click("Follow")
   drag(tab, hall, hall)
@@ -320,7 +195,7 @@ test "while a fish is followed, only its own memory is painted" {
 
 test "left alone, the cave has a tremor, and it's still remembered after the GPU is lost" {
   set_time_limit(12m)
-  tab = open()
+  tab = open_to_watch()
   wait(33s)
   expect tab.is_visible("A tremor has moved a boulder.")
 
@@ -341,7 +216,7 @@ fn during_outage(tab: BrowserTab, act: fn()) {
 
 test "a ghost is still whole after the GPU is lost" {
   set_time_limit(12m)
-  tab = open()
+  tab = open_to_watch()
   watch(tab, 10s)
   center = vec2(138.5, 102)
   drag(tab, hall, bedrock)
@@ -355,7 +230,7 @@ test "a ghost is still whole after the GPU is lost" {
 
 test "a chisel that's let go while the GPU is lost cuts no further" {
   set_time_limit(12m)
-  tab = open()
+  tab = open_to_watch()
   tab.click("Carve")
   point_at(tab, bedrock)
   tab.pointer_down()
@@ -370,7 +245,7 @@ test "a chisel that's let go while the GPU is lost cuts no further" {
 
 test "while the GPU is lost, the viewer can let go of anything, but can't start work in the dark" {
   set_time_limit(12m)
-  tab = open()
+  tab = open_to_watch()
   match each("stone", "food", "fish", "nothing") {
     "stone" => {
       point_at(tab, alcove)
@@ -408,7 +283,7 @@ test "while the GPU is lost, the viewer can let go of anything, but can't start 
 
 test "a carved passage stays dark until fish swim down it, and they find crystals in the grotto" {
   set_time_limit(12m)
-  tab = open()
+  tab = open_to_watch()
   tab.click("Carve")
   drag(tab, vec2(190, 80), grotto)
   watch(tab, 100ms)
@@ -430,7 +305,7 @@ test "a carved passage stays dark until fish swim down it, and they find crystal
 
 test "crystals show only in the grotto that's been found, and not for a fish that missed it" {
   set_time_limit(12m)
-  tab = open()
+  tab = open_to_watch()
   watch(tab, 25s)
   expect tinted_linings(tab) == [false, false, false]
 
@@ -472,7 +347,7 @@ test "each grotto's lining is plain rock, however well it's lit, until its water
   (one_side, other_side) = [(1, 7), (1, 6), (5, 4)][index]
 
   // Each visit has a new cave, since none lasts long enough to be kept.
-  tab = open()
+  tab = open_to_watch()
   for _ in 0..=index { tab.reload() }
   tab.set_gpu_drawing(false)
   wait(1s)
@@ -498,7 +373,7 @@ test "each grotto's lining is plain rock, however well it's lit, until its water
 
 test "fish leave trails, which fade" {
   set_time_limit(12m)
-  tab = open()
+  tab = open_to_watch()
   draw_every_frame(tab, 1s)
 
   // Following one fish unpaints the other chambers, which leaves the trails there on their own.
@@ -513,26 +388,9 @@ test "fish leave trails, which fade" {
   expect colors_within(tab, 40, once_zoomed).count(is_water) < 3
 }
 
-// The line that the hand draws. Fish are pinker, and rock is redder.
-fn is_chalk(color: Color) -> Bool {
-  color.g > 150 and 0 <= color.r - color.g < 16 and 12 < color.g - color.b < 50
-}
-
-// How many of 24 rays from a point cross a chalk line, at the distances where a boulder's rim can
-// be.
-fn outlined_rays(tab: BrowserTab, center: Vec2) -> Int {
-  rays = List.filled_by(24, k => shading.direction(F32(k) / 24 * math.tau))
-  rays.count(ray => colors_along(tab, center + ray * 4, center + ray * 16).any(is_chalk))
-}
-
-// The lines of a new stone are yellower than any rock, and the water shows between them.
-fn is_tracing(color: Color) -> Bool {
-  color.r > 100 and color.g * 4 > color.r * 3 and color.r > color.b + 30
-}
-
 test "a boulder is outlined while it can be picked up, and a new stone is a tracing until it's felt" {
   set_time_limit(12m)
-  tab = open()
+  tab = open_to_watch()
   wait(3s)
   point_at(tab, hall)
   watch(tab, 0s)
@@ -558,7 +416,7 @@ test "a boulder is outlined while it can be picked up, and a new stone is a trac
 
 test "a carved boulder is outlined and carried in its carved shape" {
   set_time_limit(12m)
-  tab = open()
+  tab = open_to_watch()
   tab.click("Carve")
   drag(tab, hall - vec2(0, 20), hall + vec2(0, 20))
   tab.click("Stone")
@@ -577,33 +435,20 @@ test "a carved boulder is outlined and carried in its carved shape" {
   expect not colors_within(tab, 4, bedrock).any(is_wall)
 }
 
-fn slide_finger(tab: BrowserTab, from: Vec2, to: Vec2) {
-  (start, end) = (on_screen(from), on_screen(to))
-  tab.finger_down(css("canvas"), start.0, start.1)
-  tab.finger_move(css("canvas"), end.0, end.1)
-  wait(140ms)
-}
-
 fn tap_second_finger(tab: BrowserTab) {
   tab.finger_down(css("canvas"), 300, 400, finger: 2)
   tab.finger_up(finger: 2)
   tab.finger_up()
 }
 
-// Whether the Stone tool outlines a boulder all around this point.
-fn has_boulder(tab: BrowserTab, at: Vec2) -> Bool {
-  point_at(tab, at)
-  watch(tab, 0s)
-  outlined_rays(tab, at) >= 20
-}
-
 test "a second finger or a canceled touch puts a boulder back, but lifting the finger drops it" {
   set_time_limit(20m)
   (ending, to) =
     each(("finger", bedrock), ("cancel", bedrock), ("finger", alcove), ("lift", bedrock))
-  tab = open()
+  tab = open_to_watch()
   wait(200ms)
   slide_finger(tab, hall, to)
+  wait(140ms)
   match ending {
     "finger" => tap_second_finger(tab)
     "cancel" => tab.cancel_touch()
@@ -617,7 +462,7 @@ test "a second finger or a canceled touch puts a boulder back, but lifting the f
 
 test "leaving the window with E held doesn't lose a boulder that's over rock" {
   set_time_limit(12m)
-  tab = open()
+  tab = open_to_watch()
   wait(200ms)
   point_at(tab, hall)
   tab.key_down("e")
@@ -631,10 +476,11 @@ test "leaving the window with E held doesn't lose a boulder that's over rock" {
 
 test "a finger that slides before a pinch adds no stone, though it would if it were lifted" {
   set_time_limit(12m)
-  tab = open()
+  tab = open_to_watch()
   wait(200ms)
   spot = alcove + vec2(4.5, 0)
   slide_finger(tab, alcove, spot)
+  wait(140ms)
   (x, y) = on_screen(spot)
   tab.finger_down(css("canvas"), x + 30, y, finger: 2)
   tab.finger_move(css("canvas"), x + 90, y, finger: 2)
@@ -646,6 +492,7 @@ test "a finger that slides before a pinch adds no stone, though it would if it w
   expect not has_boulder(tab, spot)
 
   slide_finger(tab, alcove, spot)
+  wait(140ms)
   tab.finger_up()
   wait(2s)
   expect has_boulder(tab, spot)
@@ -653,11 +500,6 @@ test "a finger that slides before a pinch adds no stone, though it would if it w
 
 // While a fish is followed, a cell is this many pixels wide, and so positions here are in pixels.
 const close_cell: F32 = 600.0 / 225.0 * 2.6
-
-fn pixel_at(tab: BrowserTab, at: Vec2) -> Color {
-  seen = tab.color_at(css("canvas"), F64(at.x), F64(at.y))
-  Color { r: seen.r, g: seen.g, b: seen.b }
-}
 
 // The middle of the ring around the followed fish, which is near the middle of the window.
 fn find_ring(tab: BrowserTab) -> Vec2 {
@@ -707,7 +549,7 @@ fn widest_crest(tab: BrowserTab, fish: Vec2) -> Int {
 
 test "a followed fish pushes a bow wave, over a patchwork that has a seam every five cells" {
   set_time_limit(12m)
-  tab = open()
+  tab = open_to_watch()
   wait(2s)
   tab.click("Follow")
   drag(tab, alcove, alcove)
@@ -743,7 +585,7 @@ fn measure_ring(tab: BrowserTab) -> (Int, Int) {
 
 test "after Zoom in an arrow pans by a tenth of the window, and after Carve 0 shows it all" {
   set_time_limit(12m)
-  tab = open()
+  tab = open_to_watch()
   tab.press("2")
   wait(200ms)
   for _ in 0..2 { tab.click("Zoom in") }
@@ -782,7 +624,7 @@ fn try_zoom_keys(tab: BrowserTab) -> (Int, Int) {
 
 test "each of the camera's keys acts once, whichever button has the focus" {
   set_time_limit(20m)
-  tab = open()
+  tab = open_to_watch()
   wait(200ms)
   unfocused = try_zoom_keys(tab)
   expect unfocused.0 > 2 and unfocused.1 > 2
@@ -817,7 +659,7 @@ test "each of the camera's keys acts once, whichever button has the focus" {
 
 test "Tab, Enter and Space work the buttons" {
   set_time_limit(5m)
-  tab = open()
+  tab = open_to_watch()
   wait(200ms)
   tab.click("Stone")
   for (key, button) in [("enter", "Carve"), ("space", "Food")] {
@@ -834,7 +676,7 @@ test "Tab, Enter and Space work the buttons" {
 
 test "a ghost, a passage and its crystals are as they were left after a reload" {
   set_time_limit(12m)
-  tab = open()
+  tab = open_to_watch()
   wait(10s)
   drag(tab, hall, bedrock)
   tab.click("Carve")
@@ -843,19 +685,19 @@ test "a ghost, a passage and its crystals are as they were left after a reload" 
   for y in [F32(64), 42, 24] { drag(tab, vec2(190, y), vec2(190, y)) }
   wait(22s)
   tab.reload()
-  tab.set_frame_rate(15)
+  tab.set_frame_rate(full_speed)
   watch(tab, 200ms)
   expect tab.is_visible("The fish remember this cave.")
   expect tab.attribute("Stone", "aria-pressed") == "true"
   expect colors_within(tab, 8, hall).count(is_ghost) > 5
   expect colors_within(tab, 4, vec2(190, 42)).count(is_water) > 10
   expect tinted_linings(tab) == [true, false, false]
-  expect visitor.shown_cave(tab).world.boulders.size == 11
+  expect shown_cave(tab).world.boulders.size == 11
 }
 
 test "a new cave shows none of the old one's trails" {
   set_time_limit(12m)
-  tab = open()
+  tab = open_to_watch()
   wait(3s)
   draw_every_frame(tab, 500ms)
   tab.click("Cave")
@@ -873,7 +715,7 @@ test "a new cave shows none of the old one's trails" {
 
 test "the lantern shows no water where a cut has been undone, but only once the GPU is back" {
   set_time_limit(12m)
-  tab = open()
+  tab = open_to_watch()
   tab.click("Carve")
   drag(tab, bedrock, bedrock)
   during_outage(tab, () => tab.press("z"))

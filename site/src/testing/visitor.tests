@@ -14,6 +14,8 @@ pub const full_speed = 15
 
 const time_to_settle = 400ms
 
+// The page gets the same cave each time, and some tests of the picture only suit that one. One
+// more step before the visit would give another.
 pub fn open(
   width: Int = 960,
   height: Int = 600,
@@ -23,9 +25,9 @@ pub fn open(
   tab = open_blank_tab()
   tab.add_gpu()
   tab.resize(width, height)
-  tab.set_gpu_drawing(false)
   tab.visit("/")
   tab.set_frame_rate(frame_rate)
+  tab.set_gpu_drawing(false)
   wait(settling)
   tab
 }
