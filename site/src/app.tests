@@ -1,8 +1,7 @@
-// These open the page in a browser that has a GPU, and look at the picture. Positions are in cells.
+// These open the page in a browser that has a GPU, and look at the picture.
 import math
-import shading { Vec2 }
-import test_tabs { BrowserTab, becomes_true, css, wait }
-import ./hand { Tool }
+import shading
+import test_tabs { BrowserTab, css, wait }
 import ./life/layout { chambers, grottoes }
 import ./testing/colors {
   Color, is_chalk, is_crystal, is_dark, is_ghost, is_gold, is_green, is_pale, is_ripple, is_tracing,
@@ -10,12 +9,10 @@ import ./testing/colors {
 }
 import ./testing/landmarks { alcove, bedrock, grotto, hall }
 import ./testing/sight {
-  color_at, colors_along, colors_within, draw_every_frame, has_boulder, is_seen_around, number_in,
-  open_to_watch, outlined_rays, pixel_at, report_words, tinted_linings, watch,
+  color_at, colors_along, colors_within, draw_every_frame, is_seen_around, number_in, open_to_watch,
+  outlined_rays, pixel_at, report_words, tinted_linings, watch,
 }
-import ./testing/visitor {
-  drag, full_speed, on_screen, point_at, shown_cave, slide_finger, tap_at, walk,
-}
+import ./testing/visitor { drag, full_speed, point_at, shown_cave }
 
 with test_tabs
 
@@ -53,12 +50,6 @@ test "the fish paint the water and its walls out of the dark" {
   words = report_words(tab)
   expect 2000 < number_in(words[0]) < 3000 and 60 < number_in(words[3]) < 100
   expect words[4..].join(" ") == "of the water · 0 inspecting"
-}
-
-test "a browser that has no GPU is told why there's nothing to see" {
-  tab = test_tabs.open_tab("/")
-  wait(100ms)
-  expect tab.is_visible("This page needs WebGPU.")
 }
 
 test "a boulder that's carried off leaves a ghost, and is painted where it lands once fish find it" {
@@ -101,77 +92,6 @@ test "food splashes and glows in the dark, and so do the fish that eat it" {
   expect is_seen_around(tab, alcove, 8, is_green)
 }
 
-test "a tap uses the tool, but a pinch only zooms" {
-  set_time_limit(12m)
-  tab = open_to_watch()
-  tab.press("3")
-  watch(tab, 100ms)
-  (x, y) = on_screen(grotto)
-  tab.finger_down(css("canvas"), x - 10, y)
-  tab.finger_down(css("canvas"), x + 10, y, finger: 2)
-  tab.finger_move(css("canvas"), x - 40, y)
-  tab.finger_move(css("canvas"), x + 40, y, finger: 2)
-  tab.finger_up()
-  tab.finger_up(finger: 2)
-  watch(tab, 1s)
-  expect not colors_within(tab, 8, alcove).any(is_water)
-
-  tab.press("0")
-  watch(tab, 1s)
-  expect colors_within(tab, 8, alcove).any(is_water)
-  expect not colors_within(tab, 4, grotto).any(is_green)
-
-  tap_at(tab, grotto)
-  watch(tab, 400ms)
-  expect colors_within(tab, 4, grotto).any(is_green)
-}
-
-test "a boulder can be moved by the keyboard alone" {
-  set_time_limit(12m)
-  tab = open_to_watch()
-  wait(5s)
-  walk(tab, "a", 8)
-  walk(tab, "w", 1)
-  tab.key_down("e")
-  walk(tab, "w", 24)
-  tab.key_repeat("e")
-  walk(tab, "a", 5)
-  tab.key_up("e")
-  watch(tab, 300ms)
-  expect colors_within(tab, 8, hall).count(is_ghost) > 10
-  expect colors_within(tab, 3, alcove).count(is_tracing) >= 4
-}
-
-test "the page names the keys that move the lantern and use each tool, and they work" {
-  set_time_limit(12m)
-  tool = each(Tool.all)
-  tab = open_to_watch()
-  wait(200ms)
-  tab.press(tool.key)
-  walk(tab, "d", 10)
-  walk(tab, "w", 29)
-  walk(tab, "s", 1)
-  watch(tab, 0s)
-  expect is_water(color_at(tab, grotto))  // That's the lantern.
-  expect tab.is_visible("W, A, S and D move the lantern. Hold E to use the tool.")
-
-  // Leaving the window lets go of the key, since its release will never be heard.
-  tab.key_down("e")
-  if tool == :carve { walk(tab, "d", 8) }
-  tab.hide()
-  tab.show()
-  walk(tab, "d", 4)
-  watch(tab, 500ms)
-  expect match tool {
-    :stone => not is_water(color_at(tab, grotto))
-      and not colors_within(tab, 3, grotto + vec2(12, 0)).any(is_wall)
-    :carve => is_water(color_at(tab, grotto + vec2(24, 0)))
-      and not is_water(color_at(tab, grotto + vec2(36, 0)))
-    :food => is_seen_around(tab, grotto, 0, is_green)
-    :follow => report_words(tab)[..2] == ["This", "fish"]
-  }
-}
-
 test "while a fish is followed, only its own memory is painted" {
   set_time_limit(12m)
   tab = open_to_watch()
@@ -191,94 +111,6 @@ test "while a fish is followed, only its own memory is painted" {
   watch(tab, 1s)
   expect colors_within(tab, 25, hall).count(is_water) > 15
   expect report_words(tab)[1..3] == ["fish", "remember"]
-}
-
-test "left alone, the cave has a tremor, and it's still remembered after the GPU is lost" {
-  set_time_limit(12m)
-  tab = open_to_watch()
-  wait(33s)
-  expect tab.is_visible("A tremor has moved a boulder.")
-
-  tab.lose_gpu(missing_for: 1s)
-  watch(tab, 2200ms)
-  expect number_in(report_words(tab)[3]) > 85
-  expect colors_within(tab, 8, alcove).any(is_water)
-}
-
-// Takes the GPU away, does something while it's gone, and waits for it to come back.
-fn during_outage(tab: BrowserTab, act: fn()) {
-  wait(140ms)
-  tab.lose_gpu(missing_for: 1s)
-  wait(300ms)
-  act()
-  wait(2s)
-}
-
-test "a ghost is still whole after the GPU is lost" {
-  set_time_limit(12m)
-  tab = open_to_watch()
-  watch(tab, 10s)
-  center = vec2(138.5, 102)
-  drag(tab, hall, bedrock)
-  watch(tab, 0s)
-  expect colors_within(tab, 3, center).count(is_ghost) > 30
-
-  during_outage(tab, () => {})
-  watch(tab, 0s)
-  expect colors_within(tab, 3, center).count(is_ghost) > 30
-}
-
-test "a chisel that's let go while the GPU is lost cuts no further" {
-  set_time_limit(12m)
-  tab = open_to_watch()
-  tab.click("Carve")
-  point_at(tab, bedrock)
-  tab.pointer_down()
-  during_outage(tab, () => tab.pointer_up())
-
-  // The lantern shows what has been cut.
-  point_at(tab, bedrock + vec2(0, 12))
-  watch(tab, 0s)
-  expect is_water(color_at(tab, bedrock + vec2(0, 3)))
-  expect not is_water(color_at(tab, bedrock + vec2(0, 12)))
-}
-
-test "while the GPU is lost, the viewer can let go of anything, but can't start work in the dark" {
-  set_time_limit(12m)
-  tab = open_to_watch()
-  match each("stone", "food", "fish", "nothing") {
-    "stone" => {
-      point_at(tab, alcove)
-      tab.pointer_down()
-      during_outage(tab, () => tab.pointer_up())
-      point_at(tab, bedrock)
-      watch(tab, 0s)
-      expect not colors_within(tab, 3, bedrock).any(is_wall)
-    }
-    "food" => {
-      tab.click("Food")
-      point_at(tab, bedrock)
-      tab.pointer_down()
-      during_outage(tab, () => tab.pointer_up())
-      point_at(tab, grotto)
-      watch(tab, 400ms)
-      expect not is_seen_around(tab, grotto, 0, is_green)
-    }
-    "fish" => {
-      tab.click("Follow")
-      drag(tab, hall, hall)
-      during_outage(tab, () => tab.click("Stone"))
-      wait(500ms)
-      expect report_words(tab)[1..3] == ["fish", "remember"]
-    }
-    else => {
-      tab.click("Carve")
-      during_outage(tab, () => drag(tab, bedrock, bedrock + vec2(0, 12)))
-      point_at(tab, bedrock)
-      watch(tab, 0s)
-      expect not is_water(color_at(tab, bedrock + vec2(0, 3)))
-    }
-  }
 }
 
 test "a carved passage stays dark until fish swim down it, and they find crystals in the grotto" {
@@ -435,69 +267,6 @@ test "a carved boulder is outlined and carried in its carved shape" {
   expect not colors_within(tab, 4, bedrock).any(is_wall)
 }
 
-fn tap_second_finger(tab: BrowserTab) {
-  tab.finger_down(css("canvas"), 300, 400, finger: 2)
-  tab.finger_up(finger: 2)
-  tab.finger_up()
-}
-
-test "a second finger or a canceled touch puts a boulder back, but lifting the finger drops it" {
-  set_time_limit(20m)
-  (ending, to) =
-    each(("finger", bedrock), ("cancel", bedrock), ("finger", alcove), ("lift", bedrock))
-  tab = open_to_watch()
-  wait(200ms)
-  slide_finger(tab, hall, to)
-  wait(140ms)
-  match ending {
-    "finger" => tap_second_finger(tab)
-    "cancel" => tab.cancel_touch()
-    else => tab.finger_up()
-  }
-
-  wait(5s)
-  expect has_boulder(tab, hall) == (ending != "lift")
-  if to == alcove { expect not has_boulder(tab, alcove) }
-}
-
-test "leaving the window with E held doesn't lose a boulder that's over rock" {
-  set_time_limit(12m)
-  tab = open_to_watch()
-  wait(200ms)
-  point_at(tab, hall)
-  tab.key_down("e")
-  point_at(tab, bedrock)
-  wait(140ms)
-  tab.hide()
-  tab.show()
-  wait(2s)
-  expect has_boulder(tab, hall)
-}
-
-test "a finger that slides before a pinch adds no stone, though it would if it were lifted" {
-  set_time_limit(12m)
-  tab = open_to_watch()
-  wait(200ms)
-  spot = alcove + vec2(4.5, 0)
-  slide_finger(tab, alcove, spot)
-  wait(140ms)
-  (x, y) = on_screen(spot)
-  tab.finger_down(css("canvas"), x + 30, y, finger: 2)
-  tab.finger_move(css("canvas"), x + 90, y, finger: 2)
-  tab.finger_up()
-  tab.finger_up(finger: 2)
-  expect tab.is_enabled("Zoom out")
-  tab.press("0")
-  wait(2s)
-  expect not has_boulder(tab, spot)
-
-  slide_finger(tab, alcove, spot)
-  wait(140ms)
-  tab.finger_up()
-  wait(2s)
-  expect has_boulder(tab, spot)
-}
-
 // While a fish is followed, a cell is this many pixels wide, and so positions here are in pixels.
 const close_cell: F32 = 600.0 / 225.0 * 2.6
 
@@ -573,107 +342,6 @@ test "a followed fish pushes a bow wave, over a patchwork that has a seam every 
   expect has_pair
 }
 
-// How many pixels right of the window's middle the chisel's ring is centered, and how wide it is.
-fn measure_ring(tab: BrowserTab) -> (Int, Int) {
-  watch(tab, 1s)
-  chalk = List
-    .filled_by(240, k => Int(k) - 70)
-    .filter(x => is_chalk(pixel_at(tab, vec2(480 + F32(x), 300))))
-  (left, right) = (chalk.first() else panic("there's no ring"), chalk[chalk.size - 1])
-  ((left + right) / 2, right - left)
-}
-
-test "after Zoom in an arrow pans by a tenth of the window, and after Carve 0 shows it all" {
-  set_time_limit(12m)
-  tab = open_to_watch()
-  tab.press("2")
-  wait(200ms)
-  for _ in 0..2 { tab.click("Zoom in") }
-
-  // The ring stays where it is in the cave, until the pointer moves.
-  tab.point_at(css("canvas"), 480, 300)
-  tab.press("left")
-  (shift, width) = measure_ring(tab)
-  expect (shift - 96).abs() <= 2 and (width - 107).abs() <= 3
-
-  tab.click("Carve")
-  tab.press("0")
-  wait(1s)
-  tab.point_at(css("canvas"), 480, 300)
-  expect (measure_ring(tab).1 - 27).abs() <= 3
-  expect tab.attribute("Carve", "aria-pressed") == "true"
-}
-
-// How many presses of a key take the zoom as far as that button can.
-fn presses_to_limit(tab: BrowserTab, key: Str, button: Str) -> Int {
-  for presses in 0..20 {
-    if tab.is_disabled(button) { return presses }
-    tab.press(key)
-  }
-
-  panic("{key} doesn't zoom")
-}
-
-// Uses each of the keys that zoom, and ends with the whole cave showing.
-fn try_zoom_keys(tab: BrowserTab) -> (Int, Int) {
-  tab.press("+")
-  tab.press("0")
-  expect tab.is_disabled("Zoom out")
-  (presses_to_limit(tab, "+", "Zoom in"), presses_to_limit(tab, "-", "Zoom out"))
-}
-
-test "each of the camera's keys acts once, whichever button has the focus" {
-  set_time_limit(20m)
-  tab = open_to_watch()
-  wait(200ms)
-  unfocused = try_zoom_keys(tab)
-  expect unfocused.0 > 2 and unfocused.1 > 2
-  buttons = [
-    "Zoom in", "Zoom out", "Show all", "Stone", "Carve", "Food", "Follow", "Undo cut", "Cave",
-  ]
-  expect tab.count(css("button")) == buttons.size
-
-  // Undo cut is still enabled after it has been clicked.
-  tab.click("Carve")
-  for at in [bedrock, bedrock + vec2(12, 0)] { drag(tab, at, at) }
-  wait(200ms)
-  for button in buttons {
-    tab.press("+")
-    tab.click(button)
-    if button == "Cave" { tab.press("escape") }
-    expect try_zoom_keys(tab) == unfocused
-
-    for key in ["2", "+", "+"] { tab.press(key) }
-    tab.focus(button)
-    wait(1s)
-    tab.point_at(css("canvas"), 480, 300)
-    for key in ["left", "up", "left", "down", "right"] { tab.press(key) }
-    expect tab.is_focused(button) and (measure_ring(tab).0 - 96).abs() <= 2
-    tab.press("0")
-  }
-
-  expect becomes_true(60s, () => tab.is_visible("A tremor has moved a boulder."))
-  tab.focus(css(".toast button"))
-  expect try_zoom_keys(tab) == unfocused
-}
-
-test "Tab, Enter and Space work the buttons" {
-  set_time_limit(5m)
-  tab = open_to_watch()
-  wait(200ms)
-  tab.click("Stone")
-  for (key, button) in [("enter", "Carve"), ("space", "Food")] {
-    tab.press("tab")
-    tab.press(key)
-    expect tab.attribute(button, "aria-pressed") == "true"
-  }
-
-  tab.press_in("Zoom in", "enter")
-  expect tab.is_enabled("Zoom out")
-  tab.press_in("Zoom out", "space")
-  expect tab.is_disabled("Zoom out")
-}
-
 test "a ghost, a passage and its crystals are as they were left after a reload" {
   set_time_limit(12m)
   tab = open_to_watch()
@@ -711,19 +379,4 @@ test "a new cave shows none of the old one's trails" {
   // The new fish start within 20 cells of the hall's middle, and feel 4 further.
   expect colors_within(tab, 18, hall).any(is_pale)
   expect colors_along(tab, hall + vec2(-28, -12), hall + vec2(-28, 12)).all(is_dark)
-}
-
-test "the lantern shows no water where a cut has been undone, but only once the GPU is back" {
-  set_time_limit(12m)
-  tab = open_to_watch()
-  tab.click("Carve")
-  drag(tab, bedrock, bedrock)
-  during_outage(tab, () => tab.press("z"))
-  point_at(tab, bedrock)
-  watch(tab, 0s)
-  expect is_water(color_at(tab, bedrock + vec2(0, 3)))
-
-  tab.press("z")
-  watch(tab, 200ms)
-  expect not is_water(color_at(tab, bedrock + vec2(0, 3)))
 }

@@ -52,7 +52,12 @@ pub fn colors_within(tab: BrowserTab, radius: F32, at: Vec2) -> List<Color> {
 }
 
 // Searches a ring, from this radius outward, for something as small as a fish.
-pub fn is_seen_around(tab: BrowserTab, at: Vec2, radius: F32, is_wanted: fn(Color) -> Bool) -> Bool {
+pub fn is_seen_around(
+  tab: BrowserTab,
+  at: Vec2,
+  radius: F32,
+  is_wanted: fn(Color) -> Bool,
+) -> Bool {
   for k in 0..600 {
     if is_wanted(color_at(tab, at + shading.direction(F32(k) * 2.4) * (radius + F32(k) / 150))) {
       return true
