@@ -50,6 +50,17 @@ test "carving and food stay when they're interrupted, and go no further" {
   expect fed.food.crumbs.size == 9
 }
 
+test "a press of Food drops 9 crumbs, and a move of over 6 cells drops 2 more" {
+  var world = World(1)
+  at = vec2(187, 23)
+  apply(edit world, [:press(:food, at), :release])
+  expect world.food.crumbs.size == 9
+  apply(edit world, drag(:food, at, vec2(192, 23)))
+  expect world.food.crumbs.size == 18
+  apply(edit world, drag(:food, at, vec2(194, 23)))
+  expect world.food.crumbs.size == 29
+}
+
 // A boulder is known by its lumps.
 fn whereabouts(world: World, lumps: F32) -> Vec2? {
   world.boulders.first_where(stone => stone.shape.outline.lumps == lumps)?.shape.outline.center

@@ -1,5 +1,5 @@
 import shading { vec2 }
-import test_tabs { becomes_true, open_blank_tab, open_tab, wait }
+import test_tabs { becomes_true, css, open_blank_tab, open_tab, wait }
 import ./testing/landmarks { alcove, bedrock, far_bedrock, hall }
 import ./testing/visitor {
   answer, carve, choose, full_speed, is_carved, kept_cave, kept_file, open, point_at, reload,
@@ -124,6 +124,20 @@ test "a cave that the browser never hands over is only written over by Replace"
   choose(tab, "New cave")
   answer(tab, "Replace")
   expect kept_file(tab) is not none and not tab.is_visible(not_kept)
+}
+
+test "a cave that the browser refuses at once to hand over is only written over by Replace"
+    with KeptCave = Withholding { is_silent: false } {
+  set_time_limit(5m)
+  tab = open(settling: 1s)
+  expect tab.is_visible(not_kept) and tab.count(css(".toast")) == 0
+  carve(tab, bedrock)
+  wait(11s)
+  expect kept_file(tab) is none
+
+  choose(tab, "New cave")
+  answer(tab, "Replace")
+  expect not is_carved(kept_cave(tab), bedrock) and not tab.is_visible(not_kept)
 }
 
 test "only the tab that was opened last keeps its cave, until another takes over" {

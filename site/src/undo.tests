@@ -3,10 +3,10 @@ import gzip
 import shading { Vec2, vec2 }
 import test_tabs { BrowserTab, becomes_true, css, wait }
 import ./cave_file
-import ./testing/landmarks { bedrock }
+import ./testing/landmarks { alcove, bedrock, hall }
 import ./testing/visitor {
-  answer, carve, choose, drag, full_speed, is_carved, kept_cave, open, open_cave_one, open_file,
-  reload, shown_cave, tab_to, water_made,
+  answer, carve, choose, click_at, drag, full_speed, is_carved, kept_cave, open, open_cave_one,
+  open_file, reload, shown_cave, tab_to, water_made,
 }
 
 with test_tabs
@@ -92,6 +92,23 @@ test "Z does nothing while E is held or the page asks, and an undo is kept but t
   expect tab.is_disabled("Undo cut") and open_holes(tab) == Int(ending == "reload")
 }
 
+test "a click ends a press of E, so Z then works though E is still down" {
+  set_time_limit(5m)
+  tab = open_cave_one()
+  tab.click("Carve")
+  drag(tab, vec2(10, 76), vec2(10, 100))
+  tab.click("Food")
+  tab.key_down("e")
+  tab.press("z")
+  wait(1s)
+  expect tab.is_enabled("Undo cut") and water_made(tab) == 320
+
+  click_at(tab, alcove)
+  tab.press("z")
+  wait(1s)
+  expect tab.is_disabled("Undo cut") and water_made(tab) == 0
+}
+
 const waiting = "The wall is waiting for trapped fish. Give them a way out."
 
 test "a line says that the wall is waiting for trapped fish, for as long as it is" {
@@ -122,6 +139,26 @@ test "a line says that the wall is waiting for trapped fish, for as long as it i
   }
 
   expect becomes_true(5s, () => not tab.is_visible(waiting))
+}
+
+test "a wall seals fish into an older cut that has room, where a dropped boulder is then lost" {
+  set_time_limit(10m)
+  tab = open_cave_one()
+  tab.set_frame_rate(full_speed)
+  tab.press("2")
+  drag(tab, vec2(218, 12), bedrock)
+  drag(tab, bedrock, vec2(262, 36))
+  tab.press("3")
+  for at in [vec2(250, 27), vec2(236, 20), vec2(220, 12)] { click_at(tab, at) }
+  wait(15s)
+  tab.press("z")
+  wait(5s)
+  expect not tab.is_visible(waiting) and water_made(tab) == 120
+
+  tab.press("1")
+  drag(tab, hall, vec2(220, 12))
+  wait(7s)
+  expect shown_cave(tab).world.boulders.size == 11
 }
 
 // The program wrote this before it had Undo. It's cave 1 after five seconds, with a cut from

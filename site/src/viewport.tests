@@ -4,7 +4,7 @@ import test_tabs { BrowserTab, becomes_true, css, wait }
 import ./testing/colors { is_chalk }
 import ./testing/landmarks { bedrock }
 import ./testing/sight { open_to_watch, pixel_at, watch }
-import ./testing/visitor { drag }
+import ./testing/visitor { answer, choose, drag, open }
 
 with test_tabs
 
@@ -90,4 +90,15 @@ test "each of the camera's keys acts once, whichever button has the focus" {
   expect becomes_true(60s, () => tab.is_visible("A tremor has moved a boulder."))
   tab.focus(css(".toast button"))
   expect try_zoom_keys(tab) == unfocused
+}
+
+test "a tall window starts zoomed in, and does so again after Replace" {
+  set_time_limit(5m)
+  tab = open(width: 390, height: 780)
+  expect tab.is_enabled("Zoom out")
+  tab.press("0")
+  expect tab.is_disabled("Zoom out")
+  choose(tab, "New cave")
+  answer(tab, "Replace")
+  expect tab.is_enabled("Zoom out")
 }

@@ -2,12 +2,13 @@
 import shading { vec2 }
 import test_tabs { wait }
 import ../hand { Tool }
+import ../life/space
 import ../testing/colors { is_ghost, is_green, is_tracing, is_wall, is_water }
 import ../testing/landmarks { alcove, bedrock, grotto, hall }
 import ../testing/sight {
   color_at, colors_within, has_boulder, is_seen_around, open_to_watch, report_words, watch,
 }
-import ../testing/visitor { point_at, walk }
+import ../testing/visitor { open_cave_one, point_at, shown_cave, walk, water_made }
 
 with test_tabs
 
@@ -55,6 +56,21 @@ test "the page names the keys that move the lantern and use each tool, and they 
     :food => is_seen_around(tab, grotto, 0, is_green)
     :follow => report_words(tab)[..2] == ["This", "fish"]
   }
+}
+
+test "the keys stop the lantern at the window's edge" {
+  set_time_limit(5m)
+  tab = open_cave_one()
+  tab.press("2")
+  walk(tab, "w", 60)
+  tab.press("e")
+  expect water_made(tab) == 0 and tab.is_disabled("Undo cut")
+
+  walk(tab, "s", 6)
+  tab.press("e")
+  expect water_made(tab) == 78
+  cave = shown_cave(tab).world.habitat.cave
+  expect space.cells_within(5, vec2(160, 11.5)).count(cell => not cave.is_rock(cell)) == 78
 }
 
 test "leaving the window with E held doesn't lose a boulder that's over rock" {
