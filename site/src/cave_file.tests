@@ -59,6 +59,29 @@ test "a cave that's saved while a wall sweeps fish out goes on just as it would 
   expect are_alike(twin, game) and twin.world.mend.cells.is_empty() and not twin.hand.has_cuts()
 }
 
+// Older programs wrote and read this same part, so the file is changed here by its name.
+fn with_pause(file: [u8], is_paused: Bool) -> List<u8> {
+  forge(with_part(with_few_fish(parts_of(file)), "world.mend.is_paused", :int(Int(is_paused))))
+}
+
+test "a file says only whether a wall is paused, and one that waited for a boulder goes on" {
+  set_time_limit(2m)
+  is_lifted = each(false, true)
+  var game = Game(1)
+  game.apply(drag(:carve, bedrock, bedrock) + [:undo])
+  if is_lifted { game.apply([:press(:stone, hall)]) }
+  file = file_of(game)
+  expect with_pause(file, is_lifted) == forge(with_few_fish(parts_of(file)))
+
+  // With no boulder in the hand, a pause means that fish are trapped.
+  for is_paused in [false, true] {
+    opened = read(with_pause(file, is_paused)) else panic("it's refused")
+    is_stuck = is_paused and not is_lifted
+    expect opened.is_wall_waiting_for_fish() == is_stuck
+    expect opened.world.mend.is_closing() == not is_stuck
+  }
+}
+
 test "whatever the hand holds, a cave comes back as if the drag had been interrupted" {
   (tool, from) =
     each((Tool.stone, hall), (Tool.stone, alcove), (Tool.carve, hall), (Tool.follow, hall))

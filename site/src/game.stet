@@ -89,13 +89,7 @@ pub fn Game.wait(edit self, touches: [Touch]) {
 
 pub fn Game.followed_position(self) -> Vec2? { @world.fish_position(try @hand.followed) }
 
-pub fn Game.is_wall_waiting_for_fish(self) -> Bool {
-  mend = @world.mend
-  if mend.cells.is_empty() { return false }
-
-  // Only trapped fish or a boulder in the hand stop a wall. That saves a search of all their water.
-  (not mend.is_closing() and @hand.lifted is none) or mend.has_trapped_fish(@world.habitat)
-}
+pub fn Game.is_wall_waiting_for_fish(self) -> Bool { @world.mend.has_trapped_fish(@world.habitat) }
 
 pub fn Game.status(self) -> Text {
   if @hand.followed is some(index) { report.on_fish(@world, index) } else { report.on_cave(@world) }

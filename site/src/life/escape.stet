@@ -12,14 +12,14 @@ const least_room = 100
 // way out are `dead_ends`, and those that are in neither are safe already.
 pub type Escape { depths: Map<Cell, Int>, dead_ends: Set<Cell> }
 
-// `covered` is the water that the stone has still to fill.
+// `covered` is the water that's still to be turned to rock.
 pub fn Escape.new(covered: [Cell], cave: Cave) -> Escape {
-  stone = Set.of(covered)
-  var doomed = copy stone, safe = Set<Cell>(), frontier = Deque<(Cell, Int)>()
+  new_rock = Set.of(covered)
+  var doomed = copy new_rock, safe = Set<Cell>(), frontier = Deque<(Cell, Int)>()
   for cell in covered {
     for next in space.water_beside(cell, cave) {
       if not doomed.has(next) and not safe.has(next) {
-        room = room_at(next, stone, cave)
+        room = room_at(next, new_rock, cave)
         edit kind = if room.size < least_room { doomed } else { safe }
         for one in room { kind.add(one) }
       }
@@ -39,12 +39,12 @@ pub fn Escape.new(covered: [Cell], cave: Cave) -> Escape {
   Escape { depths, dead_ends: doomed }
 }
 
-// The water that's joined to a cell once the stone is there, or enough of it not to be a crevice.
-fn room_at(start: Cell, stone: Set<Cell>, cave: Cave) -> Set<Cell> {
+// The water that's joined to a cell once the new rock is there, or enough not to be a crevice.
+fn room_at(start: Cell, new_rock: Set<Cell>, cave: Cave) -> Set<Cell> {
   var room = Set<Cell>(), frontier = Deque<Cell>()
   frontier.push_back(start)
   while room.size < least_room and frontier.pop_front() is some(cell) {
-    if stone.has(cell) or room.has(cell) { continue }
+    if new_rock.has(cell) or room.has(cell) { continue }
     room.add(cell)
     for next in space.water_beside(cell, cave) { frontier.push_back(next) }
   }
@@ -77,23 +77,19 @@ pub fn Escape.way_out(self, cell: Cell, outward: Vec2, cave: Cave) -> Vec2? {
 // They're deeper than any fish, whose way out only leads through shallower ones.
 pub fn Escape.left_behind(self, cells: [Cell], occupied: [Cell]) -> List<Cell> {
   deepest = occupied.map(cell => @depth(cell)).max() else 0
-  is_any_shut_in = occupied.any(cell => @dead_ends.has(cell))
-  cells.filter(cell => if @dead_ends.has(cell) {
-    not is_any_shut_in
-  } else {
-    @depth(cell) > deepest
-  })
+  is_any_trapped = occupied.any(cell => @traps(cell))
+  cells.filter(cell => if @traps(cell) { not is_any_trapped } else { @depth(cell) > deepest })
 }
 
 // The water that has to stay open, given the cells that have a fish. That's each fish's shortest
 // ways out, or all of its water if it has none.
 pub fn Escape.needed_by(self, occupied: [Cell], cave: Cave) -> Set<Cell> {
   var needed = Set<Cell>()
-  var waiting = occupied.filter(cell => @leads_out(cell) or @dead_ends.has(cell))
+  var waiting = occupied.filter(cell => @leads_out(cell) or @traps(cell))
   while waiting.pop() is some(cell) {
     if not needed.add(cell) { continue }
     for next in space.water_beside(cell, cave) {
-      if @dead_ends.has(next) or 0 < @depth(next) < @depth(cell) { waiting.push(next) }
+      if @traps(next) or 0 < @depth(next) < @depth(cell) { waiting.push(next) }
     }
   }
 

@@ -7,31 +7,51 @@ import ../rules/habitat { Habitat, have_swum_up_to }
 import ./escape { Escape }
 import ./school { School, keeps_interests }
 
+// A wall is `stuck` once it has closed all that it can, so any of it that's left has fish trapped
+// in it.
+type Stage = closing | stuck | waiting_for_boulder
+
+// A file only says whether the wall is paused. That's enough, since a boulder that was in the hand
+// is put back as the file opens, which sets the wall closing again.
+Stage is StandIn {
+  fn stand_in(self) -> Bool { self != :closing }
+
+  fn from_stand_in(take is_paused: Bool) -> Stage? {
+    if is_paused { :stuck } else { :closing }
+  }
+}
+
 // `cells` has the water that's still to be turned to wall. Cuts that are undone in quick succession
 // close as one, so a fish can leave one of them through another.
-pub type Mend { pub readonly cells: Set<Cell> = Set(), is_paused: Bool = false }
+pub type Mend { pub readonly cells: Set<Cell> = Set(), stage: Stage = :closing }
 
-pub Mend is Bytes
+pub Mend is Bytes { stage as "is_paused" }
 
 pub fn Mend.new() -> Mend { Mend {} }
 
 pub fn Mend.is_sound(self, cave: Cave) -> Bool { not @cells.any(cell => cave.is_rock(cell)) }
 
-pub fn Mend.is_closing(self) -> Bool { not @cells.is_empty() and not @is_paused }
+pub fn Mend.is_closing(self) -> Bool { not @cells.is_empty() and @stage == :closing }
 
 pub fn Mend.has_trapped_fish(self, habitat: Habitat) -> Bool {
+  if @cells.is_empty() { return false }
+
+  // This saves a search of all their water.
+  if @stage == :stuck { return true }
   escape = Escape(@cells.keys(), habitat.cave)
   habitat.fish.any(one => escape.traps(one.at.cell()))
 }
 
-pub fn Mend.pause(edit self) { @is_paused = true }
+// A closing wall could shut fish into a lifted boulder's place, and then it couldn't be put back.
+pub fn Mend.wait_for_boulder(edit self) { @stage = :waiting_for_boulder }
 
-pub fn Mend.resume(edit self) { @is_paused = false }
+// A cut, an undo or a dropped stone may have ended whatever stopped the wall.
+pub fn Mend.try_again(edit self) { @stage = :closing }
 
 pub fn Mend.add(edit self, cut: [Cell], cave: Cave) {
   @cells.extend(cut)
   @give_way_to_stones(cave)
-  @resume()
+  @try_again()
 }
 
 // A cell that a stone has filled is the stone's, and is water once that's lifted.
@@ -78,6 +98,6 @@ pub fn Mend.close(edit self, edit habitat: Habitat, edit school: School) {
 
   @cells.retain(cell => needed.has(cell))
 
-  // Any fish that are left are shut in, until something else changes the cave.
-  if not occupied.any(cell => escape.leads_out(cell)) { @pause() }
+  // Any fish that are left are trapped, until something else changes the cave.
+  if not occupied.any(cell => escape.leads_out(cell)) { @stage = :stuck }
 }

@@ -175,8 +175,8 @@ fn School.think(edit self, edit habitat: Habitat, index: Size) {
   @wake.stir(at, mind.velocity().normalize_or_zero())
 }
 
-// Sweeps a fish away from a falling stone. It darts from side to side, which frees it from a
-// corner.
+// Sweeps a fish away from a sinking stone or a closing wall. It darts from side to side, which
+// frees it from a corner.
 pub fn School.startle(edit self, edit habitat: Habitat, index: Size, away: Vec2) {
   claim changes_only(index, old habitat, habitat) and changes_only_mind(index, old self, self)
   claim has_only_swum(old habitat.fish[index], habitat.fish[index], habitat.cave)

@@ -245,9 +245,7 @@ pub fn World.carve(edit self, from: Vec2, to: Vec2) -> ignorable List<Cell> {
   }
 
   for edit stone in @boulders { stone.shed_carved(path, chisel_radius, @habitat) }
-
-  // This may be a way out for fish that were shut in.
-  @mend.resume()
+  @mend.try_again()
   taken.keys()
 }
 
@@ -270,9 +268,7 @@ pub fn World.find_stone(self, at: Vec2) -> Size? {
 pub fn World.lift_stone(edit self, at: Vec2) -> Shape? {
   stone = @boulders.remove(try @find_stone(at))
   stone.lift(edit @habitat)
-
-  // A closing wall could shut fish into its place, and then it couldn't be put back.
-  @mend.pause()
+  @mend.wait_for_boulder()
   stone.shape
 }
 
@@ -282,7 +278,7 @@ pub fn World.has_room_for(self, shape: Shape) -> Bool {
 
 pub fn World.drop_stone(edit self, shape: Shape) {
   @boulders.push(Boulder(shape, @habitat.cave, @boulders))
-  @mend.resume()
+  @mend.try_again()
   @splash(shape.outline.center, shape.outline.radius * 5)
 }
 
