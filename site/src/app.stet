@@ -10,12 +10,14 @@ import widgets/tooltips
 import ./camera { closest_zoom }
 import ./caption { Caption }
 import ./cave_menu { CaveMenu }
-import ./controls
 import ./game { Game }
+import ./input/controls
+import ./input/keys
 import ./keeper
 import ./paint/picture
 import ./schedule { Schedule }
 import ./toolbar { Toolbar, UndoButton }
+import ./viewport
 
 with keeper.KeptCave = keeper.InBrowser {}
 
@@ -61,7 +63,7 @@ task play {
 fn play_until_replaced(canvas: HTMLCanvasElement, take game: Game) -> Game {
   var last_frame = await Window.next_frame(), last_status = -1000.0, has_drawn = false
   var schedule = Schedule(last_frame.to_int_clamped())
-  controls.open_camera(size_of(canvas))
+  viewport.start_afresh(size_of(canvas))
 
   // A shader's time is too coarse for the whole age of a cave that has had many visits.
   opened_at = game.world.seconds
@@ -83,14 +85,14 @@ fn play_until_replaced(canvas: HTMLCanvasElement, take game: Game) -> Game {
       @is_wall_waiting = game.is_wall_waiting_for_fish()
     }
 
-    controls.advance_camera(size_of(canvas), game.followed_position(), seconds)
+    viewport.advance(size_of(canvas), game.followed_position(), seconds)
     graphics.resize_to_display(canvas, most_pixels: 3_000_000)
     picture.draw(
       canvas,
       game.world,
       game.hand,
       controls.tool,
-      controls.shown.rectangle(),
+      viewport.shown.rectangle(),
       F32(game.world.seconds - opened_at),
       seconds,
       has_drawn,
@@ -128,7 +130,7 @@ fn size_of(canvas: HTMLCanvasElement) -> Vec2 {
 }
 
 view Page() {
-  <main class="dark" on.keydown={toolbar.press_key(event)} on.keyup={toolbar.lift_key(event)}>
+  <main class="dark" on.keydown={keys.press(event)} on.keyup={keys.lift(event)}>
     <canvas
       role="img"
       aria-label="A flooded cave, painted by the memories of blind fish."
@@ -138,7 +140,7 @@ view Page() {
       on.pointerup={controls.release(event)}
       on.pointercancel={controls.cancel(event)}
       on.pointerleave={controls.leave(event)}
-      on.wheel.prevent={controls.move_camera(gestures.wheel(event, always_zooms: true))}
+      on.wheel.prevent={viewport.follow(gestures.wheel(event, always_zooms: true))}
       on.contextmenu={event.prevent_default()}
     ></canvas>
     <Heading/>
@@ -174,9 +176,9 @@ view Footer() {
       <UndoButton has_cuts={@has_cuts}/>
       <div class="zoom">
         <buttons.Buttons
-          can_zoom_in={controls.wanted.zoom < closest_zoom}
-          can_zoom_out={controls.wanted.zoom > 1}
-          on.zoom={controls.zoom_by(value)}
+          can_zoom_in={viewport.wanted.zoom < closest_zoom}
+          can_zoom_out={viewport.wanted.zoom > 1}
+          on.zoom={viewport.zoom_by(value)}
         />
       </div>
     }

@@ -5,8 +5,8 @@ import widgets/floating { Placement }
 import widgets/menus
 import widgets/toasts
 import ./cave_file
-import ./controls
 import ./game { Game }
+import ./input/controls
 
 var is_save_wanted = false
 var replacement: Game? = none

@@ -1,8 +1,8 @@
 // A tool only acts where and when it's asked to.
 import shading { vec2 }
 import test_tabs { wait }
-import ./testing/landmarks { alcove, bedrock, hall }
-import ./testing/visitor {
+import ../testing/landmarks { alcove, bedrock, hall }
+import ../testing/visitor {
   click_at, is_carved, open, open_cave_one, open_file, point_at, saved_file, shown_cave,
   slide_finger, tap_at, walk, water_made,
 }

@@ -1,9 +1,9 @@
 // What the viewer has asked for. Handlers note it here, and the next frame acts on it.
 import browser
 import shading { Vec2 }
-import extra/gestures { Motion }
-import ./camera { Camera }
-import ./hand { Tool, Touch }
+import extra/gestures
+import ../hand { Tool, Touch }
+import ../viewport
 
 // What the pointers that are down are doing. A finger is `undecided` at first, since it may be the
 // start of a pinch.
@@ -33,10 +33,6 @@ const double_click_time = 500.0
 // A key moves the lantern across the window's shorter side in this many presses.
 const presses_per_window: F32 = 75
 
-// The camera that's `shown` glides toward the one that's `wanted`.
-pub var wanted = Camera {}
-pub var shown = Camera {}
-
 pub fn choose(chosen: Tool) {
   @tool = chosen
   @touches.push(:let_fish_go)
@@ -51,23 +47,6 @@ pub fn take_touches() -> List<Touch> { replace(edit @touches, []) }
 // Nothing that was asked of one cave is done to the next.
 pub fn start_afresh() {
   (@tool, @touches, @aim, @is_pointer_aiming) = (:stone, [], none, false)
-}
-
-pub fn open_camera(window: Vec2) { (@wanted, @shown) = (Camera(window), Camera(window)) }
-
-pub fn advance_camera(window: Vec2, followed: Vec2?, seconds: F32) {
-  @wanted.window = window
-  match followed {
-    // The camera lags behind a fish, so that the cave doesn't lurch at each of its turns.
-    some(fish) => @shown.glide_toward(@wanted.close_on(fish), seconds * 0.15)
-    none => @shown.glide_toward(@wanted, seconds)
-  }
-}
-
-pub fn move_camera(motion: Motion) { @wanted.follow(motion) }
-
-pub fn zoom_by(scale: F64) {
-  move_camera(Motion { x: @wanted.window.x / 2, y: @wanted.window.y / 2, scale })
 }
 
 fn start_press(by: Holder, at: Vec2) {
@@ -99,7 +78,7 @@ pub fn press(event: PointerEvent) {
 }
 
 fn start_work(id: Int, x: F64, y: F64) {
-  start_press(:pointer(id), @shown.cave_point(x, y))
+  start_press(:pointer(id), viewport.shown.cave_point(x, y))
   (@drag, @is_pointer_aiming) = (:working, true)
 }
 
@@ -109,7 +88,7 @@ pub fn move(event: PointerEvent) {
       start_work(event.id, motion.x - motion.dx, motion.y - motion.dy)
     }
 
-    if @drag == :moving_camera { move_camera(motion) }
+    if @drag == :moving_camera { viewport.follow(motion) }
   }
 
   if not may_aim(event) { return }
@@ -118,7 +97,7 @@ pub fn move(event: PointerEvent) {
   // this one doesn't, its release went unheard, somewhere before here.
   has_let_go = @holder == :pointer(event.id) and not is_main_button_down(event)
   if has_let_go and event.button != 0 { end_press(:pointer(event.id), :lapse) }
-  move_hand(@shown.cave_point(event.x, event.y), is_pointer: true)
+  move_hand(viewport.shown.cave_point(event.x, event.y), is_pointer: true)
   if has_let_go and event.button == 0 {
     end_press(:pointer(event.id), :release)
     @drag = :moving_camera
@@ -161,9 +140,9 @@ pub fn leave(event: PointerEvent) {
 
 // Where the lantern would be after a press in this direction. It stays in the window.
 fn aim_toward(way: Vec2) -> Vec2 {
-  seen = @shown.rectangle()
+  seen = viewport.shown.rectangle()
   step = min(seen.size.x, seen.size.y) / presses_per_window
-  ((@aim else @shown.center) + way * step).max(seen.top_left).min(seen.top_left + seen.size)
+  ((@aim else viewport.shown.center) + way * step).max(seen.top_left).min(seen.top_left + seen.size)
 }
 
 pub fn nudge(way: Vec2) { move_hand(aim_toward(way)) }
