@@ -3,7 +3,6 @@ import browser
 import gpu
 import graphics
 import shading { Vec2, vec2 }
-import extra/gestures
 import extra/zoomable/buttons
 import widgets/toasts
 import widgets/tooltips
@@ -13,6 +12,7 @@ import ./cave_menu { CaveMenu }
 import ./game { Game }
 import ./input/controls
 import ./input/keys
+import ./input/pointer
 import ./keeper
 import ./paint/picture
 import ./schedule { Schedule }
@@ -135,12 +135,12 @@ view Page() {
       role="img"
       aria-label="A flooded cave, painted by the memories of blind fish."
       on.mount={@screen = element}
-      on.pointerdown={controls.press(event)}
-      on.pointermove={controls.move(event)}
-      on.pointerup={controls.release(event)}
-      on.pointercancel={controls.cancel(event)}
-      on.pointerleave={controls.leave(event)}
-      on.wheel.prevent={viewport.follow(gestures.wheel(event, always_zooms: true))}
+      on.pointerdown={pointer.press(event)}
+      on.pointermove={pointer.move(event)}
+      on.pointerup={pointer.release(event)}
+      on.pointercancel={pointer.cancel(event)}
+      on.pointerleave={pointer.leave(event)}
+      on.wheel.prevent={pointer.turn_wheel(event)}
       on.contextmenu={event.prevent_default()}
     ></canvas>
     <Heading/>

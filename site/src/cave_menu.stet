@@ -6,7 +6,7 @@ import widgets/menus
 import widgets/toasts
 import ./cave_file
 import ./game { Game }
-import ./input/controls
+import ./input/pointer
 
 var is_save_wanted = false
 var replacement: Game? = none
@@ -69,7 +69,7 @@ pub view CaveMenu() {
   <div class="cave-menu">
     <menus.Popover popup_label="Cave" placement={Placement { side: :top }}>
       view label() { "Cave" }
-      <div class="choices" on.pointerup={controls.note_uncovering(event)}>
+      <div class="choices" on.pointerup={pointer.note_uncovering(event)}>
         <Choice label="Save to a file" on.pick={@is_save_wanted = true}/>
         <Choice label="Open a file" on.pick={choose_file()}/>
         <Choice label="New cave" on.pick={offer(none)}/>
@@ -88,7 +88,7 @@ pub view CaveMenu() {
 
 pub view Question() {
   // A click doesn't leave the question, but the release that makes one does.
-  <div on.pointerup={controls.note_uncovering(event)}><dialog.ConfirmDialog/></div>
+  <div on.pointerup={pointer.note_uncovering(event)}><dialog.ConfirmDialog/></div>
 }
 
 view Choice(label: Str, on.pick) {

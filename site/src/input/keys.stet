@@ -35,7 +35,7 @@ pub fn press(event: KeyEvent) {
     "a" => controls.nudge(vec2(-1, 0))
     "s" => controls.nudge(vec2(0, 1))
     "d" => controls.nudge(vec2(1, 0))
-    "e" => controls.hold_key()
+    "e" => controls.press_by_key()
     else => {}
   }
 }
@@ -48,5 +48,13 @@ fn is_undo(event: KeyEvent) -> Bool {
 
 // If AltGr has been pressed meanwhile, the key has another name.
 pub fn lift(event: KeyEvent) {
-  if event.key.lower_ascii() == "e" or event.code == "KeyE" { controls.release_key() }
+  if event.key.lower_ascii() == "e" or event.code == "KeyE" { controls.lift_key(:release) }
+}
+
+// A key that's let go in another window is never reported.
+task lift_on_leaving {
+  loop {
+    await Window.wait_for(["blur"])
+    controls.lift_key(:lapse)
+  }
 }

@@ -3,7 +3,7 @@ import shading { vec2 }
 import test_tabs { wait }
 import ../testing/landmarks { alcove, bedrock, hall }
 import ../testing/visitor {
-  click_at, is_carved, open, open_cave_one, open_file, point_at, saved_file, shown_cave,
+  choose, click_at, is_carved, open, open_cave_one, open_file, point_at, saved_file, shown_cave,
   slide_finger, tap_at, walk, water_made,
 }
 
@@ -72,7 +72,7 @@ test "each button that goes when it's clicked or tapped keeps the tool off for j
   tab = open()
   way = each("click", "tap", "key")
   for index, button in ["Save to a file", "Open a file", "New cave", "Cancel", "Replace"] {
-    if index < 3 { tab.click("Cave") } else { visitor.choose(tab, "New cave") }
+    if index < 3 { tab.click("Cave") } else { choose(tab, "New cave") }
     wait(600ms)
     match way {
       "click" => tab.click(button)
