@@ -13,15 +13,15 @@ import ./game { Game }
 import ./input/controls
 import ./input/keys
 import ./input/pointer
-import ./keeper
+import ./keeping/keeper
+import ./keeping/writer
 import ./paint/picture
-import ./schedule { Schedule }
 import ./toolbar { Toolbar, UndoButton }
 import ./viewport
 
 with keeper.KeptCave = keeper.InBrowser {}
 
-claim never uses Storage.set_file except [keeper.store_if_keeper]
+claim never uses Storage.set_file except [writer.store_if_keeper]
 
 // A hidden tab gets no frames, and a slow machine gets few. The world slows down to suit them.
 const longest_frame_seconds: F32 = 1.0 / 15.0
@@ -62,7 +62,7 @@ task play {
 // Returns the replacement.
 fn play_until_replaced(canvas: HTMLCanvasElement, take game: Game) -> Game {
   var last_frame = await Window.next_frame(), last_status = -1000.0, has_drawn = false
-  var schedule = Schedule(last_frame.to_int_clamped())
+  keeper.start_schedule(last_frame)
   viewport.start_afresh(size_of(canvas))
 
   // A shader's time is too coarse for the whole age of a cave that has had many visits.
@@ -74,7 +74,8 @@ fn play_until_replaced(canvas: HTMLCanvasElement, take game: Game) -> Game {
     touches = controls.take_touches()
     if is_running { game.apply(touches) } else { game.wait(touches) }
     @has_cuts = game.hand.has_cuts()
-    save_and_keep(game, frame, edit schedule)
+    cave_menu.save_if_wanted(game)
+    keeper.keep_if_due(game, frame)
     now = frame else continue
     seconds = if is_running { min(F32(now - last_frame) / 1000, longest_frame_seconds) } else { 0 }
     last_frame = now
@@ -98,17 +99,6 @@ fn play_until_replaced(canvas: HTMLCanvasElement, take game: Game) -> Game {
       has_drawn,
     )
     has_drawn = true
-  }
-}
-
-// `frame` is none if the tab has just been hidden.
-fn save_and_keep(game: Game, frame: F64?, edit schedule: Schedule) {
-  // Such a moment has no file, so whatever is wanted waits for a later one.
-  if game.world.is_overrun() { return keeper.put_off() }
-  cave_menu.save_if_wanted(game)
-  if keeper.take_request() or frame is none { keeper.keep_at_once(game) }
-  if frame is some(now) and schedule.advance(now.to_int_clamped(), game.hand.finished_presses) {
-    keeper.keep_smoothly(game)
   }
 }
 
@@ -189,7 +179,7 @@ view Footer() {
           <Caption text="The wall is waiting for trapped fish. Give them a way out."/>
         </p>
       }
-      <keeper.Notice/>
+      <keeper.Status/>
     </div>
   </footer>
 }

@@ -13,7 +13,9 @@ var replacement: Game? = none
 pub var is_asking = false
 
 pub fn save_if_wanted(game: Game) {
-  if not replace(edit @is_save_wanted, false) { return }
+  // A moment that's overrun has no file, so saving waits for a later one.
+  if not @is_save_wanted or game.world.is_overrun() { return }
+  @is_save_wanted = false
   contents = cave_file.write(game.snapshot())
     else return toasts.show("This cave has too many stones to be saved.")
   Files.download(cave_file.named(contents))

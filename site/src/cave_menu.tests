@@ -1,6 +1,6 @@
-import test_tabs { css, wait }
+import test_tabs { becomes_true, css, wait }
 import ./testing/forgery { forge, parts_of, with_part }
-import ./testing/landmarks { bedrock, far_bedrock }
+import ./testing/landmarks { alcove, bedrock, far_bedrock }
 import ./testing/visitor {
   answer, carve, choose, is_carved, kept_cave, open, open_file, point_at, reload, saved_file,
   shown_cave, tab_to,
@@ -86,6 +86,22 @@ test "a bad file is refused with no question, and neither that nor canceling cha
   var watched = copy start
   while watched.world.seconds < shown.world.seconds { _ = watched.advance([], 1.0 / 60.0) }
   expect shown.world.seconds > 1 and shown.world.habitat == watched.world.habitat
+}
+
+test "while too many stones are sinking for a file, saving waits for them" {
+  set_time_limit(5m)
+  tab = open()
+  point_at(tab, alcove)
+
+  // Most of these stones have no room, and only sink for one frame, so none may pass before Enter.
+  tab.click("Cave")
+  tab.focus("Save to a file")
+  for _ in 0..51 { tab.press("e") }
+  tab.press("enter")
+  expect tab.downloads().size == 0
+  expect becomes_true(1s, () => tab.downloads().size == 1) and tab.count(css(".toast")) == 0
+  saved = cave_file.read(tab.downloads()[0].body) else panic("it's damaged")
+  expect saved.world.boulders.size > 12
 }
 
 test "Tab and Enter alone save to a file" {

@@ -54,6 +54,6 @@ test "an undo keeps the cave still as a press does, unless there's nothing to un
   at = if has_cut { bedrock } else { vec2(-20, -20) }
   play(edit game, [:press(:carve, at), :release], 5s)
   game.apply([:undo])
-  expect game.hand.finished_presses == (if has_cut { 2 } else { 1 })
+  expect game.hand.edits == (if has_cut { 2 } else { 1 })
   expect is_disturbed(edit game, 18) == not has_cut
 }

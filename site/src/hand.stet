@@ -28,13 +28,13 @@ const most_cuts = 10
 
 // `using` is the tool that's held down. `grip` reaches from the hand to the center of the stone
 // that it carries. `lifted` is that stone as it lay, unless it's a new one.
-// `finished_presses` counts those of the tools that change the cave, and each undo. `cutting` has
+// `edits` counts each undo, and each finished press of a tool that changes the cave. `cutting` has
 // the wall that this press has taken so far, and `cuts` what earlier ones took, the oldest first.
 pub type Hand {
   pub readonly at: Vec2? = none,
   pub readonly carried: Shape? = none,
   pub readonly followed: Int? = none,
-  pub readonly finished_presses: Int = 0,
+  pub readonly edits: Int = 0,
   using: Tool? = none,
   pub readonly lifted: Shape? = none,
   grip: Vec2 = Vec2.zero(),
@@ -142,7 +142,7 @@ fn Hand.lapse(edit self, edit world: World) {
 
 fn Hand.end_press(edit self, take dropped: Shape?, edit world: World) {
   if dropped is some(stone) { world.drop_stone(stone) }
-  if @is_working() and @using != :follow { @finished_presses += 1 }
+  if @is_working() and @using != :follow { @edits += 1 }
   (@using, @carried, @lifted) = (none, none, none)
   if not @cutting.is_empty() { @cuts.push(replace(edit @cutting, [])) }
   if @cuts.size > most_cuts { _ = @cuts.remove(0) }
@@ -151,5 +151,5 @@ fn Hand.end_press(edit self, take dropped: Shape?, edit world: World) {
 fn Hand.undo(edit self, edit world: World) {
   if not @can_undo() { return }
   world.restore_wall(@cuts.remove(@cuts.size - 1))
-  @finished_presses += 1
+  @edits += 1
 }

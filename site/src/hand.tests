@@ -116,8 +116,8 @@ test "a press is counted once it has ended, however it ends, unless it only foll
   var world = World(1), hand = Hand()
   tool = each(Tool.all)
   hand.apply(:press(tool, alcove), edit world)
-  expect hand.finished_presses == 0
+  expect hand.edits == 0
   hand.apply(each(Touch.release, Touch.interrupt, Touch.lapse), edit world)
   hand.apply(:release, edit world)
-  expect hand.finished_presses == (if tool == :follow { 0 } else { 1 })
+  expect hand.edits == (if tool == :follow { 0 } else { 1 })
 }

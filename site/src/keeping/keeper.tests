@@ -1,7 +1,7 @@
 import shading { vec2 }
 import test_tabs { becomes_true, css, open_blank_tab, open_tab, wait }
-import ./testing/landmarks { alcove, bedrock, far_bedrock, hall }
-import ./testing/visitor {
+import ../testing/landmarks { alcove, bedrock, far_bedrock, hall }
+import ../testing/visitor {
   answer, carve, choose, full_speed, is_carved, kept_cave, kept_file, open, point_at, reload,
   saved_file, shown_cave,
 }

@@ -1,13 +1,0 @@
-// When the cave is kept over half a minute, if presses end at these times.
-fn times_kept(endings: [Int]) -> List<Int> {
-  var schedule = Schedule(0), times = List<Int>()
-  for now in 0..=30_000 by 100 {
-    if schedule.advance(now, endings.count(ending => ending <= now)) { times.push(now) }
-  }
-
-  times
-}
-
-expect times_kept([]) == [10_000, 20_000, 30_000]
-expect times_kept([9500, 12_000]) == [10_000, 13_000, 23_000]
-expect times_kept([1000, 1400, 1800, 2200]) == [2000, 3200, 13_200, 23_200]
