@@ -15,7 +15,8 @@ import ./input/keys
 import ./input/pointer
 import ./keeping/keeper
 import ./keeping/writer
-import ./paint/picture
+import ./paint/picture { Picture }
+import ./readout
 import ./toolbar { Toolbar, UndoButton }
 import ./viewport
 
@@ -28,9 +29,7 @@ const longest_frame_seconds: F32 = 1.0 / 15.0
 
 var screen: HTMLCanvasElement? = none
 var has_gpu: Bool? = none
-var status = ""
-var has_cuts = false
-var is_wall_waiting = false
+live is_running = @has_gpu == true and not cave_menu.is_asking
 
 // A browser may take its GPU away, as after a long sleep, and then have none for a while.
 task find_gpu {
@@ -55,51 +54,49 @@ task play {
     game = await play_until_replaced(canvas, game)
     keeper.replace_kept()
     controls.start_afresh()
-    (@status, @has_cuts, @is_wall_waiting) = ("", false, false)
+    readout.start_afresh()
   }
 }
 
 // Returns the replacement.
 fn play_until_replaced(canvas: HTMLCanvasElement, take game: Game) -> Game {
-  var last_frame = await Window.next_frame(), last_status = -1000.0, has_drawn = false
+  var last_frame = await Window.next_frame(), painting = Picture(game.world)
   keeper.start_schedule(last_frame)
   viewport.start_afresh(size_of(canvas))
-
-  // A shader's time is too coarse for the whole age of a cave that has had many visits.
-  opened_at = game.world.seconds
   loop {
     frame = await next_frame_unless_hidden()
     if cave_menu.take_replacement() is some(replacement) { return replacement }
-    is_running = @has_gpu == true and not cave_menu.is_asking
-    touches = controls.take_touches()
-    if is_running { game.apply(touches) } else { game.wait(touches) }
-    @has_cuts = game.hand.has_cuts()
+    take_input(edit game)
     cave_menu.save_if_wanted(game)
     keeper.keep_if_due(game, frame)
-    now = frame else continue
-    seconds = if is_running { min(F32(now - last_frame) / 1000, longest_frame_seconds) } else { 0 }
-    last_frame = now
-    if @has_gpu != true { continue }
-    if is_running and game.advance([], seconds) { toasts.show("A tremor has moved a boulder.") }
-    if now - last_status > 400 {
-      (@status, last_status) = (game.status(), now)
-      @is_wall_waiting = game.is_wall_waiting_for_fish()
-    }
 
-    viewport.advance(size_of(canvas), game.followed_position(), seconds)
-    graphics.resize_to_display(canvas, most_pixels: 3_000_000)
-    picture.draw(
-      canvas,
-      game.world,
-      game.hand,
-      controls.tool,
-      viewport.shown.rectangle(),
-      F32(game.world.seconds - opened_at),
-      seconds,
-      has_drawn,
-    )
-    has_drawn = true
+    now = frame else continue
+    seconds = let_time_pass(edit game, now - replace(edit last_frame, now))
+    if @has_gpu == true {
+      readout.report_if_due(game, now)
+      show(game, canvas, edit painting, seconds)
+    }
   }
+}
+
+fn take_input(edit game: Game) {
+  touches = controls.take_touches()
+  if @is_running { game.apply(touches) } else { game.wait(touches) }
+  readout.note_cuts(game)
+}
+
+// Returns how many seconds have passed in the world.
+fn let_time_pass(edit game: Game, milliseconds: F64) -> F32 {
+  if not @is_running { return 0 }
+  seconds = min(F32(milliseconds) / 1000, longest_frame_seconds)
+  if game.advance(seconds) { toasts.show("A tremor has moved a boulder.") }
+  seconds
+}
+
+fn show(game: Game, canvas: HTMLCanvasElement, edit painting: Picture, seconds: F32) {
+  viewport.advance(size_of(canvas), game.followed_position(), seconds)
+  graphics.resize_to_display(canvas, most_pixels: 3_000_000)
+  painting.draw(canvas, game.world, game.hand, controls.tool, viewport.shown.rectangle(), seconds)
 }
 
 // Gives the next frame's time, or none if the tab is hidden first.
@@ -149,7 +146,7 @@ view Heading() {
       <p><Caption text="The fish are blind. You see what they remember."/></p>
     </hgroup>
     <div class="readings">
-      <p class="report"><Caption text={@status}/></p>
+      <p class="report"><Caption text={readout.shown.report}/></p>
       <ul class="legend">
         <li class="violet">"ghost of a rock"</li>
         <li class="gold">"inspecting a change"</li>
@@ -163,7 +160,7 @@ view Footer() {
   <footer>
     if @has_gpu != false {
       <Toolbar/>
-      <UndoButton has_cuts={@has_cuts}/>
+      <UndoButton has_cuts={readout.shown.has_cuts}/>
       <div class="zoom">
         <buttons.Buttons
           can_zoom_in={viewport.wanted.zoom < closest_zoom}
@@ -174,7 +171,7 @@ view Footer() {
     }
     <CaveMenu/>
     <div class="notice" role="status">
-      if @is_wall_waiting {
+      if readout.shown.is_wall_waiting {
         <p class="wall">
           <Caption text="The wall is waiting for trapped fish. Give them a way out."/>
         </p>

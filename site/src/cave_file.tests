@@ -11,7 +11,7 @@ import ./testing/landmarks { alcove, bedrock, hall }
 fn play_frames(edit game: Game, frames: Int) -> ignorable Int {
   var tremors = 0
   for _ in 0..frames {
-    if game.advance([], 0.1) { tremors += 1 }
+    if game.advance(0.1) { tremors += 1 }
   }
 
   tremors

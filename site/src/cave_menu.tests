@@ -84,7 +84,7 @@ test "a bad file is refused with no question, and neither that nor canceling cha
   // It's just where it would be if it had only been watched.
   shown = shown_cave(tab)
   var watched = copy start
-  while watched.world.seconds < shown.world.seconds { _ = watched.advance([], 1.0 / 60.0) }
+  while watched.world.seconds < shown.world.seconds { _ = watched.advance(1.0 / 60.0) }
   expect shown.world.seconds > 1 and shown.world.habitat == watched.world.habitat
 }
 

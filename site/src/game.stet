@@ -62,10 +62,9 @@ pub fn Game.apply(edit self, touches: [Touch]) {
 }
 
 // Returns true if there was a tremor.
-pub fn Game.advance(edit self, touches: [Touch], seconds: F32) -> Bool {
+pub fn Game.advance(edit self, seconds: F32) -> Bool {
   claim @world.habitat.fish.size == old @world.habitat.fish.size
 
-  @apply(touches)
   if @hand.is_working() { @unrest.postpone() }
 
   @unspent += seconds

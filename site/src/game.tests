@@ -6,7 +6,7 @@ import ./testing/landmarks { bedrock, hall }
 // Plays at 15 frames a second, and returns whether there was any tremor or splash.
 fn is_disturbed(edit game: Game, seconds: Int) -> Bool {
   for _ in 0..seconds * 15 {
-    if game.advance([], 1.0 / 15.0) or not game.world.splashes.is_empty() { return true }
+    if game.advance(1.0 / 15.0) or not game.world.splashes.is_empty() { return true }
   }
 
   false
@@ -34,7 +34,7 @@ test "whatever tool is held down, the cave keeps still until 19 seconds after it
 test "the world takes 60 steps a second, at any frame rate" {
   rate = each(15, 24, 60, 144)
   var game = Game(1)
-  for _ in 0..rate * 2 { _ = game.advance([], 1 / F32(rate)) }
+  for _ in 0..rate * 2 { _ = game.advance(1 / F32(rate)) }
   expect (game.world.seconds * 60).round() == 120
 }
 

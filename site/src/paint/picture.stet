@@ -1,4 +1,4 @@
-// Draws one frame of the world.
+// Draws the world, a frame at a time.
 import browser
 import gpu
 import graphics { Frame }
@@ -19,17 +19,22 @@ import ./trails
 // A lone fish's memory is painted as brightly as if this many fish shared it.
 const lone_weight: F32 = 60
 
-// `time` moves the shimmer and the glints. `seconds` is the time since the last frame, and
-// `is_same_world` says whether that showed this world.
-pub fn draw(
+// The picture of one world. The shimmer and the glints are timed from the world's age when it was
+// `opened_at`, since a shader's time is too coarse for the whole age of a cave that has had many
+// visits.
+pub type Picture { opened_at: F64, has_trails: Bool = false }
+
+pub fn Picture.new(world: World) -> Picture { Picture { opened_at: world.seconds } }
+
+// `seconds` is the time since the last frame.
+pub fn Picture.draw(
+  edit self,
   canvas: HTMLCanvasElement,
   world: World,
   hand: Hand,
   tool: Tool,
   camera: Camera2d,
-  time: F32,
   seconds: F32,
-  is_same_world: Bool,
 ) {
   // The GPU can be lost at any time, so it carries nothing from frame to frame but the trails.
   claim Frame.render_to_persistent_texture.calls.size <= 1
@@ -38,7 +43,7 @@ pub fn draw(
   lone_tally = hand.followed.map(index => world.habitat.fish[index].memory.tally())
   tally = lone_tally else world.habitat.tally
   scene = Scene {
-    time,
+    time: F32(world.seconds - @opened_at),
     pixel: camera.size.y / F32(frame.height),
     lantern: hand.at else cave_size / 2,
     lantern_reach: if hand.at is none or hand.followed is not none { 0 } else { 32 },
@@ -48,7 +53,8 @@ pub fn draw(
 
   map = Chart(edit frame, tally, if scene.is_one_memory { lone_weight } else { 1 }, world.habitat)
   figures = gpu.Buffer.of(fishes.figures(world, hand.followed))
-  streaks = trails.extend(edit frame, figures, seconds, is_same_world)
+  streaks = trails.extend(edit frame, figures, seconds, @has_trails)
+  @has_trails = true
   frame.render_to_screen(black, (edit pass) => {
     pass.camera = camera
     pass.fill(pixel => {

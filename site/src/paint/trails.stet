@@ -11,16 +11,16 @@ const pixels_per_cell = 4
 const calm = rgb(0.05, 0.42, 0.6)
 const excited = rgb(1.3, 0.6, 0.05)
 
-// Fades the last frame's trails by the time that has passed, and adds to them. Another world's are
-// wiped.
+// Fades the last frame's trails by the time that has passed, and adds to them. Unless this world
+// `has_trails` yet, they're another's, and are wiped.
 pub fn extend(
   edit frame: Frame,
   figures: gpu.Buffer<Figure>,
   seconds: F32,
-  is_same_world: Bool,
+  has_trails: Bool,
 ) -> Texture {
   (width, height) = (columns * pixels_per_cell, rows * pixels_per_cell)
-  remaining = if is_same_world { exp(seconds * -1.3) } else { 0 }
+  remaining = if has_trails { exp(seconds * -1.3) } else { 0 }
   frame.render_to_persistent_texture(0, width, height, (edit pass, before) => {
     pass.camera = Camera2d { top_left: Vec2.zero(), size: cave_size }
     pass.fill(pixel => before.sample(pixel.uv).rgb() * remaining)

@@ -17,7 +17,8 @@ pub fn apply(edit world: World, touches: [Touch]) {
 
 // The time passes after the touches, as one frame.
 pub fn play(edit game: Game, touches: [Touch], time: Duration) {
-  _ = game.advance(touches, F32(time.ms()) / 1000)
+  game.apply(touches)
+  _ = game.advance(F32(time.ms()) / 1000)
 }
 
 pub fn file_of(game: Game) -> List<u8> {
