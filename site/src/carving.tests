@@ -19,7 +19,7 @@ fn shifted(cells: [Cell], by: Vec2) -> List<Cell> {
   cells.map(cell => space.nearest_cell(space.center(cell) + by))
 }
 
-fn is_water(world: World, cells: [Cell]) -> Bool {
+fn are_water(world: World, cells: [Cell]) -> Bool {
   cells.all(cell => not world.habitat.cave.is_rock(cell))
 }
 
@@ -40,8 +40,8 @@ test "a boulder with a slot cut through it stays so when it's pressed, and moves
 
   apply(edit world, drag(:stone, grip, grip + way))
   run(edit world, 5s)
-  expect cells_of(world, grip + way) == shifted(pieces, way) and is_water(world, whole)
-  expect is_water(world, shifted(whole.filter(cell => not pieces.has(cell)), way))
+  expect cells_of(world, grip + way) == shifted(pieces, way) and are_water(world, whole)
+  expect are_water(world, shifted(whole.filter(cell => not pieces.has(cell)), way))
 }
 
 test "a ring that's dropped on a crowd keeps its hollow, and has no fish in it" {
@@ -58,7 +58,7 @@ test "a ring that's dropped on a crowd keeps its hollow, and has no fish in it" 
 
   apply(edit world, drag(:stone, grip, grip + way))
   run(edit world, 6s)
-  expect cells_of(world, grip + way) == shifted(ring, way) and is_water(world, hollow)
+  expect cells_of(world, grip + way) == shifted(ring, way) and are_water(world, hollow)
   expect not world.habitat.fish.any(fish => hollow.has(fish.at.cell()))
 }
 

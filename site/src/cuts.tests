@@ -12,7 +12,7 @@ import ./testing/worlds { is_rock, least_room, water_in }
 const first_cut: List<Touch> = drag(:carve, vec2(212, 12), vec2(232, 12))
 
 // Returns how many more cells of water there are, five seconds after these touches.
-fn water_made(edit game: Game, touches: [Touch]) -> Int {
+fn water_made_by(edit game: Game, touches: [Touch]) -> Int {
   before = water_in(game.world)
   play(edit game, touches, 5s)
   water_in(game.world) - before
@@ -22,8 +22,8 @@ test "an undo makes the wall just as it was, and buries the crumbs in the cut" {
   set_time_limit(5m)
   var game = Game(1)
   before = copy game.world.habitat.cave
-  expect not game.hand.has_cuts() and water_made(edit game, [:undo]) == 0
-  expect water_made(edit game, first_cut + drag(:food, bedrock, bedrock)) == 280
+  expect not game.hand.has_cuts() and water_made_by(edit game, [:undo]) == 0
+  expect water_made_by(edit game, first_cut + drag(:food, bedrock, bedrock)) == 280
   expect game.world.food.crumbs.size == 9 and game.hand.has_cuts()
   play(edit game, [:undo], 5s)
   expect game.world.habitat.cave == before and game.world.food.crumbs.is_empty()
@@ -36,17 +36,17 @@ test "of two cuts that cross, the newer is undone first, however it ended" {
   game.apply(first_cut)
   ending = each(Touch.release, Touch.interrupt, Touch.lapse, Touch.press(:follow, hall))
   second: [Touch] = [:press(:carve, bedrock), :move(vec2(222, 30)), ending, :release]
-  expect water_made(edit game, second) == 170
-  expect water_made(edit game, [:undo]) == -170 and water_made(edit game, [:undo]) == -280
+  expect water_made_by(edit game, second) == 170
+  expect water_made_by(edit game, [:undo]) == -170 and water_made_by(edit game, [:undo]) == -280
 }
 
 test "a press that only carves a boulder isn't a cut, and what it took stays gone" {
   set_time_limit(5m)
   var game = Game(1)
   sealed = game.world.grotto_waters[0]
-  expect water_made(edit game, drag(:carve, bedrock, grotto)) == 262
+  expect water_made_by(edit game, drag(:carve, bedrock, grotto)) == 262
   game.apply(drag(:carve, vec2(136, 92), vec2(136, 118)))
-  expect water_made(edit game, [:undo]) == -262 and not game.hand.has_cuts()
+  expect water_made_by(edit game, [:undo]) == -262 and not game.hand.has_cuts()
   expect game.world.boulders[0].cells.size == 76
 
   cave = game.world.habitat.cave
@@ -71,8 +71,8 @@ test "a boulder in the cut keeps its cells, and leaves water when it's lifted" {
   set_time_limit(5m)
   var game = Game(1)
   play(edit game, first_cut + drag(:stone, hall, bedrock), 5s)
-  expect water_made(edit game, [:undo]) == -130 and game.world.boulders.size == 12
-  expect water_made(edit game, [:press(:stone, bedrock)]) == 150
+  expect water_made_by(edit game, [:undo]) == -130 and game.world.boulders.size == 12
+  expect water_made_by(edit game, [:press(:stone, bedrock)]) == 150
 }
 
 test "an undo does nothing while any tool is held down, or the world waits" {
